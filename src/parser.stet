@@ -1,0 +1,141 @@
+// Splits the server's output into characters, controls and escape sequences, as a terminal does.
+
+import ./utf8
+
+// A control sequence. `ESC [ ? 25 h` has the marker '?', the number 25 and the command 'h'.
+// A number that's left out is 0.
+pub data Sequence { marker: u8?, numbers: List<u16>, intermediate: u8?, command: u8 }
+
+pub type Event =
+  | character(Char)
+  | invalid_character
+  | control(u8)
+  | escape(u8?, u8)  // Its intermediate byte, if it has one, and its command.
+  | sequence(Sequence)
+  | link(Bool)      // Whether the text that follows is a hyperlink.
+  | window_setting  // A title or the like, which leaves the screen alone.
+  | picture         // A string that may draw something and move the cursor.
+  | unreadable_style
+  | unreadable
+
+type State = ground | escape | sequence | system_command | device_string
+
+// Only this much of a sequence is kept, so that a server can't fill the client's memory. A longer
+// one still reaches the terminal.
+const max_body = 128
+
+const bell: u8 = 0x07
+const cancel: u8 = 0x18
+const substitute: u8 = 0x1A
+const escape: u8 = 0x1B
+const delete: u8 = 0x7F
+
+pub type Parser { state: State = :ground, body: List<u8> = [], decoder: utf8.Decoder }
+
+pub fn Parser.new() -> Parser { Parser { decoder: utf8.Decoder() } }
+
+// Whether other bytes could be sent now without landing inside a sequence or a character.
+pub fn Parser.is_idle(self) -> Bool { @state is :ground and @decoder.is_idle() }
+
+pub fn Parser.feed(edit self, bytes: [u8], handle: fn(Event)) {
+  for byte in bytes {
+    if @decoder.interrupt(byte) { handle(:invalid_character) }
+    if @push(byte) is some(event) { handle(event) }
+  }
+}
+
+fn Parser.push(edit self, byte: u8) -> Event? {
+  if byte == escape { return @enter(:escape) }
+
+  // Some terminals show an error mark for these two.
+  if byte == cancel or byte == substitute { return @enter(:ground) else :invalid_character }
+
+  match @state {
+    :system_command if byte == bell => @enter(:ground)
+    :system_command | :device_string => @collect(byte)
+    _ if byte < ' ' or byte == delete => :control(byte)
+    :ground => @push_text(byte)
+    :escape => @push_escape(byte)
+    :sequence if byte is '@'..='~' => {
+      @state = :ground
+      read_sequence(@body, byte)
+    }
+    :sequence => @collect(byte)
+  }
+}
+
+// Changes state, and returns the event for a string that this ends.
+fn Parser.enter(edit self, state: State) -> Event? {
+  ended: Event? = match @state {
+    :system_command => read_system_command(@body)
+    :device_string => :picture
+    :ground | :escape | :sequence => none
+  }
+
+  @state = state
+  @body.clear()
+  ended
+}
+
+fn Parser.collect(edit self, byte: u8) -> Event? {
+  if @body.size < max_body { @body.push(byte) }
+  none
+}
+
+fn Parser.push_text(edit self, byte: u8) -> Event? {
+  if byte < 0x80 { return :character(Char(byte)) }
+  match @decoder.push(byte) {
+    :incomplete => none
+    :character(character) => :character(character)
+    :invalid => :invalid_character
+  }
+}
+
+fn Parser.push_escape(edit self, byte: u8) -> Event? {
+  if byte is not '0'..='~' { return @collect(byte) }
+
+  @state = :ground
+  match @body {
+    [] if byte == '[' => @enter(:sequence)
+    [] if byte == ']' => @enter(:system_command)
+    // `ESC k` begins a title in screen and tmux, and other terminals print what follows it.
+    [] if byte is 'P' | 'X' | '^' | '_' | 'k' => @enter(:device_string)
+    [] | [' '..='/'] => :escape(@body.first(), byte)
+    else => :unreadable
+  }
+}
+
+fn read_sequence(body: [u8], command: u8) -> Event {
+  if body.size < max_body and read_parts(body, command) is some(parts) { return :sequence(parts) }
+  if command == 'm' and body.is_ascii() { :unreadable_style } else { :unreadable }
+}
+
+fn read_parts(body: [u8], command: u8) -> Sequence? {
+  var sequence = Sequence { marker: none, numbers: [], intermediate: none, command }
+  var rest = body
+  if rest is ['<'..='?', ..] {
+    sequence.marker = rest[0]
+    rest = rest[1..]
+  }
+
+  if rest.last() is some(' '..='/') {
+    sequence.intermediate = rest.last()
+    rest = rest[..rest.size - 1]
+  }
+
+  for digits in rest.split(';') {
+    sequence.numbers.push(if digits.is_empty() { 0 } else { try u16.of(try digits.to_u64()) })
+  }
+
+  sequence
+}
+
+fn read_system_command(body: [u8]) -> Event {
+  if body.strip_prefix("8;") is some(link) {
+    (_, address) = link.cut(';')
+    return :link(body.size == max_body or address is not some([]))
+  }
+
+  is_drawn = ["1337;File", "1337;MultipartFile", "66;"].any(prefix => body.starts_with(prefix))
+  if is_drawn { :picture } else { :window_setting }
+}
