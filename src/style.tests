@@ -1,0 +1,23 @@
+fn selected(codes: [u16]) -> Text? { after_codes(plain, codes).map(style => style.sequence()) }
+
+expect selected([1, 31, 104]) == "\u{1b}[0;1;31;104m"
+expect selected([1, 2, 7, 22, 32, 39]) == "\u{1b}[0;7m"
+expect selected([38, 5, 0, 48, 2, 1, 0, 3, 4]) == "\u{1b}[0;4;38;5;0;48;2;1;0;3m"
+expect plain.underlined().sequence() == "\u{1b}[0;4m"
+
+test "a style that isn't understood is unknown until it's reset" {
+  expect selected([53, 1]) is none
+  expect selected([53, 0, 1]) == "\u{1b}[0;1m"
+  expect selected([38, 5, 256]) is none
+  expect selected([38]) is none
+
+  // This zero is the underline's color, and not a reset.
+  expect selected([58, 5, 0]) is none
+}
+
+test "a style's sequence selects that style" (codes: List<u8>) {
+  style = after_codes(plain, codes.map(code => u16(code % 50))) else return
+  text = style.sequence()
+  written = text[2..text.size - 1].split(';').map(code => u16(code.to_int() else panic("a code")))
+  expect after_codes(none, written) == style
+}
