@@ -1,0 +1,189 @@
+// What's certain about the row that the cursor is on. Wherever terminals differ, or the answer
+// would take a model of the other rows, this forgets what it knew and doesn't guess.
+
+import ./line { Cell, Line }
+
+// A terminal reports its columns and rows in 16 bits.
+pub type Extent = Int where 1 <= it <= 65_535
+
+// What a line feed may do, apart from moving down.
+pub type Scrolling = adds_blank_row | adds_colored_row | within_margins
+
+pub type Row {
+  cells: List<Cell>,
+  column: Int? = 0,  // It's `cells.size` when the row is full and the next character will wrap.
+  height: Extent,
+  used_below: Int = 0,  // Any row that's further below the cursor than this is blank.
+  is_screen_blank: Bool = false,
+  saved_column: Int? = none,
+  is_on_saved_row: Bool = false,
+
+  // It changes whenever the cursor is sent to another row, but not when text wraps.
+  pub readonly line_id: u64 = 0,
+}
+  where 1 <= cells.size <= 65_535
+    and 0 <= (column else 0) <= cells.size
+    and 0 <= used_below <= height
+
+// Returns a blank row that has the cursor at its start and nothing below it.
+pub fn Row.new(width: Extent, height: Extent) -> Row {
+  Row { cells: List.filled(width, Cell.blank), height }
+}
+
+pub fn Row.line(self) -> Line? { Line { cells: @cells, cursor: try @cursor() } }
+
+// Terminals disagree on where the cursor is when the row is full.
+pub fn Row.cursor(self) -> Int? {
+  if @column is some(column) and column < @cells.size { column } else { none }
+}
+
+pub fn Row.reaches_edge(self, width: u16) -> Bool {
+  column = @column else return true
+  column + width >= @cells.size
+}
+
+pub fn Row.write(edit self, cell: Cell, width: u16, scrolling: Scrolling) {
+  @is_screen_blank = false
+  var column = @column else return @scribble()
+  if width > @cells.size { return @scribble() }
+
+  // A mark of no width joins the character before it.
+  if width == 0 {
+    @cells[max(column - 1, 0)] = :unknown
+    return
+  }
+
+  if column + width > @cells.size {
+    @descend(scrolling)
+    column = 0
+  }
+
+  @cells[column..column + width].fill(if width == 1 { cell } else { :unknown })
+  @column = column + width
+}
+
+// Records that text of an unknown width was written, which may have wrapped.
+pub fn Row.scribble(edit self) {
+  @cells.fill(:unknown)
+  @column = none
+  @is_screen_blank = false
+  @is_on_saved_row = false
+}
+
+// Records that anything may have happened to the screen.
+pub fn Row.forget(edit self) {
+  @scribble()
+  @move_to_row(0)
+}
+
+// The cursor stops at the edges, as a terminal's does.
+pub fn Row.move_to(edit self, column: Int?) {
+  @column = if column is some(known) { known.clamp(0, @cells.size - 1) } else { none }
+}
+
+pub fn Row.move_by(edit self, distance: i32) {
+  @move_to(@cursor().map(column => column + distance))
+}
+
+pub fn Row.backspace(edit self) {
+  if @column is some(1..) { return @move_by(-1) }
+
+  // From the first column, some terminals go to the end of the row above.
+  @move_vertically(rows_up: 1)
+  @column = none
+}
+
+pub fn Row.line_feed(edit self, scrolling: Scrolling) {
+  @descend(scrolling)
+  @column = @cursor()
+  @line_id +%= 1
+}
+
+fn Row.descend(edit self, scrolling: Scrolling) {
+  is_blank = @used_below == 0 and scrolling is :adds_blank_row
+  @cells.fill(if is_blank { :blank } else { :unknown })
+  @is_screen_blank = @is_screen_blank and is_blank
+  @is_on_saved_row = false
+  if @used_below > 0 and scrolling is not :within_margins { @used_below -= 1 }
+}
+
+// Moves to a row that's at most this far above the current one.
+pub fn Row.move_vertically(edit self, rows_up: u16) { @jump(@used_below + rows_up) }
+
+// Moves to the row with this index, or to one below it.
+pub fn Row.move_to_row(edit self, index: u16) { @jump(@height - 1 - index) }
+
+fn Row.jump(edit self, used_below: Int) {
+  @cells.fill(if @is_screen_blank { :blank } else { :unknown })
+  @used_below = if @is_screen_blank { 0 } else { used_below.clamp(0, @height - 1) }
+  @column = @cursor()
+  @is_on_saved_row = false
+  @line_id +%= 1
+}
+
+pub fn Row.save_cursor(edit self) {
+  @saved_column = @cursor()
+  @is_on_saved_row = true
+}
+
+pub fn Row.restore_cursor(edit self) {
+  if not @is_on_saved_row { @move_to_row(0) }
+  @move_to(@saved_column)
+}
+
+// Goes back to the row that was current before a full-screen program began.
+pub fn Row.return_to(edit self, take earlier: Row) {
+  self = Row { ..earlier, line_id: @line_id +% 1 }
+}
+
+pub type Erasure = to_end | from_start | whole | overwrite(u16) | insert(u16) | delete(u16)
+
+// `filler` is what the terminal leaves in an erased cell.
+pub fn Row.erase(edit self, erasure: Erasure, filler: Cell) {
+  if filler is not :blank { @is_screen_blank = false }
+  cursor = @cursor() else {
+    @cells.fill(if erasure is :whole { filler } else { :unknown })
+    @column = none
+    return
+  }
+
+  edit rest = @cells[cursor..]
+  match erasure {
+    :to_end => rest.fill(filler)
+    :from_start => @cells[..cursor + 1].fill(filler)
+    :whole => @cells.fill(filler)
+    :overwrite(count) => rest.first_items(count).fill(filler)
+    :insert(count) => {
+      rest.last_items(count).fill(filler)
+      rest.rotate_right(min(Int(count), rest.size))
+    }
+    :delete(count) => {
+      rest.first_items(count).fill(filler)
+      rest.rotate_left(min(Int(count), rest.size))
+    }
+  }
+}
+
+pub fn Row.erase_below(edit self, filler: Cell) {
+  @erase(:to_end, filler)
+  @used_below = if filler is :blank { 0 } else { @height - 1 }
+}
+
+pub fn Row.erase_screen(edit self, filler: Cell) {
+  @erase_below(filler)
+  @erase(:whole, filler)
+  @is_screen_blank = filler is :blank
+}
+
+// A terminal may wrap its text again when it's resized, which can push the rest of this row down.
+pub fn Row.resize(edit self, width: Extent, height: Extent) {
+  is_at_end =
+    @used_below == 0 and @column is some(column) and @cells[column..].all(cell => cell is :blank)
+  self = Row {
+    cells: List.filled(width, Cell.unknown),
+    column: none,
+    height,
+    used_below: if is_at_end { 0 } else { height - 1 },
+    line_id: @line_id,
+  }
+}
