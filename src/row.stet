@@ -12,7 +12,7 @@ pub type Scrolling = adds_blank_row | adds_colored_row | within_margins
 pub type Row {
   cells: List<Cell>,
   column: Int? = 0,  // It's `cells.size` when the row is full and the next character will wrap.
-  height: Extent,
+  pub readonly height: Extent,
   used_below: Int = 0,  // Any row that's further below the cursor than this is blank.
   is_screen_blank: Bool = false,
   saved_column: Int? = none,
@@ -133,7 +133,7 @@ pub fn Row.restore_cursor(edit self) {
 
 // Goes back to the row that was current before a full-screen program began.
 pub fn Row.return_to(edit self, take earlier: Row) {
-  self = Row { ..earlier, line_id: @line_id +% 1 }
+  self = Row { ..earlier, saved_column: none, is_on_saved_row: false, line_id: @line_id +% 1 }
 }
 
 pub type Erasure = to_end | from_start | whole | overwrite(u16) | insert(u16) | delete(u16)

@@ -1,0 +1,265 @@
+// Follows the server's output as an xterm-like terminal would, to know when a guess can be drawn
+// and what it would cover. Guesses never pass through here.
+
+import unicode
+import ./line { Cell, Line }
+import ./parser { Event, Parser, Sequence }
+import ./row { Extent, Row, Scrolling }
+import ./style { Style }
+
+// The server's line, and all else that it takes to draw on it and then put it back.
+pub data Canvas {
+  line: Line,
+  line_id: u64,
+  pen: Style,               // The style that the server's next character will have.
+  follows_character: Bool,  // The server's last act was to print the cell before the cursor.
+}
+
+pub type Screen { parser: Parser, terminal: Terminal }
+
+pub fn Screen.new(width: Extent, height: Extent) -> Screen {
+  Screen { parser: Parser(), terminal: Terminal { row: Row(width, height) } }
+}
+
+pub fn Screen.feed(edit self, bytes: [u8]) {
+  edit terminal = @terminal
+  @parser.feed(bytes, event => terminal.apply(event))
+}
+
+pub fn Screen.resize(edit self, width: Extent, height: Extent) {
+  @terminal.row.resize(width, height)
+  if edit @terminal.main_screen is some(main) { main.row.resize(width, height) }
+}
+
+pub fn Screen.is_inside_sequence(self) -> Bool { not @parser.is_idle() }
+
+// Returns none if a guess that was drawn now might not be undone exactly.
+pub fn Screen.canvas(self) -> Canvas? {
+  Terminal { row, pen, modes, follows_character, .. } = @terminal
+  if @is_inside_sequence() or not modes.is_empty() { return none }
+  line = try row.line()
+  if follows_character and line.cells.get(line.cursor - 1) is not some(:glyph(_, _)) { return none }
+  Canvas { line, line_id: row.line_id, pen: try pen, follows_character }
+}
+
+// While any of these is on, nothing is guessed, and what's printed is unknown.
+type Mode =
+  | hyperlink
+  | other_character_set
+  | shifted_out
+  | insert
+  | automatic_return
+  | origin
+  | side_margins
+  | full_screen
+
+type MainScreen { row: Row, pen: Style? }
+
+type Terminal {
+  row: Row,
+  pen: Style? = style.plain,
+  modes: List<Mode> = [],
+  follows_character: Bool = false,
+  wraps: Bool = true,
+  has_margins: Bool = false,
+  has_usual_tabs: Bool = true,
+  saved_pen: Style? = none,
+  saved_modes: List<Mode> = [],
+  main_screen: MainScreen? = none,  // It's kept while a full-screen program runs.
+}
+
+fn Terminal.apply(edit self, event: Event) {
+  match event {
+    :character(character) => @print(character)
+    :invalid_character => @row.scribble()
+    :control(byte) => @control(byte)
+    :escape(intermediate, command) => @escape(intermediate, command)
+    :sequence(sequence) => @sequence(sequence)
+    :link(is_open) => @set_mode(:hyperlink, is_open)
+    :window_setting => {}
+    :picture => @row.forget()
+    :unreadable_style => @pen = none
+    :unreadable => @forget_row_and_pen()
+  }
+
+  @follows_character = event is :character(_)
+}
+
+fn Terminal.forget_row_and_pen(edit self) {
+  @row.forget()
+  @pen = none
+}
+
+fn Terminal.print(edit self, character: Char) {
+  // Only some terminals take these as controls.
+  if character is '\u{80}'..='\u{9f}' { return @forget_row_and_pen() }
+
+  width = if character <= '~' { 1 } else { u16(unicode.char_width(character)) }
+  if not @wraps and @row.reaches_edge(width) { return @row.scribble() }
+
+  cell: Cell = if @modes.is_empty() and @pen is some(pen) {
+    :glyph(character, pen)
+  } else {
+    :unknown
+  }
+
+  if @modes.has(:insert) { @row.erase(:to_end, :unknown) }
+  @row.write(cell, width, @scrolling())
+}
+
+// Only some terminals erase with the pen's background.
+fn Terminal.filler(self) -> Cell {
+  if @pen is some(pen) and not pen.has_background() { :blank } else { :unknown }
+}
+
+fn Terminal.scrolling(self) -> Scrolling {
+  if @has_margins { return :within_margins }
+  if @filler() is :blank { :adds_blank_row } else { :adds_colored_row }
+}
+
+fn Terminal.control(edit self, byte: u8) {
+  match byte {
+    0x08 => @row.backspace()
+    '\t' if @has_usual_tabs => @row.move_to(@row.cursor().map(column => column - column % 8 + 8))
+    '\t' => @row.move_to(none)
+    '\n' | 0x0B | 0x0C => @row.line_feed(@scrolling())
+    '\r' => @row.move_to(0)
+    0x0E | 0x0F => @set_mode(:shifted_out, byte == 0x0E)
+    else => {}
+  }
+}
+
+fn Terminal.escape(edit self, intermediate: u8?, command: u8) {
+  match (intermediate, command) {
+    (none, '7') => @save_cursor()
+    (none, '8') => @restore_cursor()
+    (none, 'H') => @has_usual_tabs = false
+    (none, 'c') => @reset()
+    (some('('), _) => @set_mode(:other_character_set, command != 'B')
+
+    // The keypad's modes, the end of a string, and the character set for shifted text.
+    (none, '=' | '>' | '\\') | (some(')'), _) => {}
+    else => @row.forget()
+  }
+}
+
+fn Terminal.sequence(edit self, sequence: Sequence) {
+  Sequence { marker, numbers, intermediate, command } = sequence
+  match (marker, intermediate, command) {
+    (none, none, 'm') => @pen = style.after_codes(@pen, numbers)
+    (none | some('?'), none, 'h' | 'l') => {
+      for number in numbers { @switch(marker, number, is_on: command == 'h') }
+    }
+    (none, none, _) => @command(command, numbers.get(0) else 0, numbers.get(1) else 0)
+
+    // Only some terminals obey a soft reset.
+    (none, some('!'), 'p') => if @pen != style.plain { @pen = none }
+    (none, some('#'), '}' | 'q') => @pen = none  // This takes a style off xterm's stack.
+
+    // The keyboard's settings, queries, and the cursor's shape.
+    (some('<'..='>'), none, _) | (some('?'), none, 'c' | 'm' | 'n' | 'u') => {}
+    (_, some('$'), 'p') | (none, some(' '), 'q') => {}
+    else => @row.forget()
+  }
+}
+
+fn Terminal.command(edit self, command: u8, first: u16, second: u16) {
+  count = max(first, 1)
+  match command {
+    'A' => @row.move_vertically(rows_up: count)
+    'B' => @row.move_vertically(rows_up: 0)
+    'C' => @row.move_by(count)
+    'D' => @row.move_by(-i32(count))
+    'G' => @row.move_to(Int(count) - 1)
+    'd' => @row.move_to_row(count - 1)
+    'H' | 'f' => {
+      @row.move_to_row(count - 1)
+      @row.move_to(Int(max(second, 1)) - 1)
+    }
+    'J' if first == 0 => @row.erase_below(@filler())
+    'J' if first == 2 => @row.erase_screen(@filler())
+    'J' if first == 3 => {}  // This erases only the scrollback.
+    'K' if first == 0 => @row.erase(:to_end, @filler())
+    'J' | 'K' if first == 1 => @row.erase(:from_start, @filler())
+    'K' if first == 2 => @row.erase(:whole, @filler())
+    'X' => @row.erase(:overwrite(count), @filler())
+    '@' => @row.erase(:insert(count), @filler())
+    'P' => @row.erase(:delete(count), @filler())
+    'g' => @has_usual_tabs = false
+    'r' => {
+      @has_margins = first > 1 or 0 < second < @row.height
+      @row.move_to_row(0)
+      @row.move_to(none)
+    }
+    's' => @save_cursor()
+    'u' => @restore_cursor()
+    'c' | 'n' | 't' => {}  // Queries and window operations.
+    else => @row.forget()
+  }
+}
+
+fn Terminal.switch(edit self, marker: u8?, number: u16, is_on: Bool) {
+  match (marker, number) {
+    (none, 4) => @set_mode(:insert, is_on)
+    (none, 20) => @set_layout_mode(:automatic_return, is_on)
+    (some(_), 6) => {
+      // This sends the cursor home, even if the mode stays as it was.
+      @set_mode(:origin, is_on)
+      @row.forget()
+    }
+    (some(_), 7) => @wraps = is_on
+    (some(_), 69) => @set_layout_mode(:side_margins, is_on)
+    (some(_), 47 | 1047) => @set_layout_mode(:full_screen, is_on)
+    (some(_), 1049) => if is_on { @enter_full_screen() } else { @leave_full_screen() }
+    (some(_), 3) => @row.forget()             // This may clear the screen.
+    (some(_), 1048) => @forget_row_and_pen()  // This may restore the cursor.
+    else => {}
+  }
+}
+
+fn Terminal.set_mode(edit self, mode: Mode, is_on: Bool) {
+  if is_on { @modes.push_unique(mode) } else { @modes.retain(other => other != mode) }
+}
+
+// The cursor isn't followed rightly while such a mode is on.
+fn Terminal.set_layout_mode(edit self, mode: Mode, is_on: Bool) {
+  if is_on or @modes.has(mode) { @row.forget() }
+  @set_mode(mode, is_on)
+}
+
+fn Terminal.save_cursor(edit self) {
+  @row.save_cursor()
+  @saved_pen = @pen
+  @saved_modes = @modes.filter(mode => mode is :other_character_set | :shifted_out)
+}
+
+fn Terminal.restore_cursor(edit self) {
+  @row.restore_cursor()
+  @pen = @saved_pen
+  for mode in @saved_modes { @modes.push_unique(mode) }
+}
+
+fn Terminal.enter_full_screen(edit self) {
+  @main_screen = if @modes.is_empty() { MainScreen { row: @row, pen: @pen } } else { none }
+  @set_layout_mode(:full_screen, true)
+}
+
+fn Terminal.leave_full_screen(edit self) {
+  @set_mode(:full_screen, false)
+  @forget_row_and_pen()
+
+  // Only some terminals use the saved cursor's place to keep the main screen's.
+  @saved_pen = none
+  if @main_screen.take() is some(main) {
+    @pen = main.pen
+    @row.return_to(main.row)
+  }
+}
+
+fn Terminal.reset(edit self) {
+  self = Terminal { row: @row }
+  @row.erase_screen(:blank)
+  @row.move_to_row(0)
+  @row.move_to(0)
+  @row.save_cursor()
+}
