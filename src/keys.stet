@@ -1,0 +1,71 @@
+// Tells which keys the user pressed, from the bytes that go to the server.
+
+import ./utf8
+
+pub type Edit = insert(Char) | backspace | delete | left | right
+pub type Key = editing(Edit) | enter | other
+
+type State = ground | escape | sequence
+
+// No key that's recognized has a longer sequence, so the rest isn't kept.
+const max_body = 8
+
+pub type Keyboard { state: State = :ground, body: List<u8> = [], decoder: utf8.Decoder }
+
+pub fn Keyboard.new() -> Keyboard { Keyboard { decoder: utf8.Decoder() } }
+
+// Returns the key that this byte completes.
+pub fn Keyboard.push(edit self, byte: u8) -> Key? {
+  // No unfinished sequence can swallow an Enter.
+  claim if byte is '\r' | '\n' { result is some(:enter) }
+
+  is_broken = @decoder.interrupt(byte)
+  if byte < ' ' or byte == 0x7F {
+    is_plain = @state is :ground and not is_broken
+    @state = if byte == 0x1B { :escape } else { :ground }
+    return control_key(byte, is_plain)
+  }
+
+  match @state {
+    :ground if is_broken => :other
+    :ground => match @decoder.push(byte) {
+      :incomplete => none
+      :character(character) => :editing(:insert(character))
+      :invalid => :other
+    }
+    :escape if byte is '[' | 'O' => {
+      @state = :sequence
+      @body.clear()
+      none
+    }
+    :escape => {
+      @state = :ground
+      :other
+    }
+    :sequence => {
+      if @body.size < max_body { @body.push(byte) }
+      if byte < '@' { return none }
+      @state = :ground
+      sequence_key(@body)
+    }
+  }
+}
+
+table control_key(byte: u8, is_plain: Bool) -> Key? {
+  '\r' or '\n' | _    => :enter
+  0x1B         | true => none
+  0x08 or 0x7F | true => :editing(:backspace)
+  0x02         | true => :editing(:left)
+  0x06         | true => :editing(:right)
+  _            | _    => :other
+}
+
+fn sequence_key(body: [u8]) -> Key {
+  match body {
+    ['D'] => :editing(:left)
+    ['C'] => :editing(:right)
+    ['3', '~'] => :editing(:delete)
+    ['M'] | ['1', '3', 'u' | ';', ..] => :enter  // The keypad's, and that of kitty's protocol.
+    else => :other
+  }
+}
