@@ -1,5 +1,7 @@
-// One row of the terminal, with the cursor on it.
+// One row of the terminal with the cursor on it, and what a line editor is expected to do to it.
 
+import unicode
+import ./keys { Edit }
 import ./style { Style }
 
 // A cell is unknown if it couldn't be put back exactly once a guess had covered it. That includes
@@ -7,3 +9,86 @@ import ./style { Style }
 pub type Cell = unknown | blank | glyph(Char, Style)
 
 pub data Line { cells: List<Cell>, cursor: Int } where 0 <= cursor < cells.size
+
+// Returns what a reader sees, whatever its style.
+pub fn Cell.character(self) -> Char? {
+  match self {
+    :unknown => none
+    :blank => ' '
+    :glyph(character, _) => character
+  }
+}
+
+pub fn read_alike(these: [Cell], those: [Cell]) -> Bool {
+  if these.size != those.size { return false }
+  for column, cell in these {
+    if cell.character() != those[column].character() { return false }
+  }
+
+  true
+}
+
+pub fn Line.before_cursor(self) -> [Cell] { @cells[..@cursor] }
+
+// Returns the line as it should look after a key, or none if there's no telling. The cells before
+// `input_start` may be the prompt, which the cursor can't enter.
+pub fn Line.after(self, key: Edit, pen: Style, input_start: Size) -> Line? {
+  // A guess never covers what couldn't be put back.
+  claim if result is some(guess) {
+    guess.cells.size == @cells.size
+      and every column, cell in @cells { (cell is :unknown) == (guess.cells[column] is :unknown) }
+  }
+
+  // Every character in a guess is underlined, unless it was on the line already.
+  claim if result is some(guess) {
+    every cell in guess.cells {
+      if cell is :glyph(_, look) { look.is_underlined() or @cells.has(cell) }
+    }
+  }
+
+  match key {
+    :insert(character) if unicode.char_width(character) == 1 =>
+      @with_inserted(:glyph(character, pen.underlined()))
+    :backspace if @cursor > input_start => @without(@cursor - 1)
+    :delete => @without(@cursor)
+    :left if @cursor > input_start and @cells[@cursor - 1] is not :unknown => Line {
+      ..self,
+      cursor: @cursor - 1,
+    }
+    :right if @cursor < try @text_end() => Line { ..self, cursor: @cursor + 1 }
+    else => none
+  }
+}
+
+// Returns where the text under and after the cursor ends. A blank ends it, so a prompt at the right
+// edge isn't part of it. Returns none if some of it is unknown, or it may go on in the next row.
+fn Line.text_end(self) -> Int? {
+  var end = @cursor + try @cells[@cursor..].find_where(cell => cell is not :glyph(_, _))
+  if @cells[end] is :unknown { return none }
+
+  // Programs often erase by printing spaces.
+  while end > @cursor and @cells[end - 1] is :glyph(' ', _) { end -= 1 }
+  end
+}
+
+fn Line.with_inserted(self, cell: Cell) -> Line? {
+  end = try @text_end()
+
+  // Printing in the last column begins a wrap, which can't be undone.
+  if end >= @cells.size - 1 { return none }
+  Line {
+    cells: @cells[..@cursor] + [cell] + @cells[@cursor..end] + @cells[end + 1..],
+    cursor: @cursor + 1,
+  }
+}
+
+fn Line.without(self, column: Int) -> Line? {
+  require 0 <= column <= @cursor
+
+  end = try @text_end()
+  if column >= end or @cells[column] is :unknown { return none }
+  Line {
+    cells: @cells[..column] + @cells[column + 1..end] + [Cell.blank] + @cells[end..],
+    cursor: column,
+  }
+}

@@ -1,0 +1,25 @@
+import ./pictures { picture, pictured }
+
+// The first two columns are the prompt.
+fn after(before: Str, key: Edit) -> Text? {
+  pictured(before).after(key, style.plain, 2).map(line => picture(line))
+}
+
+test "keys edit the text, and leave a prompt at the right edge alone" {
+  expect after("$ a|b..ok", :insert('é')) == "$ aé|b.ok"
+  expect after("$ a|b..ok", :backspace) == "$ |b...ok"
+  expect after("$ a|b..ok", :delete) == "$ a|...ok"
+  expect after("$ a|b..ok", :left) == "$ |ab..ok"
+  expect after("$ a|b..ok", :right) == "$ ab|..ok"
+}
+
+test "nothing is guessed beyond either end of the text" {
+  expect after("$ |ab..", each(Edit.backspace, Edit.left)) is none
+  expect after("$ ab|  ..", each(Edit.delete, Edit.right)) is none
+}
+
+test "nothing is guessed that would wrap, or touch an unknown cell" {
+  expect after(each("$ ab|.", "$ a|b.", "$ a|bc", "$ a|b?.."), :insert('x')) is none
+  expect after("$ ??|..", each(Edit.backspace, Edit.left)) is none
+  expect after("$ a|....", :insert(each('日', '\u{301}', '\u{9b}'))) is none
+}
