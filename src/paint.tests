@@ -1,0 +1,25 @@
+import ./emulator { Emulator }
+import ./keys { Edit }
+import ./screen { Screen }
+
+test "a guess is drawn underlined, and undoing it leaves no trace" {
+  (key, expected) = each(
+    (Edit.insert('x'), "$ aX|bc"),
+    (Edit.backspace, "$ |bc"),
+    (Edit.delete, "$ a|c"),
+    (Edit.left, "$ |abc"),
+    (Edit.right, "$ ab|c"),
+  )
+  output = "$ a^[1;31mb^[44mc^[2D{each("", "^[0;32m", "\u{8}a")}".replace("^", "\u{1b}")
+  var screen = Screen(10, 2), terminal = Emulator(10, 2)
+  screen.feed(output)
+  terminal.write(output)
+  untouched = terminal
+
+  canvas = screen.canvas() else panic("the line is known")
+  overlay = Overlay { canvas, guess: canvas.line.after(key, canvas.pen, 2) else panic("it fits") }
+  terminal.write(overlay.draw())
+  expect terminal.line() == expected
+  terminal.write(overlay.undo())
+  expect terminal == untouched
+}
