@@ -1,0 +1,115 @@
+// Decides when the server has shown that it echoes. A mistake here could put a password on the
+// screen, so output only counts if a prompt, a mask or an earlier key can't explain it.
+
+import unicode
+import ./keys { Key }
+import ./line
+import ./screen { Canvas }
+
+// How many characters are remembered, so that a long paste can't fill the client's memory.
+const max_remembered = 1024
+
+pub data Echo {
+  start: Size,             // The column of the first character that was echoed.
+  unanswered: List<Char>,  // What was typed after the part that has been echoed.
+}
+
+pub type Watch {
+  // The latest characters typed with no other key between them, while the line did nothing but
+  // grow.
+  pub readonly run: List<Char> = [],
+  run_start: Size? = none,  // Where the cursor was before the first output since the run began.
+
+  // Earlier characters, whose echo may still be on its way. They're never shown.
+  doubtful: List<Char> = [],
+
+  pub readonly entered_line: u64? = none,  // The line that Enter was last pressed on.
+}
+
+pub fn Watch.new() -> Watch { Watch {} }
+
+// Records a key that wasn't guessed.
+pub fn Watch.press(edit self, key: Key, line_id: u64) {
+  // What's typed before the new line arrives is no evidence, and is never shown.
+  claim if @entered_line == line_id { @run.is_empty() }
+  claim @entered_line == if key is :enter { line_id } else { old @entered_line }
+
+  if key is :enter { @entered_line = line_id }
+  :editing(:insert(character)) = key else return @restart()
+  @run.push(character)
+  if @entered_line == line_id or unicode.char_width(character) != 1 or @run.size > max_remembered {
+    @restart()
+  }
+}
+
+// Ends the run. `withdrawn` is what was typed before it, and was guessed but never confirmed.
+pub fn Watch.restart(edit self, withdrawn: [Char] = []) {
+  @doubtful.extend(withdrawn)
+  @doubtful.append(@run.take())
+  @run_start = none
+  if @doubtful.size > 2 * max_remembered {
+    @doubtful.remove_range(0, @doubtful.size - max_remembered)
+  }
+}
+
+// Records that no echo can still be on its way.
+pub fn Watch.forget_keys(edit self) { self = Watch { entered_line: @entered_line } }
+
+// Returns the echo, if the change in the server's line is one.
+pub fn Watch.observe(edit self, before: Canvas, after: Canvas) -> Echo? {
+  // An echo is a typed character that has just appeared, and not on the line that Enter ended.
+  claim if result is not none {
+    after.line_id != @entered_line
+      and after.line.cursor > before.line.cursor
+      and after.line.cells[after.line.cursor - 1].character() is some(shown)
+      and (old @run).has(shown)
+  }
+
+  claim @entered_line == old @entered_line
+
+  if @run.is_empty() or after.line_id == @entered_line or not only_grew(before, after) {
+    @restart()
+    return none
+  }
+
+  run_start = @run_start else before.line.cursor
+  @run_start = run_start
+  end = after.line.cursor
+  if end == before.line.cursor { return none }
+
+  // On an empty line, this may be the start of a prompt that begins as the password does. So it
+  // only counts if there's no more of the run to give away.
+  has_prompt = before.line.cursor > 0
+  for start in max(run_start, end - @run.size)..=before.line.cursor {
+    count = end - start
+    if (has_prompt or count == @run.size) and @is_echo(after.line.cells[start..end]) {
+      echo = Echo { start, unanswered: @run[count..] }
+      @forget_keys()
+      return echo
+    }
+  }
+
+  if not has_prompt { @restart() }
+  none
+}
+
+fn only_grew(before: Canvas, after: Canvas) -> Bool {
+  kept = after.line.before_cursor().first_items(before.line.cursor)
+  after.line_id == before.line_id and line.read_alike(kept, before.line.before_cursor())
+}
+
+fn Watch.is_echo(self, cells: [line.Cell]) -> Bool {
+  require cells.size <= @run.size
+
+  typed = @run[..cells.size]
+  for at, cell in cells {
+    if cell.character() != typed[at] { return false }
+  }
+
+  for at in 0..@doubtful.size {
+    if @doubtful[at..].starts_with(typed) { return false }
+  }
+
+  // A masked prompt answers every key with a `*` or the like, which a password may begin with.
+  typed.any(character => character.is_digit() or unicode.is_letter(character))
+}

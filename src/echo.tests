@@ -1,0 +1,60 @@
+import ./pictures { pictured }
+import ./style
+
+fn canvas(picture: Str, line_id: u64 = 0) -> Canvas {
+  Canvas { line: pictured(picture), line_id, pen: style.plain, follows_character: false }
+}
+
+fn Watch.type_text(edit self, text: Str, line_id: u64 = 0) {
+  for character in text.chars {
+    @press(
+      match character {
+        '\r' => :enter
+        '\t' => :other
+        else => :editing(:insert(character))
+      },
+      line_id,
+    )
+  }
+}
+
+fn echo_after(typed: Str, pictures: [Str]) -> Echo? {
+  var watch = Watch(), echo: Echo? = none
+  watch.type_text(typed)
+  for at in 1..pictures.size {
+    expect echo is none
+    echo = watch.observe(canvas(pictures[at - 1]), canvas(pictures[at]))
+  }
+
+  echo
+}
+
+test "an echo says where the input starts, and what's still on its way" {
+  expect echo_after("abc", ["$ |....", "$ ab|.."]) == Echo { start: 2, unanswered: ['c'] }
+  expect echo_after("a", ["|....", "a|..."]) == Echo { start: 0, unanswered: [] }
+}
+
+test "a mask isn't an echo" {
+  expect echo_after("**a", [": |....", ": *|...", ": **|..", ": ***|."]) is none
+}
+
+test "a prompt isn't an echo, even if it arrives a letter at a time" {
+  expect echo_after("Pass1", ["|....", "P|...", "Pa|..", "Pas|."]) is none
+  expect echo_after("secret", ["P|...", "Pas|."]) is none
+  expect echo_after("dog", ["word|.", "word|."]) is none
+}
+
+test "an earlier key's echo isn't taken for a later one's" {
+  expect echo_after("su\tsecret", ["$ |....", "$ s|..."]) is none
+  expect echo_after("su\t secret", ["$ |....", "$ s|..."]) is none
+  expect echo_after("s\tsee", ["$ |....", "$ s|...", "$ ss|..", "$ sse|."])?.start == 3
+}
+
+test "after Enter, only a character that was typed on a new line counts" {
+  var watch = Watch()
+  watch.type_text("\ra")
+  expect watch.observe(canvas("$ |..."), canvas("$ a|..")) is none
+  expect watch.observe(canvas("$ |...", 1), canvas("$ a|..", 1)) is none
+  watch.type_text("b", 1)
+  expect watch.observe(canvas("$ a|..", 1), canvas("$ ab|.", 1))?.start == 3
+}
