@@ -55,7 +55,7 @@ pub fn Line.after(self, key: Edit, pen: Style, input_start: Size) -> Line? {
       ..self,
       cursor: @cursor - 1,
     }
-    :right if @cursor < try @text_end() => Line { ..self, cursor: @cursor + 1 }
+    :right if @cursor < try @text_end() => Line { ..copy self, cursor: @cursor + 1 }
     else => none
   }
 }

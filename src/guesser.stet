@@ -1,0 +1,132 @@
+// Keeps the keys that the server hasn't answered yet, and checks them against what it sends.
+
+import ./echo { Watch }
+import ./keys { Edit, Key }
+import ./line { Line }
+import ./paint { Overlay }
+import ./screen { Canvas }
+
+// More unanswered keys than this are a paste or a stuck key. Each is checked again whenever output
+// arrives, so they have to be few.
+const max_guesses = 256
+
+data Guess { key: Edit, deadline: Moment }
+
+pub type Guesser {
+  patience: Duration,
+  canvas: Canvas?,            // The server's line when it was last checked.
+  input_start: Size? = none,  // It's known only while new keys are being guessed.
+  guesses: List<Guess> = [],
+  pub readonly overlay: Overlay? = none,
+  pub readonly watch: Watch,
+  last_activity: Moment? = none,
+}
+  // Whatever is shown has a deadline.
+  claim @guesses.is_empty() == (@overlay is none)
+
+pub fn Guesser.new(take canvas: Canvas?, patience: Duration) -> Guesser {
+  Guesser { patience, canvas, watch: Watch() }
+}
+
+pub fn Guesser.is_guessing(self) -> Bool { @input_start is not none }
+
+pub fn Guesser.deadline(self) -> Moment? { @guesses.first()?.deadline }
+
+pub fn Guesser.press(edit self, key: Key, line_id: u64, now: Moment) {
+  // Enter stops the guessing, and no key starts it or shows anything while it's stopped.
+  claim if key is :enter or not old @is_guessing() {
+    not @is_guessing() and @overlay == old @overlay
+  }
+
+  claim @watch.entered_line == if key is :enter { line_id } else { old @watch.entered_line }
+
+  // More typing doesn't put off the deadline.
+  claim if @overlay is not none { @deadline() == (old @deadline() else (now + @patience)) }
+
+  if @last_activity is some(last) and now - last > @patience { @watch.forget_keys() }
+  @last_activity = now
+  if key is :editing(editing) and @add(Guess { key: editing, deadline: now + @patience }) { return }
+
+  // The guesses that were made before this key still stand.
+  @input_start = none
+  @watch.press(key, line_id)
+}
+
+// Returns false if the key's effect can't be predicted.
+fn Guesser.add(edit self, guess: Guess) -> Bool {
+  input_start = @input_start else return false
+  canvas = @canvas else return false
+  if @guesses.size >= max_guesses { return false }
+
+  shown = @overlay?.guess else canvas.line
+  expected = shown.after(guess.key, canvas.pen, input_start) else return false
+  @overlay = Overlay { canvas, guess: expected }
+  @guesses.push(guess)
+  true
+}
+
+// Takes the server's line as it is after some output.
+pub fn Guesser.observe(edit self, canvas: Canvas?, now: Moment) {
+  // Guesses are only ever drawn over the line as it is now.
+  claim if @overlay is some(overlay) { overlay.canvas == canvas }
+
+  @last_activity = now
+  previous = replace(edit @canvas, canvas)
+  after = canvas else return @withdraw()
+  before = previous else return @withdraw()
+
+  if @is_guessing() or not @guesses.is_empty() {
+    if not @confirm(before, after) { @withdraw() }
+  } else if @watch.observe(before, after) is some(echo) {
+    @input_start = echo.start
+    for character in echo.unanswered { @press(:editing(:insert(character)), after.line_id, now) }
+  }
+}
+
+// Drops the guesses that came true, and lays the rest over the new line. Returns false if the
+// server did something else.
+fn Guesser.confirm(edit self, before: Canvas, after: Canvas) -> Bool {
+  answered = count_answered(@guesses, before, after) else return false
+  var expected = after.line
+  for guess in @guesses[answered..] {
+    expected = expected.after(guess.key, after.pen, 0) else return false
+  }
+
+  @guesses.remove_range(0, answered)
+  @overlay = if @guesses.is_empty() { none } else { Overlay { canvas: after, guess: expected } }
+  true
+}
+
+// Returns the fewest guesses that explain the change. If none explain the whole line, the part
+// before the cursor will do, since shells put suggestions and clocks after it.
+fn count_answered(guesses: [Guess], before: Canvas, after: Canvas) -> Int? {
+  if after.line_id != before.line_id { return none }
+
+  var expected = before.line, partly: Int? = none
+  for count in 0..guesses.size + 1 {
+    if line.read_alike(expected.before_cursor(), after.line.before_cursor()) {
+      if line.read_alike(expected.cells, after.line.cells) { return count }
+      partly = partly else count
+    }
+
+    guess = guesses.get(count) else break
+    expected = try expected.after(guess.key, before.pen, 0)
+  }
+
+  // The Delete key changes nothing before the cursor, so there'd be no telling if it was answered.
+  if guesses.any(guess => guess.key is :delete) { none } else { partly }
+}
+
+pub fn Guesser.expire(edit self, now: Moment) {
+  if @deadline() is some(deadline) and now >= deadline { @withdraw() }
+}
+
+// Drops every guess, and stops guessing until the next echo.
+pub fn Guesser.withdraw(edit self) {
+  typed =
+    @guesses.filter_map(guess => if guess.key is :insert(character) { character } else { none })
+  @watch.restart(typed)
+  @guesses.clear()
+  @overlay = none
+  @input_start = none
+}

@@ -1,0 +1,61 @@
+import ./pictures { picture, pictured }
+import ./style
+
+const start = Moment.epoch()
+
+fn canvas(text: Str, line_id: u64 = 0) -> Canvas {
+  Canvas { line: pictured(text), line_id, pen: style.plain, follows_character: false }
+}
+
+fn Guesser.shown(self) -> Text? { @overlay.map(overlay => picture(overlay.guess)) }
+
+// Returns a guesser after "abc" was typed and the "a" was echoed.
+fn guessing() -> Guesser {
+  var guesser = Guesser(canvas("$ |......"), 2s)
+  for character in "abc".chars { guesser.press(:editing(:insert(character)), 0, start) }
+  expect guesser.shown() is none
+  guesser.observe(canvas("$ a|....."), start)
+  guesser
+}
+
+test "guesses are confirmed one at a time or together" {
+  var guesser = guessing()
+  if each(true, false) { guesser.observe(canvas("$ ab|...."), start) }
+  expect guesser.shown() == "$ abc|..."
+  guesser.observe(canvas("$ abc|..."), start)
+  expect guesser.shown() is none and guesser.is_guessing()
+}
+
+test "a surprise withdraws the guesses and stops the guessing" {
+  var guesser = guessing()
+  guesser.observe(
+    each(canvas("$ aB|...."), canvas("$ |a....."), canvas("$ ab|....", 1), none),
+    start,
+  )
+  expect guesser.shown() is none and not guesser.is_guessing()
+}
+
+test "a suggestion after the cursor is no surprise" {
+  var guesser = guessing()
+  guesser.observe(canvas("$ abc|de."), start)
+  expect guesser.is_guessing()
+}
+
+test "guesses last until the oldest one's deadline" {
+  var guesser = guessing()
+  guesser.press(:editing(:left), 0, start + 1s)
+  guesser.expire(start + 1999ms)
+  expect guesser.shown() == "$ ab|c..."
+  guesser.expire(start + 2s)
+  expect guesser.shown() is none and not guesser.is_guessing()
+}
+
+test "a stuck key stops the guessing" {
+  var guesser = guessing()
+  for _ in 0..max_guesses {
+    guesser.press(:editing(:left), 0, start)
+    guesser.press(:editing(:right), 0, start)
+  }
+
+  expect guesser.guesses.size == max_guesses and not guesser.is_guessing()
+}
