@@ -1,2 +1,96 @@
 // Shows keystrokes at once on a slow remote session, and confirms or withdraws them as the server's
 // output arrives.
+//
+// Each call that returns bytes returns what to write to the terminal. Write all of them, in order,
+// and nothing else. Times may come from any clock that doesn't go back.
+
+import ./src/guesser { Guesser }
+import ./src/keys { Keyboard }
+import ./src/paint { Overlay }
+import ./src/row { Extent }
+import ./src/screen { Screen }
+
+pub type Problem =
+  | bad_size      // The columns and the rows each have to be from 1 to 65,535.
+  | bad_patience  // It has to be more than zero.
+
+pub type Session { screen: Screen, keyboard: Keyboard, guesser: Guesser }
+
+// Begins a session. The cursor has to be at the start of a blank row, with nothing below it and no
+// colors selected, as a shell leaves it for a command. A guess that the server hasn't answered
+// within `patience` is withdrawn.
+export fn Session.new(columns: Int, rows: Int, patience: Duration) -> Session fails Problem {
+  claim succeeds == (1 <= columns <= 65_535 and 1 <= rows <= 65_535 and patience > 0s)
+  claim if succeeds { not result.is_guessing() and result.deadline() is none }
+
+  if patience <= 0s { fail :bad_patience }
+  screen = Screen(extent(columns), extent(rows))
+  Session { guesser: Guesser(screen.canvas(), patience), screen, keyboard: Keyboard() }
+}
+
+// Takes the bytes that you're sending to the server. They're only read, so send them as they are.
+export fn Session.press(edit self, keys: [u8], now: Moment) -> List<u8> {
+  before = @shown()
+  @guesser.expire(now)
+  for byte in keys {
+    if @keyboard.push(byte) is some(key) { @guesser.press(key, @screen.line_id(), now) }
+  }
+
+  redraw(before, @shown())
+}
+
+// Takes bytes from the server, which may be cut anywhere. The result includes them.
+export fn Session.receive(edit self, output: [u8], now: Moment) -> List<u8> {
+  // The guesses come off first, so the output meets the screen that the server expects.
+  var written = undo(@shown())
+  written.extend(output)
+
+  @screen.feed(output)
+  if not @screen.is_inside_sequence() { @guesser.observe(@screen.canvas(), now) }
+  @guesser.expire(now)
+  written + draw(@shown())
+}
+
+// Returns when to call `tick`, or none if every guess is settled.
+export fn Session.deadline(self) -> Moment? { @guesser.deadline() }
+
+// Withdraws the guesses if their deadline has come.
+export fn Session.tick(edit self, now: Moment) -> List<u8> {
+  before = @shown()
+  @guesser.expire(now)
+  redraw(before, @shown())
+}
+
+// Withdraws the guesses now. Call it when the connection ends.
+export fn Session.withdraw(edit self) -> List<u8> {
+  written = undo(@shown())
+  @guesser.withdraw()
+  written
+}
+
+// Takes the terminal's new size, and withdraws the guesses.
+export fn Session.resize(edit self, columns: Int, rows: Int) -> List<u8> fails Problem {
+  claim if fails { identical(self, old self) }
+
+  (width, height) = (extent(columns), extent(rows))
+  written = @withdraw()
+  @screen.resize(width, height)
+  written
+}
+
+// Whether the server has shown that it's echoing, so that the next key may be guessed.
+export fn Session.is_guessing(self) -> Bool { @guesser.is_guessing() }
+
+fn extent(size: Int) -> Extent { Extent.of(size) else fail Problem.bad_size }
+
+// Guesses stay off the screen while the server is in the middle of a sequence.
+fn Session.shown(self) -> Overlay? {
+  if @screen.is_inside_sequence() { none } else { @guesser.overlay }
+}
+
+fn redraw(before: Overlay?, after: Overlay?) -> List<u8> {
+  if before == after { [] } else { undo(before) + draw(after) }
+}
+
+fn draw(overlay: Overlay?) -> List<u8> { overlay?.draw() else [] }
+fn undo(overlay: Overlay?) -> List<u8> { overlay?.undo() else [] }

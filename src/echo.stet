@@ -3,7 +3,7 @@
 
 import unicode
 import ./keys { Key }
-import ./line
+import ./line { Cell }
 import ./screen { Canvas }
 
 // How many characters are remembered, so that a long paste can't fill the client's memory.
@@ -24,6 +24,7 @@ pub type Watch {
   doubtful: List<Char> = [],
 
   pub readonly entered_line: u64? = none,  // The line that Enter was last pressed on.
+  echoed_line: u64? = none,                // The line of the last echo.
 }
 
 pub fn Watch.new() -> Watch { Watch {} }
@@ -53,7 +54,9 @@ pub fn Watch.restart(edit self, withdrawn: [Char] = []) {
 }
 
 // Records that no echo can still be on its way.
-pub fn Watch.forget_keys(edit self) { self = Watch { entered_line: @entered_line } }
+pub fn Watch.forget_keys(edit self) {
+  self = Watch { entered_line: @entered_line, echoed_line: @echoed_line }
+}
 
 // Returns the echo, if the change in the server's line is one.
 pub fn Watch.observe(edit self, before: Canvas, after: Canvas) -> Echo? {
@@ -77,13 +80,14 @@ pub fn Watch.observe(edit self, before: Canvas, after: Canvas) -> Echo? {
   end = after.line.cursor
   if end == before.line.cursor { return none }
 
-  // On an empty line, this may be the start of a prompt that begins as the password does. So it
-  // only counts if there's no more of the run to give away.
-  has_prompt = before.line.cursor > 0
+  // If a new line has at most one word so far, this may be more of a prompt that happens to go on
+  // as the password does. So it only counts if there's no more of the run to give away.
+  has_prompt = after.line_id == @echoed_line or not is_one_word(before.line.before_cursor())
   for start in max(run_start, end - @run.size)..=before.line.cursor {
     count = end - start
     if (has_prompt or count == @run.size) and @is_echo(after.line.cells[start..end]) {
       echo = Echo { start, unanswered: @run[count..] }
+      @echoed_line = after.line_id
       @forget_keys()
       return echo
     }
@@ -98,7 +102,11 @@ fn only_grew(before: Canvas, after: Canvas) -> Bool {
   after.line_id == before.line_id and line.read_alike(kept, before.line.before_cursor())
 }
 
-fn Watch.is_echo(self, cells: [line.Cell]) -> Bool {
+fn is_one_word(cells: [Cell]) -> Bool {
+  cells.all(cell => cell is :glyph(character, _) and unicode.is_letter(character))
+}
+
+fn Watch.is_echo(self, cells: [Cell]) -> Bool {
   require cells.size <= @run.size
 
   typed = @run[..cells.size]

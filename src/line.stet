@@ -52,7 +52,7 @@ pub fn Line.after(self, key: Edit, pen: Style, input_start: Size) -> Line? {
     :backspace if @cursor > input_start => @without(@cursor - 1)
     :delete => @without(@cursor)
     :left if @cursor > input_start and @cells[@cursor - 1] is not :unknown => Line {
-      ..self,
+      ..copy self,
       cursor: @cursor - 1,
     }
     :right if @cursor < try @text_end() => Line { ..copy self, cursor: @cursor + 1 }

@@ -23,7 +23,10 @@ pub fn Overlay.undo(self) -> List<u8> {
   // The server may go on to repeat its last character or add an accent to it, which only works if
   // that's still the last thing that the terminal was sent.
   if @canvas.follows_character { brush.paint(line.cursor - 1, line.cells[line.cursor - 1]) }
-  brush.finish(line.cursor, @canvas.pen)
+  written = brush.finish(line.cursor, @canvas.pen)
+
+  // Otherwise a character that was put back mustn't be the last thing sent.
+  if @canvas.follows_character { written } else { concat([written, @canvas.pen.sequence()]) }
 }
 
 type Brush { column: Int, pen: Style, output: Text = "" }

@@ -33,6 +33,8 @@ pub fn Screen.resize(edit self, width: Extent, height: Extent) {
 
 pub fn Screen.is_inside_sequence(self) -> Bool { not @parser.is_idle() }
 
+pub fn Screen.line_id(self) -> u64 { @terminal.row.line_id }
+
 // Returns none if a guess that was drawn now might not be undone exactly.
 pub fn Screen.canvas(self) -> Canvas? {
   Terminal { row, pen, modes, follows_character, .. } = @terminal

@@ -1,0 +1,163 @@
+import ./src/emulator { Emulator }
+
+// A client, and a second terminal that gets only the server's output. In the strings, `^` stands
+// for the escape character.
+pub data Client { session: Session, terminal: Emulator, bare: Emulator, now: Moment }
+
+pub fn Client.new(columns: Int = 30) -> Client {
+  terminal = Emulator(columns, 4)
+  Client { session: Session(columns, 4, 2s), terminal, bare: terminal, now: Moment.epoch() }
+}
+
+// These three return the line that the user then sees, with underlined letters in capitals.
+pub fn Client.press(edit self, keys: Str) -> ignorable Text {
+  @show(@session.press(keys.replace("^", "\u{1b}"), @now))
+}
+
+pub fn Client.receive(edit self, output: Str) -> ignorable Text {
+  bytes = output.replace("^", "\u{1b}")
+  @bare.write(bytes)
+  @show(@session.receive(bytes, @now))
+}
+
+pub fn Client.wait(edit self, time: Duration) -> ignorable Text {
+  @now += time
+  @show(@session.tick(@now))
+}
+
+pub fn Client.show(edit self, bytes: [u8]) -> ignorable Text {
+  @terminal.write(bytes)
+  if @session.deadline() is none { expect @terminal == @bare }
+  @terminal.line()
+}
+
+fn after_first_echo() -> Client {
+  var client = Client()
+  client.receive("^[1;32m$^[0m ")
+  expect client.press("s") == "$ |"
+  expect client.receive("s") == "$ s|"
+  client
+}
+
+test "keys are shown at once, and lose their underline as they're confirmed" {
+  var client = after_first_echo()
+  expect client.press("ort") == "$ sORT|"
+  expect client.receive("o") == "$ soRT|"
+  expect client.receive("rt") == "$ sort|"
+  expect client.session.deadline() is none
+}
+
+test "deletions and cursor moves are guessed" {
+  var client = after_first_echo()
+  expect client.press("rtx\u{7f}") == "$ sRT|"
+  expect client.press("^[D^[Do") == "$ sO|RT"
+  expect client.press("^[C^[3~") == "$ sOR|"
+  expect client.receive("rtx\u{8}^[K\u{8}") == "$ sOr|"
+  expect client.receive("\u{8}ort\u{8}\u{8}") == "$ sor|"
+  expect client.receive("^[C^[K") == "$ sor|"
+  expect client.session.deadline() is none and client.session.is_guessing()
+}
+
+test "backspace doesn't eat the prompt" {
+  var client = after_first_echo()
+  expect client.press("\u{7f}\u{7f}\u{7f}") == "$ |"
+}
+
+test "a password stays off the screen, however early it's typed" {
+  replies = ["u", "\r\n", "P", "ass", "word: "]
+  typed_at = each(0..=5)
+  var client = after_first_echo()
+  expect client.press("u\r") == "$ sU|"
+  for reply in replies[..typed_at] { client.receive(reply) }
+  expect client.session.press(each("Pass1", "unicorn", "assume"), client.now).is_empty()
+  for reply in replies[typed_at..] {
+    client.receive(reply)
+    expect client.terminal == client.bare
+  }
+
+  expect client.press("more") == "Password: |"
+}
+
+test "guessing begins again with the first echo on the new line" {
+  var client = after_first_echo()
+  client.press("\r")
+  client.receive("\r\n$ ")
+  expect client.press("pwd") == "$ |"
+  expect client.receive("p") == "$ pWD|"
+}
+
+test "after a pause, earlier keys cast no doubt on an echo" {
+  var client = Client()
+  client.press("ls\r")
+  client.receive("$ ls\r\n$ ")
+  client.wait(3s)
+  client.press("ls")
+  expect client.receive("l") == "$ lS|"
+}
+
+test "a surprise stops the guessing until the next echo" {
+  var client = after_first_echo()
+  client.press("ab")
+  expect client.receive("!") == "$ s!|"
+  expect client.press("cd") == "$ s!|"
+  expect client.receive("c") == "$ s!cD|"
+}
+
+test "nothing is guessed after a key whose effect is unknown, until the next echo" {
+  var client = after_first_echo()
+  expect client.press("o\tfile") == "$ sO|"
+  expect client.receive("o") == "$ so|"
+  expect client.receive("rt ") == "$ sort |"
+  expect client.receive("f") == "$ sort fILE|"
+}
+
+test "guesses that get no answer are withdrawn" {
+  var client = after_first_echo()
+  client.press("ab")
+  expect client.wait(1999ms) == "$ sAB|"
+  expect client.wait(1ms) == "$ s|"
+  expect client.press("c") == "$ s|"
+}
+
+test "nothing is written into the middle of the server's sequence" {
+  var client = after_first_echo()
+  client.press("a")
+  client.receive("^[3")
+  expect client.session.press("b", client.now).is_empty()
+  expect client.receive("1ma") == "$ saB|"
+}
+
+test "the server can repeat its last character after a guess was drawn" {
+  var client = after_first_echo()
+  client.press("sh")
+  expect client.receive("^[b") == "$ ss|"
+}
+
+test "the server can't repeat a character that was only put back" {
+  var client = after_first_echo()
+  client.receive("^[0m")
+  client.press("\u{7f}")
+  expect client.receive("^[b") == "$ s|"
+}
+
+test "guesses stop short of the last column, and go on in the next row" {
+  var client = Client(6)
+  client.receive("$ ")
+  client.press("abcde")
+  expect client.receive("a") == "$ aBC|"
+  expect client.receive("bcde") == "e|"
+  client.press("fg")
+  expect client.receive("f") == "efG|"
+}
+
+test "a resize or the end of the connection withdraws the guesses" {
+  var client = after_first_echo()
+  client.press("ab")
+  written = if each(true, false) { client.session.resize(40, 4) } else { client.session.withdraw() }
+  expect client.show(written) == "$ s|"
+  expect client.press("c") == "$ s|"
+}
+
+expect Session(0, 24, 2s) fails :bad_size
+expect Session(80, 65_536, 2s) fails :bad_size
+expect Session(80, 24, 0s) fails :bad_patience

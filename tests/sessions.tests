@@ -1,0 +1,140 @@
+// Whole sessions, made at random. Whenever no guess is left, Client checks that the screen is
+// exactly what the server's output alone gives.
+
+import random
+import ../foretype { Client }
+
+const keys: List<Text> = ["a", "b", "c", "d", "e", " ", "\u{7f}", "^[D", "^[D", "^[C", "^[3~"]
+
+const noise: List<Text> = [
+  "\r",
+  "\n",
+  "\r\n> ",
+  "\u{8}",
+  "\u{7}",
+  "word ",
+  "^[A",
+  "^[3C",
+  "^[2D",
+  "^[H",
+  "^[3H",
+  "^[K",
+  "^[J",
+  "^[2J",
+  "^[2X",
+  "^[@",
+  "^[P",
+  "^[b",
+  "^7",
+  "^8",
+  "^[0m",
+  "^[0m",
+  "^[1;31m",
+  "^[4m",
+  "^[44m",
+  "^7^[4C^[35mok^8",
+]
+
+// A line editor on the far side of a slow link.
+type Server { text: Text = "", cursor: Int = 0, in_transit: Text = "$ " }
+
+fn Server.answer(edit self, key: Str) {
+  rest = copy @text[@cursor..]
+  match key {
+    "\r" => self = Server { in_transit: @in_transit + "\r\n$ " }
+    "\u{7f}" | "^[D" if @cursor == 0 => @in_transit.add("\u{7}")
+    "^[C" | "^[3~" if rest.is_empty() => @in_transit.add("\u{7}")
+    "\u{7f}" => {
+      @answer("^[D")
+      @answer("^[3~")
+    }
+    "^[D" => {
+      @cursor -= 1
+      @in_transit.add("\u{8}")
+    }
+    "^[C" => {
+      @cursor += 1
+      @in_transit.add("^[C")
+    }
+    "^[3~" => {
+      @text = @text[..@cursor] + rest[1..]
+      @in_transit.add("^[P")
+    }
+    else => {
+      @text.insert(@cursor, key)
+      @cursor += 1
+      @in_transit.add(key + rest + "\u{8}".repeat(rest.size))
+    }
+  }
+}
+
+fn Server.deliver(edit self, edit client: Client, limit: Int) {
+  chunk = copy @in_transit.first_bytes(limit)
+  client.receive(chunk)
+  @in_transit = @in_transit[chunk.size..]
+}
+
+// Returns how many of its steps ended with a guess on the screen.
+fn run_unruly_session(seed: u32) -> Int {
+  var rng = random.new(seed), server = Server {}, guessed = 0
+  var client = Client(1 + rng.below(40))
+  for _ in 0..200 {
+    match rng.below(40) {
+      0..=15 => {
+        key = keys[rng.below(keys.size)]
+        client.press(key)
+        server.answer(key)
+      }
+      16 => {
+        client.press("\r")
+        server.answer("\r")
+      }
+      17 => client.wait(1500ms)
+
+      // Noise stops the guessing, so most of it is saved for when there's a guess to disturb.
+      18..=21 if client.session.is_guessing() or rng.below(8) == 0 => {
+        server.in_transit.add(noise[rng.below(noise.size)])
+      }
+      else => server.deliver(edit client, rng.below(8))
+    }
+
+    if client.terminal != client.bare { guessed += 1 }
+  }
+
+  client.wait(2s)
+  expect client.terminal == client.bare
+  guessed
+}
+
+test "guesses leave no trace, whatever the server does" (seed: u32) { _ = run_unruly_session(seed) }
+
+test "those sessions do have guesses" {
+  var guessed = 0
+  for seed in 0..100 { guessed += run_unruly_session(u32(seed)) }
+  expect guessed > 1000
+}
+
+test "with a well-behaved editor, the user sees the right line at once" (seed: u32) {
+  var rng = random.new(seed), client = Client(60), server = Server {}
+  server.deliver(edit client, 2)
+  client.press("x")
+  server.answer("x")
+  server.deliver(edit client, 1)
+
+  var answers = Deque<Text>()
+  for _ in 0..50 {
+    key = keys[rng.below(keys.size)]
+
+    // A key that only rings the bell isn't guessed, and nor is one over spaces at the line's end.
+    if key is "\u{7f}" | "^[D" and server.cursor == 0 { continue }
+    if key is "^[C" | "^[3~" and server.text[server.cursor..].is_blank() { continue }
+
+    server.answer(key)
+    answers.push_back(replace(edit server.in_transit, ""))
+    expected = "$ {server.text[..server.cursor]}|{server.text[server.cursor..].trim_end()}"
+    expect client.press(key).lower_ascii() == expected
+    while rng.below(5) < 2 and answers.pop_front() is some(answer) {
+      expect client.receive(answer).lower_ascii() == expected
+    }
+  }
+}
