@@ -1,0 +1,11 @@
+#!/bin/sh
+# Builds the library and its C callers, and runs their tests.
+set -e
+
+stet build --lib c foretype.stet -o dist/c
+for source in hosts/c/*.c; do
+  cc -O2 -Wall -Wextra -Werror -Idist/c "$source" dist/c/libforetype.a -pthread -lutil \
+    -o "dist/$(basename "$source" .c)"
+done
+
+dist/first
