@@ -9,3 +9,4 @@ for source in hosts/c/*.c; do
 done
 
 dist/first
+python3 -B -m unittest discover -s hosts/c
