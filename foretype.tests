@@ -103,6 +103,14 @@ test "a surprise stops the guessing until the next echo" {
   expect client.receive("c") == "$ s!cD|"
 }
 
+test "a cleared screen is a surprise, even if it looks like a guess" {
+  var client = Client()
+  client.press("a")
+  client.receive("a")
+  expect client.press("\u{7f} b") == " B|"
+  expect client.receive("^[2J") == " |"
+}
+
 test "nothing is guessed after a key whose effect is unknown, until the next echo" {
   var client = after_first_echo()
   expect client.press("o\tfile") == "$ sO|"

@@ -18,7 +18,8 @@ pub type Row {
   saved_column: Int? = none,
   is_on_saved_row: Bool = false,
 
-  // It changes whenever the cursor is sent to another row, but not when text wraps.
+  // It changes when the cursor is sent to another row or the screen is cleared, but not when text
+  // wraps.
   pub readonly line_id: u64 = 0,
 }
   where 1 <= cells.size <= 65_535
@@ -173,6 +174,7 @@ pub fn Row.erase_screen(edit self, filler: Cell) {
   @erase_below(filler)
   @erase(:whole, filler)
   @is_screen_blank = filler is :blank
+  @line_id +%= 1
 }
 
 // A terminal may wrap its text again when it's resized, which can push the rest of this row down.
