@@ -4,6 +4,9 @@
 // Each call that returns bytes returns what to write to the terminal. Write all of them, in order,
 // and nothing else. Times may come from any clock that doesn't go back.
 
+// A panic would end the client, and its connection with it.
+must not panic
+
 import ./src/guesser { Guesser }
 import ./src/keys { Keyboard }
 import ./src/paint { Overlay }
@@ -15,6 +18,10 @@ pub type Problem =
   | bad_patience  // It has to be more than zero.
 
 pub type Session { screen: Screen, keyboard: Keyboard, guesser: Guesser }
+  // Only the server's output can start the guessing.
+  claim every pub method except [receive] {
+    if old @is_silent() { @is_silent() }
+  }
 
 // Begins a session. The cursor has to be at the start of a blank row, with nothing below it and no
 // colors selected, as a shell leaves it for a command. A guess that the server hasn't answered
@@ -30,6 +37,14 @@ export fn Session.new(columns: Int, rows: Int, patience: Duration) -> Session fa
 
 // Takes the bytes that you're sending to the server. They're only read, so send them as they are.
 export fn Session.press(edit self, keys: [u8], now: Moment) -> List<u8> {
+  // Enter stops the guessing on this line, and no key starts it again.
+  claim if keys.has('\r') or keys.has('\n') { not @is_guessing() and @awaits_new_line() }
+  claim if not old @is_guessing() { not @is_guessing() }
+  claim if old @awaits_new_line() { @awaits_new_line() }
+
+  // While it's stopped, nothing that's typed reaches the terminal.
+  claim if not old @is_guessing() { result.is_empty() or result == undo(old @shown()) }
+
   before = @shown()
   @guesser.expire(now)
   for byte in keys {
@@ -41,6 +56,17 @@ export fn Session.press(edit self, keys: [u8], now: Moment) -> List<u8> {
 
 // Takes bytes from the server, which may be cut anywhere. The result includes them.
 export fn Session.receive(edit self, output: [u8], now: Moment) -> List<u8> {
+  // The output is passed on whole, and alone if there were no guesses before it or after.
+  claim result == undo(old @shown()) + output + draw(@shown())
+  claim if old @deadline() is none and @deadline() is none { result == output }
+
+  // Guessing starts only at the echo of a typed character, and not on the line that Enter ended.
+  claim if old @is_silent() and not @is_silent() {
+    not @awaits_new_line()
+      and @screen.canvas() is some(canvas)
+      and (old @guesser).watch.explains_cursor(canvas)
+  }
+
   // The guesses come off first, so the output meets the screen that the server expects.
   var written = undo(@shown())
   written.extend(output)
@@ -56,6 +82,12 @@ export fn Session.deadline(self) -> Moment? { @guesser.deadline() }
 
 // Withdraws the guesses if their deadline has come.
 export fn Session.tick(edit self, now: Moment) -> List<u8> {
+  claim if old @deadline() is some(deadline) and now >= deadline {
+    @is_silent() and result == undo(old @shown())
+  } else {
+    identical(self, old self) and result.is_empty()
+  }
+
   before = @shown()
   @guesser.expire(now)
   redraw(before, @shown())
@@ -63,6 +95,8 @@ export fn Session.tick(edit self, now: Moment) -> List<u8> {
 
 // Withdraws the guesses now. Call it when the connection ends.
 export fn Session.withdraw(edit self) -> List<u8> {
+  claim @is_silent() and result == undo(old @shown())
+
   written = undo(@shown())
   @guesser.withdraw()
   written
@@ -80,6 +114,10 @@ export fn Session.resize(edit self, columns: Int, rows: Int) -> List<u8> fails P
 
 // Whether the server has shown that it's echoing, so that the next key may be guessed.
 export fn Session.is_guessing(self) -> Bool { @guesser.is_guessing() }
+
+spec fn Session.is_silent(self) -> Bool { not @is_guessing() and @deadline() is none }
+
+spec fn Session.awaits_new_line(self) -> Bool { @guesser.watch.entered_line == @screen.line_id() }
 
 fn extent(size: Int) -> Extent { Extent.of(size) else fail Problem.bad_size }
 

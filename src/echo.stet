@@ -17,7 +17,7 @@ pub data Echo {
 pub type Watch {
   // The latest characters typed with no other key between them, while the line did nothing but
   // grow.
-  pub readonly run: List<Char> = [],
+  run: List<Char> = [],
   run_start: Size? = none,  // Where the cursor was before the first output since the run began.
 
   // Earlier characters, whose echo may still be on its way. They're never shown.
@@ -58,14 +58,18 @@ pub fn Watch.forget_keys(edit self) {
   self = Watch { entered_line: @entered_line, echoed_line: @echoed_line }
 }
 
+// Whether the character before the cursor is one of the run's.
+pub spec fn Watch.explains_cursor(self, canvas: Canvas) -> Bool {
+  canvas.line.before_cursor().last()?.character() is some(shown) and @run.has(shown)
+}
+
 // Returns the echo, if the change in the server's line is one.
 pub fn Watch.observe(edit self, before: Canvas, after: Canvas) -> Echo? {
   // An echo is a typed character that has just appeared, and not on the line that Enter ended.
   claim if result is not none {
     after.line_id != @entered_line
       and after.line.cursor > before.line.cursor
-      and after.line.cells[after.line.cursor - 1].character() is some(shown)
-      and (old @run).has(shown)
+      and (old self).explains_cursor(after)
   }
 
   claim @entered_line == old @entered_line

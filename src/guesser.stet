@@ -58,9 +58,9 @@ fn Guesser.add(edit self, guess: Guess) -> Bool {
   canvas = @canvas else return false
   if @guesses.size >= max_guesses { return false }
 
-  shown = @overlay?.guess else canvas.line
-  expected = shown.after(guess.key, canvas.pen, input_start) else return false
-  @overlay = Overlay { canvas, guess: expected }
+  shown = @overlay else Overlay(canvas)
+  expected = shown.after(guess.key, input_start) else return false
+  @overlay = expected
   @guesses.push(guess)
   true
 }
@@ -87,13 +87,11 @@ pub fn Guesser.observe(edit self, canvas: Canvas?, now: Moment) {
 // server did something else.
 fn Guesser.confirm(edit self, before: Canvas, after: Canvas) -> Bool {
   answered = count_answered(@guesses, before, after) else return false
-  var expected = after.line
-  for guess in @guesses[answered..] {
-    expected = expected.after(guess.key, after.pen, 0) else return false
-  }
+  var expected = Overlay(after)
+  for guess in @guesses[answered..] { expected = expected.after(guess.key, 0) else return false }
 
   @guesses.remove_range(0, answered)
-  @overlay = if @guesses.is_empty() { none } else { Overlay { canvas: after, guess: expected } }
+  @overlay = if @guesses.is_empty() { none } else { expected }
   true
 }
 

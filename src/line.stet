@@ -30,13 +30,17 @@ pub fn read_alike(these: [Cell], those: [Cell]) -> Bool {
 
 pub fn Line.before_cursor(self) -> [Cell] { @cells[..@cursor] }
 
+pub fn Line.has_same_unknowns(self, other: Line) -> Bool {
+  @cells.size == other.cells.size
+    and every column, cell in @cells { (cell is :unknown) == (other.cells[column] is :unknown) }
+}
+
 // Returns the line as it should look after a key, or none if there's no telling. The cells before
 // `input_start` may be the prompt, which the cursor can't enter.
 pub fn Line.after(self, key: Edit, pen: Style, input_start: Size) -> Line? {
-  // A guess never covers what couldn't be put back.
+  // A guess never covers what couldn't be put back, or touches the last column.
   claim if result is some(guess) {
-    guess.cells.size == @cells.size
-      and every column, cell in @cells { (cell is :unknown) == (guess.cells[column] is :unknown) }
+    guess.has_same_unknowns(self) and guess.cells.last() == @cells.last()
   }
 
   // Every character in a guess is underlined, unless it was on the line already.

@@ -2,12 +2,21 @@
 // cursor, which is the server's. Moves are relative, so they still work after a resize has shifted
 // the row.
 
+import ./keys { Edit }
 import ./line { Cell, Line }
 import ./screen { Canvas }
 import ./style { Style }
 
 // The server's line, and the guess that's shown in its place.
-pub data Overlay { canvas: Canvas, guess: Line } where guess.cells.size == canvas.line.cells.size
+pub data Overlay { canvas: Canvas, guess: Line } where guess.has_same_unknowns(canvas.line)
+
+// Returns an overlay that changes nothing yet.
+pub fn Overlay.new(canvas: Canvas) -> Overlay { Overlay { canvas, guess: canvas.line } }
+
+// Returns none if the key's effect can't be predicted.
+pub fn Overlay.after(self, key: Edit, input_start: Size) -> Overlay? {
+  Overlay { canvas: copy @canvas, guess: try @guess.after(key, @canvas.pen, input_start) }
+}
 
 pub fn Overlay.draw(self) -> List<u8> {
   var brush = Brush { column: @canvas.line.cursor, pen: @canvas.pen }
@@ -29,17 +38,19 @@ pub fn Overlay.undo(self) -> List<u8> {
   if @canvas.follows_character { written } else { concat([written, @canvas.pen.sequence()]) }
 }
 
-type Brush { column: Int, pen: Style, output: Text = "" }
+type Brush { column: Size, pen: Style, output: Text = "" }
 
 fn Brush.repaint(edit self, shown: Line, wanted: Line) {
-  require shown.cells.size == wanted.cells.size
+  proved require shown.has_same_unknowns(wanted)
 
   for column, cell in wanted.cells {
     if cell != shown.cells[column] { @paint(column, cell) }
   }
 }
 
-fn Brush.paint(edit self, column: Int, cell: Cell) {
+fn Brush.paint(edit self, column: Size, cell: Cell) {
+  proved require cell is not :unknown and column < Size.largest()
+
   @move_to(column)
   match cell {
     :glyph(character, look) => {
@@ -55,7 +66,7 @@ fn Brush.paint(edit self, column: Int, cell: Cell) {
   }
 }
 
-fn Brush.move_to(edit self, column: Int) {
+fn Brush.move_to(edit self, column: Size) {
   if column > @column { @output.add("\u{1b}[{column - @column}C") }
   if column < @column { @output.add("\u{1b}[{@column - column}D") }
   @column = column
@@ -66,7 +77,7 @@ fn Brush.select(edit self, pen: Style) {
   @pen = pen
 }
 
-fn Brush.finish(take self, column: Int, pen: Style) -> List<u8> {
+fn Brush.finish(take self, column: Size, pen: Style) -> List<u8> {
   @move_to(column)
   @select(pen)
   @output.into_bytes()

@@ -14,6 +14,9 @@ pub data Canvas {
   pen: Style,               // The style that the server's next character will have.
   follows_character: Bool,  // The server's last act was to print the cell before the cursor.
 }
+  where if follows_character {
+    line.cursor > 0 and line.cells[line.cursor - 1] is :glyph(_, _)
+  }
 
 pub type Screen { parser: Parser, terminal: Terminal }
 
