@@ -9,4 +9,5 @@ for source in hosts/c/*.c; do
 done
 
 dist/first
+dist/flood
 python3 -B -m unittest discover -s hosts/c

@@ -1,0 +1,62 @@
+// Floods a session with output and keys. It prints how long each flood takes, and checks that memory
+// doesn't grow with it.
+
+#include <assert.h>
+#include <stdio.h>
+#include <stdlib.h>
+#include <string.h>
+#include <sys/resource.h>
+#include <time.h>
+
+#include "foretype.h"
+
+enum { CHUNK = 1 << 16, MEGABYTE = 1 << 20 };
+typedef enum { OUTPUT, KEYS } Direction;
+
+static void discard(foretype_U8List written) { foretype_drop_U8List(&written); }
+
+static long peak_kilobytes(void) {
+  struct rusage usage;
+  getrusage(RUSAGE_SELF, &usage);
+  return usage.ru_maxrss;
+}
+
+// Repeats the pattern, or sends random bytes if it's NULL, to a session that's guessing.
+static void flood(const char *name, Direction direction, const char *pattern, int columns,
+                  size_t size) {
+  static uint8_t chunk[CHUNK];
+  for (size_t at = 0; at < CHUNK; at++) chunk[at] = pattern ? pattern[at % strlen(pattern)] : rand();
+  foretype_Bytes bytes = {chunk, CHUNK}, letter = {(const uint8_t *)"a", 1};
+
+  foretype_SessionOrProblem made = foretype_Session_new(columns, 65535, 1);
+  assert(made.kind == foretype_SessionOrProblem_ok);
+  foretype_Session *session = &made.ok;
+  discard(foretype_Session_press(session, letter, 0));
+  discard(foretype_Session_receive(session, letter, 0));
+  assert(foretype_Session_is_guessing(session));
+
+  clock_t start = clock();
+  for (size_t sent = 0; sent < size; sent += CHUNK) {
+    discard(direction == KEYS ? foretype_Session_press(session, bytes, 0)
+                              : foretype_Session_receive(session, bytes, 0));
+  }
+
+  double seconds = (double)(clock() - start) / CLOCKS_PER_SEC;
+  printf("%-15s %5d columns %8.2f MB/s\n", name, columns, size / seconds / MEGABYTE);
+  foretype_drop_Session(session);
+}
+
+static void flood_every_way(int columns, size_t size) {
+  flood("text", OUTPUT, "-rw-r--r-- 1 ann staff 4096 Jan  7 20:34 notes.txt\r\n", columns, size);
+  flood("colors", OUTPUT, "\033[1;34msrc\033[0m  \033[38;5;99m日本語\033[0m\r\n", columns, size);
+  flood("random output", OUTPUT, NULL, columns, size);
+  flood("a paste", KEYS, "all on one line ", columns, size);
+  flood("random keys", KEYS, NULL, columns, size);
+}
+
+int main(void) {
+  long before = peak_kilobytes();
+  flood_every_way(200, 32 * MEGABYTE);
+  assert(peak_kilobytes() - before < 8 * 1024);
+  flood_every_way(65535, CHUNK);
+}
