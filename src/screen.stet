@@ -235,7 +235,7 @@ fn Terminal.set_layout_mode(edit self, mode: Mode, is_on: Bool) {
 fn Terminal.save_cursor(edit self) {
   @row.save_cursor()
   @saved_pen = @pen
-  @saved_modes = @modes.filter(mode => mode is :other_character_set | :shifted_out)
+  @saved_modes = @modes.filter(mode => mode is :other_character_set | :shifted_out | :origin)
 }
 
 fn Terminal.restore_cursor(edit self) {

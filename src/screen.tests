@@ -36,6 +36,7 @@ test "there's nothing to draw on in an unusual state" {
 }
 
 expect after("^(0^7^(B^8") is none
+expect after("^[?6h^7^[?6l^8\r^[K") is none
 expect after("^[?7l0123456789ab") is none
 
 test "the line and the pen come back after a full-screen program" {
