@@ -95,6 +95,36 @@ test "after a pause, earlier keys cast no doubt on an echo" {
   expect client.receive("l") == "$ lS|"
 }
 
+test "earlier keys stay in doubt while output or typing goes on" {
+  activity = each("output", "typing")
+  var client = Client()
+  client.press("make\rsudo -v\r")
+  client.receive("$ make\r\n$ ")
+  for _ in 0..3 {
+    client.wait(2s)
+    if activity == "output" { client.receive("^[0m") } else { client.press("\t") }
+  }
+
+  client.press("secret")
+  expect client.receive("s") == "$ s|"
+}
+
+test "the late echo of a withdrawn guess isn't taken for a password's" {
+  var client = after_first_echo()
+  expect client.press("udo -v\r") == "$ sUDO -V|"
+  expect client.receive("\r\n[1] Done\r\n$ s") == "$ s|"
+  client.press("unicorn")
+  expect client.receive("u") == "$ su|"
+}
+
+test "a prompt that's written over other text isn't an echo" {
+  var client = after_first_echo()
+  client.press("\r")
+  client.receive("\r\nWait...")
+  client.press("dragon")
+  expect client.receive("\rPassword") == "Password|"
+}
+
 test "a surprise stops the guessing until the next echo" {
   var client = after_first_echo()
   client.press("ab")

@@ -50,6 +50,11 @@ test "an earlier key's echo isn't taken for a later one's" {
   expect echo_after("s\tsee", ["$ |....", "$ s|...", "$ ss|..", "$ sse|."])?.start == 3
 }
 
+test "a line that did more than grow has no echo, then or later" {
+  expect echo_after("abc", ["$ |....", "> a|...", "> ab|.."]) is none
+  expect echo_after("abc", ["$ |....", "$|.....", "$a|...."]) is none
+}
+
 test "after Enter, only a character that was typed on a new line counts" {
   var watch = Watch()
   watch.type_text("\ra")
