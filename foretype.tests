@@ -117,6 +117,16 @@ test "the late echo of a withdrawn guess isn't taken for a password's" {
   expect client.receive("u") == "$ su|"
 }
 
+test "withdrawn guesses and the keys after them are doubted in the order they were typed" {
+  var client = after_first_echo()
+
+  // Ctrl-E stops the guessing, and has no echo at the end of a line.
+  expect client.press("u\u{5}do -v\r") == "$ sU|"
+  client.receive("\r\n[1] Done\r\n$ s")
+  client.press("udder")
+  expect client.receive("ud") == "$ sud|"
+}
+
 test "a prompt that's written over other text isn't an echo" {
   var client = after_first_echo()
   client.press("\r")

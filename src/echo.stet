@@ -43,9 +43,10 @@ pub fn Watch.press(edit self, key: Key, line_id: u64) {
   }
 }
 
-// Ends the run. `withdrawn` is what was typed before it, and was guessed but never confirmed.
+// Ends the run. `withdrawn` is what was guessed but never confirmed.
 pub fn Watch.restart(edit self, withdrawn: [Char] = []) {
-  @doubtful.extend(withdrawn)
+  // Every other key here was pressed after the guessing stopped, so the withdrawn ones go first.
+  if not withdrawn.is_empty() { @doubtful = withdrawn + @doubtful }
   @doubtful.append(@run.take())
   @run_start = none
   if @doubtful.size > 2 * max_remembered {
