@@ -72,6 +72,7 @@ export fn Session.receive(edit self, output: [u8], now: Moment) -> List<u8> {
   written.extend(output)
 
   @screen.feed(output)
+  @guesser.note_output(now)
   if not @screen.is_inside_sequence() { @guesser.observe(@screen.canvas(), now) }
   @guesser.expire(now)
   written + draw(@shown())

@@ -109,6 +109,17 @@ test "earlier keys stay in doubt while output or typing goes on" {
   expect client.receive("s") == "$ s|"
 }
 
+test "output that ends inside a sequence isn't a pause" {
+  var client = Client()
+  client.press("make\rsudo -v\r")
+  client.receive("$ make\r\n$ ")
+  client.wait(2s)
+  client.receive("^[0")
+  client.wait(1s)
+  client.press("secret")
+  expect client.receive("ms") == "$ s|"
+}
+
 test "the late echo of a withdrawn guess isn't taken for a password's" {
   var client = after_first_echo()
   expect client.press("udo -v\r") == "$ sUDO -V|"

@@ -65,12 +65,14 @@ fn Guesser.add(edit self, guess: Guess) -> Bool {
   true
 }
 
+// Records that the server is still sending, so earlier keys may yet be echoed.
+pub fn Guesser.note_output(edit self, now: Moment) { @last_activity = now }
+
 // Takes the server's line as it is after some output.
 pub fn Guesser.observe(edit self, canvas: Canvas?, now: Moment) {
   // Guesses are only ever drawn over the line as it is now.
   claim if @overlay is some(overlay) { overlay.canvas == canvas }
 
-  @last_activity = now
   previous = replace(edit @canvas, canvas)
   after = canvas else return @withdraw()
   before = previous else return @withdraw()
