@@ -17,7 +17,7 @@
 
 ## Other rules
 - A new session waits for an echo, as does one whose guessing has stopped for any reason.
-- An echo counts only if it has a letter or a digit, was typed after its line appeared, and doesn't also match earlier keys that may be unanswered. A pause longer than the patience clears that doubt.
+- An echo counts only if it has a letter or a digit, was typed after its line appeared, and doesn't also match earlier keys that may be unanswered, either as typed or with their corrections made. A pause in both typing and output that's longer than the patience clears that doubt.
 - When an echo counts, the characters that were typed straight after it are shown too.
 - Ctrl-H, Ctrl-B and Ctrl-F are guessed as Backspace, Left and Right. Any other special key, such as Tab, Up, Home or Ctrl-W, stops the guessing. Earlier guesses still stand.
 - So does a wide or combining character, a key that would wrap the row, and the 257th unanswered key.
@@ -25,4 +25,4 @@
 - Text that a guess shifts keeps its own style.
 - A change of color, or a change after the cursor such as a shell's suggestion, isn't a surprise. The second is one while a Delete is unanswered.
 - After a resize, a move up or a sequence that isn't understood, rows may get no guesses until the server erases them or output has scrolled past them.
-- A few thousand of the latest unanswered characters, passwords among them, are kept in memory until the next echo that counts. They aren't wiped.
+- A few thousand of the latest unanswered keys, passwords among them, are kept in memory until the next echo that counts. They aren't wiped.

@@ -138,6 +138,18 @@ test "withdrawn guesses and the keys after them are doubted in the order they we
   expect client.receive("ud") == "$ sud|"
 }
 
+test "the late echo of a corrected command isn't taken for a password's" {
+  (keys, echo) =
+    each(("ux\u{7f}d", "ux\u{8}^[Kd"), ("d^[Du^[C", "d\u{8}ud"), ("ux^[D^[3~d", "ux\u{8}^[Pd"))
+  var client = after_first_echo()
+
+  // After Ctrl-E, the keys aren't guessed.
+  client.press("{each("", "\u{5}")}{keys}o -v\r")
+  client.receive("\r\n[1] Done\r\n$ s")
+  client.press("udder")
+  expect client.receive(echo) == "$ sud|"
+}
+
 test "a prompt that's written over other text isn't an echo" {
   var client = after_first_echo()
   client.press("\r")

@@ -6,7 +6,7 @@ import ./keys { Key }
 import ./line { Cell }
 import ./screen { Canvas }
 
-// How many characters are remembered, so that a long paste can't fill the client's memory.
+// How many keys are remembered, so that a long paste can't fill the client's memory.
 const max_remembered = 1024
 
 pub data Echo {
@@ -20,8 +20,8 @@ pub type Watch {
   run: List<Char> = [],
   run_start: Size? = none,  // Where the cursor was before the first output since the run began.
 
-  // Earlier characters, whose echo may still be on its way. They're never shown.
-  doubtful: List<Char> = [],
+  // Earlier keys, whose echo may still be on its way. They're never shown.
+  doubtful: List<Key> = [],
 
   pub readonly entered_line: u64? = none,  // The line that Enter was last pressed on.
   echoed_line: u64? = none,                // The line of the last echo.
@@ -36,7 +36,12 @@ pub fn Watch.press(edit self, key: Key, line_id: u64) {
   claim @entered_line == if key is :enter { line_id } else { old @entered_line }
 
   if key is :enter { @entered_line = line_id }
-  :editing(:insert(character)) = key else return @restart()
+  :editing(:insert(character)) = key else {
+    @restart()
+    @doubtful.push(key)
+    return
+  }
+
   @run.push(character)
   if @entered_line == line_id or unicode.char_width(character) != 1 or @run.size > max_remembered {
     @restart()
@@ -44,10 +49,11 @@ pub fn Watch.press(edit self, key: Key, line_id: u64) {
 }
 
 // Ends the run. `withdrawn` is what was guessed but never confirmed.
-pub fn Watch.restart(edit self, withdrawn: [Char] = []) {
+pub fn Watch.restart(edit self, withdrawn: [Key] = []) {
   // Every other key here was pressed after the guessing stopped, so the withdrawn ones go first.
   if not withdrawn.is_empty() { @doubtful = withdrawn + @doubtful }
-  @doubtful.append(@run.take())
+  for character in @run { @doubtful.push(:editing(:insert(character))) }
+  @run.clear()
   @run_start = none
   if @doubtful.size > 2 * max_remembered {
     @doubtful.remove_range(0, @doubtful.size - max_remembered)
@@ -119,10 +125,37 @@ fn Watch.is_echo(self, cells: [Cell]) -> Bool {
     if cell.character() != typed[at] { return false }
   }
 
-  for at in 0..@doubtful.size {
-    if @doubtful[at..].starts_with(typed) { return false }
+  // A mistake in earlier keys may be echoed before its correction, or along with it.
+  if is_part_of(typed, as_typed(@doubtful)) or is_part_of(typed, as_edited(@doubtful)) {
+    return false
   }
 
   // A masked prompt answers every key with a `*` or the like, which a password may begin with.
   typed.any(character => character.is_digit() or unicode.is_letter(character))
+}
+
+fn is_part_of(part: [Char], text: [Char]) -> Bool {
+  any at in 0..text.size { text[at..].starts_with(part) }
+}
+
+fn as_typed(pressed: [Key]) -> List<Char> {
+  pressed.filter_map(key => if key is :editing(:insert(character)) { character } else { none })
+}
+
+// Returns the text that a line editor would be left with.
+fn as_edited(pressed: [Key]) -> List<Char> {
+  // Each of these ends with the character that's next to the cursor.
+  var before = List<Char>(), after = List<Char>()
+  for key in pressed {
+    match key {
+      :editing(:insert(character)) => before.push(character)
+      :editing(:backspace) => before.pop()
+      :editing(:delete) => after.pop()
+      :editing(:left) => if before.pop() is some(character) { after.push(character) }
+      :editing(:right) => if after.pop() is some(character) { before.push(character) }
+      :enter | :other => before.append(after.take().reversed())
+    }
+  }
+
+  before + after.reversed()
 }

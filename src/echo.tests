@@ -5,12 +5,14 @@ fn canvas(picture: Str, line_id: u64 = 0) -> Canvas {
   Canvas { line: pictured(picture), line_id, pen: style.plain, follows_character: false }
 }
 
+// `<` stands for the Left key.
 fn Watch.type_text(edit self, text: Str, line_id: u64 = 0) {
   for character in text.chars {
     @press(
       match character {
         '\r' => :enter
         '\t' => :other
+        '<' => :editing(:left)
         else => :editing(:insert(character))
       },
       line_id,
@@ -48,6 +50,13 @@ test "an earlier key's echo isn't taken for a later one's" {
   expect echo_after("su\tsecret", ["$ |....", "$ s|..."]) is none
   expect echo_after("su\t secret", ["$ |....", "$ s|..."]) is none
   expect echo_after("s\tsee", ["$ |....", "$ s|...", "$ ss|..", "$ sse|."])?.start == 3
+}
+
+test "earlier keys are doubted both as they were typed and as they were edited" {
+  expect echo_after("ud<<s\tsudden", ["$ |....", "$ sud|."]) is none
+  expect echo_after("su<x\tsunny", ["$ |....", "$ su|.."]) is none
+  expect echo_after("u<s\txy\tsunny", ["$ |....", "$ su|.."]) is none
+  expect echo_after("u<s\tsoon", ["$ |....", "$ so|.."]) is not none
 }
 
 test "a line that did more than grow has no echo, then or later" {

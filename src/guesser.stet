@@ -123,9 +123,7 @@ pub fn Guesser.expire(edit self, now: Moment) {
 
 // Drops every guess, and stops guessing until the next echo.
 pub fn Guesser.withdraw(edit self) {
-  typed =
-    @guesses.filter_map(guess => if guess.key is :insert(character) { character } else { none })
-  @watch.restart(typed)
+  @watch.restart(@guesses.map(guess => Key.editing(guess.key)))
   @guesses.clear()
   @overlay = none
   @input_start = none
