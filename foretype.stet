@@ -18,6 +18,8 @@ pub type Problem =
   | bad_patience  // It has to be more than zero.
 
 pub type Session { screen: Screen, keyboard: Keyboard, guesser: Guesser }
+  // Guesses are laid over the server's line as it is now.
+  claim @screen.is_inside_sequence() or @guesser.is_based_on(@screen.canvas())
   // Only the server's output can start the guessing.
   claim every pub method except [receive] {
     if old @is_silent() { @is_silent() }
@@ -45,6 +47,11 @@ export fn Session.press(edit self, keys: [u8], now: Moment) -> List<u8> {
   // While it's stopped, nothing that's typed reaches the terminal.
   claim if not old @is_guessing() { result.is_empty() or result == undo(old @shown()) }
 
+  // Typing doesn't keep a guess past its deadline, or put the deadline off.
+  claim if old @deadline() is some(deadline) {
+    if now >= deadline { @is_silent() } else { @deadline() == deadline }
+  }
+
   before = @shown()
   @guesser.expire(now)
   for byte in keys {
@@ -65,6 +72,12 @@ export fn Session.receive(edit self, output: [u8], now: Moment) -> List<u8> {
     not @awaits_new_line()
       and @screen.canvas() is some(canvas)
       and (old @guesser).watch.explains_cursor(canvas)
+  }
+
+  // No guess is left past its deadline, or after a surprise.
+  claim if @deadline() is some(deadline) { now < deadline }
+  claim if not old @is_silent() and not @screen.is_inside_sequence() {
+    @is_silent() or @guesser.follows_from(old @guesser)
   }
 
   // The guesses come off first, so the output meets the screen that the server expects.
@@ -116,7 +129,7 @@ export fn Session.resize(edit self, columns: Int, rows: Int) -> List<u8> fails P
 // Whether the server has shown that it's echoing, so that the next key may be guessed.
 export fn Session.is_guessing(self) -> Bool { @guesser.is_guessing() }
 
-spec fn Session.is_silent(self) -> Bool { not @is_guessing() and @deadline() is none }
+spec fn Session.is_silent(self) -> Bool { @guesser.is_silent() }
 
 spec fn Session.awaits_new_line(self) -> Bool { @guesser.watch.entered_line == @screen.line_id() }
 

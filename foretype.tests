@@ -190,6 +190,28 @@ test "guesses that get no answer are withdrawn" {
   expect client.press("c") == "$ s|"
 }
 
+test "a client that's too busy to tick still has overdue guesses withdrawn" {
+  var client = after_first_echo()
+  client.press("ab")
+  client.now += 2s
+  line = if each(true, false) { client.press("c") } else { client.receive("^[0m") }
+  expect line == "$ s|" and not client.session.is_guessing()
+}
+
+test "each guess has the patience to itself, from when it's first shown" {
+  var client = Client()
+  client.receive("$ ")
+  client.press("ab")
+  client.wait(1s)
+  client.receive("a")
+  expect client.session.deadline() == client.now + 2s
+  client.wait(1s)
+  client.press("c")
+  client.wait(500ms)
+  expect client.receive("b") == "$ abC|"
+  expect client.session.deadline() == client.now + 1500ms
+}
+
 test "nothing is written into the middle of the server's sequence" {
   var client = after_first_echo()
   client.press("a")

@@ -32,6 +32,31 @@ pub fn Guesser.is_guessing(self) -> Bool { @input_start is not none }
 
 pub fn Guesser.deadline(self) -> Moment? { @guesses.first()?.deadline }
 
+pub spec fn Guesser.is_silent(self) -> Bool { not @is_guessing() and @deadline() is none }
+
+// Whether the guesses, and any that are made next, are laid over this line.
+pub spec fn Guesser.is_based_on(self, canvas: Canvas?) -> Bool {
+  (@is_silent() or @canvas == canvas) and if @overlay is some(overlay) { overlay.canvas == canvas }
+}
+
+// Whether the server has only answered the oldest of the earlier guesses, if any: it's on the same
+// line, and what it has before the cursor is what those guesses predicted.
+pub spec fn Guesser.follows_from(self, earlier: Guesser) -> Bool {
+  answered = earlier.guesses.size - @guesses.size
+  answered >= 0
+    and @guesses == earlier.guesses[answered..]
+    and earlier.canvas is some(before)
+    and @canvas is some(after)
+    and after.line_id == before.line_id
+    and predicted(before, earlier.guesses[..answered]) is some(expected)
+    and expected.begins_like(after.line)
+}
+
+spec fn predicted(canvas: Canvas, guesses: [Guess]) -> Line? {
+  last = guesses.last() else return canvas.line
+  (try predicted(canvas, guesses[..guesses.size - 1])).after(last.key, canvas.pen, 0)
+}
+
 pub fn Guesser.press(edit self, key: Key, line_id: u64, now: Moment) {
   // Enter stops the guessing, and no key starts it or shows anything while it's stopped.
   claim if key is :enter or not old @is_guessing() {
@@ -71,7 +96,10 @@ pub fn Guesser.note_output(edit self, now: Moment) { @last_activity = now }
 // Takes the server's line as it is after some output.
 pub fn Guesser.observe(edit self, canvas: Canvas?, now: Moment) {
   // Guesses are only ever drawn over the line as it is now.
-  claim if @overlay is some(overlay) { overlay.canvas == canvas }
+  claim @is_based_on(canvas)
+
+  // A surprise drops the guesses, and stops the guessing.
+  claim if not old @is_silent() { @is_silent() or @follows_from(old self) }
 
   previous = replace(edit @canvas, canvas)
   after = canvas else return @withdraw()
@@ -100,10 +128,24 @@ fn Guesser.confirm(edit self, before: Canvas, after: Canvas) -> Bool {
 // Returns the fewest guesses that explain the change. If none explain the whole line, the part
 // before the cursor will do, since shells put suggestions and clocks after it.
 fn count_answered(guesses: [Guess], before: Canvas, after: Canvas) -> Int? {
+  claim if result is some(count) {
+    0 <= count <= guesses.size
+      and after.line_id == before.line_id
+      and predicted(before, guesses[..count]) is some(answer)
+      and answer.begins_like(after.line)
+  }
+
   if after.line_id != before.line_id { return none }
 
   var expected = before.line, partly: Int? = none
   for count in 0..guesses.size + 1 {
+    invariant count <= guesses.size and predicted(before, guesses[..count]) == expected
+    invariant if partly is some(some_count) {
+      0 <= some_count <= guesses.size
+        and predicted(before, guesses[..some_count]) is some(answer)
+        and answer.begins_like(after.line)
+    }
+
     if line.read_alike(expected.before_cursor(), after.line.before_cursor()) {
       if line.read_alike(expected.cells, after.line.cells) { return count }
       partly = partly else count

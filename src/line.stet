@@ -30,6 +30,13 @@ pub fn read_alike(these: [Cell], those: [Cell]) -> Bool {
 
 pub fn Line.before_cursor(self) -> [Cell] { @cells[..@cursor] }
 
+// Whether the cursors are in the same place, with the same text before them.
+pub spec fn Line.begins_like(self, other: Line) -> Bool {
+  @cursor == other.cursor and every column in 0..@cursor {
+    @cells[column].character() == other.cells[column].character()
+  }
+}
+
 pub fn Line.has_same_unknowns(self, other: Line) -> Bool {
   @cells.size == other.cells.size
     and every column, cell in @cells { (cell is :unknown) == (other.cells[column] is :unknown) }
