@@ -20,6 +20,8 @@ pub type Problem =
 pub type Session { screen: Screen, keyboard: Keyboard, guesser: Guesser }
   // Guesses are laid over the server's line as it is now.
   claim @screen.is_inside_sequence() or @guesser.is_based_on(@screen.canvas())
+  // Nothing that the server sends changes the size, not even leaving a full-screen program.
+  claim every pub method except [resize] { @screen.size() == old @screen.size() }
   // Only the server's output can start the guessing.
   claim every pub method except [receive] {
     if old @is_silent() { @is_silent() }
@@ -31,6 +33,7 @@ pub type Session { screen: Screen, keyboard: Keyboard, guesser: Guesser }
 export fn Session.new(columns: Int, rows: Int, patience: Duration) -> Session fails Problem {
   claim succeeds == (1 <= columns <= 65_535 and 1 <= rows <= 65_535 and patience > 0s)
   claim if succeeds { not result.is_guessing() and result.deadline() is none }
+  claim if succeeds { result.screen.size() == (columns, rows) }
 
   if patience <= 0s { fail :bad_patience }
   screen = Screen(extent(columns), extent(rows))
@@ -118,7 +121,10 @@ export fn Session.withdraw(edit self) -> List<u8> {
 
 // Takes the terminal's new size, and withdraws the guesses.
 export fn Session.resize(edit self, columns: Int, rows: Int) -> List<u8> fails Problem {
+  claim succeeds == (1 <= columns <= 65_535 and 1 <= rows <= 65_535)
   claim if fails { identical(self, old self) }
+  claim if succeeds { @is_silent() and result == undo(old @shown()) }
+  claim if succeeds { @screen.size() == (columns, rows) }
 
   (width, height) = (extent(columns), extent(rows))
   written = @withdraw()

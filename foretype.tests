@@ -9,7 +9,7 @@ pub fn Client.new(columns: Int = 30) -> Client {
   Client { session: Session(columns, 4, 2s), terminal, bare: terminal, now: Moment.epoch() }
 }
 
-// These three return the line that the user then sees, with underlined letters in capitals.
+// These return the line that the user then sees, with underlined letters in capitals.
 pub fn Client.press(edit self, keys: Str) -> ignorable Text {
   @show(@session.press(keys.replace("^", "\u{1b}"), @now))
 }
@@ -23,6 +23,13 @@ pub fn Client.receive(edit self, output: Str) -> ignorable Text {
 pub fn Client.wait(edit self, time: Duration) -> ignorable Text {
   @now += time
   @show(@session.tick(@now))
+}
+
+// The terminal changes before the client hears of it.
+pub fn Client.resize(edit self, columns: Int) -> ignorable Text {
+  @terminal.resize(columns)
+  @bare.resize(columns)
+  @show(@session.resize(columns, 4))
 }
 
 pub fn Client.show(edit self, bytes: [u8]) -> ignorable Text {
@@ -249,6 +256,27 @@ test "a resize or the end of the connection withdraws the guesses" {
   written = if each(true, false) { client.session.resize(40, 4) } else { client.session.withdraw() }
   expect client.show(written) == "$ s|"
   expect client.press("c") == "$ s|"
+}
+
+test "guesses stop short of the new last column after a resize" {
+  (columns, expected) = each((6, "$ aBC|"), (12, "$ aBCDEFGHI|"))
+  (before, after) = each(("", ""), ("^[?1049h", "^[?1049l"))
+  var client = Client(9)
+  client.receive(before)
+  client.resize(columns)
+  client.receive("{after}\r\n$ ")
+  client.press("abcdefghijklm")
+  expect client.receive("a") == expected
+  expect client.wait(2s) == "$ a|"
+}
+
+test "after a resize, as many rows are in doubt as the window now has" {
+  var session = Session(30, 2, 2s), now = Moment.epoch()
+  _ = session.resize(30, 4)
+  rows_down = each(3, 4)
+  _ = session.receive("\u{1b}[H{"\n".repeat(rows_down)}$ ", now)
+  _ = session.press("ab", now)
+  expect (session.receive("a", now) == "a".bytes) == (rows_down == 3)
 }
 
 expect Session(0, 24, 2s) fails :bad_size

@@ -14,6 +14,7 @@ pub data Emulator {
   saved: (Int, Int, Ink) = (0, 0, Ink {}),
   repeatable: Char? = none,
   unfinished: List<u8> = [],
+  main_rows: List<List<Spot>>? = none,  // They're put aside while a full-screen program runs.
 }
 
 pub fn Emulator.new(width: Int, height: Int) -> Emulator {
@@ -32,6 +33,20 @@ pub fn Emulator.line(self) -> Text {
   text.trim_end()
 }
 
+// Like xterm, this cuts rows short and doesn't wrap them again.
+pub fn Emulator.resize(edit self, width: Int) {
+  set_width(edit @rows, width)
+  if edit @main_rows is some(rows) { set_width(edit rows, width) }
+  @go(@x, @y)
+}
+
+fn set_width(edit rows: List<List<Spot>>, width: Int) {
+  for edit row in rows {
+    row.truncate(width)
+    row.grow_to(width, Spot {})
+  }
+}
+
 pub fn Emulator.write(edit self, bytes: [u8]) {
   for byte in bytes {
     if @unfinished.is_empty() and byte >= ' ' {
@@ -47,10 +62,16 @@ pub fn Emulator.write(edit self, bytes: [u8]) {
       [0x08] => @go(@x - 1, @y)
       ['\r'] => @go(0, @y)
       ['\n'] => @feed_line()
-      [0x1B, '7'] => @saved = (@x, @y, @ink)
-      [0x1B, '8'] => {
-        @go(@saved.0, @saved.1)
-        @ink = @saved.2
+      [0x1B, '7'] => @save_cursor()
+      [0x1B, '8'] => @restore_cursor()
+      _ if whole.ends_with("?1049h") => {
+        @save_cursor()
+        if @main_rows is none { @main_rows = @rows }
+        @run('J', [2])
+      }
+      _ if whole.ends_with("?1049l") => {
+        if @main_rows.take() is some(rows) { @rows = rows }
+        @restore_cursor()
       }
       else => @run(byte, whole[2..whole.size - 1].split(';').map(digits => digits.to_int() else 0))
     }
@@ -74,6 +95,13 @@ fn Emulator.go(edit self, x: Int, y: Int) {
   @x = x.clamp(0, @rows[0].size - 1)
   @y = y.clamp(0, @rows.size - 1)
   @will_wrap = false
+}
+
+fn Emulator.save_cursor(edit self) { @saved = (@x, @y, @ink) }
+
+fn Emulator.restore_cursor(edit self) {
+  @go(@saved.0, @saved.1)
+  @ink = @saved.2
 }
 
 fn Emulator.erased(self) -> Spot { Spot { ink: Ink { background: @ink.background } } }

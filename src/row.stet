@@ -31,6 +31,8 @@ pub fn Row.new(width: Extent, height: Extent) -> Row {
   Row { cells: List.filled(width, Cell.blank), height }
 }
 
+pub spec fn Row.size(self) -> (Int, Int) { (@cells.size, @height) }
+
 pub fn Row.line(self) -> Line? { Line { cells: @cells, cursor: try @cursor() } }
 
 // Terminals disagree on where the cursor is when the row is full.

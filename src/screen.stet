@@ -19,14 +19,25 @@ pub data Canvas {
   }
 
 pub type Screen { parser: Parser, terminal: Terminal }
+  claim @terminal.has_size(@terminal.row.size())
+
+// Its columns and rows.
+pub spec fn Screen.size(self) -> (Int, Int) { @terminal.row.size() }
 
 pub fn Screen.new(width: Extent, height: Extent) -> Screen {
   Screen { parser: Parser(), terminal: Terminal { row: Row(width, height) } }
 }
 
 pub fn Screen.feed(edit self, bytes: [u8]) {
+  claim @size() == old @size()
+
+  spec size = @size()
   edit terminal = @terminal
-  @parser.feed(bytes, event => terminal.apply(event))
+  @parser.feed(bytes, event => {
+    invariant terminal.has_size(size)
+
+    terminal.apply(event)
+  })
 }
 
 pub fn Screen.resize(edit self, width: Extent, height: Extent) {
@@ -73,7 +84,13 @@ type Terminal {
   main_screen: MainScreen? = none,  // It's kept while a full-screen program runs.
 }
 
+spec fn Terminal.has_size(self, size: (Int, Int)) -> Bool {
+  @row.size() == size and if @main_screen is some(main) { main.row.size() == size }
+}
+
 fn Terminal.apply(edit self, event: Event) {
+  claim if (old self).has_size(old @row.size()) { @has_size(old @row.size()) }
+
   match event {
     :character(character) => @print(character)
     :invalid_character => @row.scribble()

@@ -68,6 +68,10 @@ fn Server.answer(edit self, key: Str) {
   }
 }
 
+fn Server.redraw(edit self) {
+  @in_transit.add("\r^[J$ {@text}{"\u{8}".repeat(@text.size - @cursor)}")
+}
+
 fn Server.deliver(edit self, edit client: Client, limit: Int) {
   chunk = copy @in_transit.first_bytes(limit)
   client.receive(chunk)
@@ -75,7 +79,7 @@ fn Server.deliver(edit self, edit client: Client, limit: Int) {
 }
 
 // Returns how many of its steps ended with a guess on the screen.
-fn run_unruly_session(seed: u32) -> Int {
+fn run_unruly_session(seed: u32, has_resizes: Bool = false) -> Int {
   var rng = random.new(seed), server = Server {}, guessed = 0
   var client = Client(1 + rng.below(40))
   for _ in 0..200 {
@@ -95,6 +99,13 @@ fn run_unruly_session(seed: u32) -> Int {
       18..=21 if client.session.is_guessing() or rng.below(8) == 0 => {
         server.in_transit.add(noise[rng.below(noise.size)])
       }
+      22 if has_resizes and rng.below(4) == 0 => {
+        // Narrowing the window through a guess can leave a trace, as NOTES.md says.
+        narrowest = if client.session.deadline() is none { 1 } else { client.bare.rows[0].size }
+        client.resize(narrowest + rng.below(40))
+        server.redraw()
+      }
+      23 if has_resizes and rng.below(4) == 0 => server.in_transit.add("^[?1049hfull^[?1049l")
       else => server.deliver(edit client, rng.below(8))
     }
 
@@ -111,6 +122,12 @@ test "guesses leave no trace, whatever the server does" (seed: u32) { _ = run_un
 test "those sessions do have guesses" {
   var guessed = 0
   for seed in 0..100 { guessed += run_unruly_session(u32(seed)) }
+  expect guessed > 1000
+}
+
+test "guesses leave no trace when the window is resized" {
+  var guessed = 0
+  for seed in 0..300 { guessed += run_unruly_session(u32(seed), has_resizes: true) }
   expect guessed > 1000
 }
 
