@@ -8,6 +8,7 @@
 must not panic
 
 import ./src/guesser { Guesser }
+import ./src/history { History }
 import ./src/keys { Keyboard }
 import ./src/paint { Overlay }
 import ./src/row { Extent }
@@ -17,7 +18,17 @@ pub type Problem =
   | bad_size      // The columns and the rows each have to be from 1 to 65,535.
   | bad_patience  // It has to be more than zero.
 
-pub type Session { screen: Screen, keyboard: Keyboard, guesser: Guesser }
+pub type Session {
+  screen: Screen,
+  keyboard: Keyboard,
+  guesser: Guesser,
+  history: ProofOnly<History> = proof_only(History {}),
+}
+  // A character that was typed between Enter and the new line is never guessed, by any later call.
+  claim every character: Char {
+    @guesser.held(character) <= @history.showable.count_of(character)
+  }
+  claim if @history.is_line_entered { not @is_guessing() and @awaits_new_line() }
   // Guesses are laid over the server's line as it is now.
   claim @screen.is_inside_sequence() or @guesser.is_based_on(@screen.canvas())
   // Nothing that the server sends changes the size, not even leaving a full-screen program.
@@ -58,7 +69,15 @@ export fn Session.press(edit self, keys: [u8], now: Moment) -> List<u8> {
   before = @shown()
   @guesser.expire(now)
   for byte in keys {
-    if @keyboard.push(byte) is some(key) { @guesser.press(key, @screen.line_id(), now) }
+    invariant every character: Char {
+      @guesser.held(character) <= @history.showable.count_of(character)
+    }
+
+    invariant if @history.is_line_entered { not @guesser.is_guessing() and @awaits_new_line() }
+
+    key = @keyboard.push(byte) else continue
+    @history = proof_only(@history.after_key(key, @guesser.guessed()))
+    @guesser.press(key, @screen.line_id(), now)
   }
 
   redraw(before, @shown())
@@ -71,7 +90,7 @@ export fn Session.receive(edit self, output: [u8], now: Moment) -> List<u8> {
   claim if old @deadline() is none and @deadline() is none { result == output }
 
   // Guessing starts only at the echo of a typed character, and not on the line that Enter ended.
-  claim if old @is_silent() and not @is_silent() {
+  claim if (old @is_silent() and not @is_silent()) or (not old @is_guessing() and @is_guessing()) {
     not @awaits_new_line()
       and @screen.canvas() is some(canvas)
       and (old @guesser).watch.explains_cursor(canvas)
@@ -87,7 +106,9 @@ export fn Session.receive(edit self, output: [u8], now: Moment) -> List<u8> {
   var written = undo(@shown())
   written.extend(output)
 
+  spec line_id = @screen.line_id()
   @screen.feed(output)
+  @history = proof_only(@history.after_output(is_new_line: @screen.line_id() != line_id))
   @guesser.note_output(now)
   if not @screen.is_inside_sequence() { @guesser.observe(@screen.canvas(), now) }
   @guesser.expire(now)

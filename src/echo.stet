@@ -29,6 +29,9 @@ pub type Watch {
 
 pub fn Watch.new() -> Watch { Watch {} }
 
+// How many of this character an echo could bring to the screen.
+pub spec fn Watch.held(self, character: Char) -> Int { @run.count_of(character) }
+
 // Records a key that wasn't guessed.
 pub fn Watch.press(edit self, key: Key, line_id: u64) {
   // What's typed before the new line arrives is no evidence, and is never shown.
@@ -50,6 +53,8 @@ pub fn Watch.press(edit self, key: Key, line_id: u64) {
 
 // Ends the run. `withdrawn` is what was guessed but never confirmed.
 pub fn Watch.restart(edit self, withdrawn: [Key] = []) {
+  claim @run.is_empty() and @entered_line == old @entered_line
+
   // Every other key here was pressed after the guessing stopped, so the withdrawn ones go first.
   if not withdrawn.is_empty() { @doubtful = withdrawn + @doubtful }
   for character in @run { @doubtful.push(:editing(:insert(character))) }
@@ -80,6 +85,15 @@ pub fn Watch.observe(edit self, before: Canvas, after: Canvas) -> Echo? {
   }
 
   claim @entered_line == old @entered_line
+
+  // An echo gives up nothing but the run.
+  claim every character: Char {
+    if result is some(echo) {
+      @held(character) == 0 and echo.unanswered.count_of(character) <= old @held(character)
+    } else {
+      @held(character) <= old @held(character)
+    }
+  }
 
   if @run.is_empty() or after.line_id == @entered_line or not only_grew(before, after) {
     @restart()

@@ -52,6 +52,23 @@ pub spec fn Guesser.follows_from(self, earlier: Guesser) -> Bool {
     and expected.begins_like(after.line)
 }
 
+pub spec fn Guesser.guessed(self) -> [Char] { inserted(@guesses) }
+
+spec fn inserted(guesses: [Guess]) -> [Char] {
+  claim every character: Char {
+    result.count_of(character) == guesses.count(guess => guess.key == :insert(character))
+  }
+
+  last = guesses.last() else return []
+  earlier = inserted(guesses[..guesses.size - 1])
+  if last.key is :insert(character) { earlier + [character] } else { earlier }
+}
+
+// How many of this character are guessed, or would be after an echo.
+pub spec fn Guesser.held(self, character: Char) -> Int {
+  @guesses.count(guess => guess.key == :insert(character)) + @watch.held(character)
+}
+
 spec fn predicted(canvas: Canvas, guesses: [Guess]) -> Line? {
   last = guesses.last() else return canvas.line
   (try predicted(canvas, guesses[..guesses.size - 1])).after(last.key, canvas.pen, 0)
@@ -64,6 +81,17 @@ pub fn Guesser.press(edit self, key: Key, line_id: u64, now: Moment) {
   }
 
   claim @watch.entered_line == if key is :enter { line_id } else { old @watch.entered_line }
+
+  // Only this key is added to what may be shown, and not even that on the line that Enter ended.
+  claim every character: Char {
+    is_added =
+      key == :editing(:insert(character)) and (old @is_guessing() or @watch.entered_line != line_id)
+    @held(character) <= old @held(character) + Int(is_added)
+  }
+
+  claim if key is :enter {
+    @guesses == old @guesses and every character: Char { @watch.held(character) == 0 }
+  }
 
   // More typing doesn't put off the deadline.
   claim if @overlay is not none { @deadline() == (old @deadline() else (now + @patience)) }
@@ -101,6 +129,10 @@ pub fn Guesser.observe(edit self, canvas: Canvas?, now: Moment) {
   // A surprise drops the guesses, and stops the guessing.
   claim if not old @is_silent() { @is_silent() or @follows_from(old self) }
 
+  // Output adds nothing to what may be shown.
+  claim every character: Char { @held(character) <= old @held(character) }
+  claim @watch.entered_line == old @watch.entered_line
+
   previous = replace(edit @canvas, canvas)
   after = canvas else return @withdraw()
   before = previous else return @withdraw()
@@ -109,7 +141,11 @@ pub fn Guesser.observe(edit self, canvas: Canvas?, now: Moment) {
     if not @confirm(before, after) { @withdraw() }
   } else if @watch.observe(before, after) is some(echo) {
     @input_start = echo.start
-    for character in echo.unanswered { @press(:editing(:insert(character)), after.line_id, now) }
+    for at, character in echo.unanswered {
+      invariant every other: Char { @held(other) <= echo.unanswered[..at].count_of(other) }
+
+      @press(:editing(:insert(character)), after.line_id, now)
+    }
   }
 }
 
