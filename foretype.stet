@@ -29,6 +29,10 @@ pub type Session {
     @guesser.held(character) <= @history.showable.count_of(character)
   }
   claim if @history.is_line_entered { not @is_guessing() and @awaits_new_line() }
+  // Whatever is shown beyond the server's line is underlined, and wasn't typed then either.
+  claim if @guesser.overlay is some(overlay) {
+    overlay.guess.adds_only(@history.showable, overlay.canvas.line)
+  }
   // Guesses are laid over the server's line as it is now.
   claim @screen.is_inside_sequence() or @guesser.is_based_on(@screen.canvas())
   // Nothing that the server sends changes the size, not even leaving a full-screen program.

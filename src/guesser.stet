@@ -23,6 +23,10 @@ pub type Guesser {
 }
   // Whatever is shown has a deadline.
   claim @guesses.is_empty() == (@overlay is none)
+  // And it shows no characters but the server's and the guessed ones.
+  claim if @overlay is some(overlay) {
+    overlay.guess.adds_only(inserted(@guesses), overlay.canvas.line)
+  }
 
 pub fn Guesser.new(take canvas: Canvas?, patience: Duration) -> Guesser {
   Guesser { patience, canvas, watch: Watch() }
@@ -154,7 +158,12 @@ pub fn Guesser.observe(edit self, canvas: Canvas?, now: Moment) {
 fn Guesser.confirm(edit self, before: Canvas, after: Canvas) -> Bool {
   answered = count_answered(@guesses, before, after) else return false
   var expected = Overlay(after)
-  for guess in @guesses[answered..] { expected = expected.after(guess.key, 0) else return false }
+  for at, guess in @guesses[answered..] {
+    invariant expected.canvas == after
+    invariant expected.guess.adds_only(inserted(@guesses[answered..][..at]), after.line)
+
+    expected = expected.after(guess.key, 0) else return false
+  }
 
   @guesses.remove_range(0, answered)
   @overlay = if @guesses.is_empty() { none } else { expected }

@@ -37,6 +37,16 @@ pub spec fn Line.begins_like(self, other: Line) -> Bool {
   }
 }
 
+// Whether all that this line has more of than the original is underlined, and among `typed`.
+pub spec fn Line.adds_only(self, typed: [Char], original: Line) -> Bool {
+  every cell: Cell {
+    if cell is :glyph(character, look) {
+      added = @cells.count_of(cell) - original.cells.count_of(cell)
+      added <= 0 or (look.is_underlined() and added <= typed.count_of(character))
+    }
+  }
+}
+
 pub fn Line.has_same_unknowns(self, other: Line) -> Bool {
   @cells.size == other.cells.size
     and every column, cell in @cells { (cell is :unknown) == (other.cells[column] is :unknown) }
@@ -55,6 +65,15 @@ pub fn Line.after(self, key: Edit, pen: Style, input_start: Size) -> Line? {
     every cell in guess.cells {
       if cell is :glyph(_, look) { look.is_underlined() or @cells.has(cell) }
     }
+  }
+
+  // A typed character goes at the cursor, underlined, and nothing else is added to the line.
+  claim if result is some(guess) and key is :insert(character) {
+    guess.cells[@cursor] is :glyph(shown, look) and shown == character and look.is_underlined()
+  }
+
+  claim if result is some(guess) {
+    guess.adds_only(if key is :insert(character) { [character] } else { [] }, self)
   }
 
   match key {
