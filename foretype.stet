@@ -72,7 +72,13 @@ export fn Session.press(edit self, keys: [u8], now: Moment) -> List<u8> {
 
   before = @shown()
   @guesser.expire(now)
+  spec unexpired = @guesser
   for byte in keys {
+    // This makes the proof much quicker.
+    invariant if not unexpired.is_guessing() {
+      not @guesser.is_guessing() and identical(@guesser.overlay, unexpired.overlay)
+    }
+
     invariant every character: Char {
       @guesser.held(character) <= @history.showable.count_of(character)
     }

@@ -4,9 +4,12 @@ import unicode
 import ./keys { Edit }
 import ./style { Style }
 
+// A character that isn't a control, and takes one column.
+pub type Narrow = Char where ' ' <= it <= '~' or (it > '\u{9f}' and unicode.char_width(it) == 1)
+
 // A cell is unknown if it couldn't be put back exactly once a guess had covered it. That includes
 // both halves of a wide character. A blank has been erased or never written, unlike a space.
-pub type Cell = unknown | blank | glyph(Char, Style)
+pub type Cell = unknown | blank | glyph(Narrow, Style)
 
 pub data Line { cells: List<Cell>, cursor: Int } where 0 <= cursor < cells.size
 
@@ -29,6 +32,10 @@ pub fn read_alike(these: [Cell], those: [Cell]) -> Bool {
 }
 
 pub fn Line.before_cursor(self) -> [Cell] { @cells[..@cursor] }
+
+pub fn Line.style_before_cursor(self) -> Style? {
+  if @before_cursor().last() is some(:glyph(_, look)) { look } else { none }
+}
 
 // Whether the cursors are in the same place, with the same text before them.
 pub spec fn Line.begins_like(self, other: Line) -> Bool {
@@ -77,8 +84,7 @@ pub fn Line.after(self, key: Edit, pen: Style, input_start: Size) -> Line? {
   }
 
   match key {
-    :insert(character) if unicode.char_width(character) == 1 =>
-      @with_inserted(:glyph(character, pen.underlined()))
+    :insert(character) => @with_inserted(:glyph(try Narrow.of(character), pen.underlined()))
     :backspace if @cursor > input_start => @without(@cursor - 1)
     :delete => @without(@cursor)
     :left if @cursor > input_start and @cells[@cursor - 1] is not :unknown => Line {

@@ -21,5 +21,5 @@ test "nothing is guessed beyond either end of the text" {
 test "nothing is guessed that would wrap, or touch an unknown cell" {
   expect after(each("$ ab|.", "$ a|b.", "$ a|bc", "$ a|b?.."), :insert('x')) is none
   expect after("$ ??|..", each(Edit.backspace, Edit.left)) is none
-  expect after("$ a|....", :insert(each('日', '\u{301}', '\u{9b}'))) is none
+  expect after("$ a|....", :insert(each('日', '\u{301}', '\u{9b}', '\u{1b}', '\u{7f}'))) is none
 }

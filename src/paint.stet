@@ -8,7 +8,8 @@ import ./screen { Canvas }
 import ./style { Style }
 
 // The server's line, and the guess that's shown in its place.
-pub data Overlay { canvas: Canvas, guess: Line } where guess.has_same_unknowns(canvas.line)
+pub data Overlay { canvas: Canvas, guess: Line }
+  where guess.has_same_unknowns(canvas.line) and guess.cells.last() == canvas.line.cells.last()
 
 // Returns an overlay that changes nothing yet.
 pub fn Overlay.new(canvas: Canvas) -> Overlay { Overlay { canvas, guess: canvas.line } }

@@ -2,7 +2,7 @@
 // and what it would cover. Guesses never pass through here.
 
 import unicode
-import ./line { Cell, Line }
+import ./line { Cell, Line, Narrow }
 import ./parser { Event, Parser, Sequence }
 import ./row { Extent, Row, Scrolling }
 import ./style { Style }
@@ -13,10 +13,7 @@ pub data Canvas {
   line_id: u64,
   pen: Style,               // The style that the server's next character will have.
   follows_character: Bool,  // The server's last act was to print the cell before the cursor.
-}
-  where if follows_character {
-    line.cursor > 0 and line.cells[line.cursor - 1] is :glyph(_, _)
-  }
+} where if follows_character { line.style_before_cursor() == pen }
 
 pub type Screen { parser: Parser, terminal: Terminal }
   claim @terminal.has_size(@terminal.row.size())
@@ -51,11 +48,12 @@ pub fn Screen.line_id(self) -> u64 { @terminal.row.line_id }
 
 // Returns none if a guess that was drawn now might not be undone exactly.
 pub fn Screen.canvas(self) -> Canvas? {
-  Terminal { row, pen, modes, follows_character, .. } = @terminal
+  Terminal { row, modes, follows_character, .. } = @terminal
   if @is_inside_sequence() or not modes.is_empty() { return none }
   line = try row.line()
-  if follows_character and line.cells.get(line.cursor - 1) is not some(:glyph(_, _)) { return none }
-  Canvas { line, line_id: row.line_id, pen: try pen, follows_character }
+  pen = try @terminal.pen
+  if follows_character and line.style_before_cursor() != pen { return none }
+  Canvas { line, line_id: row.line_id, pen, follows_character }
 }
 
 // While any of these is on, nothing is guessed, and what's printed is unknown.
@@ -119,8 +117,8 @@ fn Terminal.print(edit self, character: Char) {
   width = if character <= '~' { 1 } else { u16(unicode.char_width(character)) }
   if not @wraps and @row.reaches_edge(width) { return @row.scribble() }
 
-  cell: Cell = if @modes.is_empty() and @pen is some(pen) {
-    :glyph(character, pen)
+  cell: Cell = if @modes.is_empty() and @pen is some(pen) and Narrow.of(character) is some(narrow) {
+    :glyph(narrow, pen)
   } else {
     :unknown
   }
