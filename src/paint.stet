@@ -2,6 +2,8 @@
 // cursor, which is the server's. Moves are relative, so they still work after a resize has shifted
 // the row.
 
+import ./display { Display }
+import ./display { Display }
 import ./keys { Edit }
 import ./line { Cell, Line }
 import ./screen { Canvas }
@@ -19,13 +21,29 @@ pub fn Overlay.after(self, key: Edit, input_start: Size) -> Overlay? {
   Overlay { canvas: copy @canvas, guess: try @guess.after(key, @canvas.pen, input_start) }
 }
 
+// Whether the row is in every way as the server left it.
+pub spec fn is_bare(row: Display, canvas: Canvas) -> Bool {
+  row.shows(canvas.line, canvas.pen) and (row.state is :printed) == canvas.follows_character
+}
+
+pub spec fn Overlay.is_on(self, row: Display) -> Bool { row.shows(@guess, @canvas.pen) }
+
 pub fn Overlay.draw(self) -> List<u8> {
+  claim every start: Display {
+    if is_bare(start, @canvas) { @is_on(start.after(result)) }
+  }
+
   var brush = Brush { column: @canvas.line.cursor, pen: @canvas.pen }
   brush.repaint(@canvas.line, @guess)
   brush.finish(@guess.cursor, @canvas.pen)
+  brush.output.into_bytes()
 }
 
 pub fn Overlay.undo(self) -> List<u8> {
+  claim every start: Display {
+    if @is_on(start) { is_bare(start.after(result), @canvas) }
+  }
+
   line = @canvas.line
   var brush = Brush { column: @guess.cursor, pen: @canvas.pen }
   brush.repaint(@guess, line)
@@ -33,34 +51,61 @@ pub fn Overlay.undo(self) -> List<u8> {
   // The server may go on to repeat its last character or add an accent to it, which only works if
   // that's still the last thing that the terminal was sent.
   if @canvas.follows_character { brush.paint(line.cursor - 1, line.cells[line.cursor - 1]) }
-  written = brush.finish(line.cursor, @canvas.pen)
+  brush.finish(line.cursor, @canvas.pen)
 
   // Otherwise a character that was put back mustn't be the last thing sent.
-  if @canvas.follows_character { written } else { concat([written, @canvas.pen.sequence()]) }
+  if not @canvas.follows_character { brush.reselect(@canvas.pen) }
+  brush.output.into_bytes()
 }
 
 type Brush { column: Size, pen: Style, output: Text = "" }
 
+// Whether the output so far, written to `start`, leaves these cells and the brush's column and pen.
+spec fn Brush.leaves(self, start: Display, cells: [Cell]) -> Bool {
+  row = start.after(@output)
+  row.is_idle() and row.cells == cells and row.cursor == @column and row.pen == @pen
+}
+
 fn Brush.repaint(edit self, shown: Line, wanted: Line) {
-  proved require shown.has_same_unknowns(wanted)
+  proved require shown.has_same_unknowns(wanted) and shown.cells.last() == wanted.cells.last()
+  claim every start: Display {
+    if old @leaves(start, shown.cells) { @leaves(start, wanted.cells) }
+  }
 
   for column, cell in wanted.cells {
+    invariant every start: Display {
+      if old @leaves(start, shown.cells) {
+        @leaves(start, wanted.cells[..column] + shown.cells[column..])
+      }
+    }
+
+    spec done = wanted.cells[..column] + shown.cells[column..]
+    prove done.with_item_at(column, cell) == wanted.cells[..column + 1] + shown.cells[column + 1..]
     if cell != shown.cells[column] { @paint(column, cell) }
   }
 }
 
 fn Brush.paint(edit self, column: Size, cell: Cell) {
   proved require cell is not :unknown and column < Size.largest()
+  claim every start: Display {
+    cells = start.after(old @output).cells
+    if old @leaves(start, cells) and column < cells.size - 1 {
+      @leaves(start, cells.with_item_at(column, cell))
+        and (start.after(@output).state is :printed) == (cell is :glyph(_, _))
+    }
+  }
 
   @move_to(column)
   match cell {
     :glyph(character, look) => {
       @select(look)
+      proof display.prints(@output, character)
       @output.push_char(character)
       @column += 1
     }
     :blank => {
       @select(style.plain)
+      proof display.erases(@output)
       @output.add("\u{1b}[X")
     }
     :unknown => panic("a guess never changes an unknown cell")
@@ -68,18 +113,35 @@ fn Brush.paint(edit self, column: Size, cell: Cell) {
 }
 
 fn Brush.move_to(edit self, column: Size) {
+  claim every start: Display {
+    cells = start.after(old @output).cells
+    if old @leaves(start, cells) and column < cells.size { @leaves(start, cells) }
+  }
+
+  proof display.moves(@output, column - @column)
   if column > @column { @output.add("\u{1b}[{column - @column}C") }
   if column < @column { @output.add("\u{1b}[{@column - column}D") }
   @column = column
 }
 
 fn Brush.select(edit self, pen: Style) {
-  if pen != @pen { @output.add(pen.sequence()) }
+  if pen != @pen { @reselect(pen) }
+}
+
+fn Brush.reselect(edit self, pen: Style) {
+  claim every start: Display {
+    cells = start.after(old @output).cells
+    if old @leaves(start, cells) {
+      @leaves(start, cells) and start.after(@output).state is :ground
+    }
+  }
+
+  proof display.selects(@output, pen)
+  @output.add(pen.sequence())
   @pen = pen
 }
 
-fn Brush.finish(take self, column: Size, pen: Style) -> List<u8> {
+fn Brush.finish(edit self, column: Size, pen: Style) {
   @move_to(column)
   @select(pen)
-  @output.into_bytes()
 }

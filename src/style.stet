@@ -1,5 +1,7 @@
 // The colors and attributes of text, which the server sets with `ESC [ … m`.
 
+part proofs/style
+
 // A color keeps the form that it was given in, since terminals may show the forms differently.
 type Color = standard | basic(u16) | indexed(u8) | rgb(u8, u8, u8)
 
@@ -19,6 +21,8 @@ pub type Style {
   foreground: Color = :standard,
   background: Color = :standard,
 }
+  claim if @foreground is :basic(code) { code is 30..=37 | 90..=97 }
+  claim if @background is :basic(code) { code is 40..=47 | 100..=107 }
 
 pub const plain = Style {}
 
@@ -69,6 +73,8 @@ fn read_color(codes: [u16]) -> (Color, Int)? {
 }
 
 fn Style.with_color(self, code: u16, color: Color) -> Style? {
+  proved require color is not :basic(_)
+
   match code {
     38 => Style { ..self, foreground: color }
     48 => Style { ..self, background: color }
@@ -100,19 +106,90 @@ fn Style.with_code(self, code: u16) -> Style? {
 
 // Returns the sequence that selects this style, whichever was in use.
 pub fn Style.sequence(self) -> Text {
+  claim result.bytes == @spelling()
+
   var codes = "0"
-  for attribute in Attribute.all {
+  for at, attribute in Attribute.all {
+    invariant codes.bytes == "0" + spelled(@attribute_codes(at))
+
     if @attributes[Int(attribute)] { codes.add(";{attribute.on}") }
   }
 
+  proof spellings_join(@attribute_codes(8), @foreground.numbers(38))
+  proof spellings_join(@attribute_codes(8) + @foreground.numbers(38), @background.numbers(48))
   "\u{1b}[{codes}{@foreground.codes(38)}{@background.codes(48)}m"
 }
 
 fn Color.codes(self, introducer: Int) -> Text {
+  claim result.bytes == spelled(@numbers(introducer))
+
   match self {
     :standard => ""
     :basic(code) => ";{code}"
     :indexed(index) => ";{introducer};5;{index}"
     :rgb(red, green, blue) => ";{introducer};2;{red};{green};{blue}"
+  }
+}
+
+// What a terminal makes of these codes, by ECMA-48. It's none for one that the library shouldn't
+// send.
+pub spec fn Style.selected_by(self, codes: [Int]) -> Style? {
+  decreases codes.size
+
+  code = codes.first() else return self
+  var changed = self, size = 1
+  match code {
+    0 => changed = plain
+    1..=5 => changed.attributes[code - 1] = true
+    7..=9 => changed.attributes[code - 2] = true
+    30..=37 | 90..=97 => changed.foreground = :basic(u16(code))
+    40..=47 | 100..=107 => changed.background = :basic(u16(code))
+    38 | 48 => {
+      color = try extended_color(codes[1..])
+      size = if color is :indexed(_) { 3 } else { 5 }
+      if code == 38 { changed.foreground = color } else { changed.background = color }
+    }
+    else => return none
+  }
+
+  changed.selected_by(codes[size..])
+}
+
+spec fn extended_color(codes: [Int]) -> Color? {
+  match codes {
+    [5, index, ..] => :indexed(try u8.of(index))
+    [2, red, green, blue, ..] => :rgb(try u8.of(red), try u8.of(green), try u8.of(blue))
+    else => none
+  }
+}
+
+pub spec fn Style.spelling(self) -> [u8] { "\u{1b}[0" + spelled(@codes()) + "m" }
+
+pub spec fn spelled(codes: [Int]) -> [u8] {
+  last = codes.last() else return []
+  spelled(codes[..codes.size - 1]) + [';'] + signed_decimal(last)
+}
+
+pub spec fn Style.codes(self) -> [Int] {
+  claim every code in result { code >= 0 }
+
+  @attribute_codes(8) + @foreground.numbers(38) + @background.numbers(48)
+}
+
+// The codes for those of the first `count` attributes that are on.
+spec fn Style.attribute_codes(self, count: Int) -> [Int] {
+  claim every code in result { code >= 0 }
+
+  if not 1 <= count <= 8 { return [] }
+  earlier = @attribute_codes(count - 1)
+  if @attributes[count - 1] { earlier + [Int(Attribute.all[count - 1].on)] } else { earlier }
+}
+
+spec fn Color.numbers(self, introducer: Int) -> [Int] {
+  match self {
+    :standard => []
+    :basic(code) => [Int(code)]
+    :indexed(index) => [introducer, 5, Int(index)]
+    :rgb(red, green, blue) => [introducer, 2, Int(red), Int(green), Int(blue)]
   }
 }
