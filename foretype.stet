@@ -7,6 +7,7 @@
 // A panic would end the client, and its connection with it.
 must not panic
 
+import ./src/display { Display }
 import ./src/guesser { Guesser }
 import ./src/history { History }
 import ./src/keys { Keyboard }
@@ -29,12 +30,13 @@ pub type Session {
     @guesser.held(character) <= @history.showable.count_of(character)
   }
   claim if @history.is_line_entered { not @is_guessing() and @awaits_new_line() }
-  // Whatever is shown beyond the server's line is underlined, and wasn't typed then either.
+  // Whatever is shown beyond the server's line is showable, and is underlined.
   claim if @guesser.overlay is some(overlay) {
     overlay.guess.adds_only(@history.showable, overlay.canvas.line)
   }
   // Guesses are laid over the server's line as it is now.
   claim @screen.is_inside_sequence() or @guesser.is_based_on(@screen.canvas())
+  claim if @shown() is some(overlay) { overlay.canvas == @screen.canvas() }
   // Nothing that the server sends changes the size, not even leaving a full-screen program.
   claim every pub method except [resize] { @screen.size() == old @screen.size() }
   // Only the server's output can start the guessing.
@@ -64,6 +66,13 @@ export fn Session.press(edit self, keys: [u8], now: Moment) -> List<u8> {
 
   // While it's stopped, nothing that's typed reaches the terminal.
   claim if not old @is_guessing() { result.is_empty() or result == undo(old @shown()) }
+
+  // The result takes the terminal from the old guesses to the new ones.
+  claim every row: Display {
+    if old @is_on(row) { @is_on(row.after(result)) }
+  }
+
+  claim if old @shown() is none and @shown() is none { result.is_empty() }
 
   // Typing doesn't keep a guess past its deadline, or put the deadline off.
   claim if old @deadline() is some(deadline) {
@@ -98,6 +107,15 @@ export fn Session.receive(edit self, output: [u8], now: Moment) -> List<u8> {
   // The output is passed on whole, and alone if there were no guesses before it or after.
   claim result == undo(old @shown()) + output + draw(@shown())
   claim if old @deadline() is none and @deadline() is none { result == output }
+
+  // So it meets a row that's just as the server left it, and the guesses then go over the new one.
+  claim every row: Display {
+    if old @is_on(row) { (old self).is_bare(row.after(undo(old @shown()))) }
+  }
+
+  claim every row: Display {
+    if @is_bare(row) { @is_on(row.after(draw(@shown()))) }
+  }
 
   // Guessing starts only at the echo of a typed character, and not on the line that Enter ended.
   claim if (old @is_silent() and not @is_silent()) or (not old @is_guessing() and @is_guessing()) {
@@ -136,6 +154,10 @@ export fn Session.tick(edit self, now: Moment) -> List<u8> {
     identical(self, old self) and result.is_empty()
   }
 
+  claim every row: Display {
+    if old @is_on(row) { @is_on(row.after(result)) }
+  }
+
   before = @shown()
   @guesser.expire(now)
   redraw(before, @shown())
@@ -144,6 +166,9 @@ export fn Session.tick(edit self, now: Moment) -> List<u8> {
 // Withdraws the guesses now. Call it when the connection ends.
 export fn Session.withdraw(edit self) -> List<u8> {
   claim @is_silent() and result == undo(old @shown())
+  claim every row: Display {
+    if old @is_on(row) { (old self).is_bare(row.after(result)) }
+  }
 
   written = undo(@shown())
   @guesser.withdraw()
@@ -155,6 +180,10 @@ export fn Session.resize(edit self, columns: Int, rows: Int) -> List<u8> fails P
   claim succeeds == (1 <= columns <= 65_535 and 1 <= rows <= 65_535)
   claim if fails { identical(self, old self) }
   claim if succeeds { @is_silent() and result == undo(old @shown()) }
+  claim every row: Display {
+    if succeeds and old @is_on(row) { (old self).is_bare(row.after(result)) }
+  }
+
   claim if succeeds { @screen.size() == (columns, rows) }
 
   (width, height) = (extent(columns), extent(rows))
@@ -169,6 +198,15 @@ export fn Session.is_guessing(self) -> Bool { @guesser.is_guessing() }
 spec fn Session.is_silent(self) -> Bool { @guesser.is_silent() }
 
 spec fn Session.awaits_new_line(self) -> Bool { @guesser.watch.entered_line == @screen.line_id() }
+
+// Whether a terminal's row shows the guesses, or else is just as the server left it.
+spec fn Session.is_on(self, row: Display) -> Bool {
+  if @shown() is some(overlay) { overlay.is_on(row) } else { @is_bare(row) }
+}
+
+spec fn Session.is_bare(self, row: Display) -> Bool {
+  @screen.canvas() is some(canvas) and paint.is_bare(row, canvas)
+}
 
 fn extent(size: Int) -> Extent { Extent.of(size) else fail Problem.bad_size }
 
