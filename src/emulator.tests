@@ -12,6 +12,7 @@ pub data Emulator {
   will_wrap: Bool = false,
   ink: Ink = Ink {},
   saved: (Int, Int, Ink) = (0, 0, Ink {}),
+  other_saved: (Int, Int, Ink) = (0, 0, Ink {}),  // Each of the two screens has its own.
   repeatable: Char? = none,
   unfinished: List<u8> = [],
   main_rows: List<List<Spot>>? = none,  // They're put aside while a full-screen program runs.
@@ -60,17 +61,26 @@ pub fn Emulator.write(edit self, bytes: [u8]) {
     match whole {
       [0x07] => {}
       [0x08] => @go(@x - 1, @y)
+      ['\t'] => @go((@x / 8 + 1) * 8, @y)
       ['\r'] => @go(0, @y)
       ['\n'] => @feed_line()
       [0x1B, '7'] => @save_cursor()
       [0x1B, '8'] => @restore_cursor()
       _ if whole.ends_with("?1049h") => {
         @save_cursor()
-        if @main_rows is none { @main_rows = @rows }
+        if @main_rows is none {
+          @main_rows = @rows
+          swap(edit @saved, edit @other_saved)
+        }
+
         @run('J', [2])
       }
       _ if whole.ends_with("?1049l") => {
-        if @main_rows.take() is some(rows) { @rows = rows }
+        if @main_rows.take() is some(rows) {
+          @rows = rows
+          swap(edit @saved, edit @other_saved)
+        }
+
         @restore_cursor()
       }
       else => @run(byte, whole[2..whole.size - 1].split(';').map(digits => digits.to_int() else 0))
@@ -120,20 +130,30 @@ fn Emulator.run(edit self, command: u8, numbers: [Int]) {
   erased = @erased()
   match command {
     'A' => @go(@x, @y - count)
+    'B' => @go(@x, @y + count)
     'C' => @go(@x + count, @y)
     'D' => @go(@x - count, @y)
-    'H' => @go(0, count - 1)
-    'K' => @rows[@y][@x..].fill(erased)
-    'J' => {
-      @rows[@y][@x..].fill(erased)
-      for edit row in @rows[if numbers[0] == 2 { 0 } else { @y + 1 }..] { row.fill(erased) }
+    'G' => @go(count - 1, @y)
+    'd' => @go(@x, count - 1)
+    'H' => @go(max(numbers.get(1) else 1, 1) - 1, count - 1)
+    'J' | 'K' => {
+      if numbers[0] != 1 { @rows[@y][@x..].fill(erased) }
+      if numbers[0] != 0 { @rows[@y][..@x + 1].fill(erased) }
+      for y, edit row in @rows {
+        is_erased = (y > @y and numbers[0] != 1) or (y < @y and numbers[0] != 0)
+        if command == 'J' and is_erased { row.fill(erased) }
+      }
+    }
+    'T' => {
+      @rows.insert(0, List.filled(@rows[0].size, erased))
+      @rows.pop()
     }
     'X' => @rows[@y][@x..].first_items(count).fill(erased)
-    '@' => {
+    '@' => for _ in 0..count {
       @rows[@y].insert(@x, erased)
       @rows[@y].pop()
     }
-    'P' => {
+    'P' => for _ in 0..count {
       @rows[@y].remove(@x)
       @rows[@y].push(erased)
     }

@@ -129,6 +129,11 @@ pub fn Row.save_cursor(edit self) {
   @is_on_saved_row = true
 }
 
+pub fn Row.forget_saved_cursor(edit self) {
+  @saved_column = none
+  @is_on_saved_row = false
+}
+
 pub fn Row.restore_cursor(edit self) {
   if not @is_on_saved_row { @move_to_row(0) }
   @move_to(@saved_column)
@@ -136,7 +141,9 @@ pub fn Row.restore_cursor(edit self) {
 
 // Goes back to the row that was current before a full-screen program began.
 pub fn Row.return_to(edit self, take earlier: Row) {
-  self = Row { ..earlier, saved_column: none, is_on_saved_row: false, line_id: @line_id +% 1 }
+  self = Row { ..earlier, line_id: @line_id +% 1 }
+  @column = @cursor()
+  @forget_saved_cursor()
 }
 
 pub type Erasure = to_end | from_start | whole | overwrite(u16) | insert(u16) | delete(u16)

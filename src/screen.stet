@@ -173,7 +173,10 @@ fn Terminal.sequence(edit self, sequence: Sequence) {
     (none, none, _) => @command(command, numbers.get(0) else 0, numbers.get(1) else 0)
 
     // Only some terminals obey a soft reset.
-    (none, some('!'), 'p') => if @pen != style.plain { @pen = none }
+    (none, some('!'), 'p') => {
+      if @pen != style.plain { @pen = none }
+      @forget_saved_cursor()
+    }
     (none, some('#'), '}' | 'q') => @pen = none  // This takes a style off xterm's stack.
 
     // The keyboard's settings, queries, and the cursor's shape.
@@ -231,8 +234,12 @@ fn Terminal.switch(edit self, marker: u8?, number: u16, is_on: Bool) {
     (some(_), 69) => @set_layout_mode(:side_margins, is_on)
     (some(_), 47 | 1047) => @set_layout_mode(:full_screen, is_on)
     (some(_), 1049) => if is_on { @enter_full_screen() } else { @leave_full_screen() }
-    (some(_), 3) => @row.forget()             // This may clear the screen.
-    (some(_), 1048) => @forget_row_and_pen()  // This may restore the cursor.
+    (some(_), 3) => @row.forget()  // This may clear the screen.
+    (some(_), 1048) => {
+      // This may save or restore the cursor.
+      @forget_row_and_pen()
+      @forget_saved_cursor()
+    }
     else => {}
   }
 }
@@ -251,6 +258,14 @@ fn Terminal.save_cursor(edit self) {
   @row.save_cursor()
   @saved_pen = @pen
   @saved_modes = @modes.filter(mode => mode is :other_character_set | :shifted_out | :origin)
+
+  // Only some terminals have a saved cursor for each screen.
+  if @modes.has(:full_screen) { @forget_saved_cursor() }
+}
+
+fn Terminal.forget_saved_cursor(edit self) {
+  @row.forget_saved_cursor()
+  @saved_pen = none
 }
 
 fn Terminal.restore_cursor(edit self) {
@@ -269,7 +284,7 @@ fn Terminal.leave_full_screen(edit self) {
   @forget_row_and_pen()
 
   // Only some terminals use the saved cursor's place to keep the main screen's.
-  @saved_pen = none
+  @forget_saved_cursor()
   if @main_screen.take() is some(main) {
     @pen = main.pen
     @row.return_to(main.row)

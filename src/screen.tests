@@ -44,3 +44,12 @@ test "the line and the pen come back after a full-screen program" {
   expect after(output) == "$ |........"
   expect canvas_after(output)?.pen == canvas_after("^[31m")?.pen
 }
+
+test "a saved cursor that may have been replaced isn't relied on" {
+  replacing = each("^[?1049h^[?1049h^[?1049l", "^[?47h\r^7^[?47l", "^[?1048h", "^[!p")
+  expect after("a^7b{replacing}^8{each("^[m^[K", "\r^[K")}") is none
+  expect after("a^7b{replacing}^8^[m\r^[K") == "|.........."
+}
+
+// Only some terminals remember that the row was full.
+expect after("0123456789^[?1049h^[?1049la") is none
