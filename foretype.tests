@@ -146,8 +146,11 @@ test "withdrawn guesses and the keys after them are doubted in the order they we
 }
 
 test "the late echo of a corrected command isn't taken for a password's" {
-  (keys, echo) =
-    each(("ux\u{7f}d", "ux\u{8}^[Kd"), ("d^[Du^[C", "d\u{8}ud"), ("ux^[D^[3~d", "ux\u{8}^[Pd"))
+  (keys, echo) = each(
+    ("ux\u{7f}d", "ux\u{8}^[Kd"),
+    ("d^[Du^[C", "d\u{8}ud"),
+    ("uxd^[D^[D^[3~^[C", "uxd^[2D^[P^[C"),
+  )
   var client = after_first_echo()
 
   // After Ctrl-E, the keys aren't guessed.
@@ -171,6 +174,18 @@ test "a surprise stops the guessing until the next echo" {
   expect client.receive("!") == "$ s!|"
   expect client.press("cd") == "$ s!|"
   expect client.receive("c") == "$ s!cD|"
+}
+
+test "a password prompt stops the guessing, even with no Enter and no guess left" {
+  var client = after_first_echo()
+  client.receive("{each("\r\n", "\r", " ")}Password: ")
+  client.press("secret")
+  expect client.terminal == client.bare
+}
+
+test "nothing is guessed after an edit that couldn't be guessed" {
+  var client = after_first_echo()
+  expect client.press("{each("日", "^[C", "^[3~")}a") == "$ s|"
 }
 
 test "a cleared screen is a surprise, even if it looks like a guess" {

@@ -72,3 +72,24 @@ test "after Enter, only a character that was typed on a new line counts" {
   watch.type_text("b", 1)
   expect watch.observe(canvas("$ a|..", 1), canvas("$ ab|.", 1))?.start == 3
 }
+
+test "keys that may have been answered by a prompt stay hidden" {
+  expect echo_after("abc", ["|....", "a|...", "abc|."]) is none
+}
+
+test "text on another line isn't an echo, however alike the lines are" {
+  var watch = Watch()
+  watch.type_text("ab")
+  expect watch.observe(canvas("$ |..."), canvas("$ a|..", 1)) is none
+}
+
+test "a wide character ends the run" { expect echo_after("a日b", ["$ |....", "$ a|..."]) is none }
+
+test "after a long paste, the latest keys are still in doubt and few are kept" {
+  var watch = Watch()
+  watch.type_text("x".repeat(each(2046, 2047, 2048, 10_000)) + "s\tsecret")
+  expect watch.doubtful.size < 4000
+  expect watch.observe(canvas("$ |..."), canvas("$ s|..")) is none
+  watch.type_text("x".repeat(10_000))
+  expect watch.run.size + watch.doubtful.size < 4000
+}

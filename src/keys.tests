@@ -11,3 +11,6 @@ expect keys("\r\n\u{1b}OM\u{1b}[13u\u{1b}[1\r") == [:enter, :enter, :enter, :ent
 // Tab, Alt-B, Alt-Backspace and Ctrl-Left.
 expect keys("\t\u{1b}b\u{1b}\u{7f}\u{1b}[1;5D") == [:other, :other, :other, :other]
 expect keys([0xC3, 'a', 0xC3, '\r', 0xFF]) == [:other, :enter, :other]
+expect keys("\u{8}\u{6}") == [:editing(:backspace), :editing(:right)]
+expect keys([0xC3, 0x7F]) == [:other]
+expect keys("\u{1b}[@a") == [:other, :editing(:insert('a'))]

@@ -14,6 +14,9 @@ expect events("\u{1b}]8;;file:a;\u{7}\u{1b}]8;;\u{7}") == [:link(true), :link(fa
 expect events("\u{1b}Pq\u{7}#\u{1b}\\") == [:picture, :escape(none, '\\')]
 expect events("\u{1b}[4:3m\u{1b}[99999C") == [:unreadable_style, :unreadable]
 expect events("\u{1b}[{"1;".repeat(500)}H") == [:unreadable]
+expect events("\u{1b}[1{each("\u{18}", "\u{1a}")}m") == [:invalid_character, :character('m')]
+expect events([0x80]) == [:invalid_character]
+expect events("\u{1b}[ém") == [:unreadable]
 
 test "a control inside a sequence acts, and the sequence goes on" {
   sequence = Sequence { marker: '?', numbers: [12, 0, 3], intermediate: '$', command: 'p' }
@@ -21,7 +24,7 @@ test "a control inside a sequence acts, and the sequence goes on" {
 }
 
 test "the parser isn't idle until a sequence or a character is whole" {
-  whole = each("€", "\u{1b}[1;2m", "\u{1b}]0;title\u{1b}\\", "\u{1b}(0")
+  whole = each("é", "€", "😀", "\u{1b}[1;2m", "\u{1b}]0;title\u{1b}\\", "\u{1b}(0")
   var parser = Parser()
   for at, byte in whole.bytes {
     parser.feed([byte], _ => {})

@@ -55,3 +55,20 @@ test "after a resize, the next line is known again" {
   row.line_feed(:adds_blank_row)
   expect row.shown() == "|..."
 }
+
+test "a resize may push text that's after the cursor onto the next row" {
+  var row = row_with("abcde")
+  row.move_to(0)
+  row.resize(3, 4)
+  row.move_to(0)
+  row.line_feed(:adds_blank_row)
+  expect row.shown() == "|???"
+}
+
+test "scrolling within margins doesn't pass the rows below them" {
+  var row = row_with("")
+  row.move_vertically(rows_up: 1)
+  row.line_feed(:within_margins)
+  row.line_feed(:adds_blank_row)
+  expect row.shown() == "|??????"
+}

@@ -53,3 +53,63 @@ test "a saved cursor that may have been replaced isn't relied on" {
 
 // Only some terminals remember that the row was full.
 expect after("0123456789^[?1049h^[?1049la") is none
+
+test "queries and settings leave the line alone" {
+  harmless =
+    each("^=", "^)0", "^[6n", "^[>1u", "^[?u", "^[?1$p", "^[2 q", "^[3J", "^[?7l", "^[?69l")
+  expect after("a{harmless}b") == "ab|........"
+}
+
+test "after something that isn't followed, neither the cursor nor any row is known" {
+  unknown = each(
+    "^M",
+    "^[5S",
+    "^[?5W",
+    "^[99999C",
+    "\u{9b}",
+    "^Pq^\\",
+    "^]1337;File=a\u{7}",
+    "^[?3l",
+    "^[?6l",
+    "^[?1048l",
+    "^[2;3r^[r",
+    "^[20h\r^[J^[20l",
+    "^[?69h\r^[J^[?69l",
+    "^[?47h\r^[J^[?47l",
+  )
+  expect after("a{unknown}") is none
+  expect after("a{unknown}^[m\r{each("", "\n\n\n")}") == "|??????????"
+}
+
+test "after something that may change the pen, nothing is drawn until it's reset" {
+  output = "^[1m{each("^[99999C", "\u{9b}", "^[!p", "^[#q", "^[?1048l")}\r"
+  expect after(output) is none
+  expect after("{output}^[m") is not none
+}
+
+test "the cursor is lost wherever terminals would put it in different places" {
+  output = each("\u{8}", "^H\t", "^[3g\t", "a\u{18}", "a\u{1a}", "^[?7l0123456789^[?7ha")
+  expect after(output) is none
+}
+
+expect after("a\r\u{8}\r") == "|??????????"
+expect after("abc\r^[4hx^[4l") == "?|?????????"
+expect after("a^[sbc^[u") == "a|bc......."
+expect after("ab^c^[5G^8^[m") == "|.........."
+
+// Margins that take in the whole screen are as good as none.
+expect after("^[{each("", "1;4")}r^[H^[J\n") == "|.........."
+
+// A key that's typed after Enter is only ever shown if this has changed.
+fn is_new_line(output: Str) -> Bool {
+  var screen = Screen(10, 4)
+  before = screen.line_id()
+  screen.feed(output.replace("^", "\u{1b}"))
+  screen.line_id() != before
+}
+
+expect is_new_line(each("\n", "^[A", "^[B", "^[2H", "^[2J", "^[?1049h^[?1049l"))
+
+expect not is_new_line(
+  each("a\u{8}", "\r^[K$ ", "^[J", "^[5G", "^7a^8", "^[?2004l", "^[1m", "0123456789ab")
+)

@@ -2,6 +2,8 @@ fn selected(codes: [u16]) -> Text? { after_codes(plain, codes).map(style => styl
 
 expect selected([1, 31, 104]) == "\u{1b}[0;1;31;104m"
 expect selected([1, 2, 7, 22, 32, 39]) == "\u{1b}[0;7m"
+expect selected([3, 4, 5, 7, 8, 9]) == "\u{1b}[0;3;4;5;7;8;9m"
+expect selected([44, 49]) == "\u{1b}[0m"
 expect selected([38, 5, 0, 48, 2, 1, 0, 3, 4]) == "\u{1b}[0;4;38;5;0;48;2;1;0;3m"
 expect plain.underlined().sequence() == "\u{1b}[0;4m"
 
@@ -20,4 +22,9 @@ test "a style's sequence selects that style" (codes: List<u8>) {
   text = style.sequence()
   written = text[2..text.size - 1].split(';').map(code => u16(code.to_int() else panic("a code")))
   expect after_codes(none, written) == style
+}
+
+test "each attribute is turned off by its own code" {
+  code: u16 = each(2, 3, 4, 5, 7, 8, 9)
+  expect after_codes(plain, [code, code + 20]) == plain
 }

@@ -131,6 +131,44 @@ test "guesses leave no trace when the window is resized" {
   expect guessed > 1000
 }
 
+// The commands and the password are typed far ahead of the server, and begin alike. Only the
+// password has a `z`. Returns whether anything was guessed.
+fn type_password_early(seed: u32) -> Bool {
+  var rng = random.new(seed), client = Client(), server = Server {}, has_guessed = false
+  var typed = List<Text>()
+  for _ in 0..3 {
+    for _ in 0..rng.below(8) { typed.push(keys[rng.below(keys.size)]) }
+    typed.push("\r")
+  }
+
+  password_start = typed.size
+  for _ in 0..3 { typed.push(keys[rng.below(5)]) }
+  typed.push("z")
+
+  var answers = Deque<Text>()
+  for step in 0..300 {
+    if typed.get(step) is some(key) {
+      expect not client.press(key).contains("Z")
+      if step < password_start { server.answer(key) }
+      answers.push_back(replace(edit server.in_transit, ""))
+    }
+
+    if answers.is_empty() { break }
+    var chunk = ""
+    while rng.below(5) < 2 and answers.pop_front() is some(answer) { chunk.add(answer) }
+    expect not client.receive(chunk).contains("Z")
+    has_guessed = has_guessed or client.terminal != client.bare
+  }
+
+  has_guessed
+}
+
+test "a password is never shown, however late the commands before it are echoed" {
+  var sessions_with_guesses = 0
+  for seed in 0..3000 { sessions_with_guesses += Int(type_password_early(u32(seed))) }
+  expect sessions_with_guesses > 300
+}
+
 test "with a well-behaved editor, the user sees the right line at once" (seed: u32) {
   var rng = random.new(seed), client = Client(60), server = Server {}
   server.deliver(edit client, 2)
