@@ -83,6 +83,10 @@ test "text on another line isn't an echo, however alike the lines are" {
   expect watch.observe(canvas("$ |..."), canvas("$ a|..", 1)) is none
 }
 
+test "output that adds nothing doesn't end the run" {
+  expect echo_after("ab", ["|....", "|....", "ab|.."]) is not none
+}
+
 test "a wide character ends the run" { expect echo_after("a日b", ["$ |....", "$ a|..."]) is none }
 
 test "after a long paste, the latest keys are still in doubt and few are kept" {

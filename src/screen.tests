@@ -94,6 +94,8 @@ test "the cursor is lost wherever terminals would put it in different places" {
 
 expect after("a\r\u{8}\r") == "|??????????"
 expect after("abc\r^[4hx^[4l") == "?|?????????"
+expect after("~^7^[5S\r^[K^8") == "?|?????????"
+expect after("~$ ") == "~$ |......."
 expect after("a^[sbc^[u") == "a|bc......."
 expect after("ab^c^[5G^8^[m") == "|.........."
 
