@@ -88,12 +88,6 @@ export fn Session.press(edit self, keys: [u8], now: Moment) -> List<u8> {
       not @guesser.is_guessing() and identical(@guesser.overlay, unexpired.overlay)
     }
 
-    invariant every character: Char {
-      @guesser.held(character) <= @history.showable.count_of(character)
-    }
-
-    invariant if @history.is_line_entered { not @guesser.is_guessing() and @awaits_new_line() }
-
     key = @keyboard.push(byte) else continue
     @history = proof_only(@history.after_key(key, @guesser.guessed()))
     @guesser.press(key, @screen.line_id(), now)

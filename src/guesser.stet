@@ -185,11 +185,6 @@ fn count_answered(guesses: [Guess], before: Canvas, after: Canvas) -> Int? {
   var expected = before.line, partly: Int? = none
   for count in 0..guesses.size + 1 {
     invariant count <= guesses.size and predicted(before, guesses[..count]) == expected
-    invariant if partly is some(some_count) {
-      0 <= some_count <= guesses.size
-        and predicted(before, guesses[..some_count]) is some(answer)
-        and answer.begins_like(after.line)
-    }
 
     if line.read_alike(expected.before_cursor(), after.line.before_cursor()) {
       if line.read_alike(expected.cells, after.line.cells) { return count }

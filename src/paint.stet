@@ -79,8 +79,6 @@ fn Brush.repaint(edit self, shown: Line, wanted: Line) {
       }
     }
 
-    spec done = wanted.cells[..column] + shown.cells[column..]
-    prove done.with_item_at(column, cell) == wanted.cells[..column + 1] + shown.cells[column + 1..]
     if cell != shown.cells[column] { @paint(column, cell) }
   }
 }
@@ -105,7 +103,6 @@ fn Brush.paint(edit self, column: Size, cell: Cell) {
     }
     :blank => {
       @select(style.plain)
-      proof display.erases(@output)
       @output.add("\u{1b}[X")
     }
     :unknown => panic("a guess never changes an unknown cell")

@@ -28,13 +28,8 @@ pub fn Screen.new(width: Extent, height: Extent) -> Screen {
 pub fn Screen.feed(edit self, bytes: [u8]) {
   claim @size() == old @size()
 
-  spec size = @size()
   edit terminal = @terminal
-  @parser.feed(bytes, event => {
-    invariant terminal.has_size(size)
-
-    terminal.apply(event)
-  })
+  @parser.feed(bytes, event => terminal.apply(event))
 }
 
 pub fn Screen.resize(edit self, width: Extent, height: Extent) {

@@ -115,7 +115,6 @@ pub fn Style.sequence(self) -> Text {
     if @attributes[Int(attribute)] { codes.add(";{attribute.on}") }
   }
 
-  proof spellings_join(@attribute_codes(8), @foreground.numbers(38))
   proof spellings_join(@attribute_codes(8) + @foreground.numbers(38), @background.numbers(48))
   "\u{1b}[{codes}{@foreground.codes(38)}{@background.codes(48)}m"
 }

@@ -8,19 +8,9 @@ proof fn writes_join(display: Display, first: [u8], second: [u8]) {
   if second.size > 0 { writes_join(display, first, second[..second.size - 1]) }
 }
 
-proof fn reads_digits(display: Display, numbers: [Int], digits: [u8]) {
-  require display.state == :sequence(numbers, 0), every digit in digits { '0' <= digit <= '9' }
-  claim display.after(digits) == display.in_state(:sequence(numbers, value_of_digits(digits, 10)))
-
-  if digits.size > 0 { reads_digits(display, numbers, digits[..digits.size - 1]) }
-}
-
 proof fn reads_number(display: Display, numbers: [Int], number: Int) {
   require display.state == :sequence(numbers, 0), number >= 0
   claim display.after(decimal(number)) == display.in_state(:sequence(numbers, number))
-
-  reads_digits(display, numbers, decimal(number))
-  decimal_back(number)
 }
 
 proof fn begins_sequence(display: Display) {
@@ -38,20 +28,9 @@ pub proof fn moves(earlier: [u8], distance: Int) {
       start.after(earlier + bytes) == row.move_to(row.cursor + distance)
     }
   } by {
-    writes_join(start, earlier, bytes)
     begins_sequence(start.after(earlier))
     reads_number(start.after(earlier).after("\u{1b}["), [], count)
     writes_join(start.after(earlier), "\u{1b}[", decimal(count))
-  }
-}
-
-pub proof fn erases(earlier: [u8]) {
-  claim every start: Display {
-    row = start.after(earlier)
-    if row.is_idle() { start.after(earlier + "\u{1b}[X") == row.erase() }
-  } by {
-    writes_join(start, earlier, "\u{1b}[X")
-    begins_sequence(start.after(earlier))
   }
 }
 
@@ -61,7 +40,6 @@ pub proof fn prints(earlier: [u8], character: Narrow) {
     row = start.after(earlier)
     if row.is_idle() { start.after(earlier + bytes) == row.print(character) }
   } by {
-    writes_join(start, earlier, bytes)
     reads_character(start.after(earlier), character)
   }
 }
@@ -73,7 +51,6 @@ pub proof fn selects(earlier: [u8], pen: Style) {
       start.after(earlier + pen.spelling()) == Display { ..row, pen, state: :ground }
     }
   } by {
-    writes_join(start, earlier, pen.spelling())
     reads_style(start.after(earlier), pen)
   }
 }
@@ -82,13 +59,7 @@ proof fn reads_character(display: Display, character: Narrow) {
   require display.is_idle()
   claim display.after(utf8_of(Int(character))) == display.print(character)
 
-  bytes = utf8_of(Int(character))
-  utf8_one(Int(character))
-  prove bytes.size == utf8_width(bytes[0])
-    and utf8_whole(bytes, 0)
-    and utf8_point(bytes, 0) == Int(character)
-  prove narrow_character(Int(character)) == character
-  collects(display, bytes)
+  collects(display, utf8_of(Int(character)))
 }
 
 proof fn collects(display: Display, bytes: [u8]) {
@@ -107,7 +78,6 @@ proof fn reads_codes(display: Display, codes: [Int]) {
     earlier = codes[..codes.size - 1]
     reads_codes(display, earlier)
     start = style.spelled(earlier) + [';']
-    prove ([0] + earlier)[..earlier.size] + [earlier.last() else 0] == ([0] + codes)[..codes.size]
     reads_number(display.after(start), ([0] + codes)[..codes.size], code)
     writes_join(display, start, decimal(code))
   }

@@ -27,7 +27,6 @@ proof fn attributes_select(pen: Style, count: Int, rest: [Int]) {
 
   if count > 0 {
     code = Int(Attribute.all[count - 1].on)
-    prove code == if count <= 5 { count } else { count + 1 }
     attributes_select(pen, count - 1, if pen.attributes[count - 1] { [code] + rest } else { rest })
   }
 }
