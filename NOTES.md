@@ -2,6 +2,8 @@
 
 ## Open questions
 - **Is an echo proof enough that no password is being typed?** The spec takes it to be, but the bytes can't always show it. If a password is typed so early that the server echoes its start, the rest is guessed until the prompt arrives. The same goes for a prompt that stalls after its first word, and goes on with just the letters that were typed meanwhile, and for a mask that's a letter which the password begins with. Closing these gaps would take the server's terminal mode, which the client doesn't have.
+- **How far should commands that were typed ahead be doubted?** If a password is typed before such a command has been echoed, and begins just as that echo does, the rest of it can still be shown in three cases: the command came from Up or Tab, the echo stops between two corrections, or the link was silent for longer than the patience. Ignoring every echo while any key is in doubt would close the first two, but a fast typist would then get no guesses.
+- **What if the server's own text is underlined?** Guesses there look like real characters, which defeats rule 6. They're still shown.
 - **May guessing start later than the first echo?** The library takes it that it may, and ignores an echo that something else could explain (below).
 - **Should full-screen programs get guesses?** The spec models only the current line, so they get none. That includes a shell inside a remote tmux.
 - **What if the window is narrowed through a guess?** The terminal may wrap the guess onto another row before the client hears of it. Withdrawing it can then leave that line wrong until the server redraws it, which breaks rule 2.

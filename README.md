@@ -28,18 +28,33 @@ Include `foretype.h`. hosts/c/first.c is the smallest caller, and hosts/c/slowte
 The terminal has to behave like xterm, use UTF-8, and give characters their usual Unicode widths. A session starts with the cursor at the start of a blank row, nothing below it, and no colors selected, as a shell leaves it for a command.
 
 ## What's proved
+**Passwords**
 - Enter (CR or LF) stops the guessing, and no key can start it. While it's stopped, typing adds nothing to the screen.
-- Once it's stopped and no guesses are left, only output can start it. That output has to leave a recently typed character just before the cursor, on another line than the one Enter was pressed on. Reading the line from the server's bytes is only tested, and so is telling that character from part of a prompt or a mask.
-- `receive` returns the server's bytes whole. If there's no guess before or after the call, it returns nothing else.
-- `tick` drops every guess and stops the guessing once the deadline has come, and more typing doesn't put the deadline off.
-- In a predicted line, each character is underlined or was on the line already. A prediction leaves the last column alone, and any cell that's marked unknown.
-- No call panics. One can still abort if memory runs out, or if it's given a time that's thousands of years out of range.
+- A character that's typed between Enter and the new line is never shown, by that call or any later one. Each guessed character was already guessed at the last Enter, or was typed after the new line came.
+- Only output can start the guessing again. It has to leave a recently typed character just before the cursor, on another line than the one Enter was pressed on.
 
-Keys can't be changed, since the library is only given them to read.
+**The screen**
+- `receive` returns the server's bytes whole. If there's no guess before or after the call, it returns nothing else.
+- The bytes that draw guesses leave the row showing the predicted line. Those that take them away put back every cell, the cursor and the selected colors. Neither leaves the row or begins a wrap. Guesses come off before the server's bytes are written.
+- Whatever is drawn beyond the server's own characters is underlined, and was typed.
+- No output changes the size that the library takes the window to have, which is the last one that you gave it.
+
+What the bytes do is proved of a model of one xterm row, src/display.stet. It holds if the real row is as the library believes, which is only tested, and it doesn't cover what the terminal itself does to a row in a resize.
+
+**Wrong guesses**
+- Once the deadline has come, `tick` and `press` drop every guess and stop the guessing, and `receive` leaves no guess that's overdue. More typing doesn't put the deadline off.
+- After output, guesses stay only if the server is on the same line, and has just what some of them predicted before the cursor, or what it had already. Otherwise the guessing stops too. Output that ends inside a sequence hides them until that can be checked.
+- `withdraw` and a successful `resize` take every guess away, and stop the guessing.
+
+**Crashes and keys**
+- No call panics. One can still abort if memory runs out, or if it's given a time that's thousands of years out of range.
+- Keys can't be changed, since the library is only given them to read.
 
 ## What's only tested
-- **That the screen matches the server's output exactly once guesses are settled.** Random sessions are played with and without the library, in a small emulator and in tmux, and the screens compared.
-- That guesses are right for an ordinary line editor, and are withdrawn on a surprise.
+- **That the library follows the server's output rightly,** and so that the whole screen matches that output once guesses are settled. What it knows of the row is compared with a small emulator after each piece of random output. Random sessions are also played with and without the library, in the emulator and in tmux, and the screens compared. Only the emulator is resized, and it doesn't wrap its text again.
+- **What counts as a new line, and telling an echo from a prompt, a mask or an earlier key.** That can't always be done, as NOTES.md says.
+- That anything is guessed at all, and that guesses are right for an ordinary line editor.
+- Recognizing keys, other than CR and LF.
 - The C callers, including slowterm with a real bash.
 - That memory doesn't grow with the input. Ordinary output passes at about 80 MB/s.
 
