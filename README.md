@@ -30,7 +30,7 @@ The terminal has to behave like xterm, use UTF-8, and give characters their usua
 ## What's proved
 **Passwords**
 - Enter (CR or LF) stops the guessing, and no key can start it. While it's stopped, typing adds nothing to the screen.
-- A character that's typed between Enter and the new line is never shown, by that call or any later one. Each guessed character was already guessed at the last Enter, or was typed after the new line came.
+- A character that's typed between Enter and the new line is never shown as a guess, by that call or any later one. Each guessed character was already guessed at the last Enter, or was typed after the new line came.
 - Only output can start the guessing again. It has to leave a recently typed character just before the cursor, on another line than the one Enter was pressed on.
 
 **The screen**

@@ -3,7 +3,6 @@
 // the row.
 
 import ./display { Display }
-import ./display { Display }
 import ./keys { Edit }
 import ./line { Cell, Line }
 import ./screen { Canvas }
