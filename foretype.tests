@@ -168,6 +168,27 @@ test "a prompt that's written over other text isn't an echo" {
   expect client.receive("\rPassword") == "Password|"
 }
 
+test "a password that needs no Enter isn't shown by the next command's echo" {
+  (password, expected) = each(("lemon7", "Key:$ l|"), ("secret", "Key:$ lS|"))
+  var client = after_first_echo()
+  client.press("\r")
+  client.receive("\r\nKey:")
+  client.press(password)
+  client.receive("$ ")
+  client.press("ls")
+  expect client.receive("l") == expected
+  expect client.receive("s") == "Key:$ ls|"
+}
+
+test "a letter in the middle of a prompt isn't an echo" {
+  var client = after_first_echo()
+  client.press("\r")
+  client.receive("\r\n[sudo] ")
+  client.press("wombat")
+  client.receive("pass")
+  expect client.receive("w") == "[sudo] passw|"
+}
+
 test "a surprise stops the guessing until the next echo" {
   var client = after_first_echo()
   client.press("ab")
