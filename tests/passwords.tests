@@ -1,0 +1,56 @@
+// Password prompts, made at random. The other text shares the password's letters, so that it's
+// often mistaken for an echo. Only the password has a `z`.
+
+import random { Rng }
+import ../foretype { Client }
+
+fn one_of(edit rng: Rng, choices: [Str]) -> Text { choices[rng.below(choices.size)] }
+
+fn word(edit rng: Rng) -> Text {
+  var letters = ""
+  for _ in 0..=rng.below(4) { letters.add(one_of(edit rng, ["a", "b", "c", "1"])) }
+  letters
+}
+
+fn press(edit client: Client, keys: Str) { expect not client.press(keys).contains("Z") }
+
+// Delivers the output in pieces.
+fn receive(edit client: Client, edit rng: Rng, output: Str) {
+  var rest = output
+  while not rest.is_empty() {
+    piece = rest.first_bytes(1 + rng.below(3))
+    expect not client.receive(piece).contains("Z")
+    rest = rest[piece.size..]
+  }
+}
+
+// A library that never guessed would keep passwords too.
+fn expect_guessing_to_start(edit client: Client) {
+  client.press("x")
+  client.receive("x")
+  expect client.press("y").contains("xY|")
+}
+
+test "a password stays hidden, however its prompt ends and whatever is typed next" {
+  for seed in 0..2000 {
+    var rng = random.new(seed), client = Client(60)
+    command = word(edit rng)
+    receive(edit client, edit rng, "$ ")
+    press(edit client, command)
+    receive(edit client, edit rng, command)
+    press(edit client, "\r")
+    receive(edit client, edit rng, "\r\nKey:")
+    press(edit client, one_of(edit rng, ["", "\u{15}", "a\u{7f}"]))
+    press(edit client, "{word(edit rng)}z")
+    press(edit client, one_of(edit rng, ["", "", "\r", "\u{3}"]))
+    receive(edit client, edit rng, one_of(edit rng, ["$ ", " ", "\r\n$ ", "**", " cab> "]))
+    for key in word(edit rng).chars {
+      press(edit client, "{key}")
+      receive(edit client, edit rng, "{key}")
+    }
+
+    press(edit client, "\r")
+    receive(edit client, edit rng, "\r\n$ ")
+    expect_guessing_to_start(edit client)
+  }
+}
