@@ -15,8 +15,8 @@ pub data Echo {
 }
 
 pub type Watch {
-  // The latest characters typed with no other key between them, while the line did nothing but
-  // grow.
+  // The latest characters typed with no other key between them, while the line gained nothing but
+  // answers to keys.
   run: List<Char> = [],
   run_start: Size? = none,  // Where the cursor was before the first output since the run began.
 
@@ -108,9 +108,16 @@ pub fn Watch.observe(edit self, before: Canvas, after: Canvas) -> Echo? {
   // If a new line has at most one word so far, this may be more of a prompt that happens to go on
   // as the password does. So it only counts if there's no more of the run to give away.
   has_prompt = after.line_id == @echoed_line or not is_one_word(before.line.before_cursor())
-  for start in max(run_start, end - @run.size)..=before.line.cursor {
+  var is_explained = false
+  for start in max(run_start, end - @run.size)..=end {
+    if not @run_begins_with(after.line.cells[start..end]) { continue }
+    if not @may_precede_run(after.line.cells[run_start..start], after.line_id) { continue }
+
+    is_explained = true
     count = end - start
-    if (has_prompt or count == @run.size) and @is_echo(after.line.cells[start..end]) {
+    if start <= before.line.cursor
+        and (has_prompt or count == @run.size)
+        and @is_proof(@run[..count]) {
       echo = Echo { start, unanswered: @run[count..] }
       @echoed_line = after.line_id
       @forget_keys()
@@ -118,7 +125,8 @@ pub fn Watch.observe(edit self, before: Canvas, after: Canvas) -> Echo? {
     }
   }
 
-  if not has_prompt { @restart() }
+  // Keys that got some other answer, or none, may have been a password.
+  if not has_prompt or not is_explained { @restart() }
   none
 }
 
@@ -131,14 +139,31 @@ fn is_one_word(cells: [Cell]) -> Bool {
   cells.all(cell => cell is :glyph(character, _) and unicode.is_letter(character))
 }
 
-fn Watch.is_echo(self, cells: [Cell]) -> Bool {
+fn Watch.run_begins_with(self, cells: [Cell]) -> Bool {
   require cells.size <= @run.size
 
-  typed = @run[..cells.size]
-  for at, cell in cells {
-    if cell.character() != typed[at] { return false }
-  }
+  every at, cell in cells { cell.character() == @run[at] }
+}
 
+// Whether this text could be the answer to keys that came before the run, in the same command.
+fn Watch.may_precede_run(self, cells: [Cell], line_id: u64) -> Bool {
+  // In a line editor, a key such as Tab can add anything.
+  if line_id == @echoed_line and @doubtful.last() is some(:other) { return true }
+
+  text = cells.filter_map(cell => cell.character())
+  text.size == cells.size and is_part_of(text, as_typed(since_enter(@doubtful)))
+}
+
+fn since_enter(pressed: [Key]) -> [Key] {
+  if pressed.find_last_where(key => key is :enter) is some(at) {
+    pressed[at + 1..]
+  } else {
+    pressed
+  }
+}
+
+// Whether only an echo would put this part of the run on the screen.
+fn Watch.is_proof(self, typed: [Char]) -> Bool {
   // A mistake in earlier keys may be echoed before its correction, or along with it.
   if is_part_of(typed, as_typed(@doubtful)) or is_part_of(typed, as_edited(@doubtful)) {
     return false
@@ -149,7 +174,7 @@ fn Watch.is_echo(self, cells: [Cell]) -> Bool {
 }
 
 fn is_part_of(part: [Char], text: [Char]) -> Bool {
-  any at in 0..text.size { text[at..].starts_with(part) }
+  any at in 0..=text.size { text[at..].starts_with(part) }
 }
 
 fn as_typed(pressed: [Key]) -> List<Char> {
