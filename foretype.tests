@@ -189,6 +189,16 @@ test "a letter in the middle of a prompt isn't an echo" {
   expect client.receive("w") == "[sudo] passw|"
 }
 
+test "a password that's echoed invisibly isn't guessed" {
+  concealing = each("8", "30;40")
+  var session = Session(30, 4, 2s), now = Moment.epoch()
+  _ = session.receive("Password: ", now)
+  _ = session.press("secret", now)
+  echo = "\u{1b}[{concealing}ms\u{1b}[0m"
+  expect session.receive(echo, now) == echo.bytes
+  expect session.press("more", now).is_empty()
+}
+
 test "a surprise stops the guessing until the next echo" {
   var client = after_first_echo()
   client.press("ab")
