@@ -111,7 +111,7 @@ export fn Session.receive(edit self, output: [u8], now: Moment) -> List<u8> {
     if @is_bare(row) { @is_on(row.after(draw(@shown()))) }
   }
 
-  // Guessing starts only at the echo of a typed character, and not on the line that Enter ended.
+  // Guessing starts only at a visible echo of what was typed, and not on the line that Enter ended.
   claim if (old @is_silent() and not @is_silent()) or (not old @is_guessing() and @is_guessing()) {
     not @awaits_new_line()
       and @screen.canvas() is some(canvas)

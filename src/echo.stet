@@ -70,14 +70,25 @@ pub fn Watch.forget_keys(edit self) {
   self = Watch { entered_line: @entered_line, echoed_line: @echoed_line }
 }
 
-// Whether the character before the cursor is one of the run's.
+// Whether the start of the run is just before the cursor.
 pub spec fn Watch.explains_cursor(self, canvas: Canvas) -> Bool {
-  canvas.line.before_cursor().last()?.character() is some(shown) and @run.has(shown)
+  any start in 0..canvas.line.cursor { @is_shown_by(canvas.line.cells[start..canvas.line.cursor]) }
+}
+
+// Whether the run begins with these cells, and a reader can see a letter or a digit among them.
+spec fn Watch.is_shown_by(self, cells: [Cell]) -> Bool {
+  cells.size <= @run.size
+    and (every at, cell in cells { cell.character() == @run[at] })
+    and any cell in cells {
+      cell is :glyph(character, look)
+        and not look.is_concealed()
+        and (character.is_digit() or unicode.is_letter(character))
+    }
 }
 
 // Returns the echo, if the change in the server's line is one.
 pub fn Watch.observe(edit self, before: Canvas, after: Canvas) -> Echo? {
-  // An echo is a typed character that has just appeared, and not on the line that Enter ended.
+  // An echo is the start of the run in plain view, and not on the line that Enter ended.
   claim if result is not none {
     after.line_id != @entered_line
       and after.line.cursor > before.line.cursor

@@ -30,6 +30,18 @@ pub fn Style.has_background(self) -> Bool { @background is not :standard }
 
 pub fn Style.is_underlined(self) -> Bool { @attributes[Int(Attribute.underline)] }
 
+// Whether text in this style can't be read, because it's hidden or has its background's color.
+pub fn Style.is_concealed(self) -> Bool {
+  @attributes[Int(Attribute.hidden)]
+    or (@has_background() and @foreground.normalized() == @background.normalized())
+}
+
+// The basic colors are the first sixteen of the indexed ones.
+fn Color.normalized(self) -> Color {
+  :basic(code) = self else return self
+  :indexed(u8(code % 10) + if code >= 90 { 8 } else { 0 })
+}
+
 pub fn Style.underlined(self) -> Style {
   claim result.is_underlined()
 

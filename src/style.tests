@@ -28,3 +28,14 @@ test "each attribute is turned off by its own code" {
   code: u16 = each(2, 3, 4, 5, 7, 8, 9)
   expect after_codes(plain, [code, code + 20]) == plain
 }
+
+fn conceals(codes: [u16]) -> Bool {
+  (after_codes(plain, codes) else panic("it's known")).is_concealed()
+}
+
+test "text is concealed if it's hidden, or has its background's color" {
+  expect conceals([8]) and conceals([30, 40]) and conceals([97, 107]) and conceals([91, 48, 5, 9])
+  expect conceals([38, 2, 1, 2, 3, 48, 2, 1, 2, 3])
+  expect not (conceals([]) or conceals([8, 28]) or conceals([30]) or conceals([40]))
+  expect not (conceals([31, 40]) or conceals([90, 40]))
+}
