@@ -13,12 +13,12 @@ pub type Cell = unknown | blank | glyph(Narrow, Style)
 
 pub data Line { cells: List<Cell>, cursor: Int } where 0 <= cursor < cells.size
 
-// Returns what a reader sees, whatever its style.
+// Returns what a reader sees.
 pub fn Cell.character(self) -> Char? {
   match self {
     :unknown => none
     :blank => ' '
-    :glyph(character, _) => character
+    :glyph(character, look) => if look.is_concealed() { ' ' } else { character }
   }
 }
 
