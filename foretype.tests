@@ -199,6 +199,21 @@ test "a password that's echoed invisibly isn't guessed" {
   expect session.press("more", now).is_empty()
 }
 
+test "moving the cursor over a placeholder isn't an echo" {
+  var client = Client()
+  client.receive("code: 0000^[4D")
+  client.press("0451")
+  expect client.receive("^[C") == "code: 0|000"
+}
+
+test "text that came before the keys isn't their echo, even if it ended inside a sequence" {
+  var client = Client()
+  client.receive("your ")
+  client.receive("key^[")
+  client.press("keyhole")
+  expect client.receive("0m") == "your key|"
+}
+
 test "a surprise stops the guessing until the next echo" {
   var client = after_first_echo()
   client.press("ab")
