@@ -54,3 +54,21 @@ test "a password stays hidden, however its prompt ends and whatever is typed nex
     expect_guessing_to_start(edit client)
   }
 }
+
+test "output that changes no text never starts the guessing" {
+  for seed in 0..2000 {
+    var rng = random.new(seed), client = Client(60)
+    sequences = ["^[C", "^[C", "^[2C", "^[D", "^[5G", "^[6G", "^[0m", "^[1m", "\t", "\u{7}"]
+    var moves = ""
+    for _ in 0..6 { moves.add(one_of(edit rng, sequences)) }
+
+    // The password is typed at any point after the last of the text.
+    early = moves.first_bytes(rng.below(8))
+    receive(edit client, edit rng, "Key:{word(edit rng)}{early}")
+    press(edit client, "{word(edit rng)}z")
+    for byte in moves[early.size..].chars {
+      client.receive("{byte}")
+      expect not client.session.is_guessing()
+    }
+  }
+}
