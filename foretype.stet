@@ -90,7 +90,7 @@ export fn Session.press(edit self, keys: [u8], now: Moment) -> List<u8> {
 
     key = @keyboard.push(byte) else continue
     @history = proof_only(@history.after_key(key, @guesser.guessed()))
-    @guesser.press(key, @screen.line_id(), now)
+    @guesser.press(key, @screen.line_id(), @screen.column(), now)
   }
 
   redraw(before, @shown())

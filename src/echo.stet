@@ -33,7 +33,7 @@ pub fn Watch.new() -> Watch { Watch {} }
 pub spec fn Watch.held(self, character: Char) -> Int { @run.count_of(character) }
 
 // Records a key that wasn't guessed.
-pub fn Watch.press(edit self, key: Key, line_id: u64) {
+pub fn Watch.press(edit self, key: Key, line_id: u64, column: Size?) {
   // What's typed before the new line arrives is no evidence, and is never shown.
   claim if @entered_line == line_id { @run.is_empty() }
   claim @entered_line == if key is :enter { line_id } else { old @entered_line }
@@ -45,10 +45,10 @@ pub fn Watch.press(edit self, key: Key, line_id: u64) {
     return
   }
 
+  // A run can't begin until all earlier output has been checked, or that could pass for its echo.
+  is_early = @entered_line == line_id or (@run.is_empty() and column is none)
   @run.push(character)
-  if @entered_line == line_id or unicode.char_width(character) != 1 or @run.size > max_remembered {
-    @restart()
-  }
+  if is_early or unicode.char_width(character) != 1 or @run.size > max_remembered { @restart() }
 }
 
 // Ends the run. `withdrawn` is what was guessed but never confirmed.
@@ -114,7 +114,10 @@ pub fn Watch.observe(edit self, before: Canvas, after: Canvas) -> Echo? {
   run_start = @run_start else before.line.cursor
   @run_start = run_start
   end = after.line.cursor
-  if end == before.line.cursor { return none }
+
+  // Text that the cursor has only moved over was there already.
+  passed = after.line.cells[before.line.cursor..end]
+  if before.line.cells[before.line.cursor..].starts_with(passed) { return none }
 
   // If a new line has at most one word so far, this may be more of a prompt that happens to go on
   // as the password does. So it only counts if there's no more of the run to give away.

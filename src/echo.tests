@@ -16,6 +16,7 @@ fn Watch.type_text(edit self, text: Str, line_id: u64 = 0) {
         else => :editing(:insert(character))
       },
       line_id,
+      column: 2,
     )
   }
 }

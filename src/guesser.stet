@@ -78,7 +78,7 @@ spec fn predicted(canvas: Canvas, guesses: [Guess]) -> Line? {
   (try predicted(canvas, guesses[..guesses.size - 1])).after(last.key, canvas.pen, 0)
 }
 
-pub fn Guesser.press(edit self, key: Key, line_id: u64, now: Moment) {
+pub fn Guesser.press(edit self, key: Key, line_id: u64, column: Size?, now: Moment) {
   // Enter stops the guessing, and no key starts it or shows anything while it's stopped.
   claim if key is :enter or not old @is_guessing() {
     not @is_guessing() and @overlay == old @overlay
@@ -106,7 +106,7 @@ pub fn Guesser.press(edit self, key: Key, line_id: u64, now: Moment) {
 
   // The guesses that were made before this key still stand.
   @input_start = none
-  @watch.press(key, line_id)
+  @watch.press(key, line_id, column)
 }
 
 // Returns false if the key's effect can't be predicted.
@@ -148,7 +148,7 @@ pub fn Guesser.observe(edit self, canvas: Canvas?, now: Moment) {
     for at, character in echo.unanswered {
       invariant every other: Char { @held(other) <= echo.unanswered[..at].count_of(other) }
 
-      @press(:editing(:insert(character)), after.line_id, now)
+      @press(:editing(:insert(character)), after.line_id, after.line.cursor, now)
     }
   }
 }

@@ -12,7 +12,7 @@ fn Guesser.shown(self) -> Text? { @overlay.map(overlay => picture(overlay.guess)
 // Returns a guesser after "abc" was typed and the "a" was echoed.
 fn guessing() -> Guesser {
   var guesser = Guesser(canvas("$ |......"), 2s)
-  for character in "abc".chars { guesser.press(:editing(:insert(character)), 0, start) }
+  for character in "abc".chars { guesser.press(:editing(:insert(character)), 0, 2, start) }
   expect guesser.shown() is none
   guesser.observe(canvas("$ a|....."), start)
   guesser
@@ -43,7 +43,7 @@ test "a suggestion after the cursor is no surprise" {
 
 test "guesses last until the oldest one's deadline" {
   var guesser = guessing()
-  guesser.press(:editing(:left), 0, start + 1s)
+  guesser.press(:editing(:left), 0, 2, start + 1s)
   guesser.expire(start + 1999ms)
   expect guesser.shown() == "$ ab|c..."
   guesser.expire(start + 2s)
@@ -53,8 +53,8 @@ test "guesses last until the oldest one's deadline" {
 test "a stuck key stops the guessing" {
   var guesser = guessing()
   for _ in 0..max_guesses {
-    guesser.press(:editing(:left), 0, start)
-    guesser.press(:editing(:right), 0, start)
+    guesser.press(:editing(:left), 0, 2, start)
+    guesser.press(:editing(:right), 0, 2, start)
   }
 
   expect guesser.guesses.size == max_guesses and not guesser.is_guessing()

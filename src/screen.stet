@@ -41,6 +41,11 @@ pub fn Screen.is_inside_sequence(self) -> Bool { not @parser.is_idle() }
 
 pub fn Screen.line_id(self) -> u64 { @terminal.row.line_id }
 
+// Returns the cursor's column, unless it's unknown or the output has stopped inside a sequence.
+pub fn Screen.column(self) -> Size? {
+  if @is_inside_sequence() { none } else { @terminal.row.cursor() }
+}
+
 // Returns none if a guess that was drawn now might not be undone exactly.
 pub fn Screen.canvas(self) -> Canvas? {
   Terminal { row, modes, follows_character, .. } = @terminal

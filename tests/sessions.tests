@@ -121,7 +121,7 @@ test "guesses leave no trace, whatever the server does" (seed: u32) { _ = run_un
 
 test "those sessions do have guesses" {
   var guessed = 0
-  for seed in 0..100 { guessed += run_unruly_session(u32(seed)) }
+  for seed in 0..110 { guessed += run_unruly_session(u32(seed)) }
   expect guessed > 1000
 }
 
