@@ -160,6 +160,14 @@ test "the late echo of a corrected command isn't taken for a password's" {
   expect client.receive(echo) == "$ sud|"
 }
 
+test "an echo that stops between two corrections isn't taken for a password's" {
+  var client = after_first_echo()
+  client.press("\rsx\u{7f}un\u{7f}do -v\r")
+  client.receive("\r\n$ ")
+  client.press("sunny")
+  expect client.receive("sx\u{8}^[Kun") == "$ sun|"
+}
+
 test "a prompt that's written over other text isn't an echo" {
   var client = after_first_echo()
   client.press("\r")
