@@ -169,6 +169,20 @@ test "a password is never shown, however late the commands before it are echoed"
   expect sessions_with_guesses > 300
 }
 
+test "a password is never shown, whichever stage of an earlier command it begins like" {
+  for seed in 0..3000 {
+    var rng = random.new(seed), client = Client(), server = Server {}
+    command = List.filled_by(16, _ => keys[rng.below(keys.size)])
+    client.press("\r{command.join("")}\r")
+    client.receive("\r\n")
+    server.deliver(edit client, 2)
+
+    for key in command.first_items(rng.below(17)) { server.answer(key) }
+    client.press("{server.text[..server.cursor]}z")
+    expect not client.receive(server.in_transit).contains("Z")
+  }
+}
+
 test "with a well-behaved editor, the user sees the right line at once" (seed: u32) {
   var rng = random.new(seed), client = Client(60), server = Server {}
   server.deliver(edit client, 2)
