@@ -179,7 +179,7 @@ fn since_enter(pressed: [Key]) -> [Key] {
 // Whether only an echo would put this part of the run on the screen.
 fn Watch.is_proof(self, typed: [Char]) -> Bool {
   // A mistake in earlier keys may be echoed before its correction, or along with it.
-  if is_part_of(typed, as_typed(@doubtful)) or is_part_of(typed, as_edited(@doubtful)) {
+  if is_part_of(typed, as_typed(@doubtful)) or appears_while_editing(typed, @doubtful) {
     return false
   }
 
@@ -195,8 +195,8 @@ fn as_typed(pressed: [Key]) -> List<Char> {
   pressed.filter_map(key => if key is :editing(:insert(character)) { character } else { none })
 }
 
-// Returns the text that a line editor would be left with.
-fn as_edited(pressed: [Key]) -> List<Char> {
+// Whether a line editor would show this text after any of these keys.
+fn appears_while_editing(text: [Char], pressed: [Key]) -> Bool {
   // Each of these ends with the character that's next to the cursor.
   var before = List<Char>(), after = List<Char>()
   for key in pressed {
@@ -208,7 +208,11 @@ fn as_edited(pressed: [Key]) -> List<Char> {
       :editing(:right) => if after.pop() is some(character) { before.push(character) }
       :enter | :other => before.append(after.take().reversed())
     }
+
+    // A key can only bring characters together at the cursor.
+    nearby = before.last_items(text.size) + after.last_items(text.size).reversed()
+    if is_part_of(text, nearby) { return true }
   }
 
-  before + after.reversed()
+  false
 }
