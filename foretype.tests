@@ -168,6 +168,36 @@ test "an echo that stops between two corrections isn't taken for a password's" {
   expect client.receive("sx\u{8}^[Kun") == "$ sun|"
 }
 
+test "a command that was recalled ahead of its prompt isn't taken for a password's echo" {
+  (early, late) = each(("", "\r\n$ "), ("\r\n", "done\r\n$ "))
+  var client = after_first_echo()
+  client.press("\r")
+  client.receive(early)
+  client.press("^[A\r")
+  client.receive(late)
+  client.press("sunny")
+  expect client.receive("su") == "$ su|"
+}
+
+test "a command that was recalled at its prompt casts no doubt on the next" {
+  var client = after_first_echo()
+  client.press("\r")
+  client.receive("\r\n$ ")
+  client.press("^[A\r{each("", "cd\r")}")
+  client.receive("make\r\n$ ")
+  client.press("ls")
+  expect client.receive("l") == "$ lS|"
+}
+
+test "a command that was typed ahead stays in doubt while the link is stalled" {
+  var client = after_first_echo()
+  client.press("\rsu\r")
+  client.receive("\r\n$ ")
+  client.wait(3s)
+  client.press("sunny")
+  expect client.receive("su") == "$ su|"
+}
+
 test "a prompt that's written over other text isn't an echo" {
   var client = after_first_echo()
   client.press("\r")
