@@ -72,3 +72,33 @@ test "output that changes no text never starts the guessing" {
     }
   }
 }
+
+test "a password is never shown by the echo of commands that were entered ahead" {
+  for seed in 0..2000 {
+    var rng = random.new(seed), client = Client(60), commands = List<Text>()
+    client.receive("$ ")
+    client.press("\r")
+    client.receive(one_of(edit rng, ["", "\r\n"]))
+
+    // A stall after Up or Tab can still show a password, as NOTES.md says.
+    will_stall = rng.below(2) == 0
+    for _ in 0..=rng.below(3) {
+      command = word(edit rng)
+      ways = if will_stall { 1 } else { 3 }
+      client.press([command, "^[A", "{command[..1]}\t"][rng.below(ways)] + "\r")
+      commands.push(command)
+    }
+
+    typed_at = rng.below(commands.size)
+    for at, command in commands {
+      client.receive("\r\n$ ")
+      if will_stall { client.wait(3s) }
+      if at == typed_at { press(edit client, "{command}z") }
+      receive(edit client, edit rng, command)
+    }
+
+    receive(edit client, edit rng, "\r\n$ ")
+    client.wait(3s)
+    expect_guessing_to_start(edit client)
+  }
+}
