@@ -105,7 +105,7 @@ test "after a pause, earlier keys cast no doubt on an echo" {
 test "earlier keys stay in doubt while output or typing goes on" {
   activity = each("output", "typing")
   var client = Client()
-  client.press("make\rsudo -v\r")
+  client.press("make\r{each("sudo -v", "^[A")}\r")
   client.receive("$ make\r\n$ ")
   for _ in 0..3 {
     client.wait(2s)
@@ -118,7 +118,7 @@ test "earlier keys stay in doubt while output or typing goes on" {
 
 test "output that ends inside a sequence isn't a pause" {
   var client = Client()
-  client.press("make\rsudo -v\r")
+  client.press("make\r{each("sudo -v", "^[A")}\r")
   client.receive("$ make\r\n$ ")
   client.wait(2s)
   client.receive("^[0")

@@ -23,6 +23,10 @@ pub type Watch {
   // Earlier keys, whose echo may still be on its way. They're never shown.
   doubtful: List<Key> = [],
 
+  // A command with a key such as Up in it was entered before its prompt, so any text may be its
+  // echo.
+  has_unknown_command: Bool = false,
+
   pub readonly entered_line: u64? = none,  // The line that Enter was last pressed on.
   echoed_line: u64? = none,                // The line of the last echo.
 }
@@ -38,7 +42,12 @@ pub fn Watch.press(edit self, key: Key, line_id: u64, column: Size?) {
   claim if @entered_line == line_id { @run.is_empty() }
   claim @entered_line == if key is :enter { line_id } else { old @entered_line }
 
-  if key is :enter { @entered_line = line_id }
+  if key is :enter {
+    is_before_prompt = @entered_line == line_id or column == 0
+    if is_before_prompt and since_enter(@doubtful).has(:other) { @has_unknown_command = true }
+    @entered_line = line_id
+  }
+
   :editing(:insert(character)) = key else {
     @restart()
     @doubtful.push(key)
@@ -65,8 +74,17 @@ pub fn Watch.restart(edit self, withdrawn: [Key] = []) {
   }
 }
 
+// Records that nothing was typed or received for longer than an echo should take.
+pub fn Watch.note_pause(edit self) {
+  if @doubtful.count(key => key is :enter) <= 1 { return @forget_keys() }
+
+  // If the link has stalled, the later commands are still to be echoed, each on a new line.
+  @restart()
+  @has_unknown_command = false
+}
+
 // Records that no echo can still be on its way.
-pub fn Watch.forget_keys(edit self) {
+fn Watch.forget_keys(edit self) {
   self = Watch { entered_line: @entered_line, echoed_line: @echoed_line }
 }
 
@@ -178,6 +196,8 @@ fn since_enter(pressed: [Key]) -> [Key] {
 
 // Whether only an echo would put this part of the run on the screen.
 fn Watch.is_proof(self, typed: [Char]) -> Bool {
+  if @has_unknown_command { return false }
+
   // A mistake in earlier keys may be echoed before its correction, or along with it.
   if is_part_of(typed, as_typed(@doubtful)) or appears_while_editing(typed, @doubtful) {
     return false

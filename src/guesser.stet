@@ -100,7 +100,7 @@ pub fn Guesser.press(edit self, key: Key, line_id: u64, column: Size?, now: Mome
   // More typing doesn't put off the deadline.
   claim if @overlay is not none { @deadline() == (old @deadline() else (now + @patience)) }
 
-  if @last_activity is some(last) and now - last > @patience { @watch.forget_keys() }
+  if @last_activity is some(last) and now - last > @patience { @watch.note_pause() }
   @last_activity = now
   if key is :editing(editing) and @add(Guess { key: editing, deadline: now + @patience }) { return }
 
