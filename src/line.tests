@@ -23,3 +23,7 @@ test "nothing is guessed that would wrap, or touch an unknown cell" {
   expect after("$ ??|..", each(Edit.backspace, Edit.left)) is none
   expect after("$ a|....", :insert(each('日', '\u{301}', '\u{9b}', '\u{1b}', '\u{7f}'))) is none
 }
+
+test "a character that a terminal may drop isn't guessed" {
+  expect after("$ a|....", :insert(each('\u{2028}', '\u{2029}', '\u{378}'))) is none
+}

@@ -51,6 +51,23 @@ test "a saved cursor that may have been replaced isn't relied on" {
   expect after("a^7b{replacing}^8^[m\r^[K") == "|.........."
 }
 
+test "the cursor is lost after characters that terminals give different widths" {
+  expect after("{each("👩\u{200d}💻", "\u{2028}", "\u{2029}", "\u{378}")}$ ") is none
+}
+
+test "a color with a number left out is unknown" {
+  expect after(each("^[38;5;m", "^[48;2;1;;3m", "^[1;38;5;;4m")) is none
+  expect after(each("^[;1m", "^[;38;5;0m", "^[38;2;0;0;0m")) is not none
+}
+
+// tmux doesn't clear all of a gap that's wider than the text which it moves.
+expect after("012345678\r^[6@") == "|??????0123"
+expect after("012345678\r^[5@") == "|.....01234"
+
+test "the main screen's row isn't brought back once it may have been written on" {
+  expect after("^[?1049h^[?{each(47, 1047)}l\r$ hello^[?1049l^[m\r") == "|??????????"
+}
+
 // Only some terminals remember that the row was full.
 expect after("0123456789^[?1049h^[?1049la") is none
 
