@@ -48,12 +48,19 @@ class UnrulyTest(TmuxTest):
         self.tmux("kill-session", "-t", "replay")
         return styled_cells(rows) + [cursor]
 
-    def test_guesses_leave_no_trace(self):
+    def compare(self, sessions, rounds):
+        """Returns how many keys were guessed."""
         server, library = f"{self.folder}/server", f"{self.folder}/library"
         guessed = 0
-        for seed in range(1, SESSIONS + 1):
-            command = ["dist/unruly", str(seed), str(COLUMNS), str(ROWS), server, library]
+        for seed in range(1, sessions + 1):
+            command = ["dist/unruly", *map(str, [seed, rounds, COLUMNS, ROWS]), server, library]
             guessed += int(subprocess.check_output(command))
             with self.subTest(seed=seed):
                 self.assertEqual(self.screen_after(library), self.screen_after(server))
-        self.assertGreater(guessed, 20 * SESSIONS)
+        return guessed
+
+    def test_guesses_leave_no_trace(self):
+        self.assertGreater(self.compare(SESSIONS, rounds=300), 20 * SESSIONS)
+
+    def test_guesses_leave_no_trace_for_later_output_to_erase(self):
+        self.assertGreater(self.compare(5 * SESSIONS, rounds=4), 5 * SESSIONS)
