@@ -57,7 +57,7 @@ pub fn Watch.press(edit self, key: Key, line_id: u64, column: Size?) {
   // A run can't begin until all earlier output has been checked, or that could pass for its echo.
   is_early = @entered_line == line_id or (@run.is_empty() and column is none)
   @run.push(character)
-  if is_early or unicode.char_width(character) != 1 or @run.size > max_remembered { @restart() }
+  if is_early or line.width(character) != 1 or @run.size > max_remembered { @restart() }
 }
 
 // Ends the run. `withdrawn` is what was guessed but never confirmed.

@@ -5,7 +5,15 @@ import ./keys { Edit }
 import ./style { Style }
 
 // A character that isn't a control, and takes one column.
-pub type Narrow = Char where ' ' <= it <= '~' or (it > '\u{9f}' and unicode.char_width(it) == 1)
+pub type Narrow = Char where ' ' <= it <= '~' or (it > '\u{9f}' and width(it) == 1)
+
+// Returns how many columns a character takes, or none if terminals differ. Some drop what they
+// can't print, and some show the emoji on both sides of a joiner as one.
+pub fn width(character: Char) -> u16? {
+  is_unprintable =
+    unicode.category(character) is :unassigned | :line_separator | :paragraph_separator
+  if is_unprintable or character == '\u{200d}' { none } else { u16(unicode.char_width(character)) }
+}
 
 // A cell is unknown if it couldn't be put back exactly once a guess had covered it. That includes
 // both halves of a wide character. A blank has been erased or never written, unlike a space.

@@ -106,8 +106,20 @@ fn Parser.push_escape(edit self, byte: u8) -> Event? {
 }
 
 fn read_sequence(body: [u8], command: u8) -> Event {
+  if command == 'm' and omits_color_number(body) { return :unreadable_style }
   if body.size < max_body and read_parts(body, command) is some(parts) { return :sequence(parts) }
   if command == 'm' and body.is_ascii() { :unreadable_style } else { :unreadable }
+}
+
+// Only some terminals take a number that's left out of a color as 0.
+fn omits_color_number(body: [u8]) -> Bool {
+  var has_color = false
+  for digits in body.split(';') {
+    if has_color and digits.is_empty() { return true }
+    if digits.to_u64() is some(38 | 48) { has_color = true }
+  }
+
+  false
 }
 
 fn read_parts(body: [u8], command: u8) -> Sequence? {

@@ -164,7 +164,9 @@ pub fn Row.erase(edit self, erasure: Erasure, filler: Cell) {
     :whole => @cells.fill(filler)
     :overwrite(count) => rest.first_items(count).fill(filler)
     :insert(count) => {
-      rest.last_items(count).fill(filler)
+      // tmux doesn't clear all of a gap that's wider than the text which it moves.
+      gap: Cell = if count <= rest.size / 2 { filler } else { :unknown }
+      rest.last_items(count).fill(gap)
       rest.rotate_right(min(Int(count), rest.size))
     }
     :delete(count) => {

@@ -1,7 +1,6 @@
 // Follows the server's output as an xterm-like terminal would, to know when a guess can be drawn
 // and what it would cover. Guesses never pass through here.
 
-import unicode
 import ./line { Cell, Line, Narrow }
 import ./parser { Event, Parser, Sequence }
 import ./row { Extent, Row, Scrolling }
@@ -114,7 +113,7 @@ fn Terminal.print(edit self, character: Char) {
   // Only some terminals take these as controls.
   if character is '\u{80}'..='\u{9f}' { return @forget_row_and_pen() }
 
-  width = if character <= '~' { 1 } else { u16(unicode.char_width(character)) }
+  width = if character <= '~' { 1 } else { line.width(character) else return @row.scribble() }
   if not @wraps and @row.reaches_edge(width) { return @row.scribble() }
 
   cell: Cell = if @modes.is_empty() and @pen is some(pen) and Narrow.of(character) is some(narrow) {
@@ -232,7 +231,10 @@ fn Terminal.switch(edit self, marker: u8?, number: u16, is_on: Bool) {
     }
     (some(_), 7) => @wraps = is_on
     (some(_), 69) => @set_layout_mode(:side_margins, is_on)
-    (some(_), 47 | 1047) => @set_layout_mode(:full_screen, is_on)
+    (some(_), 47 | 1047) => {
+      @set_layout_mode(:full_screen, is_on)
+      @main_screen = none  // Its row can now be written on.
+    }
     (some(_), 1049) => if is_on { @enter_full_screen() } else { @leave_full_screen() }
     (some(_), 3) => @row.forget()  // This may clear the screen.
     (some(_), 1048) => {
