@@ -68,6 +68,9 @@ test "the main screen's row isn't brought back once it may have been written on"
   expect after("^[?1049h^[?{each(47, 1047)}l\r$ hello^[?1049l^[m\r") == "|??????????"
 }
 
+// tmux stays on the other screen after a reset.
+expect after("text^[?1049h^c^[?{each(47, 1047)}l\r") == "|??????????"
+
 // Only some terminals remember that the row was full.
 expect after("0123456789^[?1049h^[?1049la") is none
 
