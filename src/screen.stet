@@ -232,8 +232,10 @@ fn Terminal.switch(edit self, marker: u8?, number: u16, is_on: Bool) {
     (some(_), 7) => @wraps = is_on
     (some(_), 69) => @set_layout_mode(:side_margins, is_on)
     (some(_), 47 | 1047) => {
-      @set_layout_mode(:full_screen, is_on)
-      @main_screen = none  // Its row can now be written on.
+      // This may change screens even after a reset, and lets the main one be written on.
+      @set_mode(:full_screen, is_on)
+      @row.forget()
+      @main_screen = none
     }
     (some(_), 1049) => if is_on { @enter_full_screen() } else { @leave_full_screen() }
     (some(_), 3) => @row.forget()  // This may clear the screen.
