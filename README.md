@@ -22,16 +22,16 @@ Include `foretype.h`. hosts/c/first.c is the smallest caller, and hosts/c/slowte
 | The connection ends | `withdraw(session)` | Write the result, and call `foretype_drop_Session` |
 
 - Write every result to the terminal, in order, and free it with `foretype_drop_U8List`. Pass any messages of your own through `receive` too.
-- Times are microseconds on a clock that doesn't go back. `patience` is how long a guess may go unanswered, so make it well over the round trip.
+- Times are microseconds on a clock that doesn't go back. `patience` is how long a guess may go unanswered, so make it well over the round trip. Keep both within 10,000 years: a value such as `INT64_MAX` aborts the program.
 - Use a session from one thread at a time.
 
-The terminal has to behave like xterm, use UTF-8, and give characters their usual Unicode widths. A session starts with the cursor at the start of a blank row, nothing below it, and no colors selected, as a shell leaves it for a command.
+The terminal has to behave like xterm, use UTF-8, and give characters their usual widths as of Unicode 17. A session starts with the cursor at the start of a blank row, nothing below it, and no colors selected, as a shell leaves it for a command.
 
 ## What's proved
 **Passwords**
 - Enter (CR or LF) stops the guessing, and no key can start it. While it's stopped, typing adds nothing to the screen.
-- A character that's typed between Enter and the new line is never shown as a guess, by that call or any later one. Each guessed character was already guessed at the last Enter, or was typed after the new line came.
-- Only output can start the guessing again. It has to leave a recently typed character just before the cursor, on another line than the one Enter was pressed on.
+- A character that's typed between Enter and the new line is never shown as a guess, by that call or any later one. Each guessed character was already guessed at the last Enter, or was typed after the new line came. The first new line counts for every Enter so far.
+- Only output can start the guessing again. It has to leave a run of typed characters, from its start, just before the cursor, on another line than the one Enter was pressed on. One of them has to be a letter or a digit that isn't concealed.
 
 **The screen**
 - `receive` returns the server's bytes whole. If there's no guess before or after the call, it returns nothing else.
@@ -47,12 +47,12 @@ What the bytes do is proved of a model of one xterm row, src/display.stet. It ho
 - `withdraw` and a successful `resize` take every guess away, and stop the guessing.
 
 **Crashes and keys**
-- No call panics. One can still abort if memory runs out, or if it's given a time that's thousands of years out of range.
+- No call panics. One can still abort if memory runs out, or if it's given a time or a patience that's out of range.
 - Keys can't be changed, since the library is only given them to read.
 
 ## What's only tested
 - **That the library follows the server's output rightly,** and so that the whole screen matches that output once guesses are settled. What it knows of the row is compared with a small emulator after each piece of random output. Random sessions are also played with and without the library, in the emulator and in tmux, and the screens compared. Only the emulator is resized, and it doesn't wrap its text again.
-- **What counts as a new line, and telling an echo from a prompt, a mask or an earlier key.** That can't always be done, as NOTES.md says.
+- **What counts as a new line, and telling an echo from a prompt, a mask or an earlier key.** That's what protects a password that's typed once the new line has come, and it can't always be done, as NOTES.md says. Which styles conceal text is only tested too.
 - That anything is guessed at all, and that guesses are right for an ordinary line editor.
 - Recognizing keys, other than CR and LF.
 - The C callers, including slowterm with a real bash.

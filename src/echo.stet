@@ -36,7 +36,7 @@ pub fn Watch.new() -> Watch { Watch {} }
 // How many of this character an echo could bring to the screen.
 pub spec fn Watch.held(self, character: Char) -> Int { @run.count_of(character) }
 
-// Records a key that wasn't guessed.
+// Records a key that wasn't guessed, with where the server's cursor was, if that's known.
 pub fn Watch.press(edit self, key: Key, line_id: u64, column: Size?) {
   // What's typed before the new line arrives is no evidence, and is never shown.
   claim if @entered_line == line_id { @run.is_empty() }
@@ -149,7 +149,7 @@ pub fn Watch.observe(edit self, before: Canvas, after: Canvas) -> Echo? {
     count = end - start
     if start <= before.line.cursor
         and (has_prompt or count == @run.size)
-        and @is_proof(@run[..count]) {
+        and @is_convincing(@run[..count]) {
       echo = Echo { start, unanswered: @run[count..] }
       @echoed_line = after.line_id
       @forget_keys()
@@ -195,7 +195,7 @@ fn since_enter(pressed: [Key]) -> [Key] {
 }
 
 // Whether only an echo would put this part of the run on the screen.
-fn Watch.is_proof(self, typed: [Char]) -> Bool {
+fn Watch.is_convincing(self, typed: [Char]) -> Bool {
   if @has_unknown_command { return false }
 
   // A mistake in earlier keys may be echoed before its correction, or along with it.
