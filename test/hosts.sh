@@ -9,5 +9,6 @@ for source in hosts/c/*.c; do
 done
 
 dist/first
+dist/patience
 dist/flood
 python3 -B -m unittest discover -s hosts/c
