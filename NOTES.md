@@ -20,7 +20,7 @@
 4. Every byte from the server reaches my terminal at once, unchanged and in order.
 5. A wrong guess doesn't stay: when the server does something else, or doesn't answer in time, guesses are withdrawn and guessing stops.
 6. I can tell a guessed character from a real one, because it's underlined.
-7. Nothing that the server sends or that I type crashes my client.
+7. Nothing that the server sends or that I type crashes my client, and nor does any patience that I pass.
 
 ## Other rules
 - A new session waits for an echo, as does one whose guessing has stopped for any reason.

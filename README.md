@@ -22,7 +22,8 @@ Include `foretype.h`. hosts/c/first.c is the smallest caller, and hosts/c/slowte
 | The connection ends | `withdraw(session)` | Write the result, and call `foretype_drop_Session` |
 
 - Write every result to the terminal, in order, and free it with `foretype_drop_U8List`. Pass any messages of your own through `receive` too.
-- Times are microseconds on a clock that doesn't go back. `patience` is how long a guess may go unanswered, so make it well over the round trip. Keep both within 10,000 years: a value such as `INT64_MAX` aborts the program.
+- Times are microseconds on a clock that doesn't go back. Keep them within 10,000 years: a time such as `INT64_MAX` aborts the program.
+- `patience` is how many microseconds a guess may go unanswered, so make it well over the round trip. It can be from 1 to `foretype_max_patience`, which is 2^60 and as good as never. Any other gets `bad_patience`.
 - Use a session from one thread at a time.
 
 The terminal has to behave like xterm, use UTF-8, and give characters their usual widths as of Unicode 17. A session starts with the cursor at the start of a blank row, nothing below it, and no colors selected, as a shell leaves it for a command.
@@ -47,7 +48,7 @@ What the bytes do is proved of a model of one xterm row, src/display.stet. It ho
 - `withdraw` and a successful `resize` take every guess away, and stop the guessing.
 
 **Crashes and keys**
-- No call panics. One can still abort if memory runs out, or if it's given a time or a patience that's out of range.
+- No call panics. One can still abort if memory runs out, or if it's given a time that's out of range. A patience that's out of range is refused.
 - Keys can't be changed, since the library is only given them to read.
 
 ## What's only tested

@@ -15,9 +15,12 @@ import ./src/paint { Overlay }
 import ./src/row { Extent }
 import ./src/screen { Screen }
 
+// The longest patience that a session accepts, which is about 36,000 years.
+export const max_patience: Duration = (1 << 60) * 1us
+
 pub type Problem =
   | bad_size      // The columns and the rows each have to be from 1 to 65,535.
-  | bad_patience  // It has to be more than zero.
+  | bad_patience  // It has to be more than zero, and at most `max_patience`.
 
 pub type Session {
   screen: Screen,
@@ -46,12 +49,19 @@ pub type Session {
 
 // Begins a session. The cursor has to be at the start of a blank row, with nothing below it and no
 // colors selected, as a shell leaves it for a command. A guess that the server hasn't answered
-// within `patience` is withdrawn.
-export fn Session.new(columns: Int, rows: Int, patience: Duration) -> Session fails Problem {
-  claim succeeds == (1 <= columns <= 65_535 and 1 <= rows <= 65_535 and patience > 0s)
+// within `patience_micros` is withdrawn.
+export fn Session.new(columns: Int, rows: Int, patience_micros: Int) -> Session fails Problem {
+  claim if 0 < patience_micros <= max_patience.micros() {
+    succeeds == (1 <= columns <= 65_535 and 1 <= rows <= 65_535)
+  } else {
+    fails :bad_patience
+  }
+
   claim if succeeds { not result.is_guessing() and result.deadline() is none }
   claim if succeeds { result.screen.size() == (columns, rows) }
 
+  // It isn't passed as a Duration, because one that's out of range would abort a caller in C.
+  patience = Duration.checked_from_micros(patience_micros) else fail :bad_patience
   if patience <= 0s { fail :bad_patience }
   screen = Screen(extent(columns), extent(rows))
   Session { guesser: Guesser(screen.canvas(), patience), screen, keyboard: Keyboard() }

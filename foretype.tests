@@ -1,12 +1,19 @@
 import ./src/emulator { Emulator }
 
+pub const patience = 2s
+
 // A client, and a second terminal that gets only the server's output. In the strings, `^` stands
 // for the escape character.
 pub data Client { session: Session, terminal: Emulator, bare: Emulator, now: Moment }
 
 pub fn Client.new(columns: Int = 30) -> Client {
   terminal = Emulator(columns, 4)
-  Client { session: Session(columns, 4, 2s), terminal, bare: terminal, now: Moment.epoch() }
+  Client {
+    session: Session(columns, 4, patience.micros()),
+    terminal,
+    bare: terminal,
+    now: Moment.epoch(),
+  }
 }
 
 // These return the line that the user then sees, with underlined letters in capitals.
@@ -229,7 +236,7 @@ test "a letter in the middle of a prompt isn't an echo" {
 
 test "a password that's echoed invisibly isn't guessed" {
   concealing = each("8", "30;40")
-  var session = Session(30, 4, 2s), now = Moment.epoch()
+  var session = Session(30, 4, patience.micros()), now = Moment.epoch()
   _ = session.receive("Password: ", now)
   _ = session.press("secret", now)
   echo = "\u{1b}[{concealing}ms\u{1b}[0m"
@@ -370,7 +377,7 @@ test "guesses stop short of the new last column after a resize" {
 }
 
 test "after a resize, as many rows are in doubt as the window now has" {
-  var session = Session(30, 2, 2s), now = Moment.epoch()
+  var session = Session(30, 2, patience.micros()), now = Moment.epoch()
   _ = session.resize(30, 4)
   rows_down = each(3, 4)
   _ = session.receive("\u{1b}[H{"\n".repeat(rows_down)}$ ", now)
@@ -378,6 +385,6 @@ test "after a resize, as many rows are in doubt as the window now has" {
   expect (session.receive("a", now) == "a".bytes) == (rows_down == 3)
 }
 
-expect Session(0, 24, 2s) fails :bad_size
-expect Session(80, 65_536, 2s) fails :bad_size
-expect Session(80, 24, 0s) fails :bad_patience
+expect Session(0, 24, patience.micros()) fails :bad_size
+expect Session(80, 65_536, patience.micros()) fails :bad_size
+expect Session(80, 24, 0) fails :bad_patience
