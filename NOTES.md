@@ -21,6 +21,7 @@
 5. A wrong guess doesn't stay: when the server does something else, or doesn't answer in time, guesses are withdrawn and guessing stops.
 6. I can tell a guessed character from a real one, because it's underlined.
 7. Nothing that the server sends or that I type crashes my client, and nor does any patience that I pass.
+8. A key that the server has answered as predicted never expires, and never makes a later guess vanish.
 
 ## Other rules
 - A new session waits for an echo, as does one whose guessing has stopped for any reason.
@@ -32,7 +33,8 @@
 - So does a wide or combining character, a key that would wrap the row, and the 257th unanswered key.
 - Backspace and Left are guessed only back to the echo that started the guessing, since what's before it may be the prompt.
 - Text that a guess shifts keeps its own style.
-- Keys that cancel out, such as a letter and Backspace, count as unanswered if their echoes arrive together. The guessing then stops at their deadline, unless a later key is answered first.
+- When output takes the line through what each key predicted, in order, those keys are answered, whether it comes in one read or several. Keys that get no answer expire, even if they cancel out.
+- Keys whose answers might have been a redraw still cast doubt on the next echo, as unanswered ones do.
 - A change of color, or a change after the cursor such as a shell's suggestion, isn't a surprise. The second is one while a Delete is unanswered.
 - After a resize, a move up or a sequence that isn't understood, rows may get no guesses until the server erases them or output has scrolled past them.
 - A few thousand of the latest unanswered keys, passwords among them, are kept in memory until the next echo that counts. They aren't wiped.

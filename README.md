@@ -28,6 +28,11 @@ Include `foretype.h`. hosts/c/first.c is the smallest caller, and hosts/c/slowte
 
 The terminal has to behave like xterm, use UTF-8, and give characters their usual widths as of Unicode 17. A session starts with the cursor at the start of a blank row, nothing below it, and no colors selected, as a shell leaves it for a command.
 
+## Limits
+**A redraw can pass for an answer.** Output that takes the line through what keys predicted counts as their answer, even if the server was only redrawing. So keys that cancel out, such as Left and Right, don't expire if a redraw crosses the place where the first one put the cursor. If their own answers then begin to come before their deadlines, they're guesses again, and the guessing goes on.
+
+**An answer can be missed,** which stops the guessing until the next echo. That happens if a read ends partway through it with the cursor where no key put it, or if a Backspace follows Left and Right and the shell suggests just the text that it deleted.
+
 ## What's proved
 **Passwords**
 - Enter (CR or LF) stops the guessing, and no key can start it. While it's stopped, typing adds nothing to the screen.
@@ -43,8 +48,8 @@ The terminal has to behave like xterm, use UTF-8, and give characters their usua
 What the bytes do is proved of a model of one xterm row, src/display.stet. It holds if the real row is as the library believes, which is only tested, and it doesn't cover what the terminal itself does to a row in a resize.
 
 **Wrong guesses**
-- Once the deadline has come, `tick` and `press` drop every guess and stop the guessing, and `receive` leaves no guess that's overdue. More typing doesn't put the deadline off.
-- After output, guesses stay only if the server is on the same line, and has just what some of them predicted before the cursor, or what it had already. Otherwise the guessing stops too. Output that ends inside a sequence hides them until that can be checked.
+- Whatever is shown has a deadline. Once that has come, `tick` and `press` drop every guess and stop the guessing, and `receive` leaves no guess that's overdue. More typing doesn't put the deadline off.
+- After output, guesses stay only if the server is on the same line, and has just what some of them predicted before the cursor, or what it had already. Keys whose answers might have been a redraw count among them. Otherwise the guessing stops too. Output that ends inside a sequence hides them until that can be checked.
 - `withdraw` and a successful `resize` take every guess away, and stop the guessing.
 
 **Crashes and keys**
@@ -55,6 +60,7 @@ What the bytes do is proved of a model of one xterm row, src/display.stet. It ho
 - **That the library follows the server's output rightly,** and so that the whole screen matches that output once guesses are settled. What it knows of the row is compared with a small emulator after each piece of random output. Random sessions are also played with and without the library, in the emulator and in tmux, and the screens compared. Only the emulator is resized, and it doesn't wrap its text again.
 - **What counts as a new line, and telling an echo from a prompt, a mask or an earlier key.** That's what protects a password that's typed once the new line has come, and it can't always be done, as NOTES.md says. Which styles conceal text is only tested too.
 - That anything is guessed at all, and that guesses are right for an ordinary line editor.
+- That an answered key doesn't expire, however the answers are grouped into reads, and that keys which cancel out do expire if they get no answer.
 - Recognizing keys, other than CR and LF.
 - The C callers, including slowterm with a real bash.
 - That memory doesn't grow with the input. Ordinary output passes at about 80 MB/s.

@@ -40,6 +40,8 @@ pub type Session {
   // Guesses are laid over the server's line as it is now.
   claim @screen.is_inside_sequence() or @guesser.is_based_on(@screen.canvas())
   claim if @shown() is some(overlay) { overlay.canvas == @screen.canvas() }
+  // Whatever is shown has a deadline.
+  claim if @shown() is not none { @deadline() is not none }
   // Nothing that the server sends changes the size, not even leaving a full-screen program.
   claim every pub method except [resize] { @screen.size() == old @screen.size() }
   // Only the server's output can start the guessing.
@@ -139,7 +141,8 @@ export fn Session.receive(edit self, output: [u8], now: Moment) -> List<u8> {
   written.extend(output)
 
   spec line_id = @screen.line_id()
-  @screen.feed(output)
+  edit guesser = @guesser
+  @screen.feed(output, row => guesser.follow(row))
   @history = proof_only(@history.after_output(is_new_line: @screen.line_id() != line_id))
   @guesser.note_output(now)
   if not @screen.is_inside_sequence() { @guesser.observe(@screen.canvas(), now) }

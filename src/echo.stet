@@ -60,12 +60,16 @@ pub fn Watch.press(edit self, key: Key, line_id: u64, column: Size?) {
   if is_early or line.width(character) != 1 or @run.size > max_remembered { @restart() }
 }
 
-// Ends the run. `withdrawn` is what was guessed but never confirmed.
-pub fn Watch.restart(edit self, withdrawn: [Key] = []) {
+// Records keys that were guessed, but may never have been answered.
+pub fn Watch.doubt(edit self, guessed: [Key]) {
+  // Every other key here was pressed after the guessing stopped, so these go first.
+  if not guessed.is_empty() { @doubtful = guessed + @doubtful }
+}
+
+// Ends the run.
+pub fn Watch.restart(edit self) {
   claim @run.is_empty() and @entered_line == old @entered_line
 
-  // Every other key here was pressed after the guessing stopped, so the withdrawn ones go first.
-  if not withdrawn.is_empty() { @doubtful = withdrawn + @doubtful }
   for character in @run { @doubtful.push(:editing(:insert(character))) }
   @run.clear()
   @run_start = none

@@ -4,7 +4,9 @@ import ./echo { Watch }
 import ./keys { Edit, Key }
 import ./line { Line }
 import ./paint { Overlay }
+import ./row { Row }
 import ./screen { Canvas }
+import ./trail { Trail }
 
 // More unanswered keys than this are a paste or a stuck key. Each is checked again whenever output
 // arrives, so they have to be few.
@@ -17,12 +19,19 @@ pub type Guesser {
   canvas: Canvas?,            // The server's line when it was last checked.
   input_start: Size? = none,  // It's known only while new keys are being guessed.
   guesses: List<Guess> = [],
+
+  // This many of the oldest guesses cancel out, and count as answered, so they aren't shown and
+  // don't expire. They're kept in case a redraw passed for their answers, which are still to come.
+  answered: Size = 0,
+
+  trail: Trail = Trail(),  // What output has done with the other guesses since `canvas`.
   pub readonly overlay: Overlay? = none,
   pub readonly watch: Watch,
   last_activity: Moment? = none,
 }
-  // Whatever is shown has a deadline.
-  claim @guesses.is_empty() == (@overlay is none)
+  claim @answered + @trail.passed <= @guesses.size
+  // There's an overlay just while a guess is unanswered.
+  claim (@answered == @guesses.size) == (@overlay is none)
   // And it shows no characters but the server's and the guessed ones.
   claim if @overlay is some(overlay) {
     overlay.guess.adds_only(inserted(@guesses), overlay.canvas.line)
@@ -34,25 +43,39 @@ pub fn Guesser.new(take canvas: Canvas?, patience: Duration) -> Guesser {
 
 pub fn Guesser.is_guessing(self) -> Bool { @input_start is not none }
 
-pub fn Guesser.deadline(self) -> Moment? { @guesses.first()?.deadline }
+pub fn Guesser.deadline(self) -> Moment? { @awaited()?.deadline }
 
-pub spec fn Guesser.is_silent(self) -> Bool { not @is_guessing() and @deadline() is none }
+fn Guesser.awaited(self) -> Guess? { @guesses.get(@answered + @trail.passed) }
 
-// Whether the guesses, and any that are made next, are laid over this line.
+pub spec fn Guesser.is_silent(self) -> Bool {
+  not @is_guessing() and @deadline() is none and @overlay is none
+}
+
+// Whether the guesses, and any that are made next, are laid over this line, with no trail since.
 pub spec fn Guesser.is_based_on(self, canvas: Canvas?) -> Bool {
-  (@is_silent() or @canvas == canvas) and if @overlay is some(overlay) { overlay.canvas == canvas }
+  (@is_silent() or @canvas == canvas)
+    and @trail.passed == 0
+    and if @overlay is some(overlay) { overlay.canvas == canvas }
 }
 
 // Whether the server has only answered the oldest of the earlier guesses, if any: it's on the same
 // line, and what it has before the cursor is what those guesses predicted.
 pub spec fn Guesser.follows_from(self, earlier: Guesser) -> Bool {
-  answered = earlier.guesses.size - @guesses.size
-  answered >= 0
-    and @guesses == earlier.guesses[answered..]
+  dropped = earlier.guesses.size - @guesses.size
+  dropped >= 0
+    and @guesses == earlier.guesses[dropped..]
     and earlier.canvas is some(before)
     and @canvas is some(after)
+    and earlier.explains(dropped + @answered, before, after)
+}
+
+// Whether the line begins as the oldest `count` guesses predict. Those that are answered are in
+// `before` already, so they're left out of what the later ones predict.
+spec fn Guesser.explains(self, count: Int, before: Canvas, after: Canvas) -> Bool {
+  first = if count < @answered { 0 } else { @answered }
+  0 <= count <= @guesses.size
     and after.line_id == before.line_id
-    and predicted(before, earlier.guesses[..answered]) is some(expected)
+    and predicted(before, @guesses[first..count]) is some(expected)
     and expected.begins_like(after.line)
 }
 
@@ -98,7 +121,11 @@ pub fn Guesser.press(edit self, key: Key, line_id: u64, column: Size?, now: Mome
   }
 
   // More typing doesn't put off the deadline.
-  claim if @overlay is not none { @deadline() == (old @deadline() else (now + @patience)) }
+  claim if @guesses.size == old @guesses.size {
+    @deadline() == old @deadline()
+  } else {
+    @deadline() == (old @deadline() else (now + @patience))
+  }
 
   if @last_activity is some(last) and now - last > @patience { @watch.note_pause() }
   @last_activity = now
@@ -113,7 +140,7 @@ pub fn Guesser.press(edit self, key: Key, line_id: u64, column: Size?, now: Mome
 fn Guesser.add(edit self, guess: Guess) -> Bool {
   input_start = @input_start else return false
   canvas = @canvas else return false
-  if @guesses.size >= max_guesses { return false }
+  if @guesses.size - @answered >= max_guesses { return false }
 
   shown = @overlay else Overlay(canvas)
   expected = shown.after(guess.key, input_start) else return false
@@ -124,6 +151,11 @@ fn Guesser.add(edit self, guess: Guess) -> Bool {
 
 // Records that the server is still sending, so earlier keys may yet be echoed.
 pub fn Guesser.note_output(edit self, now: Moment) { @last_activity = now }
+
+// Takes the server's row as it is in the middle of some output.
+pub fn Guesser.follow(edit self, row: Row) {
+  if @awaited() is some(guess) and @canvas is some(start) { @trail.follow(guess.key, start, row) }
+}
 
 // Takes the server's line as it is after some output.
 pub fn Guesser.observe(edit self, canvas: Canvas?, now: Moment) {
@@ -141,9 +173,14 @@ pub fn Guesser.observe(edit self, canvas: Canvas?, now: Moment) {
   after = canvas else return @withdraw()
   before = previous else return @withdraw()
 
-  if @is_guessing() or not @guesses.is_empty() {
-    if not @confirm(before, after) { @withdraw() }
-  } else if @watch.observe(before, after) is some(echo) {
+  if @is_guessing() or @overlay is not none {
+    if not @confirm(before, after, now) { @withdraw() }
+    return
+  }
+
+  // Any guesses that are left count as answered, but their echoes may still come.
+  @drop_guesses()
+  if @watch.observe(before, after) is some(echo) {
     @input_start = echo.start
     for at, character in echo.unanswered {
       invariant every other: Char { @held(other) <= echo.unanswered[..at].count_of(other) }
@@ -155,8 +192,11 @@ pub fn Guesser.observe(edit self, canvas: Canvas?, now: Moment) {
 
 // Drops the guesses that came true, and lays the rest over the new line. Returns false if the
 // server did something else.
-fn Guesser.confirm(edit self, before: Canvas, after: Canvas) -> Bool {
-  answered = count_answered(@guesses, before, after) else return false
+fn Guesser.confirm(edit self, before: Canvas, after: Canvas, now: Moment) -> Bool {
+  counts = @explanations(before, after, now)
+  most = counts.last() else return false
+  answered = counts.first_where(count => count >= @answered + @trail.passed) else most
+
   var expected = Overlay(after)
   for at, guess in @guesses[answered..] {
     invariant expected.canvas == after
@@ -165,38 +205,57 @@ fn Guesser.confirm(edit self, before: Canvas, after: Canvas) -> Bool {
     expected = expected.after(guess.key, 0) else return false
   }
 
-  @guesses.remove_range(0, answered)
-  @overlay = if @guesses.is_empty() { none } else { expected }
+  // If fewer guesses would explain the line too, the others are kept. A trail can't be sure of any
+  // if it began after some that were kept.
+  sure = if @answered == 0 { @trail.count_sure(after.line) } else { 0 }
+  dropped = counts.first_where(count => sure <= count <= answered) else answered
+  @guesses.remove_range(0, dropped)
+  @answered = answered - dropped
+  @trail = Trail()
+  @overlay = if @answered == @guesses.size { none } else { expected }
   true
 }
 
-// Returns the fewest guesses that explain the change. If none explain the whole line, the part
-// before the cursor will do, since shells put suggestions and clocks after it.
-fn count_answered(guesses: [Guess], before: Canvas, after: Canvas) -> Int? {
-  claim if result is some(count) {
-    0 <= count <= guesses.size
-      and after.line_id == before.line_id
-      and predicted(before, guesses[..count]) is some(answer)
-      and answer.begins_like(after.line)
-  }
+// Returns each number of guesses that would explain the change, in order, up to the first that
+// covers the trail. If none explain the whole line, the part before the cursor will do, since
+// shells put suggestions and clocks after it.
+fn Guesser.explanations(self, before: Canvas, after: Canvas, now: Moment) -> List<Int> {
+  claim every count in result { @explains(count, before, after) }
 
-  if after.line_id != before.line_id { return none }
+  if after.line_id != before.line_id { return [] }
 
-  var expected = before.line, partly: Int? = none
-  for count in 0..guesses.size + 1 {
-    invariant count <= guesses.size and predicted(before, guesses[..count]) == expected
+  passed = @answered + @trail.passed
 
-    if line.read_alike(expected.before_cursor(), after.line.before_cursor()) {
-      if line.read_alike(expected.cells, after.line.cells) { return count }
-      partly = partly else count
+  // Answered guesses are only kept until their deadlines, and only so many of them.
+  overdue = @guesses[..@answered].count(guess => now >= guess.deadline)
+  fewest = max(overdue, @answered - max_guesses)
+
+  var expected: Line? = before.line, wholly = List<Int>(), partly = List<Int>()
+  for count in 0..@guesses.size + 1 {
+    invariant count <= @guesses.size
+    invariant expected
+      == predicted(before, @guesses[if count <= @answered { 0 } else { @answered }..count])
+    invariant every found in wholly + partly { @explains(found, before, after) }
+
+    if count == @answered { expected = before.line }
+    if count >= fewest
+        and expected is some(answer)
+        and line.read_alike(answer.before_cursor(), after.line.before_cursor()) {
+      if line.read_alike(answer.cells, after.line.cells) {
+        wholly.push(count)
+        if count >= passed { break }
+      }
+
+      partly.push(count)
     }
 
-    guess = guesses.get(count) else break
-    expected = try expected.after(guess.key, before.pen, 0)
+    guess = @guesses.get(count) else break
+    expected = expected?.after(guess.key, before.pen, 0)
   }
 
   // The Delete key changes nothing before the cursor, so there'd be no telling if it was answered.
-  if guesses.any(guess => guess.key is :delete) { none } else { partly }
+  awaits_delete = any at, guess in @guesses { at >= passed and guess.key is :delete }
+  if awaits_delete or not wholly.is_empty() { wholly } else { partly }
 }
 
 pub fn Guesser.expire(edit self, now: Moment) {
@@ -205,8 +264,15 @@ pub fn Guesser.expire(edit self, now: Moment) {
 
 // Drops every guess, and stops guessing until the next echo.
 pub fn Guesser.withdraw(edit self) {
-  @watch.restart(@guesses.map(guess => Key.editing(guess.key)))
-  @guesses.clear()
-  @overlay = none
+  @drop_guesses()
+  @watch.restart()
   @input_start = none
+}
+
+fn Guesser.drop_guesses(edit self) {
+  @watch.doubt(@guesses.map(guess => Key.editing(guess.key)))
+  @guesses.clear()
+  @answered = 0
+  @trail = Trail()
+  @overlay = none
 }

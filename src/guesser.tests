@@ -1,4 +1,5 @@
 import ./pictures { picture, pictured }
+import ./screen { Screen }
 import ./style
 
 const start = Moment.epoch()
@@ -58,4 +59,19 @@ test "a stuck key stops the guessing" {
   }
 
   expect guesser.guesses.size == max_guesses and not guesser.is_guessing()
+}
+
+test "answered keys that cancel out don't pile up, or count as a stuck key" {
+  var guesser = guessing(), screen = Screen(8, 1)
+  screen.feed("$ abc", _ => {})
+  guesser.observe(canvas("$ abc|..."), start)
+  for _ in 0..4 * max_guesses {
+    guesser.press(:editing(:left), 0, 5, start)
+    guesser.press(:editing(:right), 0, 5, start)
+    screen.feed("\u{8}c", row => guesser.follow(row))
+    guesser.observe(canvas("$ abc|..."), start)
+    expect guesser.is_guessing() and guesser.deadline() is none
+  }
+
+  expect guesser.guesses.size <= 2 * max_guesses
 }

@@ -12,7 +12,7 @@ test "a guess is drawn underlined, and undoing it leaves no trace" {
   )
   output = "$ a^[1;31mb^[44mc^[2D{each("", "^[0;32m", "\u{8}a")}".replace("^", "\u{1b}")
   var screen = Screen(10, 2), terminal = Emulator(10, 2)
-  screen.feed(output)
+  screen.feed(output, _ => {})
   terminal.write(output)
   untouched = terminal
 

@@ -10,7 +10,7 @@ pub type Extent = Int where 1 <= it <= 65_535
 pub type Scrolling = adds_blank_row | adds_colored_row | within_margins
 
 pub type Row {
-  cells: List<Cell>,
+  pub readonly cells: List<Cell>,
   column: Int? = 0,  // It's `cells.size` when the row is full and the next character will wrap.
   pub readonly height: Extent,
   used_below: Int = 0,  // Any row that's further below the cursor than this is blank.

@@ -24,11 +24,15 @@ pub fn Screen.new(width: Extent, height: Extent) -> Screen {
   Screen { parser: Parser(), terminal: Terminal { row: Row(width, height) } }
 }
 
-pub fn Screen.feed(edit self, bytes: [u8]) {
+// Calls `visit` with the cursor's row after each character, control and sequence.
+pub fn Screen.feed(edit self, bytes: [u8], visit: fn(Row)) {
   claim @size() == old @size()
 
   edit terminal = @terminal
-  @parser.feed(bytes, event => terminal.apply(event))
+  @parser.feed(bytes, event => {
+    terminal.apply(event)
+    visit(terminal.row)
+  })
 }
 
 pub fn Screen.resize(edit self, width: Extent, height: Extent) {

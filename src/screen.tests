@@ -3,7 +3,7 @@ import ./pictures { picture }
 // `^` stands for the escape character.
 fn canvas_after(output: Str) -> Canvas? {
   var screen = Screen(10, 4)
-  screen.feed(output.replace("^", "\u{1b}"))
+  screen.feed(output.replace("^", "\u{1b}"), _ => {})
   screen.canvas()
 }
 
@@ -126,7 +126,7 @@ expect after("^[{each("", "1;4")}r^[H^[J\n") == "|.........."
 fn is_new_line(output: Str) -> Bool {
   var screen = Screen(10, 4)
   before = screen.line_id()
-  screen.feed(output.replace("^", "\u{1b}"))
+  screen.feed(output.replace("^", "\u{1b}"), _ => {})
   screen.line_id() != before
 }
 

@@ -87,3 +87,68 @@ test "a server may redraw its line for each key" {
   client.now = at(1600)
   expect client.receive("\r$ su^[K") == "$ su|" and is_settled(client)
 }
+
+test "a correction is answered wherever its bytes are cut" {
+  (keys, output) = each(
+    ("a\u{7f}", "a\u{8}^[K"),
+    ("^[D^[C", "^[D^[C"),
+    ("\u{7f}u\u{7f}", "\u{8}^[Ku\u{8}^[K"),
+    ("^[D^[3~u", "\u{8}^[Pu"),
+    ("ab\u{7f}\u{7f}", "^[31mab^[0m^[2D^[K"),
+  )
+  var client = guessing_after_u()
+  client.press(keys)
+  client.wait(1s)
+  client.press("x")
+  cut = each(0..=output.size)
+  client.receive(output[..cut])
+  expect client.receive(output[cut..]).ends_with("X|") and client.session.deadline() == at(4000)
+  expect client.receive("x").ends_with("x|") and is_settled(client)
+}
+
+test "answered keys don't expire while the output stalls inside a sequence" {
+  (keys, output, expected) = each(("a", "a", "$ saB|"), ("a\u{7f}", "a\u{8}^[K", "$ sB|"))
+  var client = guessing()
+  client.press(keys)
+  client.receive("{output}^[")
+  client.wait(3s)
+  client.press("b")
+  expect client.receive("0m") == expected and client.session.deadline() == at(5500)
+}
+
+test "keys aren't answered out of order, and nor is a Delete until something is deleted" {
+  (keys, output) = each(("a\u{7f}^[D^[C", "\u{8}^[Ca\u{8}^[K"), ("^[D^[3~u^[D", "\u{8}^[0m"))
+  var client = guessing_after_u()
+  client.press(keys)
+  client.receive(output)
+  expect client.session.deadline() == at(3000)
+}
+
+test "keys that a redraw seemed to answer may still get their own answers" {
+  var client = guessing_after_u()
+  client.press("^[D^[C^[Dx")
+  for output in ["\r$ su^[K\u{8}", "\r$ su^[K", "\r$ su^[K\u{8}"] {
+    expect client.receive(output) == "$ sX|u"
+  }
+
+  expect client.receive("\r$ sxu^[K\u{8}") == "$ sx|u" and is_settled(client)
+}
+
+test "a second answer is a surprise if it's late, or if the first couldn't be a redraw" {
+  (keys, output, delay) = each(("^[D^[C", "\u{8}^[C", 2s), ("a\u{7f}", "a\u{8}^[K", 0s))
+  var client = guessing()
+  client.press(keys)
+  client.receive(output)
+  client.wait(delay)
+  client.receive(output[..1])
+  expect not client.session.is_guessing() and client.terminal == client.bare
+}
+
+test "the echo of a key that a suggestion seemed to answer isn't taken for a password's" {
+  var client = guessing()
+  client.press("ud\u{7f}\r")
+  client.receive("u^[34mdo^[0m\u{8}\u{8}")
+  client.receive("\r\n[1] Done\r\n$ su")
+  client.press("dragon")
+  expect client.receive("d") == "$ sud|"
+}

@@ -50,7 +50,7 @@ fn follow_output(seed: u32) -> Int {
     } else {
       pieces = kinds_of_output[rng.below(kinds_of_output.size)].split(' ').list()
       output = pieces[rng.below(pieces.size)].replace("^", "\u{1b}")
-      screen.feed(output)
+      screen.feed(output, _ => {})
       terminal.write(output)
     }
 

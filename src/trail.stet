@@ -1,0 +1,51 @@
+// Follows the line through the middle of some output. Answers that cancel out, such as a letter
+// and its erasure, have left nothing to see by the end.
+
+import ./keys { Edit }
+import ./line { Line }
+import ./row { Row }
+import ./screen { Canvas }
+
+pub type Trail {
+  pub readonly passed: Size = 0,  // How many keys' predictions the line has gone through, in order.
+  reached: Line? = none,          // The last of those.
+  awaited: Line? = none,          // The next one, so that it's only worked out once.
+  is_exact: Bool = true,          // Each of them was right after the cursor too.
+  last_echo: Echo? = none,        // The last character that appeared while that held.
+}
+
+data Echo { passed: Size, column: Int, character: Char }
+
+pub fn Trail.new() -> Trail { Trail {} }
+
+// Passes the next key if the row is as it predicts. `start` is the line before the first key.
+pub fn Trail.follow(edit self, key: Edit, start: Canvas, row: Row) {
+  proved require @passed < Size.largest()
+
+  if @awaited is none {
+    @awaited = (@reached else start.line).after(key, start.pen, 0)
+  }
+
+  awaited = @awaited else return
+  if row.line_id != start.line_id or row.cursor() != awaited.cursor { return }
+  if not line.read_alike(row.cells[..awaited.cursor], awaited.before_cursor()) { return }
+
+  // What's after the cursor may be a shell's suggestion, but it's all that Delete changes.
+  is_whole = line.read_alike(row.cells, awaited.cells)
+  if key is :delete and not is_whole { return }
+
+  @passed += 1
+  @is_exact = @is_exact and is_whole
+  if @is_exact and key is :insert(character) {
+    @last_echo = Echo { passed: @passed, column: awaited.cursor - 1, character }
+  }
+
+  @reached = @awaited.take()
+}
+
+// Returns how many of the keys were surely answered, given the line that the output left. A redraw
+// can pass keys too, but it doesn't print a character and then take it away.
+pub fn Trail.count_sure(self, end: Line) -> Size {
+  echo = @last_echo else return 0
+  if end.cells.get(echo.column)?.character() == echo.character { 0 } else { echo.passed }
+}
