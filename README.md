@@ -29,6 +29,20 @@ Include `foretype.h`. hosts/c/first.c is the smallest caller, and hosts/c/slowte
 The terminal has to behave like xterm, use UTF-8, and give characters their usual widths as of Unicode 17. A session starts with the cursor at the start of a blank row, nothing below it, and no colors selected, as a shell leaves it for a command.
 
 ## Limits
+**A password can still be shown.** The library takes an echo as proof that no password is being typed, and then shows what was typed straight after it. The bytes can mislead it when:
+- The password is typed so early that the server echoes its start.
+- It's typed straight after an echoed answer that needs no Enter, such as `y`.
+- Its prompt stalls, and then goes on with just the password's first letter or letters.
+- Its mask is a letter or a digit that it begins with.
+- It needs no Enter, and the next thing that's typed begins as it does, with no pause or output between them. Output doesn't help if the line had an earlier echo, and the password followed a key such as Ctrl-U.
+- A command from Up or Tab is entered ahead of its prompt, and a password that begins as it does is typed before its echo. This also takes a link that's silent for longer than the patience, or text on the line that passed for the prompt.
+
+**A resize through a guess can leave the line wrong** until the server redraws it. Some of the guess may stay, or real text may be erased. Widening the window can do that too, on a line that had wrapped.
+
+**Emoji** are taken to have xterm's widths. In a terminal that differs, guesses near the right edge can leave the line wrong. A line with a joined emoji, such as 👩‍💻, gets no guesses.
+
+**Among the server's own underlined text,** guesses are still shown, and look like real characters.
+
 **A redraw can pass for an answer.** Output that takes the line through what keys predicted counts as their answer, even if the server was only redrawing. So keys that cancel out, such as Left and Right, don't expire if a redraw crosses the place where the first one put the cursor. If their own answers then begin to come before their deadlines, they're guesses again, and the guessing goes on.
 
 **An answer can be missed,** which stops the guessing until the next echo. That happens if a read ends partway through it with the cursor where no key put it, or if a Backspace follows Left and Right and the shell suggests just the text that it deleted.
@@ -58,11 +72,11 @@ What the bytes do is proved of a model of one xterm row, src/display.stet. It ho
 
 ## What's only tested
 - **That the library follows the server's output rightly,** and so that the whole screen matches that output once guesses are settled. What it knows of the row is compared with a small emulator after each piece of random output. Random sessions are also played with and without the library, in the emulator and in tmux, and the screens compared. Only the emulator is resized, and it doesn't wrap its text again.
-- **What counts as a new line, and telling an echo from a prompt, a mask or an earlier key.** That's what protects a password that's typed once the new line has come, and it can't always be done, as NOTES.md says. Which styles conceal text is only tested too.
+- **What counts as a new line, and telling an echo from a prompt, a mask or an earlier key.** That's what protects a password that's typed once the new line has come, and it can't always be done (see Limits). Which styles conceal text is only tested too.
 - That anything is guessed at all, and that guesses are right for an ordinary line editor.
 - That an answered key doesn't expire, however the answers are grouped into reads, and that keys which cancel out do expire if they get no answer.
 - Recognizing keys, other than CR and LF.
 - The C callers, including slowterm with a real bash.
 - That memory doesn't grow with the input. Ordinary output passes at about 80 MB/s.
 
-test/hosts.sh runs the C tests. It needs cc and python3, and skips the tmux tests if tmux is missing. NOTES.md says when nothing is guessed, and where the rules have limits.
+test/hosts.sh runs the C tests. It needs cc and python3, and skips the tmux tests if tmux is missing. NOTES.md says when nothing is guessed.

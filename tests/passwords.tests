@@ -80,7 +80,7 @@ test "a password is never shown by the echo of commands that were entered ahead"
     client.press("\r")
     client.receive(one_of(edit rng, ["", "\r\n"]))
 
-    // A stall after Up or Tab can still show a password, as NOTES.md says.
+    // A stall after Up or Tab can still show a password, as README.md says.
     will_stall = rng.below(2) == 0
     for _ in 0..=rng.below(3) {
       command = word(edit rng)

@@ -100,7 +100,7 @@ fn run_unruly_session(seed: u32, has_resizes: Bool = false) -> Int {
         server.in_transit.add(noise[rng.below(noise.size)])
       }
       22 if has_resizes and rng.below(4) == 0 => {
-        // Narrowing the window through a guess can leave a trace, as NOTES.md says.
+        // Narrowing the window through a guess can leave a trace, as README.md says.
         narrowest = if client.session.deadline() is none { 1 } else { client.bare.rows[0].size }
         client.resize(narrowest + rng.below(40))
         server.redraw()
