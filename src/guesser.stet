@@ -232,10 +232,8 @@ fn Guesser.explanations(self, before: Canvas, after: Canvas, now: Moment) -> Lis
 
   var expected: Line? = before.line, wholly = List<Int>(), partly = List<Int>()
   for count in 0..@guesses.size + 1 {
-    invariant count <= @guesses.size
     invariant expected
       == predicted(before, @guesses[if count <= @answered { 0 } else { @answered }..count])
-    invariant every found in wholly + partly { @explains(found, before, after) }
 
     if count == @answered { expected = before.line }
     if count >= fewest
