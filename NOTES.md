@@ -1,7 +1,7 @@
 # Notes
 
 ## Open questions
-None.
+- Should output in a status line or another pane keep a pause from clearing doubts? It does now, since the ticket doesn't change that rule, and such output can hold up an echo. The cost: beside a clock or a log that's never quiet for as long as the patience, a command that's recalled and entered ahead of its prompt stops the guessing for as long as that output goes on.
 
 ## Rules that must always hold
 README.md gives their limits.
@@ -14,6 +14,7 @@ README.md gives their limits.
 6. Every guessed character is underlined.
 7. Nothing that the server sends or that I type crashes my client, and nor does any patience that I pass.
 8. A key that the server has answered as predicted never expires, and never makes a later guess vanish.
+9. A guess never changes anything outside the pane that I'm typing in, and never puts the cursor there.
 
 ## Other rules
 - A new session waits for an echo, as does one whose guessing has stopped for any reason.
@@ -21,13 +22,21 @@ README.md gives their limits.
 - After a command with a key such as Up or Tab in it is entered before its prompt has begun, no echo counts until such a pause.
 - If a line gains anything but answers to keys, or has at most one word before its first echo, the keys that are still unanswered are never shown.
 - When an echo counts, the characters that were typed straight after it are shown too.
-- Ctrl-H, Ctrl-B and Ctrl-F are guessed as Backspace, Left and Right. Any other special key, such as Tab, Up, Home or Ctrl-W, stops the guessing. Earlier guesses still stand.
+- Ctrl-H is guessed as Backspace. Outside the full screen, Ctrl-B and Ctrl-F are guessed as Left and Right. Any other special key, such as Tab, Up, Home or Ctrl-W, stops the guessing. Earlier guesses still stand.
 - So does a wide or combining character, a key that would wrap the row, and the 257th unanswered key.
 - Backspace and Left are guessed only back to the echo that started the guessing, since what's before it may be the prompt.
-- Full-screen programs get no guesses. That includes a shell inside a remote tmux.
 - Text that a guess shifts keeps its own style.
 - When output takes the line through what each key predicted, in order, those keys are answered, whether it comes in one read or several. Keys that get no answer expire, even if they cancel out.
 - Keys whose answers might have been a redraw still cast doubt on the next echo, as unanswered ones do.
 - A change of color, or a change after the cursor such as a shell's suggestion, isn't a surprise. The second is one while a Delete is unanswered.
-- After a resize, a move up or a sequence that isn't understood, rows may get no guesses until the server erases them or output has scrolled past them.
+- After a resize, a sequence that isn't understood or a move up outside the full screen, rows may get no guesses until the server erases them or output has scrolled past them.
 - A few thousand of the latest unanswered keys, passwords among them, are kept in memory until the next echo that counts. They aren't wiped.
+
+## On the full screen
+- My line is the part of the cursor's row between the nearest vertical borders (`│`, `┃`, `║` or a junction of one) or edges of the window. Every rule about a line applies to that part, and a border acts as the window's edge does. A plain `|` is text, and so is a corner.
+- A read that changes something elsewhere and returns the cursor to my line is no surprise. It answers no key, is no echo, and puts off no deadline. A read that ends with the cursor away from my line withdraws the guesses and stops the guessing.
+- At the bottom of a pane, the new line after Enter is on the same row, once the pane has scrolled or been repainted. A trip to the status line and back doesn't make a new line, even if Enter is pressed during it. Nor does another pane scrolling, or text that wraps in my pane.
+- Entering or leaving the full screen withdraws the guesses, and guessing waits for a new echo. After a resize, it can start again once the program has redrawn its screen.
+- A terminal that's sent side margins is taken to obey them. Nothing is guessed while one runs through my line.
+- A blank that the cursor has passed on my line counts as a space in the text, since vim doesn't print those.
+- A window with more than 1,000 columns or rows gets no guesses.
