@@ -1,5 +1,6 @@
 // Lines as text, for tests. `|` is the cursor, `.` a blank cell and `?` an unknown one.
 
+import ./grid { Area, Grid, Span }
 import ./line { Cell, Line }
 import ./style
 
@@ -19,11 +20,26 @@ pub fn picture(line: Line) -> Text {
 
 pub fn pictured(text: Str) -> Line {
   characters = text.char_list()
-  cells = characters.filter(character => character != '|').map(character => match character {
-    '?' => Cell.unknown
-    '.' => Cell.blank
-    else => Cell.glyph(character, style.plain)
-  })
-
+  cells = characters.filter(character => character != '|').map(character => cell_of(character))
   Line { cells, cursor: characters.find('|') else panic("a picture needs a cursor") }
+}
+
+// A grid has no cursor, so `|` is text there.
+pub fn pictured_grid(rows: [Str]) -> Grid {
+  var grid = Grid(rows[0].char_count(), rows.size, :blank)
+  for row, text in rows {
+    for column, character in text.char_list() {
+      grid.fill(Area { rows: Span.one(row), columns: Span.one(column) }, cell_of(character))
+    }
+  }
+
+  grid
+}
+
+fn cell_of(character: Char) -> Cell {
+  match character {
+    '?' => :unknown
+    '.' => :blank
+    else => :glyph(character, style.plain)
+  }
 }

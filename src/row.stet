@@ -157,11 +157,17 @@ pub fn Row.erase(edit self, erasure: Erasure, filler: Cell) {
     return
   }
 
-  edit rest = @cells[cursor..]
+  erase_cells(edit @cells, cursor, erasure, filler)
+}
+
+pub fn erase_cells(edit cells: [Cell], cursor: Int, erasure: Erasure, filler: Cell) {
+  require 0 <= cursor < cells.size
+
+  edit rest = cells[cursor..]
   match erasure {
     :to_end => rest.fill(filler)
-    :from_start => @cells[..cursor + 1].fill(filler)
-    :whole => @cells.fill(filler)
+    :from_start => cells[..cursor + 1].fill(filler)
+    :whole => cells.fill(filler)
     :overwrite(count) => rest.first_items(count).fill(filler)
     :insert(count) => {
       // tmux doesn't clear all of a gap that's wider than the text which it moves.
