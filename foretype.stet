@@ -100,7 +100,7 @@ export fn Session.press(edit self, keys: [u8], now: Moment) -> List<u8> {
       not @guesser.is_guessing() and identical(@guesser.overlay, unexpired.overlay)
     }
 
-    key = @keyboard.push(byte) else continue
+    key = @keyboard.push(byte, @screen.is_full()) else continue
     @history = proof_only(@history.after_key(key, @guesser.guessed()))
     @guesser.press(key, @screen.line_id(), @screen.column(), now)
   }

@@ -15,7 +15,7 @@ pub type Keyboard { state: State = :ground, body: List<u8> = [], decoder: utf8.D
 pub fn Keyboard.new() -> Keyboard { Keyboard { decoder: utf8.Decoder() } }
 
 // Returns the key that this byte completes.
-pub fn Keyboard.push(edit self, byte: u8) -> Key? {
+pub fn Keyboard.push(edit self, byte: u8, is_full_screen: Bool) -> Key? {
   // No unfinished sequence can swallow an Enter.
   claim if byte is '\r' | '\n' { result is some(:enter) }
 
@@ -23,7 +23,7 @@ pub fn Keyboard.push(edit self, byte: u8) -> Key? {
   if byte < ' ' or byte == 0x7F {
     is_plain = @state is :ground and not is_broken
     @state = if byte == 0x1B { :escape } else { :ground }
-    return control_key(byte, is_plain)
+    return control_key(byte, is_plain, is_full_screen)
   }
 
   match @state {
@@ -51,13 +51,14 @@ pub fn Keyboard.push(edit self, byte: u8) -> Key? {
   }
 }
 
-table control_key(byte: u8, is_plain: Bool) -> Key? {
-  '\r' or '\n' | _    => :enter
-  0x1B         | true => none
-  0x08 or 0x7F | true => :editing(:backspace)
-  0x02         | true => :editing(:left)
-  0x06         | true => :editing(:right)
-  _            | _    => :other
+// On the full screen, Ctrl-B is tmux's prefix and Ctrl-F turns a page.
+table control_key(byte: u8, is_plain: Bool, is_full_screen: Bool) -> Key? {
+  '\r' or '\n' | _    | _     => :enter
+  0x1B         | true | _     => none
+  0x08 or 0x7F | true | _     => :editing(:backspace)
+  0x02         | true | false => :editing(:left)
+  0x06         | true | false => :editing(:right)
+  _            | _    | _     => :other
 }
 
 fn sequence_key(body: [u8]) -> Key {

@@ -1,6 +1,6 @@
-fn keys(bytes: [u8]) -> List<Key> {
+fn keys(bytes: [u8], is_full_screen: Bool = false) -> List<Key> {
   var keyboard = Keyboard()
-  bytes.filter_map(byte => keyboard.push(byte))
+  bytes.filter_map(byte => keyboard.push(byte, is_full_screen))
 }
 
 expect keys("aé") == [:editing(:insert('a')), :editing(:insert('é'))]
@@ -12,5 +12,6 @@ expect keys("\r\n\u{1b}OM\u{1b}[13u\u{1b}[1\r") == [:enter, :enter, :enter, :ent
 expect keys("\t\u{1b}b\u{1b}\u{7f}\u{1b}[1;5D") == [:other, :other, :other, :other]
 expect keys([0xC3, 'a', 0xC3, '\r', 0xFF]) == [:other, :enter, :other]
 expect keys("\u{8}\u{6}") == [:editing(:backspace), :editing(:right)]
+expect keys("\u{2}\u{6}\u{8}", is_full_screen: true) == [:other, :other, :editing(:backspace)]
 expect keys([0xC3, 0x7F]) == [:other]
 expect keys("\u{1b}[@a") == [:other, :editing(:insert('a'))]

@@ -42,6 +42,8 @@ pub fn Screen.resize(edit self, width: Extent, height: Extent) {
 
 pub fn Screen.is_inside_sequence(self) -> Bool { not @parser.is_idle() }
 
+pub fn Screen.is_full(self) -> Bool { @terminal.modes.has(:full_screen) }
+
 pub fn Screen.line_id(self) -> u64 { @terminal.row.line_id }
 
 // Returns the cursor's column, unless it's unknown or the output has stopped inside a sequence.
