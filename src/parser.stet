@@ -13,7 +13,7 @@ pub type Event =
   | escape(u8?, u8)  // Its intermediate byte, if it has one, and its command.
   | sequence(Sequence)
   | link(Bool)      // Whether the text that follows is a hyperlink.
-  | window_setting  // A title or the like, which leaves the screen alone.
+  | window_setting  // A title, a query or the like, which leaves the screen alone.
   | picture         // A string that may draw something and move the cursor.
   | unreadable_style
   | unreadable
@@ -68,7 +68,7 @@ fn Parser.push(edit self, byte: u8) -> Event? {
 fn Parser.enter(edit self, state: State) -> Event? {
   ended: Event? = match @state {
     :system_command => read_system_command(@body)
-    :device_string => :picture
+    :device_string => read_device_string(@body)
     :ground | :escape | :sequence => none
   }
 
@@ -99,7 +99,10 @@ fn Parser.push_escape(edit self, byte: u8) -> Event? {
     [] if byte == '[' => @enter(:sequence)
     [] if byte == ']' => @enter(:system_command)
     // `ESC k` begins a title in screen and tmux, and other terminals print what follows it.
-    [] if byte is 'P' | 'X' | '^' | '_' | 'k' => @enter(:device_string)
+    [] if byte is 'P' | 'X' | '^' | '_' | 'k' => {
+      @state = :device_string
+      @collect(byte)
+    }
     [] | [' '..='/'] => :escape(@body.first(), byte)
     else => :unreadable
   }
@@ -150,4 +153,9 @@ fn read_system_command(body: [u8]) -> Event {
 
   is_drawn = ["1337;File", "1337;MultipartFile", "66;"].any(prefix => body.starts_with(prefix))
   if is_drawn { :picture } else { :window_setting }
+}
+
+// vim asks about the terminal's keys and settings as it starts, and sends `zz` to see it ignored.
+fn read_device_string(body: [u8]) -> Event {
+  if body is ['P', '+' | '$', 'q', ..] | ['P', 'z', 'z'] { :window_setting } else { :picture }
 }

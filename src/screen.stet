@@ -187,6 +187,7 @@ fn Terminal.sequence(edit self, sequence: Sequence) {
     // The keyboard's settings, queries, and the cursor's shape.
     (some('<'..='>'), none, _) | (some('?'), none, 'c' | 'm' | 'n' | 'u') => {}
     (_, some('$'), 'p') | (none, some(' '), 'q') => {}
+    (none, some('%'), 'm') => {}  // vim sends this to see it ignored.
     else => @row.forget()
   }
 }

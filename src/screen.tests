@@ -80,6 +80,10 @@ test "queries and settings leave the line alone" {
   expect after("a{harmless}b") == "ab|........"
 }
 
+test "so do vim's questions about the terminal" {
+  expect after("a{each("^Pzz^\\", "^[0%m", "^P+q436f^\\", "^P$q q^\\")}b") == "ab|........"
+}
+
 test "after something that isn't followed, neither the cursor nor any row is known" {
   unknown = each(
     "^M",
@@ -88,6 +92,7 @@ test "after something that isn't followed, neither the cursor nor any row is kno
     "^[99999C",
     "\u{9b}",
     "^Pq^\\",
+    "^kzz^\\",
     "^]1337;File=a\u{7}",
     "^[?3l",
     "^[?6l",
