@@ -25,6 +25,16 @@ pub fn Area.has(self, row: Int, column: Int) -> Bool { @rows.has(row) and @colum
 // One pane's part of a row.
 pub data Place { row: Index, columns: Span }
 
+pub fn Place.starts_like(self, other: Place) -> Bool {
+  @row == other.row and @columns.start == other.columns.start
+}
+
+// Returns where a line is once the area has scrolled up, or none if it's gone.
+pub fn Place.after_scroll(self, area: Area, distance: i32) -> Place? {
+  if not area.has(@row, @columns.start) { return self }
+  if area.rows.has(@row - distance) { Place { ..self, row: @row - distance } } else { none }
+}
+
 // Stands for a cell that may hold anything. Unlike an unknown one it may be a border, so it counts
 // as one, and is never part of a line.
 pub const lost = Cell.glyph('╳', style.plain)
