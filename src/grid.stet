@@ -16,6 +16,7 @@ pub data Span { start: Index, end: Side } where start < end
 pub fn Span.all(size: Side) -> Span { Span { start: 0, end: size } }
 pub fn Span.one(index: Index) -> Span { Span { start: index, end: index + 1 } }
 pub fn Span.has(self, index: Int) -> Bool { @start <= index < @end }
+pub fn Span.nearest(self, index: Int) -> Index { index.clamp(@start, @end - 1) }
 pub fn Span.overlaps(self, other: Span) -> Bool { @start < other.end and other.start < @end }
 
 pub data Area { rows: Span, columns: Span }
