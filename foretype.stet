@@ -103,6 +103,7 @@ export fn Session.press(edit self, keys: [u8], now: Moment) -> List<u8> {
     key = @keyboard.push(byte, @screen.is_full()) else continue
     @history = proof_only(@history.after_key(key, @guesser.guessed()))
     @guesser.press(key, @screen.line_id(), @screen.column(), now)
+    @screen.note_key(key)
   }
 
   redraw(before, @shown())
@@ -146,6 +147,7 @@ export fn Session.receive(edit self, output: [u8], now: Moment) -> List<u8> {
   @history = proof_only(@history.after_output(is_new_line: @screen.line_id() != line_id))
   @guesser.note_output(now)
   if not @screen.is_inside_sequence() { @guesser.observe(@screen.canvas(), now) }
+  if @guesser.is_guessing() { @screen.note_echo() }
   @guesser.expire(now)
   written + draw(@shown())
 }

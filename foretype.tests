@@ -6,10 +6,10 @@ pub const patience = 2s
 // for the escape character.
 pub data Client { session: Session, terminal: Emulator, bare: Emulator, now: Moment }
 
-pub fn Client.new(columns: Int = 30) -> Client {
-  terminal = Emulator(columns, 4)
+pub fn Client.new(columns: Int = 30, rows: Int = 4) -> Client {
+  terminal = Emulator(columns, rows)
   Client {
-    session: Session(columns, 4, patience.micros()),
+    session: Session(columns, rows, patience.micros()),
     terminal,
     bare: terminal,
     now: Moment.epoch(),
@@ -36,7 +36,7 @@ pub fn Client.wait(edit self, time: Duration) -> ignorable Text {
 pub fn Client.resize(edit self, columns: Int) -> ignorable Text {
   @terminal.resize(columns)
   @bare.resize(columns)
-  @show(@session.resize(columns, 4))
+  @show(@session.resize(columns, @bare.rows.size))
 }
 
 pub fn Client.show(edit self, bytes: [u8]) -> ignorable Text {

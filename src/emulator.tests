@@ -1,5 +1,5 @@
-// A small whole-screen terminal for tests, which shares no code with the library. It takes ASCII,
-// and panics at a sequence that it doesn't know.
+// A small whole-screen terminal for tests, which shares no code with the library. Every character
+// takes one column, and it panics at a sequence that it doesn't know.
 
 pub data Ink { bold: Bool = false, underline: Bool = false, color: Int = 0, background: Int = 0 }
 pub data Spot { character: Char? = none, ink: Ink = Ink {} }
@@ -16,6 +16,9 @@ pub data Emulator {
   repeatable: Char? = none,
   unfinished: List<u8> = [],
   main_rows: List<List<Spot>>? = none,  // They're put aside while a full-screen program runs.
+  margins: (Int, Int)? = none,          // The first and last rows that scroll.
+  side_margins: (Int, Int)? = none,
+  allows_side_margins: Bool = false,
 }
 
 pub fn Emulator.new(width: Int, height: Int) -> Emulator {
@@ -23,10 +26,12 @@ pub fn Emulator.new(width: Int, height: Int) -> Emulator {
 }
 
 // Returns the cursor's row, with `|` for the cursor, and underlined letters in capitals.
-pub fn Emulator.line(self) -> Text {
+pub fn Emulator.line(self) -> Text { @row(@y) }
+
+pub fn Emulator.row(self, y: Int) -> Text {
   var text = ""
-  for x, spot in @rows[@y] {
-    if x == @x { text.push('|') }
+  for x, spot in @rows[y] {
+    if (x, y) == (@x, @y) { text.push('|') }
     character = spot.character else ' '
     text.push_char(if spot.ink.underline { character.upper_ascii() } else { character })
   }
@@ -38,6 +43,8 @@ pub fn Emulator.line(self) -> Text {
 pub fn Emulator.resize(edit self, width: Int) {
   set_width(edit @rows, width)
   if edit @main_rows is some(rows) { set_width(edit rows, width) }
+  @margins = none
+  @side_margins = none
   @go(@x, @y)
 }
 
@@ -50,20 +57,23 @@ fn set_width(edit rows: List<List<Spot>>, width: Int) {
 
 pub fn Emulator.write(edit self, bytes: [u8]) {
   for byte in bytes {
-    if @unfinished.is_empty() and byte >= ' ' {
-      @print(Char(byte))
+    @unfinished.push(byte)
+    if @unfinished[0] >= ' ' {
+      (character, _) = @unfinished.decode_char(0) else continue
+      @unfinished.clear()
+      @print(character)
       continue
     }
 
-    @unfinished.push(byte)
     if @unfinished is [0x1B] | [0x1B, '['] or (@unfinished.size > 2 and byte < '@') { continue }
     whole = @unfinished.take()
     match whole {
       [0x07] => {}
-      [0x08] => @go(@x - 1, @y)
-      ['\t'] => @go((@x / 8 + 1) * 8, @y)
-      ['\r'] => @go(0, @y)
+      [0x08] => @slide(@x - 1, @y)
+      ['\t'] => @slide((@x / 8 + 1) * 8, @y)
+      ['\r'] => @slide(0, @y)
       ['\n'] => @feed_line()
+      [0x1B, 'M'] => @feed_line(-1)
       [0x1B, '7'] => @save_cursor()
       [0x1B, '8'] => @restore_cursor()
       _ if whole.ends_with("?1049h") => {
@@ -83,6 +93,11 @@ pub fn Emulator.write(edit self, bytes: [u8]) {
 
         @restore_cursor()
       }
+      _ if whole.ends_with("?69h") => @allows_side_margins = true
+      _ if whole.ends_with("?69l") => {
+        @allows_side_margins = false
+        @side_margins = none
+      }
       else => @run(byte, whole[2..whole.size - 1].split(';').map(digits => digits.to_int() else 0))
     }
 
@@ -92,19 +107,33 @@ pub fn Emulator.write(edit self, bytes: [u8]) {
 
 fn Emulator.print(edit self, character: Char) {
   if @will_wrap {
-    @x = 0
+    @x = @sides().0
     @feed_line()
   }
 
   @rows[@y][@x] = Spot { character, ink: @ink }
   @repeatable = character
-  if @x == @rows[0].size - 1 { @will_wrap = true } else { @x += 1 }
+  if @x == @sides().1 or @x == @rows[0].size - 1 { @will_wrap = true } else { @x += 1 }
 }
 
 fn Emulator.go(edit self, x: Int, y: Int) {
   @x = x.clamp(0, @rows[0].size - 1)
   @y = y.clamp(0, @rows.size - 1)
   @will_wrap = false
+}
+
+fn Emulator.ends(self) -> (Int, Int) { @margins else (0, @rows.size - 1) }
+fn Emulator.sides(self) -> (Int, Int) { @side_margins else (0, @rows[0].size - 1) }
+fn Emulator.is_between_sides(self) -> Bool { @sides().0 <= @x <= @sides().1 }
+
+// As `go`, but this stops at a margin rather than pass out through it.
+fn Emulator.slide(edit self, x: Int, y: Int) {
+  @go(stopped(@x, x, @sides()), stopped(@y, y, @ends()))
+}
+
+fn stopped(from: Int, to: Int, margins: (Int, Int)) -> Int {
+  (first, last) = margins
+  if to < first <= from { first } else if from <= last < to { last } else { to }
 }
 
 fn Emulator.save_cursor(edit self) { @saved = (@x, @y, @ink) }
@@ -116,23 +145,40 @@ fn Emulator.restore_cursor(edit self) {
 
 fn Emulator.erased(self) -> Spot { Spot { ink: Ink { background: @ink.background } } }
 
-fn Emulator.feed_line(edit self) {
-  if @y == @rows.size - 1 {
-    @rows.push(List.filled(@rows[0].size, @erased()))
-    @scrollback.push(@rows.remove(0))
+fn Emulator.feed_line(edit self, step: Int = 1) {
+  (top, bottom) = @ends()
+  if @y == (if step > 0 { bottom } else { top }) and @is_between_sides() {
+    if step > 0 and @margins is none and @side_margins is none { @scrollback.push(@rows[0]) }
+    @scroll(top, step)
   }
 
-  @go(@x, @y + 1)
+  @slide(@x, @y + step)
+}
+
+fn Emulator.scroll(edit self, top: Int, rows_up: Int) {
+  (before, bottom) = (copy @rows, @ends().1)
+  for y in top..=bottom {
+    for x in @sides().0..=@sides().1 {
+      @rows[y][x] = if top <= y + rows_up <= bottom { before[y + rows_up][x] } else { @erased() }
+    }
+  }
+}
+
+fn read_margins(numbers: [Int], size: Int) -> (Int, Int)? {
+  first = max(numbers[0], 1)
+  last = if numbers.get(1) is some(number) and 0 < number < size { number } else { size }
+  if first < last { (first - 1, last - 1) } else { none }
 }
 
 fn Emulator.run(edit self, command: u8, numbers: [Int]) {
   count = max(numbers[0], 1)
   erased = @erased()
+  right = @sides().1
   match command {
-    'A' => @go(@x, @y - count)
-    'B' => @go(@x, @y + count)
-    'C' => @go(@x + count, @y)
-    'D' => @go(@x - count, @y)
+    'A' => @slide(@x, @y - count)
+    'B' => @slide(@x, @y + count)
+    'C' => @slide(@x + count, @y)
+    'D' => @slide(@x - count, @y)
     'G' => @go(count - 1, @y)
     'd' => @go(@x, count - 1)
     'H' => @go(max(numbers.get(1) else 1, 1) - 1, count - 1)
@@ -144,18 +190,30 @@ fn Emulator.run(edit self, command: u8, numbers: [Int]) {
         if command == 'J' and is_erased { row.fill(erased) }
       }
     }
-    'T' => {
-      @rows.insert(0, List.filled(@rows[0].size, erased))
-      @rows.pop()
+    'S' => @scroll(@ends().0, count)
+    'T' => @scroll(@ends().0, -count)
+    'L' | 'M' => if @ends().0 <= @y <= @ends().1 and @is_between_sides() {
+      @scroll(@y, if command == 'M' { count } else { -count })
+      @slide(0, @y)
+    }
+    'r' => if read_margins(numbers, @rows.size) is some(margins) {
+      @margins = margins
+      @go(0, 0)
+    }
+    's' if not @allows_side_margins => if numbers == [0] { @save_cursor() }
+    's' => if read_margins(numbers, @rows[0].size) is some(margins) {
+      @side_margins = margins
+      @go(0, 0)
     }
     'X' => @rows[@y][@x..].first_items(count).fill(erased)
+    '@' | 'P' if not @is_between_sides() => {}
     '@' => for _ in 0..count {
       @rows[@y].insert(@x, erased)
-      @rows[@y].pop()
+      @rows[@y].remove(right + 1)
     }
     'P' => for _ in 0..count {
       @rows[@y].remove(@x)
-      @rows[@y].push(erased)
+      @rows[@y].insert(right, erased)
     }
     'b' => if @repeatable is some(character) { @print(character) }
     'm' => for code in numbers {

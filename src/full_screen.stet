@@ -87,7 +87,7 @@ pub fn FullScreen.write(edit self, cell: Cell, width: u16, filler: Cell, wraps: 
   // Wrapping is only followed at the window's edge.
   can_wrap = wraps and @margin_columns == Span.all(@grid.width)
   if can_wrap and @cursor.column is some(column) and column + width > @grid.width {
-    @fill_row(column, @grid.width, lost)
+    @blur(column)
     @cursor.will_wrap = true
   }
 
@@ -104,7 +104,7 @@ pub fn FullScreen.write(edit self, cell: Cell, width: u16, filler: Cell, wraps: 
   @cursor.will_wrap = end == stop and can_wrap
 }
 
-// A mark of no width joins the character before it. A border stays a border.
+// A mark of no width joins the character before it.
 fn FullScreen.add_mark(edit self) {
   end = if @cursor.will_wrap {
     @grid.width
@@ -112,8 +112,13 @@ fn FullScreen.add_mark(edit self) {
     max(@cursor.column else return @scribble(0), 1)
   }
 
+  @blur(end - 1)
+}
+
+// Makes a cell unknown. If it was a border, it may still be one.
+fn FullScreen.blur(edit self, column: Index) {
   row = @cursor.row else return @lose_cells()
-  if not divides(@grid.cell(row, end - 1)) { @fill_row(end - 1, end, :unknown) }
+  if not divides(@grid.cell(row, column)) { @fill_row(column, column + 1, :unknown) }
 }
 
 // Records text that takes at most `width` columns, and may join the character before it.
@@ -178,7 +183,7 @@ pub fn FullScreen.command(edit self, command: u8, first: u16, second: u16, fille
 }
 
 pub fn FullScreen.save_cursor(edit self, pen: Style?) {
-  @saved_cursor = @cursor
+  @saved_cursor = if @margins() is none { Cursor {} } else { @cursor }
   @saved_pen = pen
 }
 

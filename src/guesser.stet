@@ -4,8 +4,7 @@ import ./echo { Watch }
 import ./keys { Edit, Key }
 import ./line { Line }
 import ./paint { Overlay }
-import ./row { Row }
-import ./screen { Canvas }
+import ./screen { Canvas, Terminal }
 import ./trail { Trail }
 
 // More unanswered keys than this are a paste or a stuck key. Each is checked again whenever output
@@ -152,9 +151,11 @@ fn Guesser.add(edit self, guess: Guess) -> Bool {
 // Records that the server is still sending, so earlier keys may yet be echoed.
 pub fn Guesser.note_output(edit self, now: Moment) { @last_activity = now }
 
-// Takes the server's row as it is in the middle of some output.
-pub fn Guesser.follow(edit self, row: Row) {
-  if @awaited() is some(guess) and @canvas is some(start) { @trail.follow(guess.key, start, row) }
+// Takes the terminal as it is in the middle of some output.
+pub fn Guesser.follow(edit self, terminal: Terminal) {
+  if @awaited() is some(guess) and @canvas is some(start) {
+    @trail.follow(guess.key, start, terminal)
+  }
 }
 
 // Takes the server's line as it is after some output.

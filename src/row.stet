@@ -35,6 +35,14 @@ pub spec fn Row.size(self) -> (Int, Int) { (@cells.size, @height) }
 
 pub fn Row.line(self) -> Line? { Line { cells: @cells, cursor: try @cursor() } }
 
+// Gives the line an id that no other has had.
+pub fn Row.new_line_id(edit self) -> u64 {
+  @line_id +%= 1
+  @line_id
+}
+
+pub fn Row.continue_line(edit self, line_id: u64) { @line_id = line_id }
+
 // Terminals disagree on where the cursor is when the row is full.
 pub fn Row.cursor(self) -> Int? {
   if @column is some(column) and column < @cells.size { column } else { none }

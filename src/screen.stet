@@ -1,6 +1,9 @@
 // Follows the server's output as an xterm-like terminal would, to know when a guess can be drawn
 // and what it would cover. Guesses never pass through here.
 
+import ./full_screen { FullScreen }
+import ./grid { Side }
+import ./keys { Key }
 import ./line { Cell, Line, Narrow }
 import ./parser { Event, Parser, Sequence }
 import ./row { Extent, Row, Scrolling }
@@ -24,44 +27,69 @@ pub fn Screen.new(width: Extent, height: Extent) -> Screen {
   Screen { parser: Parser(), terminal: Terminal { row: Row(width, height) } }
 }
 
-// Calls `visit` with the cursor's row after each character, control and sequence.
-pub fn Screen.feed(edit self, bytes: [u8], visit: fn(Row)) {
+// Calls `visit` with the terminal after each character, control and sequence.
+pub fn Screen.feed(edit self, bytes: [u8], visit: fn(Terminal)) {
   claim @size() == old @size()
 
   edit terminal = @terminal
   @parser.feed(bytes, event => {
     terminal.apply(event)
-    visit(terminal.row)
+    visit(terminal)
   })
+
+  if @parser.is_idle() and edit terminal.full is some(full) {
+    full.settle(terminal.row.new_line_id())
+  }
 }
 
 pub fn Screen.resize(edit self, width: Extent, height: Extent) {
   @terminal.row.resize(width, height)
   if edit @terminal.main_screen is some(main) { main.row.resize(width, height) }
+  edit full = @terminal.full else return @terminal.follow_full_screen(grid.lost)
+  if Side.of(width) is some(columns) and Side.of(height) is some(rows) {
+    return full.resize(columns, rows)
+  }
+
+  // A resize doesn't make a new line.
+  @terminal.row.continue_line(full.line_id())
+  @terminal.full = none
+}
+
+// On the full screen, keys and echoes help to tell which line is mine.
+pub fn Screen.note_key(edit self, key: Key) {
+  if edit @terminal.full is some(full) { full.note_key(key) }
+}
+
+pub fn Screen.note_echo(edit self) {
+  if edit @terminal.full is some(full) { full.note_echo() }
 }
 
 pub fn Screen.is_inside_sequence(self) -> Bool { not @parser.is_idle() }
 
 pub fn Screen.is_full(self) -> Bool { @terminal.modes.has(:full_screen) }
 
-pub fn Screen.line_id(self) -> u64 { @terminal.row.line_id }
+pub fn Screen.line_id(self) -> u64 { @terminal.line_id() }
 
 // Returns the cursor's column, unless it's unknown or the output has stopped inside a sequence.
 pub fn Screen.column(self) -> Size? {
-  if @is_inside_sequence() { none } else { @terminal.row.cursor() }
+  if @is_inside_sequence() { return none }
+
+  // While the cursor is away from my line, its prompt may not have begun.
+  if @terminal.full is some(full) { full.column() else 0 } else { @terminal.row.cursor() }
 }
 
 // Returns none if a guess that was drawn now might not be undone exactly.
 pub fn Screen.canvas(self) -> Canvas? {
-  Terminal { row, modes, follows_character, .. } = @terminal
-  if @is_inside_sequence() or not modes.is_empty() { return none }
-  line = try row.line()
+  Terminal { row, follows_character, .. } = @terminal
+  if @is_inside_sequence() or not @terminal.has_usual_modes() { return none }
+  line = try if @terminal.full is some(full) { full.line() } else { row.line() }
   pen = try @terminal.pen
   if follows_character and line.style_before_cursor() != pen { return none }
-  Canvas { line, line_id: row.line_id, pen, follows_character }
+  Canvas { line, line_id: @line_id(), pen, follows_character }
 }
 
-// While any of these is on, nothing is guessed, and what's printed is unknown.
+// While any of these is on, nothing is guessed, and what's printed is unknown. That doesn't go for
+// the last two while there's a FullScreen to follow them.
 type Mode =
   | hyperlink
   | other_character_set
@@ -74,21 +102,43 @@ type Mode =
 
 type MainScreen { row: Row, pen: Style? }
 
-type Terminal {
+pub type Terminal {
   row: Row,
   pen: Style? = style.plain,
   modes: List<Mode> = [],
   follows_character: Bool = false,
   wraps: Bool = true,
   has_margins: Bool = false,
+  has_side_margins: Bool = false,
   has_usual_tabs: Bool = true,
   saved_pen: Style? = none,
   saved_modes: List<Mode> = [],
   main_screen: MainScreen? = none,  // It's kept while a full-screen program runs.
+  full: FullScreen? = none,         // While there is one, it has my line, and `row` doesn't.
+  may_be_full: Bool = false,        // Only some terminals leave the full screen when they're reset.
+}
+
+pub fn Terminal.line_id(self) -> u64 {
+  if @full is some(full) { full.line_id() } else { @row.line_id }
+}
+
+// These two give my line, and the cursor's column if it's on it.
+pub fn Terminal.cells(self) -> [Cell]? {
+  if @full is some(full) { full.cells() } else { @row.cells }
+}
+
+pub fn Terminal.cursor(self) -> Int? {
+  if @full is some(full) { full.column() } else { @row.cursor() }
+}
+
+fn Terminal.has_usual_modes(self) -> Bool {
+  @modes.all(mode => mode is :full_screen | :side_margins and @full is not none)
 }
 
 spec fn Terminal.has_size(self, size: (Int, Int)) -> Bool {
-  @row.size() == size and if @main_screen is some(main) { main.row.size() == size }
+  @row.size() == size
+    and (if @main_screen is some(main) { main.row.size() == size })
+    and if @full is some(full) { full.size() == size }
 }
 
 fn Terminal.apply(edit self, event: Event) {
@@ -96,13 +146,13 @@ fn Terminal.apply(edit self, event: Event) {
 
   match event {
     :character(character) => @print(character)
-    :invalid_character => @row.scribble()
+    :invalid_character => @scribble(4)  // A terminal may show a mark for each of its bytes.
     :control(byte) => @control(byte)
     :escape(intermediate, command) => @escape(intermediate, command)
     :sequence(sequence) => @sequence(sequence)
     :link(is_open) => @set_mode(:hyperlink, is_open)
     :window_setting => {}
-    :picture => @row.forget()
+    :picture => @forget()
     :unreadable_style => @pen = none
     :unreadable => @forget_row_and_pen()
   }
@@ -110,8 +160,18 @@ fn Terminal.apply(edit self, event: Event) {
   @follows_character = event is :character(_)
 }
 
-fn Terminal.forget_row_and_pen(edit self) {
+fn Terminal.scribble(edit self, max_width: u16) {
+  @row.scribble()
+  if edit @full is some(full) { full.scribble(max_width) }
+}
+
+fn Terminal.forget(edit self) {
   @row.forget()
+  if edit @full is some(full) { full.forget() }
+}
+
+fn Terminal.forget_row_and_pen(edit self) {
+  @forget()
   @pen = none
 }
 
@@ -119,17 +179,35 @@ fn Terminal.print(edit self, character: Char) {
   // Only some terminals take these as controls.
   if character is '\u{80}'..='\u{9f}' { return @forget_row_and_pen() }
 
-  width = if character <= '~' { 1 } else { line.width(character) else return @row.scribble() }
-  if not @wraps and @row.reaches_edge(width) { return @row.scribble() }
-
-  cell: Cell = if @modes.is_empty() and @pen is some(pen) and Narrow.of(character) is some(narrow) {
+  if edit @full is some(full) and @modes.has(:insert) { full.lose_row() }
+  width = if character <= '~' { 1 } else { line.width(character) else return @scribble(2) }
+  cell: Cell = if @has_usual_modes()
+      and @pen is some(pen)
+      and Narrow.of(character) is some(narrow) {
     :glyph(narrow, pen)
   } else {
     :unknown
   }
 
+  if @full is not none { @print_on_full_screen(character, cell, width) }
+  if not @wraps and @row.reaches_edge(width) { return @row.scribble() }
   if @modes.has(:insert) { @row.erase(:to_end, :unknown) }
   @row.write(cell, width, @scrolling())
+}
+
+fn Terminal.print_on_full_screen(edit self, character: Char, cell: Cell, width: u16) {
+  // Without UTF-8, tmux draws its borders with letters in another character set.
+  may_be_border =
+    grid.is_border(character) or @modes.has(:other_character_set) or @modes.has(:shifted_out)
+  filler = @filler()
+  if edit @full is some(full) {
+    full.write(
+      if cell is :unknown and may_be_border { grid.lost } else { cell },
+      width,
+      filler,
+      @wraps,
+    )
+  }
 }
 
 // Only some terminals erase with the pen's background.
@@ -143,6 +221,8 @@ fn Terminal.scrolling(self) -> Scrolling {
 }
 
 fn Terminal.control(edit self, byte: u8) {
+  filler = @filler()
+  if edit @full is some(full) { full.control(byte, filler, @has_usual_tabs) }
   match byte {
     0x08 => @row.backspace()
     '\t' if @has_usual_tabs => @row.move_to(@row.cursor().map(column => column - column % 8 + 8))
@@ -164,7 +244,12 @@ fn Terminal.escape(edit self, intermediate: u8?, command: u8) {
 
     // The keypad's modes, the end of a string, and the character set for shifted text.
     (none, '=' | '>' | '\\') | (some(')'), _) => {}
-    else => @row.forget()
+    (none, _) => {
+      @row.forget()
+      filler = @filler()
+      if edit @full is some(full) { full.escape(command, filler) }
+    }
+    else => @forget()
   }
 }
 
@@ -181,6 +266,7 @@ fn Terminal.sequence(edit self, sequence: Sequence) {
     (none, some('!'), 'p') => {
       if @pen != style.plain { @pen = none }
       @forget_saved_cursor()
+      if edit @full is some(full) { full.doubt_margins() }
     }
     (none, some('#'), '}' | 'q') => @pen = none  // This takes a style off xterm's stack.
 
@@ -188,11 +274,19 @@ fn Terminal.sequence(edit self, sequence: Sequence) {
     (some('<'..='>'), none, _) | (some('?'), none, 'c' | 'm' | 'n' | 'u') => {}
     (_, some('$'), 'p') | (none, some(' '), 'q') => {}
     (none, some('%'), 'm') => {}  // vim sends this to see it ignored.
-    else => @row.forget()
+    else => @forget()
   }
 }
 
 fn Terminal.command(edit self, command: u8, first: u16, second: u16) {
+  if command == 's' and @modes.has(:side_margins) {
+    @has_side_margins = first > 1 or 0 < second < @row.cells.size
+    if edit @full is some(full) { return full.set_side_margins(first, second) }
+  }
+
+  filler = @filler()
+  if edit @full is some(full) { full.command(command, first, second, filler) }
+
   count = max(first, 1)
   match command {
     'A' => @row.move_vertically(rows_up: count)
@@ -220,6 +314,9 @@ fn Terminal.command(edit self, command: u8, first: u16, second: u16) {
       @row.move_to_row(0)
       @row.move_to(none)
     }
+
+    // If it looks like side margins, only some terminals save the cursor.
+    's' if @modes.has(:side_margins) or (first, second) != (0, 0) => @forget_saved_cursor()
     's' => @save_cursor()
     'u' => @restore_cursor()
     'c' | 'n' | 't' => {}  // Queries and window operations.
@@ -234,18 +331,19 @@ fn Terminal.switch(edit self, marker: u8?, number: u16, is_on: Bool) {
     (some(_), 6) => {
       // This sends the cursor home, even if the mode stays as it was.
       @set_mode(:origin, is_on)
-      @row.forget()
+      @forget()
     }
     (some(_), 7) => @wraps = is_on
-    (some(_), 69) => @set_layout_mode(:side_margins, is_on)
+    (some(_), 69) => @allow_side_margins(is_on)
     (some(_), 47 | 1047) => {
       // This may change screens even after a reset, and lets the main one be written on.
       @set_mode(:full_screen, is_on)
       @row.forget()
       @main_screen = none
+      @switch_screens(grid.lost)
     }
     (some(_), 1049) => if is_on { @enter_full_screen() } else { @leave_full_screen() }
-    (some(_), 3) => @row.forget()  // This may clear the screen.
+    (some(_), 3) => @forget()  // This may clear the screen.
     (some(_), 1048) => {
       // This may save or restore the cursor.
       @forget_row_and_pen()
@@ -261,8 +359,18 @@ fn Terminal.set_mode(edit self, mode: Mode, is_on: Bool) {
 
 // The cursor isn't followed rightly while such a mode is on.
 fn Terminal.set_layout_mode(edit self, mode: Mode, is_on: Bool) {
-  if is_on or @modes.has(mode) { @row.forget() }
+  if is_on or @modes.has(mode) { @forget() }
   @set_mode(mode, is_on)
+}
+
+// Side margins are only followed on the full screen.
+fn Terminal.allow_side_margins(edit self, is_on: Bool) {
+  if is_on or @modes.has(:side_margins) { @row.forget() }
+  @set_mode(:side_margins, is_on)
+  if is_on { return }
+
+  @has_side_margins = false
+  if edit @full is some(full) { full.remove_side_margins() }
 }
 
 fn Terminal.save_cursor(edit self) {
@@ -272,26 +380,51 @@ fn Terminal.save_cursor(edit self) {
 
   // Only some terminals have a saved cursor for each screen.
   if @modes.has(:full_screen) { @forget_saved_cursor() }
+  if edit @full is some(full) { full.save_cursor(@pen) }
+
+  // The cursor may not have been followed rightly.
+  if @modes.has(:side_margins) { @row.forget_saved_cursor() }
+  if @modes.has(:automatic_return) { @forget_saved_cursor() }
 }
 
 fn Terminal.forget_saved_cursor(edit self) {
   @row.forget_saved_cursor()
   @saved_pen = none
+  if edit @full is some(full) { full.forget_saved_cursor() }
 }
 
 fn Terminal.restore_cursor(edit self) {
   @row.restore_cursor()
-  @pen = @saved_pen
+  @pen = if edit @full is some(full) { full.restore_cursor() } else { @saved_pen }
   for mode in @saved_modes { @modes.push_unique(mode) }
 }
 
 fn Terminal.enter_full_screen(edit self) {
   @main_screen = if @modes.is_empty() { MainScreen { row: @row, pen: @pen } } else { none }
   @set_layout_mode(:full_screen, true)
+
+  // Only some terminals clear the full screen if they're on it already.
+  @switch_screens(if @may_be_full { grid.lost } else { @filler() })
+}
+
+// If it's to the full screen, that's filled with `cell`.
+fn Terminal.switch_screens(edit self, cell: Cell) {
+  @may_be_full = @modes.has(:full_screen)
+  @full = none
+  @follow_full_screen(cell)
+}
+
+fn Terminal.follow_full_screen(edit self, cell: Cell) {
+  if not @modes.has(:full_screen) { return }
+  (some(width), some(height)) = (Side.of(@row.cells.size), Side.of(@row.height)) else return
+  var full = FullScreen(width, height, cell, @row.line_id)
+  full.forget_margins(of_rows: @has_margins, of_columns: @has_side_margins)
+  @full = full
 }
 
 fn Terminal.leave_full_screen(edit self) {
   @set_mode(:full_screen, false)
+  @switch_screens(grid.lost)
   @forget_row_and_pen()
 
   // Only some terminals use the saved cursor's place to keep the main screen's.
@@ -303,7 +436,7 @@ fn Terminal.leave_full_screen(edit self) {
 }
 
 fn Terminal.reset(edit self) {
-  self = Terminal { row: @row }
+  self = Terminal { row: @row, may_be_full: @may_be_full }
   @row.erase_screen(:blank)
   @row.move_to_row(0)
   @row.move_to(0)

@@ -51,6 +51,11 @@ test "a saved cursor that may have been replaced isn't relied on" {
   expect after("a^7b{replacing}^8^[m\r^[K") == "|.........."
 }
 
+test "nor is one that may not have been saved, or not where it seemed to be" {
+  saving = each("^[1;4s", "^[?69h\r^[s^[?69l", "^[?69h^[1;4s\r^[9C^7^[?69l", "^[20h\ra\n^7^[20l")
+  expect after("a{saving}^8^[m") is none
+}
+
 test "the cursor is lost after characters that terminals give different widths" {
   expect after("{each("👩\u{200d}💻", "\u{2028}", "\u{2029}", "\u{378}")}$ ") is none
 }

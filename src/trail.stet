@@ -3,8 +3,7 @@
 
 import ./keys { Edit }
 import ./line { Line }
-import ./row { Row }
-import ./screen { Canvas }
+import ./screen { Canvas, Terminal }
 
 pub type Trail {
   pub readonly passed: Size = 0,  // How many keys' predictions the line has gone through, in order.
@@ -18,8 +17,8 @@ data Echo { passed: Size, column: Int, character: Char }
 
 pub fn Trail.new() -> Trail { Trail {} }
 
-// Passes the next key if the row is as it predicts. `start` is the line before the first key.
-pub fn Trail.follow(edit self, key: Edit, start: Canvas, row: Row) {
+// Passes the next key if my line is as it predicts. `start` is the line before the first key.
+pub fn Trail.follow(edit self, key: Edit, start: Canvas, terminal: Terminal) {
   proved require @passed < Size.largest()
 
   if @awaited is none {
@@ -27,11 +26,12 @@ pub fn Trail.follow(edit self, key: Edit, start: Canvas, row: Row) {
   }
 
   awaited = @awaited else return
-  if row.line_id != start.line_id or row.cursor() != awaited.cursor { return }
-  if not line.read_alike(row.cells[..awaited.cursor], awaited.before_cursor()) { return }
+  if terminal.line_id() != start.line_id or terminal.cursor() != awaited.cursor { return }
+  cells = terminal.cells() else return
+  if not line.read_alike(cells[..awaited.cursor], awaited.before_cursor()) { return }
 
   // What's after the cursor may be a shell's suggestion, but it's all that Delete changes.
-  is_whole = line.read_alike(row.cells, awaited.cells)
+  is_whole = line.read_alike(cells, awaited.cells)
   if key is :delete and not is_whole { return }
 
   @passed += 1

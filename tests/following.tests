@@ -16,6 +16,12 @@ const kinds_of_output: List<Text> = [
   "^7 ^7 ^8 ^[?1049h ^[?1049l ^[?1049l^[m\r",
 ]
 
+const kinds_on_full_screen: List<Text> = [
+  "a b word │ ^[H ^[2;3H ^[3;8H ^[5;20H ^[2J ^7 ^8",
+  "^[r ^[r ^[2;4r ^[1;2r ^[3;3r ^[?69h ^[?69h ^[?69l ^[s ^[3;9s ^[1;4s ^[6s",
+  "\n ^M ^[S ^[2S ^[2T ^[L ^[2L ^[M ^[9M ^[?1049l^[?1049h^[m^[H",
+]
+
 fn ink_of(pen: Style) -> Ink {
   var terminal = Emulator(1, 1)
   terminal.write(pen.sequence())
@@ -23,9 +29,16 @@ fn ink_of(pen: Style) -> Ink {
 }
 
 fn expect_true_of(terminal: Emulator, canvas: Canvas) {
-  row = terminal.rows[terminal.y]
+  // On the full screen, the line is a part of the row.
+  var row = terminal.rows[terminal.y][..], start = 0
+  if terminal.main_rows is not none {
+    start = terminal.x - canvas.line.cursor
+    row = row[start..][..canvas.line.cells.size]
+    expect not row.any(spot => spot.character == '│')
+  }
+
   expect canvas.line.cells.size == row.size
-  expect canvas.line.cursor == terminal.x and not terminal.will_wrap
+  expect start + canvas.line.cursor == terminal.x and not terminal.will_wrap
   expect ink_of(canvas.pen) == terminal.ink
   expect canvas.follows_character == (terminal.repeatable is not none)
   for column, cell in canvas.line.cells {
@@ -38,7 +51,7 @@ fn expect_true_of(terminal: Emulator, canvas: Canvas) {
 }
 
 // Returns how many of its steps ended with the cursor on a known cell.
-fn follow_output(seed: u32) -> Int {
+fn follow_output(seed: u32, kinds: [Text] = kinds_of_output) -> Int {
   var rng = random.new(seed), known = 0
   (width, height) = (1 + rng.below(20), 1 + rng.below(5))
   var screen = Screen(width, height), terminal = Emulator(width, height)
@@ -48,7 +61,7 @@ fn follow_output(seed: u32) -> Int {
       screen.resize(new_width, height)
       terminal.resize(new_width)
     } else {
-      pieces = kinds_of_output[rng.below(kinds_of_output.size)].split(' ').list()
+      pieces = kinds[rng.below(kinds.size)].split(' ').list()
       output = pieces[rng.below(pieces.size)].replace("^", "\u{1b}")
       screen.feed(output, _ => {})
       terminal.write(output)
@@ -68,4 +81,11 @@ test "the row is often known" {
   var known = 0
   for seed in 0..500 { known += follow_output(u32(seed)) }
   expect known > 10_000
+}
+
+test "so is the full screen, through margins and scrolling" {
+  var known = 0
+  kinds = kinds_of_output[..5] + kinds_on_full_screen
+  for seed in 0..2000 { known += follow_output(u32(seed), kinds) }
+  expect known > 50_000
 }

@@ -1,0 +1,137 @@
+// Typing on the full screen, with output like tmux's and vim's.
+
+import ../foretype { Client }
+
+const border = "^[1;21H│^[2;21H│^[3;21H│^[4;21H│^[5;21H│"
+
+fn opened(opening: Str) -> Client {
+  var client = Client(40, 6)
+  client.receive("^[?1049h^[H^[2J^[6;1Hbash 12:00")
+  client.receive(opening)
+  client
+}
+
+fn after_first_echo(opening: Str) -> Client {
+  var client = opened(opening)
+  client.press("s")
+  expect client.terminal == client.bare
+  client.wait(500ms)
+  client.receive("s")
+  client
+}
+
+test "a status line that changes is no surprise, and puts off no deadline" {
+  var client = after_first_echo("^[1;1H$ ")
+  expect client.press("udo") == "$ sUDO|"
+  client.wait(200ms)
+  expect client.receive(each("^[6;1Hbash 12:01^[1;4H", "^7^[6;1Hbash 12:01^8")) == "$ sUDO|"
+  expect client.terminal.row(5) == "bash 12:01"
+  expect client.session.deadline() == Moment.epoch() + 2500ms
+  client.wait(300ms)
+  expect client.receive("udo") == "$ sudo|"
+  expect client.session.deadline() is none and client.session.is_guessing()
+}
+
+fn after_scrolling_to(prompt: Str) -> Client {
+  var client = after_first_echo("^[5;1H$ ")
+  client.press("u\r")
+  client.wait(500ms)
+  client.receive("u^[1;5r^[5;1H\n^[K^[1;6r^[5;1H{prompt}")
+  client.wait(100ms)
+  client
+}
+
+fn type_ls(edit client: Client) -> Text {
+  client.press("l")
+  client.wait(500ms)
+  client.receive("l")
+  client.press("s")
+}
+
+test "a password stays off the screen at the bottom of a pane" {
+  var client = after_scrolling_to("Password: ")
+  expect client.session.press("secret", client.now).is_empty()
+  expect not client.session.is_guessing()
+}
+
+test "the new line is on the same row once the pane has scrolled" {
+  var client = after_scrolling_to("$ ")
+  expect type_ls(edit client) == "$ lS|"
+  expect client.terminal.row(3) == "$ su" and client.terminal.y == 4
+}
+
+test "a trip to the status line isn't a new line, even if Enter is pressed during it" {
+  var client = after_first_echo("^[1;1H$ ")
+  (early, late) = each(("\r", ""), ("", "\r"), ("\r", "\r"), ("\r\u{15}", ""))
+  client.press(early)
+  client.wait(100ms)
+  client.receive("^[6;1Hbash 12:01")
+  client.press(late)
+  client.wait(50ms)
+  client.receive("^[1;4H")
+  client.wait(50ms)
+  client.press("hunter2")
+  client.wait(500ms)
+  expect client.receive("h") == "$ sh|"
+  expect not client.session.is_guessing()
+}
+
+test "guesses stop short of a pane's last column" {
+  var client = after_first_echo("{border}^[1;22Hlog 1^[1;1H$ ")
+  expect client.press("abcdefghijklmnopqrst") == "$ sABCDEFGHIJKLMNOP| │log 1"
+  expect not client.session.is_guessing()
+  expect client.wait(2s) == "$ s|                 │log 1"
+}
+
+test "another pane that changes on my row is no surprise" {
+  var client = after_first_echo("{border}^[1;1Hlog 1^[1;22H$ ")
+  client.press("ab^[D")
+  client.wait(200ms)
+  expect client.receive("^[1;1Hlog 2^[1;25H") == "log 2               │$ sA|B"
+  client.wait(300ms)
+  expect client.receive("ab^[D") == "log 2               │$ sa|b"
+  expect client.session.deadline() is none and client.session.is_guessing()
+}
+
+test "scrolling between side margins makes a new line only in that pane" {
+  (scrolling, expected) = each(
+    ("^[1;5r^[22;40s^[5;40H\n^[1;6r^[s^[5;22H$ ", "log 1               │$ lS|"),
+    ("^[1;5r^[1;20s^[5;20H\n^[1;6r^[s^[5;25H", "                    │$ sl|"),
+  )
+  var client = after_first_echo("^[?69h{border}^[5;1Hlog 1^[5;22H$ ")
+  client.press("\r")
+  client.wait(500ms)
+  client.receive(scrolling)
+  client.wait(100ms)
+  expect type_ls(edit client) == expected
+  expect client.session.is_guessing() == expected.contains("S")
+}
+
+test "Ctrl-B and Ctrl-F stop the guessing on the full screen" {
+  var client = after_first_echo("^[1;1H$ ")
+  (keys, expected) = each(("u\u{2}n", "$ sU|"), ("u^[D\u{6}n", "$ s|U"))
+  expect client.press(keys) == expected
+  expect not client.session.is_guessing()
+}
+
+test "Ctrl-B is still Left outside it" {
+  var client = Client(40, 6)
+  client.receive("$ ")
+  client.press("s")
+  client.receive("s")
+  expect client.press("u\u{2}n") == "$ sN|U"
+}
+
+test "vim answers a space by moving the cursor, and Escape stops the guessing" {
+  var client = opened("^[1;1Hhello")
+  client.press("x")
+  client.wait(500ms)
+  client.receive("x^[6;30H1,7^[1;7H")
+  expect client.press(" y") == "hellox Y|"
+  expect client.terminal.rows[0][6].ink.underline
+  client.wait(500ms)
+  expect client.receive("^[6;30H1,8^[1;8H") == "hellox Y|"
+  expect not client.terminal.rows[0][6].ink.underline
+  expect client.press("^dd") == "hellox Y|"
+  expect not client.session.is_guessing()
+}
