@@ -26,6 +26,7 @@ pub type FullScreen {
   margin_columns: Span?,
 
   focus: Focus,
+  furthest_rest: Size = 0,  // The furthest into my line that a read has left the cursor.
 }
   claim (@cursor.row else 0) < @grid.height
   claim (@margin_rows?.end else 0) <= @grid.height and (@margin_columns?.end else 0) <= @grid.width
@@ -61,11 +62,17 @@ pub fn FullScreen.line(self) -> Line? {
   // A margin that runs through the line would stop the cursor, or wrap a guess.
   sides = (try @margins()).columns
   if [sides.start, sides.end].any(side => columns.start < side < columns.end) { return none }
-  Line { cells: @grid.cells(row, columns), cursor: try @column() }
+  cells = @grid.cells(row, columns)
+  Line { cursor: try @column(), spaced: min(@furthest_rest, cells.size), cells }
 }
 
 // Takes the end of a read, and an id that no line has had.
-pub fn FullScreen.settle(edit self, new_id: u64) { @focus.settle(@grid, @place(), new_id) }
+pub fn FullScreen.settle(edit self, new_id: u64) {
+  earlier_id = @line_id()
+  @focus.settle(@grid, @place(), new_id)
+  if @line_id() != earlier_id { @furthest_rest = 0 }
+  if @column() is some(column) { @furthest_rest = max(@furthest_rest, column) }
+}
 
 pub fn FullScreen.note_key(edit self, key: Key) {
   match key {

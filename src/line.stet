@@ -1,4 +1,5 @@
-// One row of the terminal with the cursor on it, and what a line editor is expected to do to it.
+// A row, or one pane's part of it, with the cursor on it, and what a line editor is expected to do
+// to it.
 
 import unicode
 import ./keys { Edit }
@@ -19,7 +20,13 @@ pub fn width(character: Char) -> u16? {
 // both halves of a wide character. A blank has been erased or never written, unlike a space.
 pub type Cell = unknown | blank | glyph(Narrow, Style)
 
-pub data Line { cells: List<Cell>, cursor: Int } where 0 <= cursor < cells.size
+pub data Line {
+  cells: List<Cell>,
+  cursor: Int,
+
+  // Blanks before this column are spaces in the text. vim moves over those and doesn't print them.
+  spaced: Size = 0,
+} where 0 <= cursor < cells.size and spaced <= cells.size
 
 // Returns what a reader sees.
 pub fn Cell.character(self) -> Char? {
@@ -107,11 +114,12 @@ pub fn Line.after(self, key: Edit, pen: Style, input_start: Size) -> Line? {
 // Returns where the text under and after the cursor ends. A blank ends it, so a prompt at the right
 // edge isn't part of it. Returns none if some of it is unknown, or it may go on in the next row.
 fn Line.text_end(self) -> Int? {
-  var end = @cursor + try @cells[@cursor..].find_where(cell => cell is not :glyph(_, _))
-  if @cells[end] is :unknown { return none }
+  from = max(@cursor, @spaced)
+  var end = from + try @cells[from..].find_where(cell => cell is not :glyph(_, _))
+  if @cells[@cursor..end + 1].has(:unknown) { return none }
 
   // Programs often erase by printing spaces.
-  while end > @cursor and @cells[end - 1] is :glyph(' ', _) { end -= 1 }
+  while end > @cursor and @cells[end - 1] is :blank | :glyph(' ', _) { end -= 1 }
   end
 }
 
@@ -123,6 +131,7 @@ fn Line.with_inserted(self, cell: Cell) -> Line? {
   Line {
     cells: @cells[..@cursor] + [cell] + @cells[@cursor..end] + @cells[end + 1..],
     cursor: @cursor + 1,
+    spaced: if @spaced > @cursor { end + 1 } else { @spaced },
   }
 }
 
@@ -134,5 +143,6 @@ fn Line.without(self, column: Int) -> Line? {
   Line {
     cells: @cells[..column] + @cells[column + 1..end] + [Cell.blank] + @cells[end..],
     cursor: column,
+    spaced: @spaced,
   }
 }

@@ -135,3 +135,17 @@ test "vim answers a space by moving the cursor, and Escape stops the guessing" {
   expect client.press("^dd") == "hellox Y|"
   expect not client.session.is_guessing()
 }
+
+test "a space that vim moved over is part of the text" {
+  var client = after_first_echo("^[1;1Hhi")
+  client.press("  a b")
+  client.receive("^[2Ca^[Cb")
+  expect client.press("{"^[D".repeat(5)}xyz") == "hisXYZ|  a b"
+  expect client.press("\u{7f}^[C^[3~") == "hisXY |a b"
+  expect client.wait(2s) == "his  a b|"
+}
+
+test "a prompt at the right edge isn't" {
+  var client = after_first_echo("^[1;8Hok^[1;1H$ ")
+  expect client.press("ab") == "$ sAB|  ok"
+}
