@@ -82,18 +82,21 @@ fn Focus.remember(edit self, take visit: Visit) {
 // The cursor may be on a trip away from my line, so Enter ends each line that it has been left on.
 pub fn Focus.note_enter(edit self, grid: Grid, cursor: Place?) {
   // A blank line that the cursor stopped on long ago is more likely to be the next one than mine.
-  recent = @visits.size - 2
-  var places = List<Place>()
-  for at, visit in @visits {
-    if (at >= recent or not visit.text.is_empty()) and not visit.is_replaced(grid) {
-      places.push_unique(visit.place)
-    }
+  recent = @visits.split_off(max(@visits.size - 2, 0))
+  @visits.retain(visit => not visit.text.is_empty())
+  @visits.append(recent)
+  @visits.retain(visit => not visit.is_replaced(grid))
+
+  if cursor is some(place) and not @visits.any(visit => visit.place == place) {
+    @remember(Visit(grid, place, @line_id))
   }
 
-  if cursor is some(place) { places.push_unique(place) }
-  kept = places.last_items(max_visits)
-  @visits = kept.map(place => Visit { ..Visit(grid, place, @line_id), is_entered: true })
-  @panes = kept.map(place => without_status_line(grid, place))
+  for edit visit in @visits {
+    visit.is_entered = true
+    visit.line_id = @line_id
+  }
+
+  @panes = @visits.map(visit => without_status_line(grid, visit.place))
 }
 
 fn without_status_line(grid: Grid, place: Place) -> Area {
@@ -177,9 +180,11 @@ fn Visit.is_replaced(self, grid: Grid) -> Bool {
     or (@is_entered and not text_at(grid, @place.row, @place.columns).starts_with(@text))
 }
 
-// Returns what a reader sees, without the spaces at its end.
+// Returns what a reader sees, without the spaces at its end. The pane may have got narrower.
 fn text_at(grid: Grid, row: Int, columns: Span) -> List<Char?> {
-  var text = grid.cells(row, columns).map(cell => cell.character())
+  var cells = grid.cells(row, columns)
+  if cells.find_where(cell => divides(cell)) is some(end) { cells.truncate(end) }
+  var text = cells.map(cell => cell.character())
   while text.last() is some(some(' ')) { text.pop() }
   text
 }

@@ -24,9 +24,10 @@ pub data Line {
   cells: List<Cell>,
   cursor: Int,
 
-  // Blanks before this column are spaces in the text. vim moves over those and doesn't print them.
-  spaced: Size = 0,
-} where 0 <= cursor < cells.size and spaced <= cells.size
+  // A full-screen program takes blanks and spaces for the same. There, blanks before this column
+  // are spaces in the text, and spaces that pad the line to its end aren't.
+  spaced: Size? = none,
+} where 0 <= cursor < cells.size and (spaced else 0) <= cells.size
 
 // Returns what a reader sees.
 pub fn Cell.character(self) -> Char? {
@@ -114,8 +115,10 @@ pub fn Line.after(self, key: Edit, pen: Style, input_start: Size) -> Line? {
 // Returns where the text under and after the cursor ends. A blank ends it, so a prompt at the right
 // edge isn't part of it. Returns none if some of it is unknown, or it may go on in the next row.
 fn Line.text_end(self) -> Int? {
-  from = max(@cursor, @spaced)
-  var end = from + try @cells[from..].find_where(cell => cell is not :glyph(_, _))
+  from = max(@cursor, @spaced else 0)
+  gap = @cells[from..].find_where(cell => cell is not :glyph(_, _))
+  is_padded = @spaced is not none and @cells.last_items(2) is [:glyph(' ', _), :glyph(' ', _)]
+  var end = if gap is none and is_padded { @cells.size - 1 } else { from + try gap }
   if @cells[@cursor..end + 1].has(:unknown) { return none }
 
   // Programs often erase by printing spaces.
@@ -131,7 +134,7 @@ fn Line.with_inserted(self, cell: Cell) -> Line? {
   Line {
     cells: @cells[..@cursor] + [cell] + @cells[@cursor..end] + @cells[end + 1..],
     cursor: @cursor + 1,
-    spaced: if @spaced > @cursor { end + 1 } else { @spaced },
+    spaced: if (@spaced else 0) > @cursor { end + 1 } else { @spaced },
   }
 }
 

@@ -145,3 +145,22 @@ expect is_new_line(each("\n", "^[A", "^[B", "^[2H", "^[2J", "^[?1049h^[?1049l"))
 expect not is_new_line(
   each("a\u{8}", "\r^[K$ ", "^[J", "^[5G", "^7a^8", "^[?2004l", "^[1m", "0123456789ab")
 )
+
+test "a border divides the full screen's row, even in a style or a character set that's unknown" {
+  border = each("│", "^[4:3m│^[m", "^(0x^(B", "│\u{301}")
+  expect after("^[?1049h^[Hab{border}$ ") == "$ |....."
+}
+
+expect after("ab│$ ") == "ab│$ |....."
+expect after("^[?1049h^[H日|$ ") == "??|$ |....."
+expect after("^[?{each(47, 1047)}h^[H$ {each("", "^[K^[?5W^[H")}") is none
+expect after("^[?{each(47, 1047)}h^[H$ ^[K") == "$ |........"
+
+// tmux doesn't clear the full screen if it's on it already.
+expect after("^[?1049h{each("", "^c")}^[?1049h^[H") is none
+
+test "margins from before the full screen have to be set again" {
+  (setting, removing) = each(("^[1;2r", "^[r"), ("^[?69h^[1;2s", "^[s"), ("^[?69h^[1;2s", "^[?69l"))
+  expect after("{setting}^[?1049h^[2J^[H") is none
+  expect after("{setting}^[?1049h{removing}^[2J^[H") == "|.........."
+}

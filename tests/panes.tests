@@ -149,3 +149,107 @@ test "a prompt at the right edge isn't" {
   var client = after_first_echo("^[1;8Hok^[1;1H$ ")
   expect client.press("ab") == "$ sAB|  ok"
 }
+
+test "a read that ends away from my line withdraws the guesses, however alike the lines are" {
+  var client = after_first_echo("{border}^[1;22H$ s^[2;1H$ s^[1;1H$ ")
+  client.press("udo")
+  client.receive(each("^[1;25H", "^[2;4H", "^[1;21H", "^[6;1Hbash 12:01"))
+  expect client.session.deadline() is none and not client.session.is_guessing()
+  client.receive("^[1;4Hudo")
+  client.press("xy")
+  expect client.receive("x").starts_with("$ sudoxY|")
+}
+
+test "what's printed elsewhere answers no key, and is no echo" {
+  var client = opened("{border}^[1;1H$ ")
+  client.press("su")
+  expect client.receive("^[1;22Hs^[1;3H") == "$ |                  │s"
+  client.receive("s")
+  expect client.receive("^[1;23Hu^[1;4H") == "$ sU|                │su"
+}
+
+test "a prompt that stalls is doubted, whatever is in the pane beside it" {
+  var client = opened("{border}^[1;1Hlog 1^[1;22HPass")
+  client.press("wombat")
+  expect client.receive("w") == "log 1               │Passw|"
+}
+
+test "a password isn't echoed by a status line or another pane that a read stops in" {
+  var client = after_first_echo("{border}^[3;1H{"─".repeat(20)}┤^[1;1H$ ")
+  client.press("\r")
+  client.receive(each("", "\r\nPassword: "))
+  client.receive(each("^[6;1Hbash 12:0", "^[2;22Hlog ", "^[4;1Hlog "))
+  client.press("1234")
+  client.receive("1")
+  expect client.session.deadline() is none and not client.session.is_guessing()
+}
+
+test "guessing starts in the pane that I switch to" {
+  var client = after_first_echo("{border}^[1;22H$ ^[1;1H$ ")
+  client.press("\r\u{2}o")
+  client.receive("\r\n^[1;24H")
+  expect type_ls(edit client) == "$ s                 │$ lS|"
+}
+
+test "a line that Enter ended gets guesses again after an echo on another" {
+  var client = after_first_echo("^[1;1Hit i")
+  client.press("\r")
+  client.receive("\r\n")
+  expect type_ls(edit client) == "lS|"
+  client.press("^[A")
+  client.receive("s^[1;6H")
+  expect type_ls(edit client) == "it islS|"
+}
+
+test "a repaint that scrolls my pane makes a new line, and no other does" {
+  (repaint, expected) = each(
+    ("^[4;20H^[1K\r$ s^[5;20H^[1K\r$ ", "$ lS|"),
+    ("^[4;1H{"$ s".pad_end(20)}^[5;1H{"$".pad_end(20)}^[5;3H", "$ lS|"),
+    ("^[4;20H^[1K\rout^[5;20H^[1K\r$ s", "$ sl|"),
+    ("^[2J{border}^[4;1Hout^[5;1H$ s", "$ sl|"),
+    ("^[5;20H^[1K\r$ ", "$ l|"),
+    ("^[4;22Hlog 1^[K^[5;22H^[K^[5;4H", "$ sl|"),
+  )
+  var client = after_first_echo("{border}^[4;1Hout^[5;1H$ ")
+  client.press("\r")
+  if each(true, false) {
+    client.receive(repaint)
+  } else {
+    for character in repaint.chars { client.receive("{character}") }
+  }
+
+  expect type_ls(edit client).starts_with(expected)
+}
+
+test "a repaint may bring the answers to keys" {
+  var client = after_first_echo("^[4;1Hout^[5;1H$ ")
+  client.press("\u{7f}ab")
+  expect client.receive("^[4;1Hout^[K\r\n$ a^[K") == "$ aB|"
+}
+
+test "entering or leaving the full screen withdraws the guesses until a new echo" {
+  var client = after_first_echo("^[1;1H$ ")
+  client.press("ab")
+  client.receive(each("^[?1049l$ s", "^[?1049l^[?1049h^[H$ s"))
+  expect client.session.deadline() is none and not client.session.is_guessing()
+  expect type_ls(edit client) == "$ slS|"
+}
+
+test "after a resize, guessing waits for the redraw" {
+  var client = after_first_echo("^[1;1H$ ")
+  client.resize(each(50, 1001))
+  client.resize(each(30, 1000))
+  client.receive("^[1;4H")
+  expect type_ls(edit client) == "$ sl|"
+  client.receive("^[H$ sls^[K")
+  client.press("xy")
+  expect client.receive("x") == "$ slsxY|"
+}
+
+test "a resize and its redraw don't make a new line" {
+  var client = after_first_echo("^[1;1H$ ")
+  client.press("\r")
+  client.resize(30)
+  client.receive("^[H$ s^[K\r\n^[K^[1;4H")
+  expect type_ls(edit client) == "$ sl|"
+}
