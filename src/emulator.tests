@@ -93,6 +93,7 @@ pub fn Emulator.write(edit self, bytes: [u8]) {
 
         @restore_cursor()
       }
+      _ if whole.contains("?25") => {}
       _ if whole.ends_with("?69h") => @allows_side_margins = true
       _ if whole.ends_with("?69l") => {
         @allows_side_margins = false

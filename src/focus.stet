@@ -21,7 +21,7 @@ pub type Focus {
 pub fn Focus.new(line_id: u64) -> Focus { Focus { line_id } }
 
 // Takes where a read left the cursor, and an id that no line has had.
-pub fn Focus.settle(edit self, grid: Grid, cursor: Place?, new_id: u64) {
+pub fn Focus.settle(edit self, grid: Grid, cursor: Place?, new_id: u64, is_hidden: Bool = false) {
   // Keys that were typed before Enter may still be changing the line that it ended.
   for edit visit in @visits {
     if visit.is_entered and not visit.is_neighbor_painted {
@@ -31,10 +31,11 @@ pub fn Focus.settle(edit self, grid: Grid, cursor: Place?, new_id: u64) {
 
   previous = @place.take()
   place = cursor else return
+  has_stayed = previous is some(last) and last.starts_like(place)
 
   // Nothing more can be guessed on a line that Enter ended, once the cursor has been away.
   if @entered_visit(grid, place) is some(entered) {
-    if previous is some(last) and last.starts_like(place) { @place = place }
+    if has_stayed { @place = place }
     @line_id = entered.line_id
     return
   }
@@ -46,6 +47,9 @@ pub fn Focus.settle(edit self, grid: Grid, cursor: Place?, new_id: u64) {
       and first_row <= visit.place.row <= place.row
       and not visit.is_replaced(grid)
   })
+
+  // tmux and vim hide the cursor while they repaint, and old text may look like an echo then.
+  if is_hidden and earlier?.line_id != @line_id { return }
 
   @line_id = earlier?.line_id else new_id
   @place = place

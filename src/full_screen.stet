@@ -67,9 +67,9 @@ pub fn FullScreen.line(self) -> Line? {
 }
 
 // Takes the end of a read, and an id that no line has had.
-pub fn FullScreen.settle(edit self, new_id: u64) {
+pub fn FullScreen.settle(edit self, new_id: u64, is_cursor_hidden: Bool) {
   earlier_id = @line_id()
-  @focus.settle(@grid, @place(), new_id)
+  @focus.settle(@grid, @place(), new_id, is_cursor_hidden)
   if @line_id() != earlier_id { @furthest_rest = 0 }
   if @column() is some(column) { @furthest_rest = max(@furthest_rest, column) }
 }

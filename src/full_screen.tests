@@ -22,7 +22,7 @@ fn two_panes() -> FullScreen {
   screen.move_to(0, 0)
   screen.print("ab│cdef│ghij│kl")
   screen.move_to(1, 3)
-  screen.settle(1)
+  screen.settle(1, is_cursor_hidden: false)
   screen
 }
 

@@ -38,7 +38,7 @@ pub fn Screen.feed(edit self, bytes: [u8], visit: fn(Terminal)) {
   })
 
   if @parser.is_idle() and edit terminal.full is some(full) {
-    full.settle(terminal.row.new_line_id())
+    full.settle(terminal.row.new_line_id(), terminal.is_cursor_hidden)
   }
 }
 
@@ -108,6 +108,7 @@ pub type Terminal {
   modes: List<Mode> = [],
   follows_character: Bool = false,
   wraps: Bool = true,
+  is_cursor_hidden: Bool = false,
   has_margins: Bool = false,
   has_side_margins: Bool = false,
   has_usual_tabs: Bool = true,
@@ -334,6 +335,7 @@ fn Terminal.switch(edit self, marker: u8?, number: u16, is_on: Bool) {
       @forget()
     }
     (some(_), 7) => @wraps = is_on
+    (some(_), 25) => @is_cursor_hidden = not is_on
     (some(_), 69) => @allow_side_margins(is_on)
     (some(_), 47 | 1047) => {
       // This may change screens even after a reset, and lets the main one be written on.

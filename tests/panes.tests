@@ -184,6 +184,15 @@ test "a password isn't echoed by a status line or another pane that a read stops
   expect client.session.deadline() is none and not client.session.is_guessing()
 }
 
+test "nor by an earlier line, when a read stops while that's being repainted" {
+  var client = after_first_echo("^[1;1H$ ")
+  client.press("udo\r")
+  client.receive("udo\r\nPassword: ")
+  client.receive("^[?25l^[H^[K$ s")
+  client.press("unicorn")
+  expect client.receive("u") == "$ su|"
+}
+
 test "guessing starts in the pane that I switch to" {
   var client = after_first_echo("{border}^[1;22H$ ^[1;1H$ ")
   client.press("\r\u{2}o")
