@@ -21,16 +21,22 @@ static long peak_kilobytes(void) {
   return usage.ru_maxrss;
 }
 
-// Repeats the pattern, or sends random bytes if it's NULL, to a session that's guessing.
-static void flood(const char *name, Direction direction, const char *pattern, int columns,
+// Repeats the pattern, or sends random bytes if it's NULL, to a session that's guessing. It's on the
+// full screen, unless it has too many rows for that.
+static void flood(const char *name, Direction direction, const char *pattern, int columns, int rows,
                   size_t size) {
   static uint8_t chunk[CHUNK];
   for (size_t at = 0; at < CHUNK; at++) chunk[at] = pattern ? pattern[at % strlen(pattern)] : rand();
   foretype_Bytes bytes = {chunk, CHUNK}, letter = {(const uint8_t *)"a", 1};
 
-  foretype_SessionOrProblem made = foretype_Session_new(columns, 65535, 1);
+  foretype_SessionOrProblem made = foretype_Session_new(columns, rows, 1);
   assert(made.kind == foretype_SessionOrProblem_ok);
   foretype_Session *session = &made.ok;
+  if (rows <= 1000) {
+    static const uint8_t entry[] = "\033[?1049h\033[?69h\033[H";
+    discard(foretype_Session_receive(session, (foretype_Bytes){entry, sizeof entry - 1}, 0));
+  }
+
   discard(foretype_Session_press(session, letter, 0));
   discard(foretype_Session_receive(session, letter, 0));
   assert(foretype_Session_is_guessing(session));
@@ -42,21 +48,24 @@ static void flood(const char *name, Direction direction, const char *pattern, in
   }
 
   double seconds = (double)(clock() - start) / CLOCKS_PER_SEC;
-  printf("%-15s %5d columns %8.2f MB/s\n", name, columns, size / seconds / MEGABYTE);
+  printf("%-15s %5d columns %5d rows %8.2f MB/s\n", name, columns, rows, size / seconds / MEGABYTE);
   foretype_drop_Session(session);
 }
 
-static void flood_every_way(int columns, size_t size) {
-  flood("text", OUTPUT, "-rw-r--r-- 1 ann staff 4096 Jan  7 20:34 notes.txt\r\n", columns, size);
-  flood("colors", OUTPUT, "\033[1;34msrc\033[0m  \033[38;5;99m日本語\033[0m\r\n", columns, size);
-  flood("random output", OUTPUT, NULL, columns, size);
-  flood("a paste", KEYS, "all on one line ", columns, size);
-  flood("random keys", KEYS, NULL, columns, size);
+static void flood_every_way(int columns, int rows, size_t size) {
+  flood("text", OUTPUT, "-rw-r--r-- 1 ann staff 4096 Jan  7 20:34 notes.txt\r\n", columns, rows, size);
+  flood("colors", OUTPUT, "\033[1;34msrc\033[0m  \033[38;5;99m日本語\033[0m\r\n", columns, rows, size);
+  flood("random output", OUTPUT, NULL, columns, rows, size);
+  flood("a paste", KEYS, "all on one line ", columns, rows, size);
+  flood("random keys", KEYS, NULL, columns, rows, size);
 }
 
 int main(void) {
   long before = peak_kilobytes();
-  flood_every_way(200, 32 * MEGABYTE);
+  flood_every_way(200, 65535, 32 * MEGABYTE);
+  flood_every_way(200, 50, 8 * MEGABYTE);
+  flood("a pane", OUTPUT, "\033[1;99s\033[50Ha line of a log, in the left pane\n", 200, 50, MEGABYTE);
   assert(peak_kilobytes() - before < 8 * 1024);
-  flood_every_way(65535, CHUNK);
+  flood_every_way(65535, 65535, CHUNK);
+  flood_every_way(1000, 1000, CHUNK);
 }
