@@ -201,14 +201,8 @@ fn Terminal.print_on_full_screen(edit self, character: Char, cell: Cell, width: 
   may_be_border =
     grid.is_border(character) or @modes.has(:other_character_set) or @modes.has(:shifted_out)
   filler = @filler()
-  if edit @full is some(full) {
-    full.write(
-      if cell is :unknown and may_be_border { grid.lost } else { cell },
-      width,
-      filler,
-      @wraps,
-    )
-  }
+  kept = if cell is :unknown and may_be_border { grid.lost } else { cell }
+  if edit @full is some(full) { full.write(kept, width, filler, @wraps) }
 }
 
 // Only some terminals erase with the pen's background.
@@ -402,10 +396,14 @@ fn Terminal.restore_cursor(edit self) {
 }
 
 fn Terminal.enter_full_screen(edit self) {
-  @main_screen = if @modes.is_empty() { MainScreen { row: @row, pen: @pen } } else { none }
-  @set_layout_mode(:full_screen, true)
+  // Only some terminals save the cursor and clear the full screen if they're on it already.
+  @main_screen = if @modes.is_empty() and not @may_be_full {
+    MainScreen { row: @row, pen: @pen }
+  } else {
+    none
+  }
 
-  // Only some terminals clear the full screen if they're on it already.
+  @set_layout_mode(:full_screen, true)
   @switch_screens(if @may_be_full { grid.lost } else { @filler() })
 }
 

@@ -74,6 +74,7 @@ test "the main screen's row isn't brought back once it may have been written on"
 }
 
 // tmux stays on the other screen after a reset.
+expect after("^[1m^[?1049h^c^[?1049h^[?1049l") is none
 expect after("text^[?1049h^c^[?{each(47, 1047)}l\r") == "|??????????"
 
 // Only some terminals remember that the row was full.
