@@ -40,6 +40,12 @@ pub type Session {
   // Guesses are laid over the server's line as it is now.
   claim @screen.is_inside_sequence() or @guesser.is_based_on(@screen.canvas())
   claim if @shown() is some(overlay) { overlay.canvas == @screen.canvas() }
+  // On the full screen that line has no border in it, so drawing on it can't reach another pane.
+  claim if @screen.is_full() and @shown() is some(overlay) {
+    every cell in overlay.canvas.line.cells {
+      cell is not :glyph('│' | '┃' | '║' | '├'..='╋' | '╞'..='╬', _)
+    }
+  }
   // Whatever is shown has a deadline.
   claim if @shown() is not none { @deadline() is not none }
   // Nothing that the server sends changes the size, not even leaving a full-screen program.
@@ -76,6 +82,9 @@ export fn Session.press(edit self, keys: [u8], now: Moment) -> List<u8> {
   claim if not old @is_guessing() { not @is_guessing() }
   claim if old @awaits_new_line() { @awaits_new_line() }
 
+  // Ctrl-B and Ctrl-F stop it on the full screen.
+  claim if old @screen.is_full() and (keys.has(0x02) or keys.has(0x06)) { not @is_guessing() }
+
   // While it's stopped, nothing that's typed reaches the terminal.
   claim if not old @is_guessing() { result.is_empty() or result == undo(old @shown()) }
 
@@ -94,7 +103,13 @@ export fn Session.press(edit self, keys: [u8], now: Moment) -> List<u8> {
   before = @shown()
   @guesser.expire(now)
   spec unexpired = @guesser
-  for byte in keys {
+  for at, byte in keys {
+    invariant @screen.canvas() == old @screen.canvas()
+    invariant @screen.is_inside_sequence() or @guesser.is_based_on(old @screen.canvas())
+    invariant if @screen.is_full() and (keys[..at].has(0x02) or keys[..at].has(0x06)) {
+      not @guesser.is_guessing()
+    }
+
     // This makes the proof much quicker.
     invariant if not unexpired.is_guessing() {
       not @guesser.is_guessing() and identical(@guesser.overlay, unexpired.overlay)

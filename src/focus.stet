@@ -137,6 +137,8 @@ pub fn Focus.note_clear(edit self) {
   @place = none
 }
 
+pub fn Focus.note_resize(edit self) { @place = none }
+
 // Records that the area has scrolled up by `distance` rows, or down if that's negative.
 pub fn Focus.note_scroll(edit self, grid: Grid, area: Area, distance: i32) {
   if @place is some(place) and area.has(place.row, place.columns.start) { @place = none }

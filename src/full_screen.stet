@@ -30,6 +30,7 @@ pub type FullScreen {
 }
   claim (@cursor.row else 0) < @grid.height
   claim (@margin_rows?.end else 0) <= @grid.height and (@margin_columns?.end else 0) <= @grid.width
+  claim every pub method except [resize] { @size() == old @size() }
 
 // The window is filled with `cell`, and the cursor could be anywhere.
 pub fn FullScreen.new(width: Side, height: Side, cell: Cell, line_id: u64) -> FullScreen {
@@ -66,8 +67,15 @@ pub fn FullScreen.line(self) -> Line? {
   Line { cursor: try @column(), spaced: min(@furthest_rest, cells.size), cells }
 }
 
+pub spec fn FullScreen.is_in_one_pane(self) -> Bool {
+  Place { row, columns } = @focus.place else return true
+  every column in columns.start..columns.end { not divides(@grid.cell(row, column)) }
+}
+
 // Takes the end of a read, and an id that no line has had.
 pub fn FullScreen.settle(edit self, new_id: u64, is_cursor_hidden: Bool) {
+  claim @is_in_one_pane()
+
   earlier_id = @line_id()
   @focus.settle(@grid, @place(), new_id, is_cursor_hidden)
   if @line_id() != earlier_id { @furthest_rest = 0 }
@@ -75,6 +83,8 @@ pub fn FullScreen.settle(edit self, new_id: u64, is_cursor_hidden: Bool) {
 }
 
 pub fn FullScreen.note_key(edit self, key: Key) {
+  claim @line() == old @line() and @line_id() == old @line_id()
+
   match key {
     :enter => @focus.note_enter(@grid, @place())
     :other => @focus.note_special_key()
@@ -218,6 +228,7 @@ pub fn FullScreen.resize(edit self, width: Side, height: Side) {
   @margin_rows = @margin_rows.map(_ => Span.all(height))
   @margin_columns = @margin_columns.map(_ => Span.all(width))
   @grid = Grid(width, height, lost)
+  @focus.note_resize()
 }
 
 // ---- Margins ----
@@ -250,6 +261,8 @@ fn between(first: u16, last: u16, size: Side) -> Span? {
 }
 
 fn FullScreen.set_margins(edit self, rows: Span?, columns: Span?) {
+  require (rows?.end else 0) <= @grid.height and (columns?.end else 0) <= @grid.width
+
   // Output isn't followed rightly while the margins are unknown.
   if @margins() is none { @lose_cells() }
   @margin_rows = rows
@@ -314,6 +327,8 @@ fn FullScreen.step(edit self, distance: i32, filler: Cell) {
 // ---- Cells ----
 
 fn FullScreen.scroll(edit self, region: Area?, distance: i32, filler: Cell) {
+  require if region is some(area) { @grid.holds(area) }
+
   area = region else return @lose_cells()
   @grid.scroll(area, distance, filler)
   @focus.note_scroll(@grid, area, distance)
@@ -383,6 +398,8 @@ fn FullScreen.fill_row(edit self, from: Int, to: Int, cell: Cell) {
 }
 
 fn FullScreen.fill(edit self, area: Area, cell: Cell) {
+  require @grid.holds(area)
+
   @grid.fill(area, cell)
   if cell != lost { @focus.note_paint(area) }
 }

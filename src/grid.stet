@@ -137,6 +137,16 @@ fn Grid.swap(edit self, upper: Index, lower: Index, columns: Span) {
 
 // Returns the part of the row around this cell, or none if the cell is a border.
 pub fn Grid.place_at(self, row: Index, column: Index) -> Place? {
+  claim (result is none) == divides(@cell(row, column))
+  claim if result is some(place) {
+    Span { start, end } = place.columns
+    place.row == row
+      and start <= column < end
+      and divides(@cell(row, start - 1))
+      and divides(@cell(row, end))
+      and every at in start..end { not divides(@cell(row, at)) }
+  }
+
   if column >= @width or divides(@cell(row, column)) { return none }
   var start = column, end: Side = column + 1
   while start > 0 and not divides(@cell(row, start - 1)) { start -= 1 }

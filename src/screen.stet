@@ -19,6 +19,7 @@ pub data Canvas {
 
 pub type Screen { parser: Parser, terminal: Terminal }
   claim @terminal.has_size(@terminal.row.size())
+  claim if @parser.is_idle() and @terminal.full is some(full) { full.is_in_one_pane() }
 
 // Its columns and rows.
 pub spec fn Screen.size(self) -> (Int, Int) { @terminal.row.size() }
@@ -57,6 +58,8 @@ pub fn Screen.resize(edit self, width: Extent, height: Extent) {
 
 // On the full screen, keys and echoes help to tell which line is mine.
 pub fn Screen.note_key(edit self, key: Key) {
+  claim @canvas() == old @canvas() and @line_id() == old @line_id()
+
   if edit @terminal.full is some(full) { full.note_key(key) }
 }
 
@@ -80,6 +83,10 @@ pub fn Screen.column(self) -> Size? {
 
 // Returns none if a guess that was drawn now might not be undone exactly.
 pub fn Screen.canvas(self) -> Canvas? {
+  claim if @is_full() and result is some(canvas) {
+    every cell in canvas.line.cells { not grid.divides(cell) }
+  }
+
   Terminal { row, follows_character, .. } = @terminal
   if @is_inside_sequence() or not @terminal.has_usual_modes() { return none }
   line = try if @terminal.full is some(full) { full.line() } else { row.line() }
@@ -249,6 +256,8 @@ fn Terminal.escape(edit self, intermediate: u8?, command: u8) {
 }
 
 fn Terminal.sequence(edit self, sequence: Sequence) {
+  claim if (old self).has_size(old @row.size()) { @has_size(old @row.size()) }
+
   Sequence { marker, numbers, intermediate, command } = sequence
   match (marker, intermediate, command) {
     (none, none, 'm') => @pen = style.after_codes(@pen, numbers)
@@ -274,6 +283,8 @@ fn Terminal.sequence(edit self, sequence: Sequence) {
 }
 
 fn Terminal.command(edit self, command: u8, first: u16, second: u16) {
+  claim if (old self).has_size(old @row.size()) { @has_size(old @row.size()) }
+
   if command == 's' and @modes.has(:side_margins) {
     @has_side_margins = first > 1 or 0 < second < @row.cells.size
     if edit @full is some(full) { return full.set_side_margins(first, second) }
@@ -320,6 +331,8 @@ fn Terminal.command(edit self, command: u8, first: u16, second: u16) {
 }
 
 fn Terminal.switch(edit self, marker: u8?, number: u16, is_on: Bool) {
+  claim if (old self).has_size(old @row.size()) { @has_size(old @row.size()) }
+
   match (marker, number) {
     (none, 4) => @set_mode(:insert, is_on)
     (none, 20) => @set_layout_mode(:automatic_return, is_on)
