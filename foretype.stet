@@ -110,6 +110,11 @@ export fn Session.press(edit self, keys: [u8], now: Moment) -> List<u8> {
       not @guesser.is_guessing()
     }
 
+    // This makes the proof steadier.
+    invariant if @history.is_line_entered {
+      not @guesser.is_guessing() and @guesser.watch.entered_line == @screen.line_id()
+    }
+
     // This makes the proof much quicker.
     invariant if not unexpired.is_guessing() {
       not @guesser.is_guessing() and identical(@guesser.overlay, unexpired.overlay)

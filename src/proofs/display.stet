@@ -28,7 +28,6 @@ pub proof fn moves(earlier: [u8], distance: Int) {
       start.after(earlier + bytes) == row.move_to(row.cursor + distance)
     }
   } by {
-    begins_sequence(start.after(earlier))
     reads_number(start.after(earlier).after("\u{1b}["), [], count)
     writes_join(start.after(earlier), "\u{1b}[", decimal(count))
   }
