@@ -2,6 +2,7 @@
 
 ## Open questions
 - Should output in a status line or another pane keep a pause from clearing doubts? It does now, since the ticket doesn't change that rule, and such output can hold up an echo. The cost: beside a clock or a log that's never quiet for as long as the patience, a command that's recalled and entered ahead of its prompt stops the guessing for as long as that output goes on.
+- Should a new line in vim get guesses sooner? It has no prompt, so the doubt about a line with at most one word applies, and steady typing is only guessed from its second or third word. That doubt protects passwords, so it's kept.
 
 ## Rules that must always hold
 README.md gives their limits.
@@ -38,5 +39,5 @@ README.md gives their limits.
 - At the bottom of a pane, the new line after Enter is on the same row, once the pane has scrolled or been repainted. A trip to the status line and back doesn't make a new line, even if Enter is pressed during it. Nor does another pane scrolling, or text that wraps in my pane.
 - Entering or leaving the full screen withdraws the guesses, and guessing waits for a new echo. After a resize, it can start again once the program has redrawn its screen.
 - A terminal that's sent side margins is taken to obey them. Nothing is guessed while one runs through my line.
-- A blank that the cursor has passed on my line counts as a space in the text, since vim doesn't print those.
+- A blank that the cursor has passed on my line counts as a space in the text, since vim doesn't print those. Spaces that pad my line to its end don't count as text.
 - A window with more than 1,000 columns or rows gets no guesses.

@@ -1,12 +1,12 @@
 # Foretype
-Predictive typing echo, as a library for terminal clients written in C. On a slow connection it shows insertions (underlined), Backspace, Delete, Left and Right at once, and then confirms or withdraws them as the server's output arrives. It does no input or output itself.
+Predictive typing echo, as a library for terminal clients written in C. On a slow connection it shows insertions (underlined), Backspace, Delete, Left and Right at once, and then confirms or withdraws them as the server's output arrives. It works in a shell, and in full-screen programs such as tmux and vim. It does no input or output itself.
 
 ## Build it and try it
     stet build --lib c foretype.stet -o dist/c
     cc -O2 -Idist/c hosts/c/slowterm.c dist/c/libforetype.a -pthread -lutil -o dist/slowterm
     dist/slowterm 600 bash
 
-That runs bash behind a link with a round trip of 600 ms. Type a long command and edit it, and then try `read -sp Password:`. To ship the library, build it with `release` in place of `build`.
+That runs bash behind a link with a round trip of 600 ms. Type a long command and edit it, and then try `read -sp Password:`, `tmux` and `vim`. To ship the library, build it with `release` in place of `build`.
 
 ## Call it
 Include `foretype.h`. hosts/c/first.c is the smallest caller, and hosts/c/slowterm.c is a whole client.
@@ -26,7 +26,7 @@ Include `foretype.h`. hosts/c/first.c is the smallest caller, and hosts/c/slowte
 - `patience` is how many microseconds a guess may go unanswered, so make it well over the round trip. It can be from 1 to `foretype_max_patience`, which is 2^60 and as good as never. Any other gets `bad_patience`.
 - Use a session from one thread at a time.
 
-The terminal has to behave like xterm, use UTF-8, and give characters their usual widths as of Unicode 17. A session starts with the cursor at the start of a blank row, nothing below it, and no colors selected, as a shell leaves it for a command.
+The terminal has to behave like xterm, use UTF-8, and give characters their usual widths as of Unicode 17. If it's sent side margins, it has to obey them. A session starts with the cursor at the start of a blank row, nothing below it, and no colors selected, as a shell leaves it for a command.
 
 ## Limits
 **A password can still be shown.** The library takes an echo as proof that no password is being typed, and then shows what was typed straight after it. The bytes can mislead it when:
@@ -36,6 +36,16 @@ The terminal has to behave like xterm, use UTF-8, and give characters their usua
 - Its mask is a letter or a digit that it begins with.
 - It needs no Enter, and the next thing that's typed begins as it does, with no pause or output between them. Output doesn't help if the line had an earlier echo, and the password followed a key such as Ctrl-U.
 - A command from Up or Tab is entered ahead of its prompt, and a password that begins as it does is typed before its echo. This also takes a link that's silent for longer than the patience, or text on the line that passed for the prompt.
+- On the full screen, one read leaves a visible cursor on some other line, the password is typed, and the next read adds just its first letter or letters there. After Enter, a status line on the last row and other panes don't count, until a special key such as Ctrl-U or Ctrl-B is pressed. They do if a read had left the cursor there between the last echo and Enter.
+
+**A repainted line may or may not be a new one.** The rule is that it's new if it and the line above it were both repainted, and one of them has changed. At the top of a pane, the line below is used. My line only counts as changed after Enter, and not if it has just grown. So where tmux scrolls by repainting, a command gets no guesses if those two lines read as they did before, as in a pane full of empty prompts. And if one repaint of both brings a late correction to the line that Enter ended, that line passes for a new one.
+
+**Other lines on the full screen that get no guesses,** because the bytes can't show that they're mine and new:
+- A line that the cursor rested on between the last echo and Enter, until there's an echo elsewhere. In vim, a quick `:w` and Enter looks just like a trip to the status line.
+- After Enter, a line in another pane, or on a last row that had text, until a special key or another Enter is pressed.
+- A line that the cursor came to while it was hidden, until it's shown.
+
+**What the library can't follow on the full screen** gets no guesses until the program erases or prints it again. A picture or a sequence that isn't understood costs the whole screen. Cells that are erased with a background color are never guessed over, so a vim color scheme that sets one may get few guesses. A `│` in ordinary text divides the row as a border does, and the `|` between vim's windows doesn't.
 
 **A resize through a guess can leave the line wrong** until the server redraws it. Some of the guess may stay, or real text may be erased. Widening the window can do that too, on a line that had wrapped.
 
@@ -48,6 +58,8 @@ The terminal has to behave like xterm, use UTF-8, and give characters their usua
 **An answer can be missed,** which stops the guessing until the next echo. That happens if a read ends partway through it with the cursor where no key put it, or if a Backspace follows Left and Right and the shell suggests just the text that it deleted.
 
 ## What's proved
+On the full screen, "line" and "row" here mean my pane's part of the row.
+
 **Passwords**
 - Enter (CR or LF) stops the guessing, and no key can start it. While it's stopped, typing adds nothing to the screen.
 - A character that's typed between Enter and the new line is never shown as a guess, by that call or any later one. Each guessed character was already guessed at the last Enter, or was typed after the new line came. The first new line counts for every Enter so far.
@@ -56,6 +68,7 @@ The terminal has to behave like xterm, use UTF-8, and give characters their usua
 **The screen**
 - `receive` returns the server's bytes whole. If there's no guess before or after the call, it returns nothing else.
 - The bytes that draw guesses leave the row showing the predicted line. Those that take them away put back every cell, the cursor and the selected colors. Neither leaves the row or begins a wrap. Guesses come off before the server's bytes are written.
+- On the full screen, the line that guesses are drawn on has no vertical border in it. So they neither change another pane nor put the cursor there.
 - Whatever is drawn beyond the server's own characters is underlined, and was typed.
 - No output changes the size that the library takes the window to have, which is the last one that you gave it.
 
@@ -64,6 +77,7 @@ What the bytes do is proved of a model of one xterm row, src/display.stet. It ho
 **Wrong guesses**
 - Whatever is shown has a deadline. Once that has come, `tick` and `press` drop every guess and stop the guessing, and `receive` leaves no guess that's overdue. More typing doesn't put the deadline off.
 - After output, guesses stay only if the server is on the same line, and has just what some of them predicted before the cursor, or what it had already. Keys whose answers might have been a redraw count among them. Otherwise the guessing stops too. Output that ends inside a sequence hides them until that can be checked.
+- Ctrl-B and Ctrl-F stop the guessing on the full screen.
 - `withdraw` and a successful `resize` take every guess away, and stop the guessing.
 
 **Crashes and keys**
@@ -71,12 +85,13 @@ What the bytes do is proved of a model of one xterm row, src/display.stet. It ho
 - Keys can't be changed, since the library is only given them to read.
 
 ## What's only tested
-- **That the library follows the server's output rightly,** and so that the whole screen matches that output once guesses are settled. What it knows of the row is compared with a small emulator after each piece of random output. Random sessions are also played with and without the library, in the emulator and in tmux, and the screens compared. Only the emulator is resized, and it doesn't wrap its text again.
+- **That the library follows the server's output rightly,** and so that the whole screen matches that output once guesses are settled. What it knows of the row is compared with a small emulator after each piece of random output. Random sessions are also played with and without the library, in the emulator and in tmux, and the screens compared. Only the emulator has side margins or is resized, and it doesn't wrap its text again.
 - **What counts as a new line, and telling an echo from a prompt, a mask or an earlier key.** That's what protects a password that's typed once the new line has come, and it can't always be done (see Limits). Which styles conceal text is only tested too.
 - That anything is guessed at all, and that guesses are right for an ordinary line editor.
+- Which line of the full screen is mine: that output elsewhere is no surprise, no answer and no echo, and that guesses are withdrawn when a read ends away from my line, or the full screen is entered or left.
 - That an answered key doesn't expire, however the answers are grouped into reads, and that keys which cancel out do expire if they get no answer.
-- Recognizing keys, other than CR and LF.
-- The C callers, including slowterm with a real bash.
-- That memory doesn't grow with the input. Ordinary output passes at about 80 MB/s.
+- Recognizing keys, other than CR and LF, and Ctrl-B and Ctrl-F on the full screen.
+- The C callers, including slowterm with a real bash, tmux and vim.
+- That memory doesn't grow with the input. Ordinary output passes at about 75 MB/s. On a full screen of 200 by 50 it's about 30 MB/s, or 3 MB/s in a pane that scrolls between side margins. The largest that's followed, 1,000 by 1,000, takes about 30 MB, and over a millisecond for each such scroll.
 
-test/hosts.sh runs the C tests. It needs cc and python3, and skips the tmux tests if tmux is missing. NOTES.md says when nothing is guessed.
+test/hosts.sh runs the C tests. It needs cc and python3, and skips the tests that need tmux or vim if those are missing. NOTES.md says when nothing is guessed.
