@@ -20,6 +20,7 @@ class TmuxTest(unittest.TestCase):
     def tmux(self, *arguments):
         command = ["tmux", "-u", "-f", os.devnull, "-S", f"{self.folder}/socket", *arguments]
         environment = {"PATH": os.environ["PATH"], "HOME": self.folder, "LANG": "C.UTF-8"}
+        environment["HISTFILE"] = ""  # Or bash may write it while the folder is being removed.
         return subprocess.check_output(command, env=environment, encoding="utf-8", timeout=30)
 
     def start(self, name, columns, rows, command):
