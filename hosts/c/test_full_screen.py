@@ -15,7 +15,7 @@ class FullScreenTest(TmuxTest):
     def connect(self, command):
         self.log = pathlib.Path(self.folder, "written")
         self.log.touch()
-        self.start("client", 60, 8, f"read _; dist/slowterm 200 {command}")
+        self.start("client", 60, 8, f"read _; dist/slowterm 80 {command}")
         self.tmux("pipe-pane", "-t", "client:", f"cat > {self.log}")
         self.press("Enter")
 
