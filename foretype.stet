@@ -110,11 +110,6 @@ export fn Session.press(edit self, keys: [u8], now: Moment) -> List<u8> {
       not @guesser.is_guessing()
     }
 
-    // This makes the proof steadier.
-    invariant if @history.is_line_entered {
-      not @guesser.is_guessing() and @guesser.watch.entered_line == @screen.line_id()
-    }
-
     // This makes the proof much quicker.
     invariant if not unexpired.is_guessing() {
       not @guesser.is_guessing() and identical(@guesser.overlay, unexpired.overlay)
@@ -167,6 +162,9 @@ export fn Session.receive(edit self, output: [u8], now: Moment) -> List<u8> {
   @history = proof_only(@history.after_output(is_new_line: @screen.line_id() != line_id))
   @guesser.note_output(now)
   if not @screen.is_inside_sequence() { @guesser.observe(@screen.canvas(), now) }
+
+  // This makes the proof quicker.
+  prove if @history.is_line_entered { not @guesser.is_guessing() }
   if @guesser.is_guessing() { @screen.note_echo() }
   @guesser.expire(now)
   written + draw(@shown())

@@ -44,6 +44,9 @@ pub fn Screen.feed(edit self, bytes: [u8], visit: fn(Terminal)) {
 }
 
 pub fn Screen.resize(edit self, width: Extent, height: Extent) {
+  // A resize doesn't make a new line.
+  claim @line_id() == old @line_id()
+
   @terminal.row.resize(width, height)
   if edit @terminal.main_screen is some(main) { main.row.resize(width, height) }
   edit full = @terminal.full else return @terminal.follow_full_screen(grid.lost)
@@ -51,7 +54,6 @@ pub fn Screen.resize(edit self, width: Extent, height: Extent) {
     return full.resize(columns, rows)
   }
 
-  // A resize doesn't make a new line.
   @terminal.row.continue_line(full.line_id())
   @terminal.full = none
 }
@@ -64,6 +66,8 @@ pub fn Screen.note_key(edit self, key: Key) {
 }
 
 pub fn Screen.note_echo(edit self) {
+  claim @canvas() == old @canvas() and @line_id() == old @line_id()
+
   if edit @terminal.full is some(full) { full.note_echo() }
 }
 
