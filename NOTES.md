@@ -1,13 +1,12 @@
 # Notes
 
 ## Open questions
-- Should output in a status line or another pane keep a pause from clearing doubts? It does now, since the ticket doesn't change that rule, and such output can hold up an echo. The cost: beside a clock or a log that's never quiet for as long as the patience, a command that's recalled and entered ahead of its prompt stops the guessing for as long as that output goes on.
-- Should a new line in vim get guesses sooner? It has no prompt, so the doubt about a line with at most one word applies, and steady typing is only guessed from its second or third word. That doubt protects passwords, so it's kept.
+None.
 
 ## Rules that must always hold
 README.md gives their limits.
 
-1. My password stays off the screen: after Enter, nothing I type is shown until the server has echoed a character on the new line.
+1. My password stays off the screen: after Enter, nothing I type is shown until the server has echoed a character on the new line. Nor does Ctrl-Y ever show text that hasn't been on the screen.
 2. Once all guesses are settled, my terminal shows exactly what the server's output alone would have shown.
 3. The keys that I send are never changed.
 4. Every byte from the server reaches my terminal at once, unchanged and in order.
@@ -16,6 +15,8 @@ README.md gives their limits.
 7. Nothing that the server sends or that I type crashes my client, and nor does any patience that I pass.
 8. A key that the server has answered as predicted never expires, and never makes a later guess vanish.
 9. A guess never changes anything outside the pane that I'm typing in, and never puts the cursor there.
+10. All that Ctrl-Y puts back is underlined until the server confirms it.
+11. If the server doesn't answer a Ctrl-U in time, the text that it removed comes back exactly as it was.
 
 ## Other rules
 - A new session waits for an echo, as does one whose guessing has stopped for any reason.
@@ -32,6 +33,14 @@ README.md gives their limits.
 - A change of color, or a change after the cursor such as a shell's suggestion, isn't a surprise. The second is one while a Delete is unanswered.
 - After a resize, a sequence that isn't understood or a move up outside the full screen, rows may get no guesses until the server erases them or output has scrolled past them.
 - A few thousand of the latest unanswered keys, passwords among them, are kept in memory until the next echo that counts. They aren't wiped.
+
+## Ctrl-U and Ctrl-Y
+- Each counts as one key, and is guessed, answered, withdrawn and expired as the others are.
+- Ctrl-U removes the text before the cursor, as far back as Backspace would be guessed. With nothing to remove, it stops the guessing.
+- Ctrl-Y inserts what the latest Ctrl-U took back, skipping any that took nothing. It can be repeated, and works on later lines.
+- If that Ctrl-U wasn't guessed, or its guess was withdrawn, Ctrl-Y brings back what I'd typed only once the server has shown all of it and then erased just that. Otherwise it may be a password.
+- Ctrl-Y shows nothing and stops the guessing if it has no text, if the whole text wouldn't fit on my line, if Ctrl-W or Ctrl-K was pressed since that Ctrl-U, or if there's no telling what was taken back.
+- The text of a Ctrl-Y that may be unanswered casts doubt on an echo, as if I'd typed it. A Ctrl-Y that isn't guessed also casts the doubt that Up does.
 
 ## On the full screen
 - My line is the part of the cursor's row between the nearest vertical borders (`│`, `┃`, `║` or a junction of one) or edges of the window. Every rule about a line applies to that part, and a border acts as the window's edge does. A plain `|` is text, and so is a corner.

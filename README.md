@@ -38,6 +38,10 @@ The terminal has to behave like xterm, use UTF-8, and give characters their usua
 - A command from Up or Tab is entered ahead of its prompt, and a password that begins as it does is typed before its echo. This also takes a link that's silent for longer than the patience, or text on the line that passed for the prompt.
 - On the full screen, one read leaves a visible cursor on some other line, the password is typed, and the next read adds just its first letter or letters there. After Enter, a status line on the last row and other panes don't count, until a special key such as Ctrl-U or Ctrl-B is pressed. They do if a read had left the cursor there between the last echo and Enter.
 
+**Output elsewhere keeps a pause from clearing doubts,** since it can hold up an echo. Beside a clock or a log that's never quiet for as long as the patience, a command that's recalled and entered ahead of its prompt stops the guessing for as long as that output goes on.
+
+**A new line in vim gets its guesses late.** It has no prompt, so its first word might be the start of one that asks for a password. Steady typing is only guessed from the second or third word.
+
 **A repainted line may or may not be a new one.** The rule is that it's new if it and the line above it were both repainted, and one of them has changed. At the top of a pane, the line below is used. My line only counts as changed after Enter, and not if it has just grown. So where tmux scrolls by repainting, a command gets no guesses if those two lines read as they did before, as in a pane full of empty prompts. And if one repaint of both brings a late correction to the line that Enter ended, that line passes for a new one.
 
 **Other lines on the full screen that get no guesses,** because the bytes can't show that they're mine and new:
