@@ -230,6 +230,7 @@ fn appears_while_editing(text: [Char], pressed: [Key]) -> Bool {
       :editing(:delete) => after.pop()
       :editing(:left) => if before.pop() is some(character) { after.push(character) }
       :editing(:right) => if after.pop() is some(character) { before.push(character) }
+      :editing(:erase(_)) | :cut => before.clear()
       :enter | :other => before.append(after.take().reversed())
     }
 

@@ -88,7 +88,7 @@ pub fn FullScreen.note_key(edit self, key: Key) {
   match key {
     :enter => @focus.note_enter(@grid, @place())
     :other => @focus.note_special_key()
-    :editing(_) => {}
+    :editing(_) | :cut => {}
   }
 }
 

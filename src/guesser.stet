@@ -2,7 +2,7 @@
 
 import ./echo { Watch }
 import ./keys { Edit, Key }
-import ./line { Line }
+import ./line { Cell, Line }
 import ./paint { Overlay }
 import ./screen { Canvas, Terminal }
 import ./trail { Trail }
@@ -128,11 +128,28 @@ pub fn Guesser.press(edit self, key: Key, line_id: u64, column: Size?, now: Mome
 
   if @last_activity is some(last) and now - last > @patience { @watch.note_pause() }
   @last_activity = now
-  if key is :editing(editing) and @add(Guess { key: editing, deadline: now + @patience }) { return }
+  deadline = now + @patience
+  if @edit_for(key) is some(editing) and @add(Guess { key: editing, deadline }) { return }
 
   // The guesses that were made before this key still stand.
   @input_start = none
   @watch.press(key, line_id, column)
+}
+
+fn Guesser.edit_for(self, key: Key) -> Edit? {
+  match key {
+    :editing(editing) => editing
+    :cut => :erase(@erasable().size)
+    :enter | :other => none
+  }
+}
+
+// Returns what's shown before the cursor, back to the echo that started the guessing.
+fn Guesser.erasable(self) -> List<Cell> {
+  input_start = @input_start else return []
+  canvas = @canvas else return []
+  shown = if @overlay is some(overlay) { overlay.guess } else { canvas.line }
+  if input_start < shown.cursor { shown.cells[input_start..shown.cursor] } else { [] }
 }
 
 // Returns false if the key's effect can't be predicted.

@@ -2,8 +2,19 @@
 
 import ./utf8
 
-pub type Edit = insert(Char) | backspace | delete | left | right
-pub type Key = editing(Edit) | enter | other
+pub type Edit =
+  | insert(Char)
+  | backspace
+  | delete
+  | left
+  | right
+  | erase(Size)  // What Ctrl-U does, to this many characters before the cursor.
+
+pub type Key =
+  | editing(Edit)
+  | enter
+  | cut  // Ctrl-U.
+  | other
 
 type State = ground | escape | sequence
 
@@ -59,6 +70,7 @@ table control_key(byte: u8, is_plain: Bool, is_full_screen: Bool) -> Key? {
   0x08 or 0x7F | true | _     => :editing(:backspace)
   0x02         | true | false => :editing(:left)
   0x06         | true | false => :editing(:right)
+  0x15         | true | _     => :cut
   _            | _    | _     => :other
 }
 

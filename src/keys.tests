@@ -15,3 +15,4 @@ expect keys("\u{8}\u{6}") == [:editing(:backspace), :editing(:right)]
 expect keys("\u{2}\u{6}\u{8}", is_full_screen: true) == [:other, :other, :editing(:backspace)]
 expect keys([0xC3, 0x7F]) == [:other]
 expect keys("\u{1b}[@a") == [:other, :editing(:insert('a'))]
+expect keys("\u{15}", is_full_screen: true) == [:cut]

@@ -101,8 +101,9 @@ pub fn Line.after(self, key: Edit, pen: Style, input_start: Size) -> Line? {
 
   match key {
     :insert(character) => @with_inserted(:glyph(try Narrow.of(character), pen.underlined()))
-    :backspace if @cursor > input_start => @without(@cursor - 1)
-    :delete => @without(@cursor)
+    :backspace if @cursor > input_start => @without(@cursor - 1, @cursor)
+    :erase(count) if 0 < count <= @cursor - input_start => @without(@cursor - count, @cursor)
+    :delete => @without(@cursor, @cursor + 1)
     :left if @cursor > input_start and @cells[@cursor - 1] is not :unknown => Line {
       ..copy self,
       cursor: @cursor - 1,
@@ -138,14 +139,14 @@ fn Line.with_inserted(self, cell: Cell) -> Line? {
   }
 }
 
-fn Line.without(self, column: Int) -> Line? {
-  require 0 <= column <= @cursor
+fn Line.without(self, from: Int, to: Int) -> Line? {
+  require 0 <= from <= @cursor and from < to
 
   end = try @text_end()
-  if column >= end or @cells[column] is :unknown { return none }
+  if to > end or @cells[from..to].has(:unknown) { return none }
   Line {
-    cells: @cells[..column] + @cells[column + 1..end] + [Cell.blank] + @cells[end..],
-    cursor: column,
+    cells: @cells[..from] + @cells[to..end] + List.filled(to - from, Cell.blank) + @cells[end..],
+    cursor: from,
     spaced: @spaced,
   }
 }

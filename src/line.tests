@@ -27,3 +27,9 @@ test "nothing is guessed that would wrap, or touch an unknown cell" {
 test "a character that a terminal may drop isn't guessed" {
   expect after("$ a|....", :insert(each('\u{2028}', '\u{2029}', '\u{378}'))) is none
 }
+
+test "Ctrl-U erases what Backspace could, and no more" {
+  expect after("$ ab|c..ok", :erase(2)) == "$ |c....ok"
+  expect after("$ ab|c..ok", :erase(each(0, 3))) is none
+  expect after(each("$ ?b|..", "$ ab|?.", "$ ab|cd"), :erase(2)) is none
+}

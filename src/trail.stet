@@ -34,6 +34,12 @@ pub fn Trail.follow(edit self, key: Edit, start: Canvas, terminal: Terminal) {
   is_whole = line.read_alike(cells, awaited.cells)
   if key is :delete and not is_whole { return }
 
+  // Every redraw crosses the place where Ctrl-U leaves the cursor, so a move alone is no answer.
+  if key is :erase(_) and not is_whole {
+    previous = @reached else start.line
+    if line.read_alike(cells, previous.cells) { return }
+  }
+
   @passed += 1
   @is_exact = @is_exact and is_whole
   if @is_exact and key is :insert(character) {
