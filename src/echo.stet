@@ -50,7 +50,7 @@ pub fn Watch.press(edit self, key: Key, line_id: u64, column: Size?) {
 
   :editing(:insert(character)) = key else {
     @restart()
-    @doubtful.push(key)
+    remember(edit @doubtful, key)
     return
   }
 
@@ -62,8 +62,22 @@ pub fn Watch.press(edit self, key: Key, line_id: u64, column: Size?) {
 
 // Records keys that were guessed, but may never have been answered.
 pub fn Watch.doubt(edit self, guessed: [Key]) {
+  var earlier = List<Key>()
+  for key in guessed { remember(edit earlier, key) }
+
   // Every other key here was pressed after the guessing stopped, so these go first.
-  if not guessed.is_empty() { @doubtful = guessed + @doubtful }
+  if not earlier.is_empty() { @doubtful = earlier + @doubtful }
+}
+
+// Text from Ctrl-Y is kept as if it had been typed, and any key with an unknown effect as `:other`.
+fn remember(edit doubtful: List<Key>, key: Key) {
+  match key {
+    :editing(:insert_all(text)) => for character in text.last_items(max_remembered) {
+      doubtful.push(:editing(:insert(character)))
+    }
+    :paste | :other_cut => doubtful.push(:other)
+    else => doubtful.push(key)
+  }
 }
 
 // Ends the run.
@@ -231,7 +245,7 @@ fn appears_while_editing(text: [Char], pressed: [Key]) -> Bool {
       :editing(:left) => if before.pop() is some(character) { after.push(character) }
       :editing(:right) => if after.pop() is some(character) { before.push(character) }
       :editing(:erase(_)) | :cut => before.clear()
-      :enter | :other => before.append(after.take().reversed())
+      else => before.append(after.take().reversed())
     }
 
     // A key can only bring characters together at the cursor.

@@ -87,8 +87,8 @@ pub fn FullScreen.note_key(edit self, key: Key) {
 
   match key {
     :enter => @focus.note_enter(@grid, @place())
-    :other => @focus.note_special_key()
-    :editing(_) | :cut => {}
+    :other | :other_cut => @focus.note_special_key()
+    :editing(_) | :cut | :paste => {}
   }
 }
 

@@ -1,5 +1,6 @@
 // Keeps the keys that the server hasn't answered yet, and checks them against what it sends.
 
+import ./clipboard { Clipboard }
 import ./echo { Watch }
 import ./keys { Edit, Key }
 import ./line { Cell, Line }
@@ -26,6 +27,7 @@ pub type Guesser {
   trail: Trail = Trail(),  // What output has done with the other guesses since `canvas`.
   pub readonly overlay: Overlay? = none,
   pub readonly watch: Watch,
+  pub readonly clipboard: Clipboard = Clipboard(),
   last_activity: Moment? = none,
 }
   claim @answered + @trail.passed <= @guesses.size
@@ -128,20 +130,30 @@ pub fn Guesser.press(edit self, key: Key, line_id: u64, column: Size?, now: Mome
 
   if @last_activity is some(last) and now - last > @patience { @watch.note_pause() }
   @last_activity = now
+
+  erasable = if key is :cut { @erasable() } else { [] }
   deadline = now + @patience
-  if @edit_for(key) is some(editing) and @add(Guess { key: editing, deadline }) { return }
+  is_guessed = match key {
+    :editing(editing) => @add(Guess { key: editing, deadline })
+    :cut => @add(Guess { key: :erase(erasable.size), deadline })
+    :paste => @add(Guess { key: :insert_all(@clipboard.text), deadline })
+    :enter | :other_cut | :other => false
+  }
+
+  if key is :cut {
+    @clipboard.cut(if is_guessed { erasable } else { [] })
+  }
+
+  if key is :other_cut { @clipboard.forget() }
+  if is_guessed { return }
 
   // The guesses that were made before this key still stand.
   @input_start = none
-  @watch.press(key, line_id, column)
-}
-
-fn Guesser.edit_for(self, key: Key) -> Edit? {
-  match key {
-    :editing(editing) => editing
-    :cut => :erase(@erasable().size)
-    :enter | :other => none
+  if key is :paste {
+    @watch.press(:editing(:insert_all(@clipboard.text)), line_id, column)
   }
+
+  @watch.press(key, line_id, column)
 }
 
 // Returns what's shown before the cursor, back to the echo that started the guessing.
@@ -192,7 +204,8 @@ pub fn Guesser.observe(edit self, canvas: Canvas?, now: Moment) {
   before = previous else return @withdraw()
 
   if @is_guessing() or @overlay is not none {
-    if not @confirm(before, after, now) { @withdraw() }
+    if not @confirm(before, after, now) { return @withdraw() }
+    if not @guesses[@answered..].any(guess => guess.key is :erase(_)) { @clipboard.note_answered() }
     return
   }
 
@@ -282,6 +295,7 @@ pub fn Guesser.expire(edit self, now: Moment) {
 pub fn Guesser.withdraw(edit self) {
   @drop_guesses()
   @watch.restart()
+  @clipboard.note_withdrawn()
   @input_start = none
 }
 

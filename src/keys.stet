@@ -8,13 +8,24 @@ pub type Edit =
   | delete
   | left
   | right
-  | erase(Size)  // What Ctrl-U does, to this many characters before the cursor.
+  | erase(Size)             // What Ctrl-U does, to this many characters before the cursor.
+  | insert_all(List<Char>)  // What Ctrl-Y does.
 
 pub type Key =
   | editing(Edit)
   | enter
-  | cut  // Ctrl-U.
+  | cut        // Ctrl-U.
+  | paste      // Ctrl-Y.
+  | other_cut  // Ctrl-W or Ctrl-K, which change what Ctrl-Y brings back.
   | other
+
+pub spec fn Edit.inserted(self) -> [Char] {
+  match self {
+    :insert(character) => [character]
+    :insert_all(text) => text
+    else => []
+  }
+}
 
 type State = ground | escape | sequence
 
@@ -65,13 +76,16 @@ pub fn Keyboard.push(edit self, byte: u8, is_full_screen: Bool) -> Key? {
 
 // On the full screen, Ctrl-B is tmux's prefix and Ctrl-F turns a page.
 table control_key(byte: u8, is_plain: Bool, is_full_screen: Bool) -> Key? {
-  '\r' or '\n' | _    | _     => :enter
-  0x1B         | true | _     => none
-  0x08 or 0x7F | true | _     => :editing(:backspace)
-  0x02         | true | false => :editing(:left)
-  0x06         | true | false => :editing(:right)
-  0x15         | true | _     => :cut
-  _            | _    | _     => :other
+  '\r' or '\n' | _     | _     => :enter
+  0x1B         | true  | _     => none
+  0x08 or 0x7F | true  | _     => :editing(:backspace)
+  0x02         | true  | false => :editing(:left)
+  0x06         | true  | false => :editing(:right)
+  0x15         | true  | _     => :cut
+  0x19         | true  | _     => :paste
+  0x17 or 0x0B | _     | _     => :other_cut
+  0x15         | false | _     => :other_cut
+  _            | _     | _     => :other
 }
 
 fn sequence_key(body: [u8]) -> Key {

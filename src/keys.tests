@@ -15,4 +15,5 @@ expect keys("\u{8}\u{6}") == [:editing(:backspace), :editing(:right)]
 expect keys("\u{2}\u{6}\u{8}", is_full_screen: true) == [:other, :other, :editing(:backspace)]
 expect keys([0xC3, 0x7F]) == [:other]
 expect keys("\u{1b}[@a") == [:other, :editing(:insert('a'))]
-expect keys("\u{15}", is_full_screen: true) == [:cut]
+expect keys("\u{15}\u{19}", is_full_screen: true) == [:cut, :paste]
+expect keys("\u{17}\u{b}\u{1b}\u{15}\u{1b}\u{19}") == [:other_cut, :other_cut, :other_cut, :other]

@@ -95,12 +95,11 @@ pub fn Line.after(self, key: Edit, pen: Style, input_start: Size) -> Line? {
     guess.cells[@cursor] is :glyph(shown, look) and shown == character and look.is_underlined()
   }
 
-  claim if result is some(guess) {
-    guess.adds_only(if key is :insert(character) { [character] } else { [] }, self)
-  }
+  claim if result is some(guess) { guess.adds_only(key.inserted(), self) }
 
   match key {
-    :insert(character) => @with_inserted(:glyph(try Narrow.of(character), pen.underlined()))
+    :insert(character) => @with_inserted([character], pen.underlined())
+    :insert_all(text) if not text.is_empty() => @with_inserted(text, pen.underlined())
     :backspace if @cursor > input_start => @without(@cursor - 1, @cursor)
     :erase(count) if 0 < count <= @cursor - input_start => @without(@cursor - count, @cursor)
     :delete => @without(@cursor, @cursor + 1)
@@ -127,15 +126,21 @@ fn Line.text_end(self) -> Int? {
   end
 }
 
-fn Line.with_inserted(self, cell: Cell) -> Line? {
+fn Line.with_inserted(self, text: [Char], look: Style) -> Line? {
   end = try @text_end()
 
   // Printing in the last column begins a wrap, which can't be undone.
-  if end >= @cells.size - 1 { return none }
+  if end + text.size >= @cells.size { return none }
+
+  // A prompt at the right edge may be in the way.
+  if @cells[end..end + text.size].any(cell => cell is not :blank | :glyph(' ', _)) { return none }
+
+  var added = List<Cell>()
+  for character in text { added.push(:glyph(try Narrow.of(character), look)) }
   Line {
-    cells: @cells[..@cursor] + [cell] + @cells[@cursor..end] + @cells[end + 1..],
-    cursor: @cursor + 1,
-    spaced: if (@spaced else 0) > @cursor { end + 1 } else { @spaced },
+    cells: @cells[..@cursor] + added + @cells[@cursor..end] + @cells[end + text.size..],
+    cursor: @cursor + text.size,
+    spaced: if (@spaced else 0) > @cursor { end + text.size } else { @spaced },
   }
 }
 

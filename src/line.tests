@@ -33,3 +33,10 @@ test "Ctrl-U erases what Backspace could, and no more" {
   expect after("$ ab|c..ok", :erase(each(0, 3))) is none
   expect after(each("$ ?b|..", "$ ab|?.", "$ ab|cd"), :erase(2)) is none
 }
+
+test "Ctrl-Y inserts all of its text or none" {
+  expect after("$ a|b..ok", :insert_all(['x', 'y'])) == "$ axy|bok"
+  expect after("$ a|b...", :insert_all(['x', 'y'])) == "$ axy|b."
+  expect after(each("$ a|b..", "$ a|b.ok..", "$ a|.?.."), :insert_all(['x', 'y'])) is none
+  expect after("$ a|.....", :insert_all(each("", "x日").char_list())) is none
+}

@@ -42,11 +42,19 @@ pub fn Trail.follow(edit self, key: Edit, start: Canvas, terminal: Terminal) {
 
   @passed += 1
   @is_exact = @is_exact and is_whole
-  if @is_exact and key is :insert(character) {
+  if @is_exact and last_inserted(key) is some(character) {
     @last_echo = Echo { passed: @passed, column: awaited.cursor - 1, character }
   }
 
   @reached = @awaited.take()
+}
+
+fn last_inserted(key: Edit) -> Char? {
+  match key {
+    :insert(character) => character
+    :insert_all(text) => text.last()
+    else => none
+  }
 }
 
 // Returns how many of the keys were surely answered, given the line that the output left. A redraw

@@ -1,8 +1,9 @@
 // Ctrl-U and Ctrl-Y.
 
-import ../foretype { Client }
+import ../foretype { Client, Session }
 
 const ctrl_u = "\u{15}"
+const ctrl_y = "\u{19}"
 const erase_two = "\u{8}\u{8}^[K"
 
 fn at(ms: Int) -> Moment { Moment.epoch() + ms * 1ms }
@@ -74,4 +75,128 @@ test "the late echo of a command that Ctrl-U corrected isn't taken for a passwor
   client.receive("\r\n$ ")
   client.press("sunny")
   expect client.receive("su") == "$ su|"
+}
+
+// Returns the underlined characters on the cursor's row, which shows whether a space is among them.
+fn underlined(client: Client) -> Text {
+  var text = ""
+  for spot in client.terminal.rows[client.terminal.y] {
+    if spot.ink.underline and spot.character is some(character) { text.push_char(character) }
+  }
+
+  text
+}
+
+// Types an `e` after 100 ms, and has it echoed 500 ms later.
+fn start_guessing(edit client: Client) {
+  client.now += 100ms
+  client.press("e")
+  client.now += 500ms
+  client.receive("e")
+  expect client.session.is_guessing()
+}
+
+fn expect_nothing_from_ctrl_y(edit client: Client) {
+  expect client.session.is_guessing()
+  expect client.session.press(ctrl_y, client.now).is_empty() and not client.session.is_guessing()
+}
+
+test "Ctrl-Y brings back what Ctrl-U took" {
+  var client = opening()
+  expect client.press("{ctrl_u}sudo {ctrl_y}") == "$ SUDO LS|" and underlined(client) == "sudo ls"
+  expect receive_at(edit client, 1500, "{erase_two}sudo ls") == "$ sudo ls|" and is_settled(client)
+}
+
+test "and does so in a pane" {
+  var client = opening("^[?1049h^[H^[2J^[1;21H│log 1^[1;1H$ ")
+  expect client.press(ctrl_u) == "$ |                  │log 1"
+  expect client.press("sudo {ctrl_y}") == "$ SUDO LS|           │log 1"
+  expect underlined(client) == "sudo ls"
+  expect receive_at(edit client, 1500, "\u{8}\u{8}^[2Xsudo ls") == "$ sudo ls|           │log 1"
+  expect is_settled(client)
+}
+
+test "both keys move the text after the cursor, and expire without a trace" {
+  var client = opening()
+  client.press(" -a")
+  receive_at(edit client, 1500, " -a")
+  expect client.press("^[D^[D{ctrl_u}") == "$ |-a" and underlined(client) == ""
+  expect client.press("{ctrl_y}{ctrl_y}") == "$ LS LS |-a" and underlined(client) == "ls ls "
+  expect client.wait(2s) == "$ ls -a|" and not client.session.is_guessing()
+}
+
+test "Ctrl-Y works on a later line" {
+  var client = after_taking_back_ls()
+  client.press("cd\r")
+  receive_at(edit client, 2000, "cd\r\n$ ")
+  start_guessing(edit client)
+  expect client.press("cho {ctrl_y}") == "$ eCHO LS|" and underlined(client) == "cho ls"
+  expect client.terminal.y == 1
+}
+
+test "Ctrl-Y with no text stops the guessing" {
+  var client = opening()
+  expect_nothing_from_ctrl_y(edit client)
+}
+
+test "so does one whose text wouldn't all fit" {
+  var client = after_taking_back_ls()
+  expect client.press("x".repeat(36)) == "$ {"X".repeat(36)}|"
+  expect_nothing_from_ctrl_y(edit client)
+}
+
+test "so does one after Ctrl-W or Ctrl-K" {
+  var client = after_taking_back_ls()
+  client.press("a{each("\u{17}", "^[D\u{b}")}")
+  receive_at(edit client, 2000, "a")
+  receive_at(edit client, 2100, "\u{8}^[K")
+  start_guessing(edit client)
+  expect client.terminal.line() == "$ e|"
+  expect_nothing_from_ctrl_y(edit client)
+}
+
+test "so does one whose Ctrl-U got no answer, or took more than was guessed" {
+  var client = opening("$ git ")
+  client.press(ctrl_u)
+  if each(true, false) { client.wait(3s) } else { client.receive("^[6D^[K") }
+  start_guessing(edit client)
+  expect_nothing_from_ctrl_y(edit client)
+}
+
+test "text that Ctrl-Y puts back where it was stays underlined until it's answered" {
+  var client = opening()
+  expect client.press("{ctrl_u}{ctrl_y}") == "$ LS|"
+  expect client.receive(each("^[0m", "\r$ ls^[K")) == "$ LS|"
+  expect client.receive("{erase_two}ls") == "$ ls|" and is_settled(client)
+}
+
+test "each counts as one key, however long its text" {
+  var client = Client(400)
+  client.receive("$ ")
+  client.press("x".repeat(300))
+  client.receive("x".repeat(300))
+  expect client.press("{ctrl_u}{ctrl_y}".repeat(128)) == "$ {"X".repeat(300)}|"
+  expect client.session.is_guessing()
+  expect client.press(ctrl_u) == "$ {"X".repeat(300)}|" and not client.session.is_guessing()
+}
+
+test "the late echo of Ctrl-Y isn't taken for a password's" {
+  var client = after_taking_back_ls()
+
+  // After Ctrl-E, it isn't guessed.
+  client.press("{each("", "\u{5}")}{ctrl_y}\r")
+  client.receive("\r\n[1] Done\r\n$ ")
+  client.press("lsecret")
+  expect client.receive("ls") == "$ ls|"
+}
+
+test "Ctrl-Y doesn't reveal text that was concealed" {
+  var session = Session(40, 6, 2_000_000), now = at(0)
+  _ = session.receive("Key: ", now)
+  _ = session.press("y", now)
+  _ = session.receive("y\u{1b}[8m", now)
+  _ = session.press("secret", now)
+  _ = session.receive("secret\u{1b}[0m", now)
+  _ = session.press(ctrl_u, now)
+  expect session.is_guessing() and session.press(ctrl_y, now).is_empty()
 }
