@@ -141,13 +141,16 @@ pub fn Guesser.press(edit self, key: Key, line_id: u64, column: Size?, now: Mome
   }
 
   if key is :cut {
-    @clipboard.cut(if is_guessed { erasable } else { [] })
+    @clipboard.cut(if is_guessed { erasable } else { [] }, @canvas)
+  } else {
+    @clipboard.press(key)
   }
 
-  if key is :other_cut { @clipboard.forget() }
-  if is_guessed { return }
+  if not is_guessed { @pass_over(key, line_id, column) }
+}
 
-  // The guesses that were made before this key still stand.
+// Stops the guessing at this key. The guesses that were made before it still stand.
+fn Guesser.pass_over(edit self, key: Key, line_id: u64, column: Size?) {
   @input_start = none
   if key is :paste {
     @watch.press(:editing(:insert_all(@clipboard.text)), line_id, column)
@@ -199,6 +202,7 @@ pub fn Guesser.observe(edit self, canvas: Canvas?, now: Moment) {
   claim every character: Char { @held(character) <= old @held(character) }
   claim @watch.entered_line == old @watch.entered_line
 
+  @clipboard.observe(canvas)
   previous = replace(edit @canvas, canvas)
   after = canvas else return @withdraw()
   before = previous else return @withdraw()
@@ -213,10 +217,13 @@ pub fn Guesser.observe(edit self, canvas: Canvas?, now: Moment) {
   @drop_guesses()
   if @watch.observe(before, after) is some(echo) {
     @input_start = echo.start
+    @clipboard.note_answered()
     for at, character in echo.unanswered {
       invariant every other: Char { @held(other) <= echo.unanswered[..at].count_of(other) }
 
-      @press(:editing(:insert(character)), after.line_id, after.line.cursor, now)
+      if not @add(Guess { key: :insert(character), deadline: now + @patience }) {
+        @pass_over(:editing(:insert(character)), after.line_id, after.line.cursor)
+      }
     }
   }
 }

@@ -200,3 +200,27 @@ test "Ctrl-Y doesn't reveal text that was concealed" {
   _ = session.press(ctrl_u, now)
   expect session.is_guessing() and session.press(ctrl_y, now).is_empty()
 }
+
+test "a Ctrl-U that took nothing is skipped" {
+  (keys, output) = each(("", ""), ("a\u{7f}", "a\u{8}^[K"), ("a^[D", "a\u{8}"), ("\t\r", "\r\n$ "))
+  var client = after_taking_back_ls()
+  client.press(keys)
+  (early, late) = each((ctrl_u, ""), ("", ctrl_u))
+  client.press(early)
+  client.receive(output)
+  client.press(late)
+  client.receive("\u{7}")
+  start_guessing(edit client)
+  expect client.press(ctrl_y) == "$ eLS|"
+}
+
+test "one that took text which I hadn't typed isn't" {
+  (keys, output) = each(("^[A", "cd"), ("\t", "cd"), ("^[C", "cd"), ("\r", "\r\n$ cd"))
+  var client = after_taking_back_ls()
+  client.press(keys)
+  client.receive(output)
+  client.press(ctrl_u)
+  client.receive(erase_two)
+  start_guessing(edit client)
+  expect_nothing_from_ctrl_y(edit client)
+}
