@@ -10,13 +10,28 @@ pub type Draft {
   is_whole: Bool,  // No other key can have put text before the cursor.
 
   // Each of these ends with the character that's next to the cursor.
-  pub readonly before: List<Char> = [],
+  before: List<Char> = [],
   after: List<Char> = [],
+
+  line_id: u64 = 0,
+  earlier: Size = 0,  // How much of `before` was typed before that line came.
 }
 
 pub fn Draft.new(is_whole: Bool) -> Draft { Draft { is_whole } }
 
 pub fn Draft.is_at_start(self) -> Bool { @is_whole and @before.is_empty() }
+
+// Returns what may be before the cursor, with the longest first. Keys from before the line came
+// were either typed ahead, or read by something else, as the `q` that ends a pager is.
+pub fn Draft.candidates(self) -> List<List<Char>> {
+  if 0 < @earlier < @before.size { [@before, @before[@earlier..]] } else { [@before] }
+}
+
+// Records which line the next key is pressed on.
+pub fn Draft.note_line(edit self, line_id: u64) {
+  if line_id != @line_id { @earlier = @before.size }
+  @line_id = line_id
+}
 
 pub fn Draft.apply(edit self, key: Edit) {
   match key {
@@ -30,12 +45,13 @@ pub fn Draft.apply(edit self, key: Edit) {
     } else {
       @is_whole = false
     }
-    :erase(_) => {
-      @before.clear()
-      @is_whole = true
-    }
+    :erase(_) => @cut()
   }
+
+  @earlier = min(@earlier, @before.size)
 }
+
+pub fn Draft.cut(edit self) { self = Draft { is_whole: true, after: @after.take() } }
 
 fn Draft.insert(edit self, text: [Char]) {
   if @before.size + text.size + @after.size <= max_size { return @before.extend(text) }

@@ -141,9 +141,9 @@ pub fn Guesser.press(edit self, key: Key, line_id: u64, column: Size?, now: Mome
   }
 
   if key is :cut {
-    @clipboard.cut(if is_guessed { erasable } else { [] }, @canvas)
+    @clipboard.cut(if is_guessed { erasable } else { [] }, @canvas, @watch.entered_line)
   } else {
-    @clipboard.press(key)
+    @clipboard.press(key, line_id)
   }
 
   if not is_guessed { @pass_over(key, line_id, column) }
@@ -185,6 +185,7 @@ pub fn Guesser.note_output(edit self, now: Moment) { @last_activity = now }
 
 // Takes the terminal as it is in the middle of some output.
 pub fn Guesser.follow(edit self, terminal: Terminal) {
+  @clipboard.follow(terminal)
   if @awaited() is some(guess) and @canvas is some(start) {
     @trail.follow(guess.key, start, terminal)
   }
@@ -209,7 +210,10 @@ pub fn Guesser.observe(edit self, canvas: Canvas?, now: Moment) {
 
   if @is_guessing() or @overlay is not none {
     if not @confirm(before, after, now) { return @withdraw() }
-    if not @guesses[@answered..].any(guess => guess.key is :erase(_)) { @clipboard.note_answered() }
+    if not @guesses[@answered..].any(guess => guess.key is :erase(_)) {
+      @clipboard.note_confirmed()
+    }
+
     return
   }
 
@@ -217,7 +221,7 @@ pub fn Guesser.observe(edit self, canvas: Canvas?, now: Moment) {
   @drop_guesses()
   if @watch.observe(before, after) is some(echo) {
     @input_start = echo.start
-    @clipboard.note_answered()
+    @clipboard.note_echo()
     for at, character in echo.unanswered {
       invariant every other: Char { @held(other) <= echo.unanswered[..at].count_of(other) }
 

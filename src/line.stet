@@ -47,6 +47,17 @@ pub fn read_alike(these: [Cell], those: [Cell]) -> Bool {
   true
 }
 
+// Returns none if any of it is concealed or unknown.
+pub fn plain_text(cells: [Cell]) -> List<Char>? {
+  var text = List<Char>()
+  for cell in cells {
+    if cell is :glyph(_, look) and look.is_concealed() { return none }
+    text.push(try cell.character())
+  }
+
+  text
+}
+
 pub fn Line.before_cursor(self) -> [Cell] { @cells[..@cursor] }
 
 pub fn Line.style_before_cursor(self) -> Style? {

@@ -224,3 +224,93 @@ test "one that took text which I hadn't typed isn't" {
   start_guessing(edit client)
   expect_nothing_from_ctrl_y(edit client)
 }
+
+test "Ctrl-Y brings back what was taken while guessing was off" {
+  var client = Client(40, 6)
+  client.receive("$ ")
+  expect client.session.press("ls{ctrl_u}", client.now).is_empty()
+  receive_at(edit client, 500, "ls")
+  receive_at(edit client, 600, erase_two)
+  start_guessing(edit client)
+  expect client.press("cho {ctrl_y}") == "$ eCHO LS|" and underlined(client) == "cho ls"
+}
+
+test "and does so however that's erased, and wherever the output is cut" {
+  erasure = each(erase_two, "^[2D^[2P", "\r$ ^[K", "\r^[K$ ", "\u{8} \u{8}\u{8} \u{8}")
+  output = "lx\u{8}^[Ks{erasure}"
+  var client = Client(40, 6)
+  client.receive(each("$ ", "^[?1049h^[H^[2J$ "))
+  client.press("lx\u{7f}s{ctrl_u}{ctrl_u}")
+  cut = each(0..=output.size)
+  client.receive(output[..cut])
+  client.receive(output[cut..])
+  start_guessing(edit client)
+  expect client.press(ctrl_y) == "$ eLS|"
+}
+
+test "and whatever was typed around it" {
+  (early, late, output) = each(
+    ("cd{ctrl_u}", "", ""),
+    ("c", "d{ctrl_u}", ""),
+    ("q", "cd{ctrl_u}", ""),
+    ("x\u{3}", "cd{ctrl_u}", ""),
+    ("", "cd{ctrl_u}cat\r", "cat\r\n$ "),
+    ("", "cd{ctrl_u}{ctrl_y}\r", "cd\r\n$ "),
+  )
+  var client = after_taking_back_ls()
+  client.press("\r{early}")
+  client.receive("\r\n$ ")
+  client.press(late)
+  client.receive("cd{erase_two}{output}")
+  start_guessing(edit client)
+  expect client.press(ctrl_y) == "$ eCD|"
+}
+
+test "a Ctrl-U keeps its text if it's answered late, or along with a whole command" {
+  (keys, delay, output) = each(("", 3s, ""), ("cd\r", 0s, "cd\r\n$ "))
+  var client = opening()
+  client.press("{ctrl_u}{keys}")
+  client.wait(delay)
+  client.receive("{erase_two}{output}")
+  start_guessing(edit client)
+  expect client.press(ctrl_y) == "$ eLS|"
+}
+
+test "there's no telling what was taken if more is erased than I typed, wherever that's cut" {
+  output = each("\u{8}".repeat(6) + "^[K", "\r^[K$ ", "\r$ ^[K")
+  var client = opening("$ git ")
+  client.press(ctrl_u)
+  cut = each(0..=output.size)
+  client.receive(output[..cut])
+  client.receive(output[cut..])
+  start_guessing(edit client)
+  expect_nothing_from_ctrl_y(edit client)
+}
+
+test "Ctrl-Y doesn't show a password that was taken back" {
+  (password, answer) = each(
+    ("hunch", ""),
+    ("hu", "**{erase_two}"),
+    ("**", "**{erase_two}"),
+    ("Pass", "\r^[K"),
+    ("word", "\r^[KPassword: "),
+  )
+  (early, late) = each(("{password}{ctrl_u}", ""), ("", "{password}{ctrl_u}"))
+  var client = after_taking_back_ls()
+  client.press("su\r{early}")
+  client.receive("su\r\nPassword: ")
+  client.press("{late}\r")
+  client.receive("{answer}\r\n$ ")
+  start_guessing(edit client)
+  expect_nothing_from_ctrl_y(edit client)
+}
+
+test "nor one that was echoed invisibly" {
+  var session = Session(40, 6, 2_000_000), now = at(0)
+  _ = session.receive("Key: ", now)
+  _ = session.press("hunch{ctrl_u}\r", now)
+  _ = session.receive("\u{1b}[8mhunch\u{1b}[0m\u{1b}[5D\u{1b}[K\r\n$ ", now)
+  _ = session.press("e", now)
+  _ = session.receive("e", now)
+  expect session.is_guessing() and session.press(ctrl_y, now).is_empty()
+}
