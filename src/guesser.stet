@@ -209,6 +209,7 @@ pub fn Guesser.observe(edit self, canvas: Canvas?, now: Moment) {
   before = previous else return @withdraw()
 
   if @is_guessing() or @overlay is not none {
+    @split_awaited(before, after)
     if not @confirm(before, after, now) { return @withdraw() }
     if not @guesses[@answered..].any(guess => guess.key is :erase(_)) {
       @clipboard.note_confirmed()
@@ -230,6 +231,20 @@ pub fn Guesser.observe(edit self, canvas: Canvas?, now: Moment) {
       }
     }
   }
+}
+
+// If the output ended partway through the answer to Ctrl-U or Ctrl-Y, this makes a guess of the
+// part that has come, so that it can be confirmed.
+fn Guesser.split_awaited(edit self, before: Canvas, after: Canvas) {
+  guess = @awaited() else return
+  distance = @trail.progress(guess.key, before, after.line) else return
+  @guesses = split(@guesses, @answered + @trail.passed, distance)
+}
+
+fn split(guesses: [Guess], at: Int, distance: Int) -> List<Guess> {
+  Guess { key, deadline } = guesses.get(at) else return guesses
+  (done, rest) = key.split(distance) else return guesses
+  guesses[..at] + [Guess { key: done, deadline }, Guess { key: rest, deadline }] + guesses[at + 1..]
 }
 
 // Drops the guesses that came true, and lays the rest over the new line. Returns false if the

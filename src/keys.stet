@@ -27,6 +27,16 @@ pub spec fn Edit.inserted(self) -> [Char] {
   }
 }
 
+// Returns two edits that do what this one does, the first of which moves the cursor by `distance`.
+pub fn Edit.split(self, distance: Int) -> (Edit, Edit)? {
+  match self {
+    :erase(count) if -count < distance < 0 => (:erase(-distance), :erase(count + distance))
+    :insert_all(text) if 0 < distance < text.size =>
+      (:insert_all(text[..distance]), :insert_all(text[distance..]))
+    else => none
+  }
+}
+
 type State = ground | escape | sequence
 
 // No key that's recognized has a longer sequence, so the rest isn't kept.

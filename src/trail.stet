@@ -57,6 +57,18 @@ fn last_inserted(key: Edit) -> Char? {
   }
 }
 
+// Returns how far the cursor has come, if the output ended partway through the next key's answer.
+pub fn Trail.progress(self, key: Edit, start: Canvas, end: Line) -> Int? {
+  previous = @reached else start.line
+  distance = end.cursor - previous.cursor
+  (done, _) = try key.split(distance)
+  expected = try previous.after(done, start.pen, 0)
+
+  // A server that has erased only some of the text may have finished.
+  if key is :erase(_) and not line.read_alike(end.cells, previous.cells) { return none }
+  if line.read_alike(end.before_cursor(), expected.before_cursor()) { distance } else { none }
+}
+
 // Returns how many of the keys were surely answered, given the line that the output left. A redraw
 // can pass keys too, but it doesn't print a character and then take it away.
 pub fn Trail.count_sure(self, end: Line) -> Size {

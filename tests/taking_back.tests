@@ -314,3 +314,30 @@ test "nor one that was echoed invisibly" {
   _ = session.receive("e", now)
   expect session.is_guessing() and session.press(ctrl_y, now).is_empty()
 }
+
+test "both keys are answered wherever the output is cut" {
+  output = "{erase_two}{each("ls", "^[32mls^[0m")}ls"
+  var client = opening()
+  client.press("{ctrl_u}{ctrl_y}{ctrl_y}")
+  client.wait(1s)
+  client.press("x")
+  cut = each(0..=output.size)
+  client.receive(output[..cut])
+  expect client.receive(output[cut..]) == "$ lslsX|" and client.session.deadline() == at(4000)
+  expect client.receive("x") == "$ lslsx|" and is_settled(client)
+}
+
+test "the rest of a partly answered Ctrl-Y keeps its underline and its deadline" {
+  var client = after_taking_back_ls()
+  client.press(ctrl_y)
+  expect receive_at(edit client, 2000, "l") == "$ lS|" and client.session.deadline() == at(3500)
+  expect client.wait(1500ms) == "$ l|" and not client.session.is_guessing()
+}
+
+test "it's a surprise if the server erases less, or brings back something else" {
+  (keys, output) = each((ctrl_u, "\u{8}^[K"), ("{ctrl_u}{ctrl_y}", "{erase_two}c"))
+  var client = opening()
+  client.press(keys)
+  client.receive(output)
+  expect client.session.deadline() is none and not client.session.is_guessing()
+}
