@@ -13,9 +13,9 @@ pub type Clipboard {
   draft: Draft = Draft(is_whole: true),
   follows_enter: Bool = false,
 
-  // The line and column of a Ctrl-U straight after Enter. It takes nothing, unless what looked like
+  // The line of a Ctrl-U straight after Enter. It takes nothing, unless what looked like
   // the prompt was text that the server had filled in.
-  prompt_end: (u64, Int)? = none,
+  prompt: Canvas? = none,
 }
 
 pub fn Clipboard.new() -> Clipboard { Clipboard {} }
@@ -30,7 +30,7 @@ pub fn Clipboard.press(edit self, key: Key, line_id: u64) {
   }
 
   @follows_enter = key is :enter
-  if key is :other_cut { @text.clear() }
+  if key is :other_cut { @forget() }
 }
 
 // Records a Ctrl-U, with what its guess removed from the screen, if anything, and the server's
@@ -38,14 +38,15 @@ pub fn Clipboard.press(edit self, key: Key, line_id: u64) {
 pub fn Clipboard.cut(edit self, removed: [Cell], canvas: Canvas?, entered_line: u64?) {
   if not removed.is_empty() or not @draft.is_at_start() {
     @text = line.plain_text(removed) else []
-    var takeback = Takeback(@draft.candidates(), entered_line)
+    var takeback = Takeback(@draft, entered_line)
     if canvas is some(now) {
       takeback.follow(now.line_id, now.line.cells, now.line.cursor)
     }
 
     @awaited = takeback
-  } else if @follows_enter and canvas is some(prompt) {
-    @prompt_end = (prompt.line_id, prompt.line.cursor)
+    @prompt = none
+  } else if @follows_enter and canvas?.line_id != entered_line {
+    @prompt = canvas
   }
 
   @draft.cut()
@@ -55,9 +56,10 @@ pub fn Clipboard.cut(edit self, removed: [Cell], canvas: Canvas?, entered_line: 
 // Takes the terminal as it is in the middle of some output.
 pub fn Clipboard.follow(edit self, terminal: Terminal) {
   edit takeback = @awaited else return
-  if terminal.cursor() is some(cursor) and terminal.cells() is some(cells) {
-    takeback.follow(terminal.line_id(), cells, cursor)
-  }
+  cursor = terminal.cursor() else return
+
+  // The full screen keeps no cells for a row that has been wiped.
+  takeback.follow(terminal.line_id(), terminal.cells() else [], cursor)
 }
 
 // Takes the server's line as it is after a read.
@@ -73,25 +75,32 @@ pub fn Clipboard.observe(edit self, canvas: Canvas?) {
     }
   }
 
-  if @prompt_end is some((line_id, column))
-      and canvas is some(after)
-      and after.line_id == line_id
-      and after.line.cursor < column {
-    @text.clear()
-    @prompt_end = none
-  }
+  if @prompt is some(before) and canvas is some(after) and has_shrunk(before, after) { @forget() }
+}
+
+fn has_shrunk(before: Canvas, after: Canvas) -> Bool {
+  text = before.line.before_cursor()
+  after.line_id == before.line_id
+    and after.line.cursor < text.size
+    and not line.read_alike(after.line.cells.first_items(text.size), text)
+}
+
+fn Clipboard.forget(edit self) {
+  @text.clear()
+  @awaited = none
+  @prompt = none
 }
 
 // Records that no guess of a Ctrl-U is still unanswered.
 pub fn Clipboard.note_confirmed(edit self) {
-  // With no text, the latest one wasn't guessed. And a cursor that has only moved may go further.
-  if not @text.is_empty() and @awaited?.is_still_shown() == false { @awaited = none }
+  // With no text, the latest one wasn't guessed.
+  if not @text.is_empty() and @awaited?.may_take_more() == false { @awaited = none }
 }
 
 // Records an echo, which comes after the answers to all earlier keys.
 pub fn Clipboard.note_echo(edit self) {
-  @awaited = none
-  @prompt_end = none
+  if @awaited is not none { @forget() }
+  @prompt = none
 }
 
 // Records that the guesses were withdrawn, so an unanswered Ctrl-U may have taken something else.

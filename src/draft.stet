@@ -7,12 +7,13 @@ import ./keys { Edit }
 const max_size = 1024
 
 pub type Draft {
-  is_whole: Bool,  // No other key can have put text before the cursor.
+  pub readonly is_whole: Bool,  // No other key can have put text before the cursor.
 
   // Each of these ends with the character that's next to the cursor.
   before: List<Char> = [],
   after: List<Char> = [],
 
+  was_cut: Bool = false,  // The keys follow a Ctrl-U, so they all go to one line editor.
   line_id: u64 = 0,
   earlier: Size = 0,  // How much of `before` was typed before that line came.
 }
@@ -29,7 +30,7 @@ pub fn Draft.candidates(self) -> List<List<Char>> {
 
 // Records which line the next key is pressed on.
 pub fn Draft.note_line(edit self, line_id: u64) {
-  if line_id != @line_id { @earlier = @before.size }
+  if line_id != @line_id and not @was_cut { @earlier = @before.size }
   @line_id = line_id
 }
 
@@ -51,7 +52,9 @@ pub fn Draft.apply(edit self, key: Edit) {
   @earlier = min(@earlier, @before.size)
 }
 
-pub fn Draft.cut(edit self) { self = Draft { is_whole: true, after: @after.take() } }
+pub fn Draft.cut(edit self) {
+  self = Draft { is_whole: true, was_cut: true, after: @after.take() }
+}
 
 fn Draft.insert(edit self, text: [Char]) {
   if @before.size + text.size + @after.size <= max_size { return @before.extend(text) }

@@ -209,7 +209,7 @@ pub fn Guesser.observe(edit self, canvas: Canvas?, now: Moment) {
   before = previous else return @withdraw()
 
   if @is_guessing() or @overlay is not none {
-    @split_awaited(before, after)
+    @split_awaited(before, after, now)
     if not @confirm(before, after, now) { return @withdraw() }
     if not @guesses[@answered..].any(guess => guess.key is :erase(_)) {
       @clipboard.note_confirmed()
@@ -235,9 +235,13 @@ pub fn Guesser.observe(edit self, canvas: Canvas?, now: Moment) {
 
 // If the output ended partway through the answer to Ctrl-U or Ctrl-Y, this makes a guess of the
 // part that has come, so that it can be confirmed.
-fn Guesser.split_awaited(edit self, before: Canvas, after: Canvas) {
+fn Guesser.split_awaited(edit self, before: Canvas, after: Canvas, now: Moment) {
   guess = @awaited() else return
   distance = @trail.progress(guess.key, before, after.line) else return
+
+  // The answer to an earlier key may have passed the cursor over the next one's place, and come
+  // back.
+  if not @explanations(before, after, now).is_empty() { return }
   @guesses = split(@guesses, @answered + @trail.passed, distance)
 }
 

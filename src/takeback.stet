@@ -2,13 +2,15 @@
 // Keys that it never showed may be a password, so the text that this finds is read off the screen.
 
 import unicode
+import ./draft { Draft }
 import ./line { Cell }
 
-// How many cells before the text are checked, to tell whether more was erased.
+// How many cells on each side of the text are checked, to tell just what was erased.
 const max_context = 16
 
 pub type Takeback {
   candidates: List<List<Char>>,  // What the keys suggest was taken, with the longest first.
+  is_whole: Bool,                // Or else there may have been more before them.
   entered_line: u64?,            // Enter had ended this line, so they aren't echoed there.
   sighting: Sighting? = none,
 }
@@ -18,38 +20,44 @@ data Sighting {
   line_id: u64,
   start: Size,
   text: List<Char>,
-  context: List<Cell>,
+  context: List<Cell>,  // What's before it.
+  sequel: List<Cell>,   // What's after it.
   stage: Stage = :shown,
 }
 
 type Stage =
   | shown
-  | passed  // The cursor went on, so it was only part of something, such as a prompt.
-  | fading  // It has changed, but the cursor has yet to come to its start.
-  | erased
-  | wiped    // What was before it has gone too. More was taken, or the line is being redrawn.
+  | passed   // The cursor went on, so it was only part of something, such as a prompt.
+  | fading   // It has changed, but the cursor has yet to come to its start.
+  | erased   // It has gone, and nothing before it has.
+  | overrun  // More was erased.
+  | wiped    // The whole line has gone, as it does in a redraw.
   | omitted  // The line has been redrawn as far as its start, and may yet go on.
 
-// Whether the text and its context are still there.
-type Remains = both | context | neither
-type Cursor = at_start | past_end | elsewhere
+// How much of the line is as it was: the text, only what's before it, less than that, or nothing.
+type Remains = text | context | less | nothing
+type Cursor = before_start | at_start | past_end | elsewhere
 
 table next_stage(stage: Stage, remains: Remains, cursor: Cursor) -> Stage {
-  :passed           | _        | _         => :passed
-  _                 | :neither | _         => :wiped
-  :erased           | _        | _         => :erased
-  _                 | :both    | :past_end => :passed
-  _                 | :both    | _         => :shown
-  :shown or :fading | _        | :at_start => :erased
-  :shown or :fading | _        | _         => :fading
-  :wiped            | _        | :at_start => :omitted
-  :wiped            | _        | _         => :wiped
-  :omitted          | _        | _         => :omitted
+  :passed  | _        | _             => :passed
+  :overrun | _        | _             => :overrun
+  _        | :nothing | _             => :wiped
+  :wiped   | :less    | _             => :wiped
+  _        | :less    | _             => :overrun
+  :erased  | _        | _             => :erased
+  _        | :text    | :past_end     => :passed
+  _        | :text    | _             => :shown
+  :wiped   | _        | :at_start     => :omitted
+  :wiped   | _        | _             => :wiped
+  :omitted | _        | _             => :omitted
+  _        | _        | :before_start => :overrun
+  _        | _        | :at_start     => :erased
+  _        | _        | _             => :fading
 }
 
-pub fn Takeback.new(take candidates: List<List<Char>>, entered_line: u64?) -> Takeback {
-  candidates.retain(text => not may_be_mask(text))
-  Takeback { candidates, entered_line }
+pub fn Takeback.new(draft: Draft, entered_line: u64?) -> Takeback {
+  candidates = draft.candidates().filter(text => not may_be_mask(text))
+  Takeback { candidates, is_whole: draft.is_whole, entered_line }
 }
 
 fn may_be_mask(text: [Char]) -> Bool {
@@ -59,9 +67,13 @@ fn may_be_mask(text: [Char]) -> Bool {
 
 // Takes my line as it is now, which may be in the middle of some output.
 pub fn Takeback.follow(edit self, line_id: u64, cells: [Cell], cursor: Size) {
-  if line_id == @entered_line { return }
+  if line_id == @entered_line or @took_more() { return }
   if edit @sighting is some(sighting) {
-    if sighting.line_id == line_id { sighting.follow(cells, cursor) }
+    if sighting.line_id == line_id {
+      remains = sighting.remains(cells, cursor, @is_whole)
+      sighting.stage = next_stage(sighting.stage, remains, sighting.locate(cursor))
+    }
+
     if sighting.is_gone() { return }
   }
 
@@ -71,24 +83,32 @@ pub fn Takeback.follow(edit self, line_id: u64, cells: [Cell], cursor: Size) {
   shown = before_cursor.last_items(typed.size)
   start = before_cursor.size - shown.size
   text = line.plain_text(shown) else return
-  @sighting = Sighting { line_id, start, text, context: cells[..start].last_items(max_context) }
+  context = cells[..start].last_items(max_context)
+  sequel = cells[before_cursor.size..].first_items(max_context)
+  @sighting = Sighting { line_id, start, text, context, sequel }
 }
 
-fn Sighting.follow(edit self, cells: [Cell], cursor: Size) {
+fn Sighting.remains(self, cells: [Cell], cursor: Size, is_whole: Bool) -> Remains {
   before = cells.first_items(@start)
-  has_context = line.read_alike(before.last_items(max_context), @context)
-  has_text = reads_as(cells[before.size..].first_items(@text.size), @text)
-  @stage = next_stage(
-    @stage,
-    if not has_context { :neither } else if has_text { :both } else { :context },
-    if cursor == @start {
-      :at_start
-    } else if cursor > @start + @text.size {
-      :past_end
-    } else {
-      :elsewhere
-    },
-  )
+  context = before.last_items(max_context)
+
+  // If more may have been taken, even a space that has become a blank is a sign of it.
+  if not (context == @context or (is_whole and line.read_alike(context, @context))) {
+    return if cells.first() is none | some(:blank) { :nothing } else { :less }
+  }
+
+  shown = cells[before.size..].first_items(@text.size)
+  if not reads_as(shown, @text) { return :context }
+
+  // A copy of the text may have moved left into its place.
+  sequel = cells[before.size + shown.size..].first_items(max_context)
+  if cursor == @start and not line.read_alike(sequel, @sequel) { :context } else { :text }
+}
+
+fn Sighting.locate(self, cursor: Size) -> Cursor {
+  if cursor < @start { return :before_start }
+  if cursor == @start { return :at_start }
+  if cursor > @start + @text.size { :past_end } else { :elsewhere }
 }
 
 fn Sighting.is_gone(self) -> Bool { @stage is :erased | :omitted }
@@ -97,7 +117,11 @@ fn reads_as(cells: [Cell], text: [Char]) -> Bool {
   cells.size == text.size and every at, cell in cells { cell.character() == text[at] }
 }
 
-pub fn Takeback.is_still_shown(self) -> Bool { @sighting?.stage is some(:shown) }
+// If I typed all that was taken, it was an earlier key that erased more.
+fn Takeback.took_more(self) -> Bool { not @is_whole and @sighting?.stage is some(:overrun) }
+
+// While the text is still shown, a cursor that has come back to its start may go further.
+pub fn Takeback.may_take_more(self) -> Bool { @took_more() or @sighting?.stage is some(:shown) }
 
 // Returns the text, if the server has erased it. Ask at the end of a read, as more may be erased.
 pub fn Takeback.taken(self) -> List<Char>? {

@@ -6,6 +6,8 @@ import ../foretype { Client, patience }
 
 // There are few letters, so that what's printed for one key often looks like the next one's answer.
 const keys: List<Text> = ["a", "b", " ", "\u{7f}", "^[D", "^[C", "^[3~"]
+const ctrl_u = "\u{15}"
+const ctrl_y = "\u{19}"
 
 type Manner =
   | shifts      // It has the terminal move the rest of the line.
@@ -14,23 +16,42 @@ type Manner =
   | clears      // It erases the whole line, and prints it again in color.
   | suggests    // It's only typed at the end, where it shows a suggestion.
 
-type Editor { manner: Manner, text: Text = "x", cursor: Int = 1 }
+type Editor { manner: Manner, text: Text = "x", cursor: Int = 1, taken: Text = "" }
 
 // A key that only rings the bell isn't guessed, and nor is one over spaces at the line's end.
 fn Editor.takes(self, key: Str) -> Bool {
   if @manner is :suggests and key.starts_with("^") { return false }
   match key {
-    "\u{7f}" | "^[D" => @cursor > 0
+    "\u{7f}" | "^[D" | "\u{15}" => @cursor > 0
+    "\u{19}" => not @taken.is_empty() and @text.size + @taken.size < 20
     "^[C" | "^[3~" => not @text[@cursor..].is_blank()
     else => true
   }
 }
 
 fn Editor.answer(edit self, key: Str) -> Text {
+  if key == ctrl_u or key == ctrl_y { return @move_text(key) }
   if keys[..3].has(key) { @text.insert(@cursor, key) }
   if key is "\u{7f}" | "^[D" { @cursor -= 1 } else if key != "^[3~" { @cursor += 1 }
   if key is "\u{7f}" | "^[3~" { @text = @text[..@cursor] + @text[@cursor + 1..] }
 
+  @output(key, 1)
+}
+
+fn Editor.move_text(edit self, key: Str) -> Text {
+  if key == ctrl_y {
+    @text.insert(@cursor, @taken)
+    @cursor += @taken.size
+    return @output(@taken, @taken.size)
+  }
+
+  self = Editor { ..self, text: @text[@cursor..], cursor: 0, taken: @text[..@cursor] }
+  @output("\u{7f}", @taken.size)
+}
+
+// `key` may be any text that was inserted, and `count` is how many characters came or went.
+fn Editor.output(self, key: Str, count: Int) -> Text {
+  left = "\u{8}".repeat(count)
   rest = @text[@cursor..]
   back = "\u{8}".repeat(rest.size)
   suggestion = "^[34m{["ab", "ba", "aa"][@text.size % 3]}^[0m^[K\u{8}\u{8}"
@@ -39,14 +60,14 @@ fn Editor.answer(edit self, key: Str) -> Text {
     (:clears, _) => "\r^[K$ ^[32m{@text}^[0m\r^[{2 + @cursor}C"
     (_, "^[D") => "\u{8}"
     (:shifts, "^[C") => "^[C"
-    (:shifts, "\u{7f}") => "\u{8}^[P"
+    (:shifts, "\u{7f}") => "{left}^[{count}P"
     (:shifts, "^[3~") => "^[P"
-    (:shifts, _) => "^[@{key}"
+    (:shifts, _) => "^[{count}@{key}"
     (:reprints, "^[C") => @text[@cursor - 1..@cursor]
-    (:reprints, "\u{7f}") => "\u{8}{rest} \u{8}{back}"
+    (:reprints, "\u{7f}") => "{left}{rest}{" ".repeat(count)}{left}{back}"
     (:reprints, "^[3~") => "{rest} \u{8}{back}"
     (:reprints, _) => "{key}{rest}{back}"
-    (:suggests, "\u{7f}") => "\u{8}{suggestion}"
+    (:suggests, "\u{7f}") => "{left}{suggestion}"
     (:suggests, _) => "{key}{suggestion}"
   }
 }
@@ -59,7 +80,7 @@ fn Editor.expect_shown(self, line: Str) {
 
 data Answer { output: Text, deadline: Moment }
 
-fn edit_a_line(manner: Manner, seed: Int) {
+fn edit_a_line(manner: Manner, seed: Int, choices: [Text] = keys) {
   var rng = random.new(seed), client = Client(60), editor = Editor { manner }
   client.receive("$ ")
   client.press("x")
@@ -67,7 +88,7 @@ fn edit_a_line(manner: Manner, seed: Int) {
 
   var in_transit = Deque<Answer>()
   for _ in 0..50 {
-    key = keys[rng.below(keys.size)]
+    key = choices[rng.below(choices.size)]
     if editor.takes(key) {
       in_transit.push_back(Answer { output: editor.answer(key), deadline: client.now + patience })
       editor.expect_shown(client.press(key))
@@ -99,4 +120,9 @@ fn edit_a_line(manner: Manner, seed: Int) {
 test "an answered key never expires or takes a guess away, however the answers are grouped" {
   manner = each(Manner.all)
   for seed in 0..500 { edit_a_line(manner, seed) }
+}
+
+test "nor does one among Ctrl-U and Ctrl-Y" {
+  manner = each(Manner.all)
+  for seed in 0..500 { edit_a_line(manner, seed, keys + ["a", ctrl_u, ctrl_y]) }
 }

@@ -141,7 +141,8 @@ test "every key of a command but the first is shown at once, whatever the other 
 }
 
 test "no guess leaves my pane, whatever I type" {
-  keys = ["a", "b ", "long word", "\u{7f}", "^[D", "^[D", "^[C", "^[3~", "│"]
+  var keys: List<Text> = ["a", "b ", "long word", "\u{7f}", "^[D", "^[D", "^[C", "^[3~", "│"]
+  if each(false, true) { keys += ["\u{15}", "\u{19}", "\u{19}"] }
   for seed in 0..300 {
     var desk = Desk(seed)
     desk.start_guessing("c")

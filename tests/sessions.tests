@@ -36,13 +36,13 @@ const noise: List<Text> = [
 ]
 
 // A line editor on the far side of a slow link.
-type Server { text: Text = "", cursor: Int = 0, in_transit: Text = "$ " }
+type Server { text: Text = "", cursor: Int = 0, in_transit: Text = "$ ", taken: Text = "" }
 
 fn Server.answer(edit self, key: Str) {
   rest = copy @text[@cursor..]
   match key {
-    "\r" => self = Server { in_transit: @in_transit + "\r\n$ " }
-    "\u{7f}" | "^[D" if @cursor == 0 => @in_transit.add("\u{7}")
+    "\r" => self = Server { in_transit: @in_transit + "\r\n$ ", taken: @taken }
+    "\u{7f}" | "^[D" | "\u{15}" if @cursor == 0 => @in_transit.add("\u{7}")
     "^[C" | "^[3~" if rest.is_empty() => @in_transit.add("\u{7}")
     "\u{7f}" => {
       @answer("^[D")
@@ -60,9 +60,14 @@ fn Server.answer(edit self, key: Str) {
       @text = @text[..@cursor] + rest[1..]
       @in_transit.add("^[P")
     }
+    "\u{15}" => {
+      @in_transit.add("^[{@cursor}D^[{@cursor}P")
+      self = Server { ..self, text: rest, cursor: 0, taken: @text[..@cursor] }
+    }
+    "\u{19}" => @answer(@taken)
     else => {
       @text.insert(@cursor, key)
-      @cursor += 1
+      @cursor += key.size
       @in_transit.add(key + rest + "\u{8}".repeat(rest.size))
     }
   }
@@ -79,13 +84,13 @@ fn Server.deliver(edit self, edit client: Client, limit: Int) {
 }
 
 // Returns how many of its steps ended with a guess on the screen.
-fn run_unruly_session(seed: u32, has_resizes: Bool = false) -> Int {
+fn run_unruly_session(seed: u32, has_resizes: Bool = false, choices: [Text] = keys) -> Int {
   var rng = random.new(seed), server = Server {}, guessed = 0
   var client = Client(1 + rng.below(40))
   for _ in 0..200 {
     match rng.below(40) {
       0..=15 => {
-        key = keys[rng.below(keys.size)]
+        key = choices[rng.below(choices.size)]
         client.press(key)
         server.answer(key)
       }
@@ -129,6 +134,74 @@ test "guesses leave no trace when the window is resized" {
   var guessed = 0
   for seed in 0..300 { guessed += run_unruly_session(u32(seed), has_resizes: true) }
   expect guessed > 1000
+}
+
+test "Ctrl-U and Ctrl-Y leave no trace either" {
+  var guessed = 0
+  for seed in 0..300 {
+    guessed += run_unruly_session(u32(seed), choices: keys + ["\u{15}", "\u{19}"])
+  }
+
+  expect guessed > 1000
+}
+
+// Types ahead of the server, with some passwords that it never echoes. Once it has caught up, this
+// returns what Ctrl-Y adds to the line, and what the server would add.
+fn take_back_at_random(seed: Int, choices: [Text], has_passwords: Bool) -> (Text, Text) {
+  var rng = random.new(seed), client = Client(80), server = Server {}
+  for _ in 0..20 {
+    key = choices[rng.below(choices.size)]
+    expect not client.press(key).contains("Z")
+    server.answer(key)
+    if has_passwords and key == "\r" {
+      expect not client.press("{keys[rng.below(5)]}z\u{15}\r").contains("Z")
+      server.answer("\r")
+    }
+
+    server.deliver(edit client, rng.below(7))
+  }
+
+  client.press("\r")
+  server.answer("\r")
+  while not server.in_transit.is_empty() { server.deliver(edit client, rng.below(20)) }
+  client.wait(3s)
+  client.press("x")
+  client.receive("x")
+  expect client.session.is_guessing()
+  (client.press("\u{19}").trim_prefix("$ x").trim_suffix("|"), server.taken.upper_ascii())
+}
+
+test "Ctrl-Y shows what the server took back or nothing, and never a password" {
+  has_passwords = each(true, false)
+  choices = keys + ["\u{15}", "\u{15}", "\r"]
+  for seed in 0..2000 {
+    (shown, taken) = take_back_at_random(seed, choices, has_passwords)
+    expect shown == taken or shown.is_empty()
+  }
+}
+
+// An earlier Ctrl-Y may have added text that the library couldn't know. If an earlier key then
+// erases just what I typed after it, that passes for the answer, as README.md says.
+test "after an earlier Ctrl-Y, it shows at worst the end of that text" {
+  has_passwords = each(true, false)
+  choices = keys + ["\u{15}", "\u{15}", "\u{19}", "\r"]
+  var partial = 0
+  for seed in 0..2000 {
+    (shown, taken) = take_back_at_random(seed, choices, has_passwords)
+    expect taken.ends_with(shown)
+    partial += Int(shown != taken and not shown.is_empty())
+  }
+
+  expect partial <= 1
+}
+
+// Right may accept a suggestion, and spaces alone can't be seen to be erased.
+test "it always shows text that I'd typed myself" {
+  choices = keys.filter(key => key != "^[C") + ["\u{15}", "\u{15}", "\r"]
+  for seed in 0..2000 {
+    (shown, taken) = take_back_at_random(seed, choices, has_passwords: false)
+    expect shown == taken or (shown.is_empty() and taken.is_blank())
+  }
 }
 
 // The commands and the password are typed far ahead of the server, and begin alike. Only the

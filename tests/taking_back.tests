@@ -155,6 +155,14 @@ test "so does one after Ctrl-W or Ctrl-K" {
   expect_nothing_from_ctrl_y(edit client)
 }
 
+test "even if the Ctrl-U before those is only answered afterward" {
+  var client = opening()
+  client.press("{ctrl_u}{each("\u{17}", "\u{b}")}")
+  client.receive(erase_two)
+  start_guessing(edit client)
+  expect_nothing_from_ctrl_y(edit client)
+}
+
 test "so does one whose Ctrl-U got no answer, or took more than was guessed" {
   var client = opening("$ git ")
   client.press(ctrl_u)
@@ -340,4 +348,73 @@ test "it's a surprise if the server erases less, or brings back something else" 
   client.press(keys)
   client.receive(output)
   expect client.session.deadline() is none and not client.session.is_guessing()
+}
+
+test "a cursor that comes back from reprinting the line hasn't begun to answer Ctrl-U" {
+  var client = opening()
+  client.press("^[D")
+  client.receive("\u{8}")
+  client.press("a^[C{ctrl_u}b\u{7f}")
+  for output in ["as\u{8}", "s", "^[3D^[Kb\u{8}^[K"] { expect client.receive(output) == "$ |" }
+  expect is_settled(client)
+}
+
+test "text that's erased along with mine and then retyped wasn't just redrawn" {
+  var client = opening("$ git ")
+  client.press("{ctrl_u}git ")
+  client.receive("^[6D^[Kgit \r\n$ ")
+  start_guessing(edit client)
+  expect_nothing_from_ctrl_y(edit client)
+}
+
+test "nor was text that Ctrl-Y put back in the same read" {
+  var client = opening()
+  client.press("\t")
+  start_guessing(edit client)
+  expect client.press("{ctrl_u}{ctrl_y}") == "$ lsE|"
+  client.receive("^[3D^[Klse")
+  client.press("\r")
+  client.receive("\r\n$ ")
+  client.wait(3s)
+  start_guessing(edit client)
+  expect_nothing_from_ctrl_y(edit client)
+}
+
+test "text is seen to be erased even if a copy of it takes its place" {
+  var client = Client(40, 6)
+  client.receive("$ ")
+  client.press("aa^[D{ctrl_u}\r")
+  client.receive("aa\u{8}\u{8}^[P\r\n$ ")
+  start_guessing(edit client)
+  expect client.press(ctrl_y) == "$ eA|"
+}
+
+test "the answer to Enter isn't taken for a Ctrl-U's" {
+  var client = after_taking_back_ls()
+  client.press("\r{ctrl_u}")
+  client.receive("\r^[K")
+  client.receive("\n$ ")
+  start_guessing(edit client)
+  expect client.press(ctrl_y) == "$ eLS|"
+}
+
+test "the answer to one Ctrl-U isn't taken for that of the next, whose text ends alike" {
+  var client = after_taking_back_ls()
+  client.press("\rd{ctrl_u}c")
+  client.receive("\r\n$ ")
+  client.press("d{ctrl_u}")
+  client.receive("d\u{8}^[K")
+  client.receive("cd{erase_two}")
+  start_guessing(edit client)
+  expect client.press(ctrl_y) == "$ eCD|"
+}
+
+test "text that vanishes with the cursor before it was only part of what was taken" {
+  var client = Client(40, 6)
+  client.press("\t")
+  client.receive("$ cc\u{8}")
+  client.press("ab{ctrl_u}\r")
+  client.receive("abc\u{8}^[3D^[3P\r\n$ ")
+  start_guessing(edit client)
+  expect_nothing_from_ctrl_y(edit client)
 }
