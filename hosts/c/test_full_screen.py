@@ -53,10 +53,18 @@ class RemoteTmuxTest(FullScreenTest):
             self.expect_guess(f"q{number}")
 
         self.wait_until_written("9> ")
+        self.press("è")
+        self.wait_until_written("è")
+        self.press("w", "C-u", "x=", "C-y", "C-y", " ")
+        self.expect_guess("x=èwèw")
         self.press("read -sp K'ey:'", "Enter")
         self.wait_until_written("Key:")
-        self.press("zzz", "Enter")
+        self.press("zzz", "C-u", "zzz", "Enter")
         self.wait_until_written("10> ")
+        self.press("é")
+        self.wait_until_written("é")
+        self.press("C-y", " 2>&-", "Enter")
+        self.wait_until_written("11> ")
         self.assertNotIn("z", self.written())
         self.assertNotIn("\x1b[4m", self.screen())
 

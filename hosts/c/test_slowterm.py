@@ -31,6 +31,13 @@ class SlowtermTest(TmuxTest):
         self.press("Enter")
         self.expect("$ echo héllo\nhéllo\n$")
 
+    def test_text_is_taken_back_and_brought_back(self):
+        self.press("h")
+        self.expect("$ h")
+        self.press("ello", "C-u", "echo ", "C-y")
+        self.expect("$ ECHO HELLO")
+        self.expect("$ echo hello")
+
     def test_a_password_is_never_written(self):
         self.tmux("pipe-pane", "-t", "shell:", f"cat > {self.folder}/written")
         self.press("r")
