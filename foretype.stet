@@ -28,7 +28,8 @@ pub type Session {
   guesser: Guesser,
   history: ProofOnly<History> = proof_only(History {}),
 }
-  // A character that was typed between Enter and the new line is never guessed, by any later call.
+  // A character that was typed between Enter and the new line is never guessed, by any later call,
+  // unless Ctrl-Y brings it back after it has been on the screen.
   claim every character: Char {
     @guesser.held(character) <= @history.showable.count_of(character)
   }
@@ -116,7 +117,7 @@ export fn Session.press(edit self, keys: [u8], now: Moment) -> List<u8> {
     }
 
     key = @keyboard.push(byte, @screen.is_full()) else continue
-    @history = proof_only(@history.after_key(key, @guesser.guessed()))
+    @history = proof_only(@history.after_key(key, @guesser.guessed(), @guesser.clipboard.text))
     @guesser.press(key, @screen.line_id(), @screen.column(), now)
     @screen.note_key(key)
   }

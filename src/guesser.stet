@@ -60,41 +60,59 @@ pub spec fn Guesser.is_based_on(self, canvas: Canvas?) -> Bool {
 }
 
 // Whether the server has only answered the oldest of the earlier guesses, if any: it's on the same
-// line, and what it has before the cursor is what those guesses predicted.
+// line, and what it has before the cursor is what those guesses predicted. One Ctrl-U or Ctrl-Y may
+// count as two guesses, so that it's answered in part.
 pub spec fn Guesser.follows_from(self, earlier: Guesser) -> Bool {
-  dropped = earlier.guesses.size - @guesses.size
+  @answers(earlier.guesses, earlier.answered, earlier.canvas) or any at: Int, distance: Int {
+    @answers(split(earlier.guesses, at, distance), earlier.answered, earlier.canvas)
+  }
+}
+
+spec fn Guesser.answers(self, guesses: [Guess], answered: Size, canvas: Canvas?) -> Bool {
+  dropped = guesses.size - @guesses.size
   dropped >= 0
-    and @guesses == earlier.guesses[dropped..]
-    and earlier.canvas is some(before)
+    and @guesses == guesses[dropped..]
+    and canvas is some(before)
     and @canvas is some(after)
-    and earlier.explains(dropped + @answered, before, after)
+    and explains(guesses, answered, dropped + @answered, before, after)
 }
 
 // Whether the line begins as the oldest `count` guesses predict. Those that are answered are in
 // `before` already, so they're left out of what the later ones predict.
-spec fn Guesser.explains(self, count: Int, before: Canvas, after: Canvas) -> Bool {
-  first = if count < @answered { 0 } else { @answered }
-  0 <= count <= @guesses.size
+spec fn explains(
+  guesses: [Guess],
+  answered: Size,
+  count: Int,
+  before: Canvas,
+  after: Canvas,
+) -> Bool {
+  first = if count < answered { 0 } else { answered }
+  0 <= count <= guesses.size
     and after.line_id == before.line_id
-    and predicted(before, @guesses[first..count]) is some(expected)
+    and predicted(before, guesses[first..count]) is some(expected)
     and expected.begins_like(after.line)
+}
+
+spec fn split(guesses: [Guess], at: Int, distance: Int) -> [Guess] {
+  Guess { key, deadline } = guesses.get(at) else return guesses
+  (done, rest) = key.split(distance) else return guesses
+  guesses[..at] + [Guess { key: done, deadline }, Guess { key: rest, deadline }] + guesses[at + 1..]
 }
 
 pub spec fn Guesser.guessed(self) -> [Char] { inserted(@guesses) }
 
 spec fn inserted(guesses: [Guess]) -> [Char] {
   claim every character: Char {
-    result.count_of(character) == guesses.count(guess => guess.key == :insert(character))
+    result.count_of(character) == guesses.sum(guess => guess.key.inserted().count_of(character))
   }
 
   last = guesses.last() else return []
-  earlier = inserted(guesses[..guesses.size - 1])
-  if last.key is :insert(character) { earlier + [character] } else { earlier }
+  inserted(guesses[..guesses.size - 1]) + last.key.inserted()
 }
 
 // How many of this character are guessed, or would be after an echo.
 pub spec fn Guesser.held(self, character: Char) -> Int {
-  @guesses.count(guess => guess.key == :insert(character)) + @watch.held(character)
+  @guesses.sum(guess => guess.key.inserted().count_of(character)) + @watch.held(character)
 }
 
 spec fn predicted(canvas: Canvas, guesses: [Guess]) -> Line? {
@@ -103,6 +121,8 @@ spec fn predicted(canvas: Canvas, guesses: [Guess]) -> Line? {
 }
 
 pub fn Guesser.press(edit self, key: Key, line_id: u64, column: Size?, now: Moment) {
+  proved require key is not :editing(:insert_all(_))
+
   // Enter stops the guessing, and no key starts it or shows anything while it's stopped.
   claim if key is :enter or not old @is_guessing() {
     not @is_guessing() and @overlay == old @overlay
@@ -114,7 +134,13 @@ pub fn Guesser.press(edit self, key: Key, line_id: u64, column: Size?, now: Mome
   claim every character: Char {
     is_added =
       key == :editing(:insert(character)) and (old @is_guessing() or @watch.entered_line != line_id)
-    @held(character) <= old @held(character) + Int(is_added)
+    pasted = if key is :paste and old @is_guessing() {
+      (old @clipboard.text).count_of(character)
+    } else {
+      0
+    }
+
+    @held(character) <= old @held(character) + Int(is_added) + pasted
   }
 
   claim if key is :enter {
@@ -236,19 +262,16 @@ pub fn Guesser.observe(edit self, canvas: Canvas?, now: Moment) {
 // If the output ended partway through the answer to Ctrl-U or Ctrl-Y, this makes a guess of the
 // part that has come, so that it can be confirmed.
 fn Guesser.split_awaited(edit self, before: Canvas, after: Canvas, now: Moment) {
-  guess = @awaited() else return
-  distance = @trail.progress(guess.key, before, after.line) else return
+  Guess { key, deadline } = @awaited() else return
+  distance = @trail.progress(key, before, after.line) else return
 
   // The answer to an earlier key may have passed the cursor over the next one's place, and come
   // back.
   if not @explanations(before, after, now).is_empty() { return }
-  @guesses = split(@guesses, @answered + @trail.passed, distance)
-}
-
-fn split(guesses: [Guess], at: Int, distance: Int) -> List<Guess> {
-  Guess { key, deadline } = guesses.get(at) else return guesses
-  (done, rest) = key.split(distance) else return guesses
-  guesses[..at] + [Guess { key: done, deadline }, Guess { key: rest, deadline }] + guesses[at + 1..]
+  (done, rest) = key.split(distance) else return
+  at = @answered + @trail.passed
+  @guesses[at].key = rest
+  @guesses.insert(at, Guess { key: done, deadline })
 }
 
 // Drops the guesses that came true, and lays the rest over the new line. Returns false if the
@@ -281,7 +304,7 @@ fn Guesser.confirm(edit self, before: Canvas, after: Canvas, now: Moment) -> Boo
 // covers the trail. If none explain the whole line, the part before the cursor will do, since
 // shells put suggestions and clocks after it.
 fn Guesser.explanations(self, before: Canvas, after: Canvas, now: Moment) -> List<Int> {
-  claim every count in result { @explains(count, before, after) }
+  claim every count in result { explains(@guesses, @answered, count, before, after) }
 
   if after.line_id != before.line_id { return [] }
 
@@ -295,11 +318,17 @@ fn Guesser.explanations(self, before: Canvas, after: Canvas, now: Moment) -> Lis
   for count in 0..@guesses.size + 1 {
     invariant expected
       == predicted(before, @guesses[if count <= @answered { 0 } else { @answered }..count])
+    invariant every fit in wholly { explains(@guesses, @answered, fit, before, after) }
+    invariant every fit in partly { explains(@guesses, @answered, fit, before, after) }
 
     if count == @answered { expected = before.line }
     if count >= fewest
         and expected is some(answer)
         and line.read_alike(answer.before_cursor(), after.line.before_cursor()) {
+      prove answer.begins_like(after.line)
+      prove predicted(before, @guesses[if count < @answered { 0 } else { @answered }..count])
+        == answer
+      prove explains(@guesses, @answered, count, before, after)
       if line.read_alike(answer.cells, after.line.cells) {
         wholly.push(count)
         if count >= passed { break }

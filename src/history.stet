@@ -6,12 +6,14 @@ pub spec data History {
   is_line_entered: Bool = false,  // Enter was pressed, and the server is still on that line.
 
   // What was already guessed at the last Enter, and what has been typed since the new line came.
+  // Ctrl-Y counts as typing its text, which Clipboard only takes from the screen.
   showable: List<Char> = [],
 }
 
-pub spec fn History.after_key(self, key: Key, guessed: [Char]) -> History {
+pub spec fn History.after_key(self, key: Key, guessed: [Char], taken_back: [Char]) -> History {
   if key is :enter { return History { is_line_entered: true, showable: guessed } }
   if @is_line_entered { return self }
+  if key is :paste { return History { ..self, showable: @showable + taken_back } }
   :editing(:insert(character)) = key else return self
   History { ..self, showable: @showable + [character] }
 }

@@ -101,9 +101,13 @@ pub fn Line.after(self, key: Edit, pen: Style, input_start: Size) -> Line? {
     }
   }
 
-  // A typed character goes at the cursor, underlined, and nothing else is added to the line.
-  claim if result is some(guess) and key is :insert(character) {
-    guess.cells[@cursor] is :glyph(shown, look) and shown == character and look.is_underlined()
+  // What's typed or put back goes at the cursor, underlined, and nothing else is added to the line.
+  claim if result is some(guess) {
+    every at, character in key.inserted() {
+      guess.cells[@cursor + at] is :glyph(shown, look)
+        and shown == character
+        and look.is_underlined()
+    }
   }
 
   claim if result is some(guess) { guess.adds_only(key.inserted(), self) }
@@ -147,7 +151,20 @@ fn Line.with_inserted(self, text: [Char], look: Style) -> Line? {
   if @cells[end..end + text.size].any(cell => cell is not :blank | :glyph(' ', _)) { return none }
 
   var added = List<Cell>()
-  for character in text { added.push(:glyph(try Narrow.of(character), look)) }
+  for at, character in text {
+    invariant added.size == at
+    invariant every column, cell in added {
+      cell is :glyph(shown, pen) and shown == text[column] and pen == look
+    }
+
+    invariant every cell: Cell {
+      added.count_of(cell)
+        == if cell is :glyph(shown, pen) and pen == look { text[..at].count_of(shown) } else { 0 }
+    }
+
+    added.push(:glyph(try Narrow.of(character), look))
+  }
+
   Line {
     cells: @cells[..@cursor] + added + @cells[@cursor..end] + @cells[end + text.size..],
     cursor: @cursor + text.size,
