@@ -89,6 +89,11 @@ export fn Session.press(edit self, keys: [u8], now: Moment) -> List<u8> {
   // While it's stopped, nothing that's typed reaches the terminal.
   claim if not old @is_guessing() { result.is_empty() or result == undo(old @shown()) }
 
+  // Nor does it become Ctrl-Y's text, until the server has shown it.
+  claim if not old @is_guessing() {
+    @guesser.clipboard.text.is_empty() or @guesser.clipboard.text == old @guesser.clipboard.text
+  }
+
   // The result takes the terminal from the old guesses to the new ones.
   claim every row: Display {
     if old @is_on(row) { @is_on(row.after(result)) }

@@ -17,11 +17,34 @@ pub type Clipboard {
   // the prompt was text that the server had filled in.
   prompt: Canvas? = none,
 }
+  // Text only gets in through these three, which each claim that it's in plain view.
+  claim every pub method except [cut, follow, observe] {
+    every text: List<Char> {
+      if @holds(text) { old @holds(text) }
+    }
+  }
+
+// Whether this is Ctrl-Y's text, or will be once the server has erased it.
+spec fn Clipboard.holds(self, text: [Char]) -> Bool {
+  not text.is_empty()
+    and (@text == text or (@awaited is some(takeback) and takeback.sighted() == text))
+}
+
+spec fn is_before_cursor(text: [Char], cells: [Cell], cursor: Size) -> Bool {
+  line.plainly_shows(cells.first_items(cursor).last_items(text.size), text)
+}
+
+spec fn is_on(canvas: Canvas?, text: [Char]) -> Bool {
+  canvas is some(shown) and is_before_cursor(text, shown.line.cells, shown.line.cursor)
+}
 
 pub fn Clipboard.new() -> Clipboard { Clipboard {} }
 
 // Records any key but Ctrl-U.
 pub fn Clipboard.press(edit self, key: Key, line_id: u64) {
+  // After Ctrl-W or Ctrl-K there's no text, and no answer can bring any.
+  claim if key is :other_cut { @text.is_empty() and @awaited is none }
+
   @draft.note_line(line_id)
   match key {
     :editing(editing) => @draft.apply(editing)
@@ -36,6 +59,12 @@ pub fn Clipboard.press(edit self, key: Key, line_id: u64) {
 // Records a Ctrl-U, with what its guess removed from the screen, if anything, and the server's
 // line.
 pub fn Clipboard.cut(edit self, removed: [Cell], canvas: Canvas?, entered_line: u64?) {
+  claim every text: List<Char> {
+    if @holds(text) {
+      old @holds(text) or line.plainly_shows(removed, text) or is_on(canvas, text)
+    }
+  }
+
   if not removed.is_empty() or not @draft.is_at_start() {
     @text = line.plain_text(removed) else []
     var takeback = Takeback(@draft, entered_line)
@@ -55,6 +84,12 @@ pub fn Clipboard.cut(edit self, removed: [Cell], canvas: Canvas?, entered_line: 
 
 // Takes the terminal as it is in the middle of some output.
 pub fn Clipboard.follow(edit self, terminal: Terminal) {
+  claim every text: List<Char> {
+    if @holds(text) and not old @holds(text) {
+      terminal.cursor() is some(cursor) and is_before_cursor(text, terminal.cells() else [], cursor)
+    }
+  }
+
   edit takeback = @awaited else return
   cursor = terminal.cursor() else return
 
@@ -64,6 +99,10 @@ pub fn Clipboard.follow(edit self, terminal: Terminal) {
 
 // Takes the server's line as it is after a read.
 pub fn Clipboard.observe(edit self, canvas: Canvas?) {
+  claim every text: List<Char> {
+    if @holds(text) { old @holds(text) or is_on(canvas, text) }
+  }
+
   if edit @awaited is some(takeback) {
     if canvas is some(after) {
       takeback.follow(after.line_id, after.line.cells, after.line.cursor)

@@ -147,6 +147,10 @@ pub fn Guesser.press(edit self, key: Key, line_id: u64, column: Size?, now: Mome
     @guesses == old @guesses and every character: Char { @watch.held(character) == 0 }
   }
 
+  claim if not old @is_guessing() {
+    @clipboard.text.is_empty() or @clipboard.text == old @clipboard.text
+  }
+
   // More typing doesn't put off the deadline.
   claim if @guesses.size == old @guesses.size {
     @deadline() == old @deadline()

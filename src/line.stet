@@ -47,10 +47,25 @@ pub fn read_alike(these: [Cell], those: [Cell]) -> Bool {
   true
 }
 
+// Whether a reader would see just this text.
+pub spec fn plainly_shows(cells: [Cell], text: [Char]) -> Bool {
+  cells.size == text.size and every at, cell in cells {
+    match cell {
+      :unknown => false
+      :blank => text[at] == ' '
+      :glyph(character, look) => text[at] == character and not look.is_concealed()
+    }
+  }
+}
+
 // Returns none if any of it is concealed or unknown.
 pub fn plain_text(cells: [Cell]) -> List<Char>? {
+  claim if result is some(text) { plainly_shows(cells, text) }
+
   var text = List<Char>()
-  for cell in cells {
+  for at, cell in cells {
+    invariant plainly_shows(cells[..at], text)
+
     if cell is :glyph(_, look) and look.is_concealed() { return none }
     text.push(try cell.character())
   }

@@ -65,8 +65,14 @@ fn may_be_mask(text: [Char]) -> Bool {
   not first.is_digit() and not unicode.is_letter(first) and text.all(other => other == first)
 }
 
+pub spec fn Takeback.sighted(self) -> [Char] { @sighting?.text else [] }
+
 // Takes my line as it is now, which may be in the middle of some output.
 pub fn Takeback.follow(edit self, line_id: u64, cells: [Cell], cursor: Size) {
+  // Text is only ever sighted in plain view, just before the cursor.
+  claim @sighted() == old @sighted()
+    or line.plainly_shows(cells.first_items(cursor).last_items(@sighted().size), @sighted())
+
   if line_id == @entered_line or @took_more() { return }
   if edit @sighting is some(sighting) {
     if sighting.line_id == line_id {
