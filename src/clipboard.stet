@@ -130,10 +130,10 @@ fn Clipboard.forget(edit self) {
   @prompt = none
 }
 
-// Records that no guess of a Ctrl-U is still unanswered.
-pub fn Clipboard.note_confirmed(edit self) {
+// Records that no guess of a Ctrl-U is still unanswered, with where the server's cursor is.
+pub fn Clipboard.note_confirmed(edit self, cursor: Size) {
   // With no text, the latest one wasn't guessed.
-  if not @text.is_empty() and @awaited?.may_take_more() == false { @awaited = none }
+  if not @text.is_empty() and @awaited?.may_take_more(cursor) == false { @awaited = none }
 }
 
 // Records an echo, which comes after the answers to all earlier keys.

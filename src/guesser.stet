@@ -242,7 +242,7 @@ pub fn Guesser.observe(edit self, canvas: Canvas?, now: Moment) {
     @split_awaited(before, after, now)
     if not @confirm(before, after, now) { return @withdraw() }
     if not @guesses[@answered..].any(guess => guess.key is :erase(_)) {
-      @clipboard.note_confirmed()
+      @clipboard.note_confirmed(after.line.cursor)
     }
 
     return

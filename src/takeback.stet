@@ -126,8 +126,13 @@ fn reads_as(cells: [Cell], text: [Char]) -> Bool {
 // If I typed all that was taken, it was an earlier key that erased more.
 fn Takeback.took_more(self) -> Bool { not @is_whole and @sighting?.stage is some(:overrun) }
 
-// While the text is still shown, a cursor that has come back to its start may go further.
-pub fn Takeback.may_take_more(self) -> Bool { @took_more() or @sighting?.stage is some(:shown) }
+// Whether the server may take more than a guess did, though its line is as that predicted.
+pub fn Takeback.may_take_more(self, cursor: Size) -> Bool {
+  sighting = @sighting else return false
+
+  // A cursor that has only come back over the text may go further, and a redraw shows no erasure.
+  @took_more() or (sighting.stage is :shown and (cursor == sighting.start or not @is_whole))
+}
 
 // Returns the text, if the server has erased it. Ask at the end of a read, as more may be erased.
 pub fn Takeback.taken(self) -> List<Char>? {

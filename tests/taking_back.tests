@@ -418,3 +418,13 @@ test "text that vanishes with the cursor before it was only part of what was tak
   start_guessing(edit client)
   expect_nothing_from_ctrl_y(edit client)
 }
+
+test "Ctrl-Y keeps its text if the server only draws the line that all my keys led to" {
+  var client = opening()
+  client.press("{ctrl_u}sudo {ctrl_y}")
+  expect client.receive("\u{8}\u{8}sudo ls") == "$ sudo ls|" and is_settled(client)
+  client.press("\r")
+  client.receive("\r\n$ ")
+  start_guessing(edit client)
+  expect client.press(ctrl_y) == "$ eLS|"
+}
