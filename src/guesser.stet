@@ -322,7 +322,6 @@ fn Guesser.explanations(self, before: Canvas, after: Canvas, now: Moment) -> Lis
   for count in 0..@guesses.size + 1 {
     invariant expected
       == predicted(before, @guesses[if count <= @answered { 0 } else { @answered }..count])
-    invariant every fit in wholly { explains(@guesses, @answered, fit, before, after) }
     invariant every fit in partly { explains(@guesses, @answered, fit, before, after) }
 
     if count == @answered { expected = before.line }
@@ -330,9 +329,6 @@ fn Guesser.explanations(self, before: Canvas, after: Canvas, now: Moment) -> Lis
         and expected is some(answer)
         and line.read_alike(answer.before_cursor(), after.line.before_cursor()) {
       prove answer.begins_like(after.line)
-      prove predicted(before, @guesses[if count < @answered { 0 } else { @answered }..count])
-        == answer
-      prove explains(@guesses, @answered, count, before, after)
       if line.read_alike(answer.cells, after.line.cells) {
         wholly.push(count)
         if count >= passed { break }

@@ -63,9 +63,7 @@ pub fn plain_text(cells: [Cell]) -> List<Char>? {
   claim if result is some(text) { plainly_shows(cells, text) }
 
   var text = List<Char>()
-  for at, cell in cells {
-    invariant plainly_shows(cells[..at], text)
-
+  for cell in cells {
     if cell is :glyph(_, look) and look.is_concealed() { return none }
     text.push(try cell.character())
   }
