@@ -1,7 +1,7 @@
 # Notes
 
 ## Open questions
-None.
+- Should Alt-D and Alt-Backspace leave Ctrl-Y with no text, as Ctrl-W and Ctrl-K do? They change it in bash, so its guess is wrong for a round trip. They don't now, since the ticket names only those two, and Escape then `d` in vim looks just like Alt-D.
 
 ## Rules that must always hold
 README.md gives their limits.
@@ -32,10 +32,11 @@ README.md gives their limits.
 - Keys whose answers might have been a redraw still cast doubt on the next echo, as unanswered ones do.
 - A change of color, or a change after the cursor such as a shell's suggestion, isn't a surprise. The second is one while a Delete is unanswered.
 - After a resize, a sequence that isn't understood or a move up outside the full screen, rows may get no guesses until the server erases them or output has scrolled past them.
-- A few thousand of the latest unanswered keys, passwords among them, are kept in memory until the next echo that counts. They aren't wiped.
+- A few thousand of the latest unanswered keys, passwords among them, are kept in memory until the next echo that counts. Up to 1,024 characters of the line that I'm typing are kept until Enter or a special key. Neither is wiped.
 
 ## Ctrl-U and Ctrl-Y
 - Each counts as one key, and is guessed, answered, withdrawn and expired as the others are.
+- If only the start of Ctrl-Y's text has come, that's confirmed, and the rest keeps its deadline.
 - Ctrl-U removes the text before the cursor, as far back as Backspace would be guessed. With nothing to remove, it stops the guessing.
 - Ctrl-Y inserts what the latest Ctrl-U took back, skipping any that took nothing. It can be repeated, and works on later lines.
 - If that Ctrl-U wasn't guessed, or its guess was withdrawn, Ctrl-Y brings back what I'd typed only once the server has shown all of it and then erased just that. Otherwise it may be a password.

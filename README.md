@@ -1,5 +1,5 @@
 # Foretype
-Predictive typing echo, as a library for terminal clients written in C. On a slow connection it shows insertions (underlined), Backspace, Delete, Left and Right at once, and then confirms or withdraws them as the server's output arrives. It works in a shell, and in full-screen programs such as tmux and vim. It does no input or output itself.
+Predictive typing echo, as a library for terminal clients written in C. On a slow connection it shows insertions (underlined), Backspace, Delete, Left, Right, Ctrl-U and Ctrl-Y at once, and then confirms or withdraws them as the server's output arrives. It works in a shell, and in full-screen programs such as tmux and vim. It does no input or output itself.
 
 ## Build it and try it
     stet build --lib c foretype.stet -o dist/c
@@ -34,9 +34,21 @@ The terminal has to behave like xterm, use UTF-8, and give characters their usua
 - It's typed straight after an echoed answer that needs no Enter, such as `y`.
 - Its prompt stalls, and then goes on with just the password's first letter or letters.
 - Its mask is a letter or a digit that it begins with.
-- It needs no Enter, and the next thing that's typed begins as it does, with no pause or output between them. Output doesn't help if the line had an earlier echo, and the password followed a key such as Ctrl-U.
+- It needs no Enter, and the next thing that's typed begins as it does, with no pause or output between them. Output doesn't help if the line had an earlier echo, and the password followed a key such as Ctrl-W.
 - A command from Up or Tab is entered ahead of its prompt, and a password that begins as it does is typed before its echo. This also takes a link that's silent for longer than the patience, or text on the line that passed for the prompt.
-- On the full screen, one read leaves a visible cursor on some other line, the password is typed, and the next read adds just its first letter or letters there. After Enter, a status line on the last row and other panes don't count, until a special key such as Ctrl-U or Ctrl-B is pressed. They do if a read had left the cursor there between the last echo and Enter.
+- On the full screen, one read leaves a visible cursor on some other line, the password is typed, and the next read adds just its first letter or letters there. After Enter, a status line on the last row and other panes don't count, until a special key such as Ctrl-W or Ctrl-B is pressed. They do if a read had left the cursor there between the last echo and Enter.
+
+If a password does reach the screen and Ctrl-U takes it back, Ctrl-Y can show it again.
+
+**Ctrl-Y shows nothing where there's no telling what Ctrl-U took.** A Ctrl-U that's guessed took what its guess removed. If it wasn't guessed, or its guess was withdrawn, the server has to show all that I'd typed before the cursor, and then erase just that, before the next echo. So Ctrl-Y has no text, not even an older one, after such a Ctrl-U that:
+- Took text which the server never showed. That may be a password, or keys that came so close together that the server drew none of them.
+- Took more than I'd typed since the last Enter or special key, such as a command from Up or Tab, or what was there before Home or End.
+- Came straight after a special key, or after Right at the end of the line, even if it took nothing.
+- Took text that had wrapped, had a wide character, or was longer than 1,024 characters.
+- Took only copies of one character that isn't a letter or a digit, as `**` may be a mask.
+- On the full screen, had its text shown and erased by the same read that brought its line.
+
+**Ctrl-Y can guess wrong,** and is then withdrawn as any guess is. The library keeps one text for the whole session, so it doesn't know that vim's Ctrl-Y does something else, that another program's Ctrl-U left the shell's text alone, or that Alt-D or Alt-Backspace changed it. And on a line with text that I didn't type, an earlier key that erases just what I then type and take back can pass for that Ctrl-U, so that only the end of its text is guessed.
 
 **Output elsewhere keeps a pause from clearing doubts,** since it can hold up an echo. Beside a clock or a log that's never quiet for as long as the patience, a command that's recalled and entered ahead of its prompt stops the guessing for as long as that output goes on.
 
@@ -59,28 +71,29 @@ The terminal has to behave like xterm, use UTF-8, and give characters their usua
 
 **A redraw can pass for an answer.** Output that takes the line through what keys predicted counts as their answer, even if the server was only redrawing. So keys that cancel out, such as Left and Right, don't expire if a redraw crosses the place where the first one put the cursor. If their own answers then begin to come before their deadlines, they're guesses again, and the guessing goes on.
 
-**An answer can be missed,** which stops the guessing until the next echo. That happens if a read ends partway through it with the cursor where no key put it, or if a Backspace follows Left and Right and the shell suggests just the text that it deleted.
+**An answer can be missed,** which stops the guessing until the next echo. That happens if a read ends partway through it with the cursor where no key put it, or if a Backspace follows Left and Right and the shell suggests just the text that it deleted. A read may end between the characters that Ctrl-Y puts back, though, or as the cursor goes back over Ctrl-U's text before any is erased.
 
 ## What's proved
 On the full screen, "line" and "row" here mean my pane's part of the row.
 
 **Passwords**
 - Enter (CR or LF) stops the guessing, and no key can start it. While it's stopped, typing adds nothing to the screen.
-- A character that's typed between Enter and the new line is never shown as a guess, by that call or any later one. Each guessed character was already guessed at the last Enter, or was typed after the new line came. The first new line counts for every Enter so far.
+- A character that's typed between Enter and the new line is never shown as a guess, by that call or any later one, except as Ctrl-Y's text. Each guessed character was already guessed at the last Enter, or was typed or put back by Ctrl-Y after the new line came. The first new line counts for every Enter so far.
+- Ctrl-Y's text is only ever copied from cells that aren't concealed, and never from keys. While the guessing is stopped, no key gives it new text. That those cells are the ones on my screen is only tested.
 - Only output can start the guessing again. It has to leave a run of typed characters, from its start, just before the cursor, on another line than the one Enter was pressed on. One of them has to be a letter or a digit that isn't concealed.
 
 **The screen**
 - `receive` returns the server's bytes whole. If there's no guess before or after the call, it returns nothing else.
 - The bytes that draw guesses leave the row showing the predicted line. Those that take them away put back every cell, the cursor and the selected colors. Neither leaves the row or begins a wrap. Guesses come off before the server's bytes are written.
 - On the full screen, the line that guesses are drawn on has no vertical border in it. So they neither change another pane nor put the cursor there.
-- Whatever is drawn beyond the server's own characters is underlined, and was typed.
+- Whatever is drawn beyond the server's own characters is underlined, and was typed or put back by Ctrl-Y. In the line that's predicted for Ctrl-Y, all of its text is underlined. That it stays so until it's answered is only tested.
 - No output changes the size that the library takes the window to have, which is the last one that you gave it.
 
 What the bytes do is proved of a model of one xterm row, src/display.stet. It holds if the real row is as the library believes, which is only tested, and it doesn't cover what the terminal itself does to a row in a resize.
 
 **Wrong guesses**
 - Whatever is shown has a deadline. Once that has come, `tick` and `press` drop every guess and stop the guessing, and `receive` leaves no guess that's overdue. More typing doesn't put the deadline off.
-- After output, guesses stay only if the server is on the same line, and has just what some of them predicted before the cursor, or what it had already. Keys whose answers might have been a redraw count among them. Otherwise the guessing stops too. Output that ends inside a sequence hides them until that can be checked.
+- After output, guesses stay only if the server is on the same line, and has just what some of them predicted before the cursor, or what it had already. Keys whose answers might have been a redraw count among them, and so does the first part of a Ctrl-U or a Ctrl-Y. Otherwise the guessing stops too. Output that ends inside a sequence hides them until that can be checked.
 - Ctrl-B and Ctrl-F stop the guessing on the full screen.
 - `withdraw` and a successful `resize` take every guess away, and stop the guessing.
 
@@ -92,10 +105,11 @@ What the bytes do is proved of a model of one xterm row, src/display.stet. It ho
 - **That the library follows the server's output rightly,** and so that the whole screen matches that output once guesses are settled. What it knows of the row is compared with a small emulator after each piece of random output. Random sessions are also played with and without the library, in the emulator and in tmux, and the screens compared. Only the emulator has side margins or is resized, and it doesn't wrap its text again.
 - **What counts as a new line, and telling an echo from a prompt, a mask or an earlier key.** That's what protects a password that's typed once the new line has come, and it can't always be done (see Limits). Which styles conceal text is only tested too.
 - That anything is guessed at all, and that guesses are right for an ordinary line editor.
+- How much Ctrl-U removes, that Ctrl-Y's text is what the latest Ctrl-U took, and when there's no telling.
 - Which line of the full screen is mine: that output elsewhere is no surprise, no answer and no echo, and that guesses are withdrawn when a read ends away from my line, or the full screen is entered or left.
 - That an answered key doesn't expire, however the answers are grouped into reads, and that keys which cancel out do expire if they get no answer.
 - Recognizing keys, other than CR and LF, and Ctrl-B and Ctrl-F on the full screen.
 - The C callers, including slowterm with a real bash, tmux and vim.
-- That memory doesn't grow with the input. Ordinary output passes at about 75 MB/s. On a full screen of 200 by 50 it's about 30 MB/s, or 3 MB/s in a pane that scrolls between side margins. The largest that's followed, 1,000 by 1,000, takes about 30 MB, and over a millisecond for each such scroll.
+- That memory doesn't grow with the input. Ordinary output passes at about 75 MB/s. On a full screen of 200 by 50 it's about 30 MB/s, or 3 MB/s in a pane that scrolls between side margins. The largest that's followed, 1,000 by 1,000, takes about 30 MB, and over a millisecond for each such scroll. Taking back and bringing back 32,768 characters 128 times takes about half a second.
 
 test/hosts.sh runs the C tests. It needs cc and python3, and skips the tests that need tmux or vim if those are missing. NOTES.md says when nothing is guessed.

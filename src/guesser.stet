@@ -147,6 +147,7 @@ pub fn Guesser.press(edit self, key: Key, line_id: u64, column: Size?, now: Mome
     @guesses == old @guesses and every character: Char { @watch.held(character) == 0 }
   }
 
+  // Keys that aren't shown give Ctrl-Y no text.
   claim if not old @is_guessing() {
     @clipboard.text.is_empty() or @clipboard.text == old @clipboard.text
   }
