@@ -116,7 +116,15 @@ export fn Session.press(edit self, keys: [u8], now: Moment) -> List<u8> {
       not @guesser.is_guessing()
     }
 
-    // This makes the proof much quicker.
+    // These make the proof much quicker.
+    invariant if not @screen.is_inside_sequence() and @guesser.overlay is some(overlay) {
+      overlay.canvas == old @screen.canvas()
+    }
+
+    invariant every character: Char {
+      @guesser.held(character) <= @history.showable.count_of(character)
+    }
+
     invariant if not unexpired.is_guessing() {
       not @guesser.is_guessing() and identical(@guesser.overlay, unexpired.overlay)
     }

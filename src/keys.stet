@@ -29,6 +29,13 @@ pub spec fn Edit.inserted(self) -> [Char] {
 
 // Returns two edits that do what this one does, the first of which moves the cursor by `distance`.
 pub fn Edit.split(self, distance: Int) -> (Edit, Edit)? {
+  claim if result is some((done, rest)) {
+    done.inserted() + rest.inserted() == @inserted()
+      and if self is :erase(count) {
+        done is :erase(first) and rest is :erase(second) and first + second == count
+      }
+  }
+
   match self {
     :erase(count) if -count < distance < 0 => (:erase(-distance), :erase(count + distance))
     :insert_all(text) if 0 < distance < text.size =>
