@@ -78,22 +78,22 @@ On the full screen, "line" and "row" here mean my pane's part of the row.
 
 **Passwords**
 - Enter (CR or LF) stops the guessing, and no key can start it. While it's stopped, typing adds nothing to the screen.
-- A character that's typed between Enter and the new line is never shown as a guess, by that call or any later one, except as Ctrl-Y's text. Each guessed character was already guessed at the last Enter, or was typed or put back by Ctrl-Y after the new line came. The first new line counts for every Enter so far.
-- Ctrl-Y's text is only ever copied from cells that aren't concealed, and never from keys. While the guessing is stopped, no key gives it new text. That those cells are the ones on my screen is only tested.
-- Only output can start the guessing again. It has to leave a run of typed characters, from its start, just before the cursor, on another line than the one Enter was pressed on. One of them has to be a letter or a digit that isn't concealed.
+- What's typed between Enter and the next new line is never shown as a guess, then or later, unless Ctrl-Y brings it back. Any new line counts, even one from an earlier command. That a password stays hidden when it's typed after that, as it usually is at its prompt, is only tested.
+- Ctrl-Y's text is only ever copied from characters on the line that aren't concealed. They may be guesses that the server hasn't echoed. While the guessing is stopped, no key gives it new text. That it copies from the line that's on my screen is only tested.
+- Only output can start the guessing again, and not on the line that Enter ended. It has to leave characters that I typed just before the cursor, with a letter or a digit among them that isn't concealed.
 
 **The screen**
 - `receive` returns the server's bytes whole. If there's no guess before or after the call, it returns nothing else.
 - The bytes that draw guesses leave the row showing the predicted line. Those that take them away put back every cell, the cursor and the selected colors. Neither leaves the row or begins a wrap. Guesses come off before the server's bytes are written.
-- On the full screen, the line that guesses are drawn on has no vertical border in it. So they neither change another pane nor put the cursor there.
+- On the full screen, a guess never changes anything beyond a border of `│`, `┃`, `║` or their junctions, and never puts the cursor there. It can cross any other border, such as vim's `|` or tmux's arrows and numbers, and push the next pane's text along until it's withdrawn.
 - Whatever is drawn beyond the server's own characters is underlined, and was typed or put back by Ctrl-Y. In the line that's predicted for Ctrl-Y, all of its text is underlined. That it stays so until it's answered is only tested.
 - No output changes the size that the library takes the window to have, which is the last one that you gave it.
 
 What the bytes do is proved of a model of one xterm row, src/display.stet. It holds if the real row is as the library believes, which is only tested, and it doesn't cover what the terminal itself does to a row in a resize.
 
 **Wrong guesses**
-- Whatever is shown has a deadline. Once that has come, `tick` and `press` drop every guess and stop the guessing, and `receive` leaves no guess that's overdue. More typing doesn't put the deadline off.
-- After output, guesses stay only if the server is on the same line, and has just what some of them predicted before the cursor, or what it had already. Keys whose answers might have been a redraw count among them, and so does the first part of a Ctrl-U or a Ctrl-Y. Otherwise the guessing stops too. Output that ends inside a sequence hides them until that can be checked.
+- Whatever is shown has a deadline. Once that has come, `tick` and `press` drop every guess and stop the guessing, and `receive` leaves no guess that's overdue. More typing doesn't put the deadline off. That each guess waits just as long as your `patience` is only tested.
+- After output, guesses stay only if the server is on the same line, and its text before the cursor is unchanged or is what my keys predicted at some stage. That may be partway through a Ctrl-U or a Ctrl-Y, or at a key that a redraw seemed to answer. Otherwise the guesses go, and the guessing stops. Output that ends inside a sequence hides them until that can be checked.
 - Ctrl-B and Ctrl-F stop the guessing on the full screen.
 - `withdraw` and a successful `resize` take every guess away, and stop the guessing.
 
