@@ -35,3 +35,48 @@ These gaps are known or look deliberate. I saw each of them, and each could hurt
 - **Ctrl-Y can reveal a password that was echoed in black on a black terminal.** After `Password: \e[30m`, `hunter` is echoed and taken back. Ctrl-Y at the next prompt shows it in the usual color, since the library doesn't know the terminal's own background.
 - **A plain `|` isn't a border,** so what bug 1 describes also happens in vim's side-by-side windows, and in tmux with `pane-border-lines simple`.
 - **Ctrl-Y shows the wrong command for a round trip** after Alt-Backspace or Ctrl-X Backspace, and in another tmux pane, whose bash has its own text. An Enter in that time runs something other than what's on the screen.
+
+## 2027-01-08, of d73d24a
+
+### What I tried
+This looks where the review above didn't. All of it went through the built C library.
+- 144 random editing sessions, recorded from bash, dash, Node, Python 3.11 and 3.13, gdb, sqlite3, less, cat and vim, alone and in three layouts of tmux 3.3a. Most were also replayed a byte at a time. No settled screen differed from the server's output.
+- Which lines get guesses after 22 kinds of output, and through tmux's windows, zoom, popups, copy mode, prompt and detaching. I also answered tmux's questions as xterm, mintty and iTerm2 do.
+- 1,440 replays of passwords at a silent prompt, most in tmux and beside a pane that prints their first letter, with reads cut at random. None was shown.
+- The width of each character below U+20000, against glibc 2.36's.
+- Sessions in eight threads with small stacks, handed between threads, and used after `fork`. Nothing crashed or leaked.
+
+### Bugs
+Each was also seen through `slowterm 1000` in a real terminal. Each costs guesses, and none shows a password or harms the screen. "Try a line" means: wait for longer than the patience, type `e`, wait for its echo, and type `cho hi`, which should be shown at once.
+
+**1. One stray character or style in some output stops the guessing on all later lines.**
+- Input: in bash with `PS1='$ '`, run `printf 'it\xc3\xa2\xc2\x80\xc2\x99s\n'`. That's `it’s` encoded twice, as it often is in logs. Run `clear`, and try a line. Run `seq 30` in a window of 10 rows, and try another.
+- Right: both are guessed. NOTES.md says that after a sequence that isn't understood, rows may get no guesses "until the server erases them or output has scrolled past them".
+- Seen: neither is, nor is any later line, until something such as `tput sgr0` happens to reset the colors. `printf '\e[4:3mx\e[4:0m\n'`, which is a curly underline that's turned off again, does the same. So do `printf '\e[38:5:1mx\e[39m\n'` and a stray `tput rmcup`.
+- After `printf 'a\016b\n'`, a byte that most binary files have, a colored prompt and `tput sgr0` don't help, and vim gets no guesses either. `reset` ends it.
+
+**2. tmux gets next to no guesses when it uses synchronized updates, as it does for iTerm2.**
+- Input: run `tmux -T sync`, with one pane or two side by side, and try a line seven times. Plain `tmux` turns this on by itself if its version query gets iTerm2's answer, `\eP>|iTerm2 3.4.19\e\\`. I gave that answer by hand, having no iTerm2.
+- Right: all seven are guessed, as they are without `-T sync`. README.md says that the library works in tmux. The marks that tmux adds, `\eP=1s\e\\` and `\eP=2s\e\\`, draw nothing. README.md's only warning is that a sequence that isn't understood costs the screen until it's printed again, and here a redraw doesn't help.
+- Seen: none of the seven is guessed. With iTerm2's answer, the guessing lasted until the first scroll, split or `clear`.
+
+**3. In tmux, one emoji stops the guessing on other lines and in other panes.**
+- Input: in a new tmux of 60 by 10, `cat` a file that holds `fix 🤷‍♂️ it` (U+1F937, U+200D, U+2642, U+FE0F). Then try a line four times.
+- Right: all four are guessed, as they are after 👩‍💻. README.md gives up only the line that has the joined emoji.
+- Seen: the first three aren't, and the guesses only come back once the pane scrolls. It's the same when the file is printed in the pane beside mine.
+
+**4. In vim, a line that's opened with `O` and begins with `M` gets no guesses.**
+- Input: in insert mode, press Escape, wait 2 seconds, press `O`, and wait 5. Type `My dear `, wait for longer than the patience, type `f`, wait for its echo, and type `riend`.
+- Right: `riend` is shown at once, as it is after `Ny dear `. I pressed no Enter on that line.
+- Seen: `My dear f`, until the server answers.
+
+**5. Right and Delete stop the guessing on a space that ends the command.**
+- Input: in bash, outside tmux, type `l`, wait for its echo, type `s` and a space, and wait again. Press Left and Right, and type `-a`.
+- Right: `$ ls -a` at once, as with `x` in place of the space. I typed that space, and NOTES.md only discounts spaces that pad a line on the full screen.
+- Seen: `$ ls`, with the cursor still on the space, until the server answers. Delete on such a space stops the guessing too.
+
+### For the owner to decide
+I saw each of these, and each could hurt.
+- **A character whose width the terminal disagrees on can garble the middle of a command, and it stays garbled.** README.md asks for Unicode 17's widths, but only warns of emoji near the right edge. tmux on Debian 12 gives `☰` one column, and the library gives it two. With that as the terminal and `PS1='☰ '`, type `echo hello`, Ctrl-A, `x` and `y`, waiting for each echo. Once all is settled the row is `☰ xy echo heloo`, though bash has `xyecho hello`. U+06DD does such harm too.
+- **Ctrl-O can show a password, which README.md's Limits don't list.** It runs a command in bash, as Enter does. With `su` as the last command, press Up at 0 and Ctrl-O at 300, and type `sunshine` at 500, ahead of its prompt. The server sends `su` at 1,000, and the row shows `$ sunshine`. With Enter in place of Ctrl-O it stays hidden.
+- **Python 3.13's prompt outside tmux got no guesses in any session, and nor did a search in less.** NOTES.md's rule about a move up, and README.md's about what can't be followed, allow that, but a user wouldn't know it from them.
