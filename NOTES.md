@@ -1,8 +1,5 @@
 # Notes
 
-## Open questions
-- Should Alt-D and Alt-Backspace leave Ctrl-Y with no text, as Ctrl-W and Ctrl-K do? They change it in bash, so its guess is wrong for a round trip. They don't now, since the ticket names only those two, and Escape then `d` in vim looks just like Alt-D.
-
 ## Rules that must always hold
 README.md gives their limits.
 
@@ -41,6 +38,7 @@ README.md gives their limits.
 - Ctrl-Y inserts what the latest Ctrl-U took back, skipping any that took nothing. It can be repeated, and works on later lines.
 - If that Ctrl-U wasn't guessed, or its guess was withdrawn, Ctrl-Y brings back what I'd typed only once the server has shown all of it and then erased just that. Otherwise it may be a password.
 - Ctrl-Y shows nothing and stops the guessing if it has no text, if the whole text wouldn't fit on my line, if Ctrl-W or Ctrl-K was pressed since that Ctrl-U, or if there's no telling what was taken back.
+- Alt-D and Alt-Backspace leave Ctrl-Y's text alone.
 - The text of a Ctrl-Y that may be unanswered casts doubt on an echo, as if I'd typed it. A Ctrl-Y that isn't guessed also casts the doubt that Up does.
 
 ## On the full screen
