@@ -32,6 +32,18 @@ pub fn Client.wait(edit self, time: Duration) -> ignorable Text {
   @show(@session.tick(@now))
 }
 
+// Waits until this many milliseconds into the session.
+pub fn Client.wait_until(edit self, ms: Int) { @wait(Moment.epoch() + ms * 1ms - @now) }
+
+// Types at the prompt `$ `, 10 seconds into the session.
+pub fn Client.expect_line_guessed(edit self) {
+  @wait_until(10_000)
+  @press("a")
+  @wait_until(10_500)
+  @receive("a")
+  expect @press("pt list") == "$ aPT LIST|" and @session.is_guessing()
+}
+
 // The terminal changes before the client hears of it.
 pub fn Client.resize(edit self, columns: Int) -> ignorable Text {
   @terminal.resize(columns)
@@ -203,6 +215,29 @@ test "a command that was typed ahead stays in doubt while the link is stalled" {
   client.wait(3s)
   client.press("sunny")
   expect client.receive("su") == "$ su|"
+}
+
+test "so does one that's entered after a stall on the line that Enter ended" {
+  var client = Client(40, 6)
+  client.receive("$ ")
+  client.press("cd\r")
+  client.wait_until(100)
+  client.press("su")
+  client.wait_until(2200)
+  client.press("\r")
+  client.wait_until(2300)
+  client.receive("cd\r\n$ ")
+  client.press("sunshine")
+  client.wait_until(2400)
+  expect client.receive("su") == "$ su|" and client.terminal.y == 1
+  expect not client.session.is_guessing()
+
+  client.wait_until(2500)
+  client.receive("\r\nPassword: ")
+  client.press("\r")
+  client.wait_until(3000)
+  client.receive("\r\n$ ")
+  client.expect_line_guessed()
 }
 
 test "a prompt that's written over other text isn't an echo" {
