@@ -102,3 +102,37 @@ test "a password is never shown by the echo of commands that were entered ahead"
     expect_guessing_to_start(edit client)
   }
 }
+
+test "nor by commands that were typed while the link stalled on the line that Enter ended" {
+  for seed in 0..2000 {
+    var rng = random.new(seed), client = Client(60), commands = List<Text>()
+    client.receive(one_of(edit rng, ["$ ", "^[?1049h^[H$ "]))
+    first = word(edit rng)
+    echoed = rng.below(first.size + 1)
+    client.press(first)
+    client.receive(first[..echoed])
+    client.press("\r")
+
+    for _ in 0..=rng.below(3) {
+      command = word(edit rng)
+      for key in one_of(edit rng, ["{command}\r", "^[A\r", "{command[..1]}\t\r"]).chars {
+        if rng.below(3) == 0 { client.wait(3s) }
+        client.press("{key}")
+      }
+
+      commands.push(command)
+    }
+
+    client.receive(first[echoed..])
+    typed_at = rng.below(commands.size)
+    for at, command in commands {
+      client.receive("\r\n$ ")
+      if at == typed_at { press(edit client, "{command}z") }
+      receive(edit client, edit rng, command)
+    }
+
+    client.receive("\r\n$ ")
+    client.wait(3s)
+    expect_guessing_to_start(edit client)
+  }
+}
