@@ -18,7 +18,8 @@ README.md gives their limits.
 ## Other rules
 - A new session waits for an echo, as does one whose guessing has stopped for any reason.
 - An echo counts only if it has a letter or a digit that's newly printed and not concealed, was typed after its line appeared, and doesn't also match earlier keys that may be unanswered, as typed or at any stage of their correction. A pause in both typing and output that's longer than the patience clears that doubt, unless those keys have more than one Enter among them.
-- After a command with a key such as Up or Tab in it is entered before its prompt has begun, no echo counts until such a pause.
+- A pause clears no doubt while the server is still on the line that my last Enter ended.
+- After a command with a key such as Up or Tab in it is entered before its prompt has begun, no echo counts until a pause clears that doubt.
 - If a line gains anything but answers to keys, or has at most one word before its first echo, the keys that are still unanswered are never shown.
 - When an echo counts, the characters that were typed straight after it are shown too.
 - Ctrl-H is guessed as Backspace. Outside the full screen, Ctrl-B and Ctrl-F are guessed as Left and Right. Any other special key, such as Tab, Up, Home or Ctrl-W, stops the guessing. Earlier guesses still stand.

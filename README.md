@@ -35,7 +35,8 @@ The terminal has to behave like xterm, use UTF-8, and give characters their usua
 - Its prompt stalls, and then goes on with just the password's first letter or letters.
 - Its mask is a letter or a digit that it begins with.
 - It needs no Enter, and the next thing that's typed begins as it does, with no pause or output between them. Output doesn't help if the line had an earlier echo, and the password followed a key such as Ctrl-W.
-- A command from Up or Tab is entered ahead of its prompt, and a password that begins as it does is typed before its echo. This also takes a link that's silent for longer than the patience, or text on the line that passed for the prompt.
+- The link stalls for longer than the patience with a command still to be echoed, and a password that begins as it does is typed on a new line before that echo. The stall has to come before the session's first Enter, or once output has taken the cursor off the line that the last Enter ended. The start of an earlier command's answer does that, and so does a job's message.
+- A command from Up or Tab is entered ahead of its prompt, and a password that begins as it does is typed before its echo. This also takes such a stall, or text on the line that passed for the prompt.
 - On the full screen, one read leaves a visible cursor on some other line, the password is typed, and the next read adds just its first letter or letters there. After Enter, a status line on the last row and other panes don't count, until a special key such as Ctrl-W or Ctrl-B is pressed. They do if a read had left the cursor there between the last echo and Enter.
 
 If a password does reach the screen and Ctrl-U takes it back, Ctrl-Y can show it again.

@@ -93,7 +93,9 @@ pub fn Watch.restart(edit self) {
 }
 
 // Records that nothing was typed or received for longer than an echo should take.
-pub fn Watch.note_pause(edit self) {
+pub fn Watch.note_pause(edit self, line_id: u64) {
+  // Enter is still unanswered, so every key since may be too.
+  if @entered_line == line_id { return }
   if @doubtful.count(key => key is :enter) <= 1 { return @forget_keys() }
 
   // If the link has stalled, the later commands are still to be echoed, each on a new line.

@@ -159,7 +159,7 @@ pub fn Guesser.press(edit self, key: Key, line_id: u64, column: Size?, now: Mome
     @deadline() == (old @deadline() else (now + @patience))
   }
 
-  if @last_activity is some(last) and now - last > @patience { @watch.note_pause() }
+  if @last_activity is some(last) and now - last > @patience { @watch.note_pause(line_id) }
   @last_activity = now
 
   erasable = if key is :cut { @erasable() } else { [] }
