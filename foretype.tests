@@ -1,6 +1,7 @@
 import ./src/emulator { Emulator }
 
 pub const patience = 2s
+pub const full_screen = "^[?1049h^[H^[2J"
 
 // A client, and a second terminal that gets only the server's output. In the strings, `^` stands
 // for the escape character.
@@ -206,6 +207,18 @@ test "a command that was recalled at its prompt casts no doubt on the next" {
   client.receive("make\r\n$ ")
   client.press("ls")
   expect client.receive("l") == "$ lS|"
+}
+
+test "a password stays off the screen after Ctrl-O runs a command" {
+  var client = Client(40, 6)
+  client.receive("{each("", full_screen)}$ ")
+  client.press("^[A")
+  client.wait_until(300)
+  client.press("\u{f}")
+  client.wait_until(500)
+  client.press("sunshine")
+  client.wait_until(1000)
+  expect client.receive("su") == "$ su|" and not client.session.is_guessing()
 }
 
 test "a command that was typed ahead stays in doubt while the link is stalled" {
