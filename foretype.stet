@@ -78,8 +78,11 @@ export fn Session.new(columns: Int, rows: Int, patience_micros: Int) -> Session 
 
 // Takes the bytes that you're sending to the server. They're only read, so send them as they are.
 export fn Session.press(edit self, keys: [u8], now: Moment) -> List<u8> {
-  // Enter stops the guessing on this line, and no key starts it again.
-  claim if keys.has('\r') or keys.has('\n') { not @is_guessing() and @awaits_new_line() }
+  // Enter or Ctrl-O stops the guessing on this line, and no key starts it again.
+  claim if keys.has('\r') or keys.has('\n') or keys.has(0x0F) {
+    not @is_guessing() and @awaits_new_line() and @history.is_line_entered
+  }
+
   claim if not old @is_guessing() { not @is_guessing() }
   claim if old @awaits_new_line() { @awaits_new_line() }
 

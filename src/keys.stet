@@ -55,8 +55,8 @@ pub fn Keyboard.new() -> Keyboard { Keyboard { decoder: utf8.Decoder() } }
 
 // Returns the key that this byte completes.
 pub fn Keyboard.push(edit self, byte: u8, is_full_screen: Bool) -> Key? {
-  // No unfinished sequence can swallow an Enter.
-  claim if byte is '\r' | '\n' { result is some(:enter) }
+  // No unfinished sequence can swallow an Enter or a Ctrl-O.
+  claim if byte is '\r' | '\n' | 0x0F { result is some(:enter) }
   claim if is_full_screen and byte is 0x02 | 0x06 { result is some(:other) }
 
   is_broken = @decoder.interrupt(byte)
