@@ -3,7 +3,7 @@
 ## Rules that must always hold
 README.md gives their limits.
 
-1. My password stays off the screen: after Enter, nothing I type is shown until the server has echoed a character on the new line. Nor does Ctrl-Y ever show text that hasn't been on the screen.
+1. My password stays off the screen: after Enter or Ctrl-O, nothing I type is shown until the server has echoed a character on the new line. Nor does Ctrl-Y ever show text that hasn't been on the screen.
 2. Once all guesses are settled, my terminal shows exactly what the server's output alone would have shown.
 3. The keys that I send are never changed.
 4. Every byte from the server reaches my terminal at once, unchanged and in order.
@@ -16,6 +16,7 @@ README.md gives their limits.
 11. If the server doesn't answer a Ctrl-U in time, the text that it removed comes back exactly as it was.
 
 ## Other rules
+- Ctrl-O counts as Enter in every rule, on the full screen too.
 - A new session waits for an echo, as does one whose guessing has stopped for any reason.
 - An echo counts only if it has a letter or a digit that's newly printed and not concealed, was typed after its line appeared, and doesn't also match earlier keys that may be unanswered, as typed or at any stage of their correction. A pause in both typing and output that's longer than the patience clears that doubt, unless those keys have more than one Enter among them.
 - A pause clears no doubt while the server is still on the line that my last Enter ended.

@@ -32,7 +32,8 @@ The terminal has to behave like xterm, use UTF-8, and give characters their usua
 **A password can still be shown.** The library takes an echo as proof that no password is being typed, and then shows what was typed straight after it. The bytes can mislead it when:
 - The password is typed so early that the server echoes its start.
 - It's typed straight after an echoed answer that needs no Enter, such as `y`.
-- Its prompt stalls, and then goes on with just the password's first letter or letters.
+- Its prompt stalls, and then goes on with just the password's first letter or letters. The command that bash fills in after Ctrl-O counts as part of a prompt.
+- Its command is run by a key other than Enter or Ctrl-O, such as Ctrl-X Ctrl-E or one that you've bound, and it's typed before that command's echo.
 - Its mask is a letter or a digit that it begins with.
 - It needs no Enter, and the next thing that's typed begins as it does, with no pause or output between them. Output doesn't help if the line had an earlier echo, and the password followed a key such as Ctrl-W.
 - The link stalls for longer than the patience with a command still to be echoed, and a password that begins as it does is typed on a new line before that echo. The stall has to come before the session's first Enter, or once output has taken the cursor off the line that the last Enter ended. The start of an earlier command's answer does that, and so does a job's message.
@@ -40,6 +41,8 @@ The terminal has to behave like xterm, use UTF-8, and give characters their usua
 - On the full screen, one read leaves a visible cursor on some other line, the password is typed, and the next read adds just its first letter or letters there. After Enter, a status line on the last row and other panes don't count, until a special key such as Ctrl-W or Ctrl-B is pressed. They do if a read had left the cursor there between the last echo and Enter.
 
 If a password does reach the screen and Ctrl-U takes it back, Ctrl-Y can show it again.
+
+**Ctrl-O counts as Enter,** in all that's said here, since it runs a command in bash. Where it runs nothing, as in vim, that may cost guesses: there are no more until an echo on a new line.
 
 **Ctrl-Y shows nothing where there's no telling what Ctrl-U took.** A Ctrl-U that's guessed took what its guess removed. If it wasn't guessed, or its guess was withdrawn, the server has to show all that I'd typed before the cursor, and then erase just that, before the next echo. So Ctrl-Y has no text, not even an older one, after such a Ctrl-U that:
 - Took text which the server never showed. That may be a password, or keys that came so close together that the server drew none of them.
@@ -49,7 +52,7 @@ If a password does reach the screen and Ctrl-U takes it back, Ctrl-Y can show it
 - Took only copies of one character that isn't a letter or a digit, as `**` may be a mask.
 - On the full screen, had its text shown and erased by the same read that brought its line.
 
-**Ctrl-Y can guess wrong,** and is then withdrawn as any guess is. The library keeps one text for the whole session, so it doesn't know that vim's Ctrl-Y does something else, that another program's Ctrl-U left the shell's text alone, or that Alt-D or Alt-Backspace changed it. And on a line with text that I didn't type, an earlier key that erases just what I then type and take back can pass for that Ctrl-U, so that only the end of its text is guessed.
+**Ctrl-Y can guess wrong,** and is then withdrawn as any guess is. The library keeps one text for the whole session, so it doesn't know that vim's Ctrl-Y does something else, that another program's Ctrl-U left the shell's text alone, that Alt-D or Alt-Backspace changed it, or that a Ctrl-U ahead of the prompt took what bash filled in after Ctrl-O. And on a line with text that I didn't type, an earlier key that erases just what I then type and take back can pass for that Ctrl-U, so that only the end of its text is guessed.
 
 **Output elsewhere keeps a pause from clearing doubts,** since it can hold up an echo. Beside a clock or a log that's never quiet for as long as the patience, a command that's recalled and entered ahead of its prompt stops the guessing for as long as that output goes on.
 
@@ -78,7 +81,7 @@ If a password does reach the screen and Ctrl-U takes it back, Ctrl-Y can show it
 On the full screen, "line" and "row" here mean my pane's part of the row.
 
 **Passwords**
-- Enter (CR or LF) stops the guessing, and no key can start it. While it's stopped, typing adds nothing to the screen.
+- Enter (CR or LF) or Ctrl-O (the byte 0x0F) stops the guessing, and no key can start it. While it's stopped, typing adds nothing to the screen.
 - What's typed between Enter and the next new line is never shown as a guess, then or later, unless Ctrl-Y brings it back. Any new line counts, even one from an earlier command. That a password stays hidden when it's typed after that, as it usually is at its prompt, is only tested.
 - Ctrl-Y's text is only ever copied from characters on the line that aren't concealed. They may be guesses that the server hasn't echoed. While the guessing is stopped, no key gives it new text. That it copies from the line that's on my screen is only tested.
 - Only output can start the guessing again, and not on the line that Enter ended. It has to leave characters that I typed just before the cursor, with a letter or a digit among them that isn't concealed.
@@ -109,7 +112,7 @@ What the bytes do is proved of a model of one xterm row, src/display.stet. It ho
 - How much Ctrl-U removes, that Ctrl-Y's text is what the latest Ctrl-U took, and when there's no telling.
 - Which line of the full screen is mine: that output elsewhere is no surprise, no answer and no echo, and that guesses are withdrawn when a read ends away from my line, or the full screen is entered or left.
 - That an answered key doesn't expire, however the answers are grouped into reads, and that keys which cancel out do expire if they get no answer.
-- Recognizing keys, other than CR and LF, and Ctrl-B and Ctrl-F on the full screen.
+- Recognizing keys, other than CR, LF and 0x0F, and Ctrl-B and Ctrl-F on the full screen.
 - The C callers, including slowterm with a real bash, tmux and vim.
 - That memory doesn't grow with the input. Ordinary output passes at about 75 MB/s. On a full screen of 200 by 50 it's about 30 MB/s, or 3 MB/s in a pane that scrolls between side margins. The largest that's followed, 1,000 by 1,000, takes about 30 MB, and over a millisecond for each such scroll. Taking back and bringing back 32,768 characters 128 times takes about half a second.
 

@@ -13,7 +13,7 @@ pub type Edit =
 
 pub type Key =
   | editing(Edit)
-  | enter
+  | enter      // Or Ctrl-O, which also runs a command in bash.
   | cut        // Ctrl-U.
   | paste      // Ctrl-Y.
   | other_cut  // Ctrl-W or Ctrl-K, which change what Ctrl-Y brings back.
@@ -47,7 +47,7 @@ pub fn Edit.split(self, distance: Int) -> (Edit, Edit)? {
 type State = ground | escape | sequence
 
 // No key that's recognized has a longer sequence, so the rest isn't kept.
-const max_body = 8
+const max_body = 9
 
 pub type Keyboard { state: State = :ground, body: List<u8> = [], decoder: utf8.Decoder }
 
@@ -94,6 +94,7 @@ pub fn Keyboard.push(edit self, byte: u8, is_full_screen: Bool) -> Key? {
 // On the full screen, Ctrl-B is tmux's prefix and Ctrl-F turns a page.
 table control_key(byte: u8, is_plain: Bool, is_full_screen: Bool) -> Key? {
   '\r' or '\n' | _     | _     => :enter
+  0x0F         | _     | _     => :enter
   0x1B         | true  | _     => none
   0x08 or 0x7F | true  | _     => :editing(:backspace)
   0x02         | true  | false => :editing(:left)
@@ -111,6 +112,7 @@ fn sequence_key(body: [u8]) -> Key {
     ['C'] => :editing(:right)
     ['3', '~'] => :editing(:delete)
     ['M'] | ['1', '3', 'u' | ';', ..] => :enter  // The keypad's, and that of kitty's protocol.
+    "111;5u" | "27;5;111~" => :enter             // Ctrl-O, once tmux has asked for extended keys.
     else => :other
   }
 }

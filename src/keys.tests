@@ -8,6 +8,11 @@ expect keys("\u{7f}\u{1b}[3~") == [:editing(:backspace), :editing(:delete)]
 expect keys("\u{1b}[D\u{1b}OC\u{2}") == [:editing(:left), :editing(:right), :editing(:left)]
 expect keys("\r\n\u{1b}OM\u{1b}[13u\u{1b}[1\r") == [:enter, :enter, :enter, :enter, :enter]
 
+test "Ctrl-O is Enter, however it's sent" {
+  sent = each("\u{f}", "\u{1b}\u{f}", "\u{1b}[111;5u", "\u{1b}[27;5;111~")
+  expect keys(sent, is_full_screen: each(false, true)) == [:enter]
+}
+
 // Tab, Alt-B, Alt-Backspace and Ctrl-Left.
 expect keys("\t\u{1b}b\u{1b}\u{7f}\u{1b}[1;5D") == [:other, :other, :other, :other]
 expect keys([0xC3, 'a', 0xC3, '\r', 0xFF]) == [:other, :enter, :other]
