@@ -1,6 +1,6 @@
 // Typing on the full screen, with output like tmux's and vim's.
 
-import ../foretype { Client }
+import ../foretype { Client, full_screen }
 
 const border = "^[1;21H│^[2;21H│^[3;21H│^[4;21H│^[5;21H│"
 
@@ -81,6 +81,30 @@ test "guesses stop short of a pane's last column" {
   expect client.press("abcdefghijklmnopqrst") == "$ sABCDEFGHIJKLMNOP| │log 1"
   expect not client.session.is_guessing()
   expect client.wait(2s) == "$ s|                 │log 1"
+}
+
+test "so they do where the border has an arrow in it" {
+  arrow = each("←", "→")
+  var client = Client(40, 6)
+  client.receive("{full_screen}^[1;21H│one^[2;21H{arrow}two^[3;21H│^[2;1H$ ")
+  client.press("a")
+  client.wait_until(500)
+  client.receive("a")
+  expect client.press("bcdefghijklmnopqrstuvwxyz") == "$ aBCDEFGHIJKLMNOPQ| {arrow}two"
+  expect client.terminal.y == 1 and not client.session.is_guessing()
+}
+
+test "an arrow with no border above or below it is text" {
+  var client = Client(40, 6)
+  client.receive("{full_screen}{each("", "^[3H", "^[6H", "^[2;3H│ │^[3H")}$ ")
+  client.press("a")
+  client.wait_until(500)
+  client.receive("a")
+  client.press("→b")
+  client.wait_until(1000)
+  client.receive("→b")
+  expect client.press("^[D^[Dx") == "$ aX|→b" and client.session.is_guessing()
+  expect client.terminal.rows[client.terminal.y].count(spot => spot.ink.underline) == 1
 }
 
 test "another pane that changes on my row is no surprise" {
