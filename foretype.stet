@@ -11,6 +11,7 @@ import ./src/display { Display }
 import ./src/guesser { Guesser }
 import ./src/history { History }
 import ./src/keys { Keyboard }
+import ./src/line { Cell }
 import ./src/paint { Overlay }
 import ./src/row { Extent }
 import ./src/screen { Screen }
@@ -43,8 +44,11 @@ pub type Session {
   claim if @shown() is some(overlay) { overlay.canvas == @screen.canvas() }
   // On the full screen that line has no border in it, so drawing on it can't reach another pane.
   claim if @screen.is_full() and @shown() is some(overlay) {
-    every cell in overlay.canvas.line.cells {
-      cell is not :glyph('│' | '┃' | '║' | '├'..='╋' | '╞'..='╬', _)
+    every column, cell in overlay.canvas.line.cells {
+      not is_bar(cell)
+        and if cell is :glyph('←' | '→', _) {
+          not is_bar(@screen.cell_near(column, -1)) and not is_bar(@screen.cell_near(column, 1))
+        }
     }
   }
   // Whatever is shown has a deadline.
@@ -250,6 +254,10 @@ spec fn Session.is_on(self, row: Display) -> Bool {
 
 spec fn Session.is_bare(self, row: Display) -> Bool {
   @screen.canvas() is some(canvas) and paint.is_bare(row, canvas)
+}
+
+spec fn is_bar(cell: Cell?) -> Bool {
+  cell is some(:glyph('│' | '┃' | '║' | '├'..='╋' | '╞'..='╬', _))
 }
 
 fn extent(size: Int) -> Extent { Extent.of(size) else fail Problem.bad_size }

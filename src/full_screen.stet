@@ -67,6 +67,11 @@ pub fn FullScreen.line(self) -> Line? {
   Line { cursor: try @column(), spaced: min(@furthest_rest, cells.size), cells }
 }
 
+pub spec fn FullScreen.cell_near(self, column: Int, rows_down: Int) -> Cell? {
+  Place { row, columns } = try @focus.place
+  @grid.cell(row + rows_down, columns.start + column)
+}
+
 pub spec fn FullScreen.is_in_one_pane(self) -> Bool {
   Place { row, columns } = @focus.place else return true
   every column in columns.start..columns.end { not divides(@grid.cell(row, column)) }

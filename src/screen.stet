@@ -24,6 +24,11 @@ pub type Screen { parser: Parser, terminal: Terminal }
 // Its columns and rows.
 pub spec fn Screen.size(self) -> (Int, Int) { @terminal.row.size() }
 
+// The cell of the full screen that's so many rows below this column of my line.
+pub spec fn Screen.cell_near(self, column: Int, rows_down: Int) -> Cell? {
+  (try @terminal.full).cell_near(column, rows_down)
+}
+
 pub fn Screen.new(width: Extent, height: Extent) -> Screen {
   Screen { parser: Parser(), terminal: Terminal { row: Row(width, height) } }
 }

@@ -1,6 +1,6 @@
 // Typing on the full screen, with output like tmux's and vim's.
 
-import ../foretype { Client, full_screen }
+import ../foretype { Client, Session, full_screen }
 
 const border = "^[1;21H│^[2;21H│^[3;21H│^[4;21H│^[5;21H│"
 
@@ -92,6 +92,19 @@ test "so they do where the border has an arrow in it" {
   client.receive("a")
   expect client.press("bcdefghijklmnopqrstuvwxyz") == "$ aBCDEFGHIJKLMNOPQ| {arrow}two"
   expect client.terminal.y == 1 and not client.session.is_guessing()
+}
+
+test "no guess passes an arrow in a border, however and whenever each is drawn" {
+  arrow = "^[3;21H{each("←", "^[32m→^[m", "^[4:3m←^[m", "^]8;;a\u{7}→^]8;;\u{7}", "←\u{fe0f}")}"
+  bar = "^[{each(2, 4)};21H{each("│", "┃", "╬", "┬", "^[4:3m│^[m", "^(0x^(B")}"
+  (first, second) = each((bar + arrow, ""), (arrow, bar), (bar, arrow))
+  var session = Session(40, 6, 1), now = Moment.epoch()
+  _ = session.receive("{full_screen}{first}^[3H$ ".replace("^", "\u{1b}"), now)
+  _ = session.press("a", now)
+  _ = session.receive("a{second}^[3;4H".replace("^", "\u{1b}"), now)
+  _ = session.press("bcdefghijklmnopq", now)
+  expect session.is_guessing()
+  expect session.press("r", now).is_empty()
 }
 
 test "an arrow with no border above or below it is text" {
