@@ -11,7 +11,7 @@ README.md gives their limits.
 6. Every guessed character is underlined.
 7. Nothing that the server sends or that I type crashes my client, and nor does any patience that I pass.
 8. A key that the server has answered as predicted never expires, and never makes a later guess vanish.
-9. A guess never changes anything outside the pane that I'm typing in, and never puts the cursor there.
+9. A guess never changes anything outside the pane that I'm typing in, and never puts the cursor there, even where the border has an arrow in it.
 10. All that Ctrl-Y puts back is underlined until the server confirms it.
 11. If the server doesn't answer a Ctrl-U in time, the text that it removed comes back exactly as it was.
 
@@ -44,7 +44,8 @@ README.md gives their limits.
 - The text of a Ctrl-Y that may be unanswered casts doubt on an echo, as if I'd typed it. A Ctrl-Y that isn't guessed also casts the doubt that Up does.
 
 ## On the full screen
-- My line is the part of the cursor's row between the nearest vertical borders (`│`, `┃`, `║` or a junction of one) or edges of the window. Every rule about a line applies to that part, and a border acts as the window's edge does. A plain `|` is text, and so is a corner.
+- My line is the part of the cursor's row between the nearest vertical borders (`│`, `┃`, `║` or a junction of one) or edges of the window. Every rule about a line applies to that part, and a border acts as the window's edge does. A plain `|` is text, and so are digits and corners.
+- `←` or `→` is a border if one of those is straight above or below it, and is otherwise text. It's also taken for one where there's no telling: if a cell above or below may hold anything, or its own style is unknown, or it has a combining mark.
 - A read that changes something elsewhere and returns the cursor to my line is no surprise. It answers no key, is no echo, and puts off no deadline. A read that ends with the cursor away from my line withdraws the guesses and stops the guessing.
 - At the bottom of a pane, the new line after Enter is on the same row, once the pane has scrolled or been repainted. A trip to the status line and back doesn't make a new line, even if Enter is pressed during it. Nor does another pane scrolling, or text that wraps in my pane.
 - Entering or leaving the full screen withdraws the guesses, and guessing waits for a new echo. After a resize, it can start again once the program has redrawn its screen.

@@ -65,7 +65,9 @@ If a password does reach the screen and Ctrl-U takes it back, Ctrl-Y can show it
 - After Enter, a line in another pane, or on a last row that had text, until a special key or another Enter is pressed.
 - A line that the cursor came to while it was hidden, until it's shown.
 
-**What the library can't follow on the full screen** gets no guesses until the program erases or prints it again. A picture or a sequence that isn't understood costs the whole screen. Cells that are erased with a background color are never guessed over, so a vim color scheme that sets one may get few guesses. A `│` in ordinary text divides the row as a border does, and the `|` between vim's windows doesn't.
+**What the library can't follow on the full screen** gets no guesses until the program erases or prints it again. A picture or a sequence that isn't understood costs the whole screen. Cells that are erased with a background color are never guessed over, so a vim color scheme that sets one may get few guesses. A `│` in ordinary text divides the row as a border does, and so does a `←` or `→` that's straight above or below it.
+
+**A border of plain `|` or digits is taken for text,** along with any arrow in it. vim has one between its windows, and so does tmux with `pane-border-lines simple` or `number`. A guess can cross it, push the next pane's text along and put the cursor there, until it's withdrawn.
 
 **A resize through a guess can leave the line wrong** until the server redraws it. Some of the guess may stay, or real text may be erased. Widening the window can do that too, on a line that had wrapped.
 
@@ -89,7 +91,7 @@ On the full screen, "line" and "row" here mean my pane's part of the row.
 **The screen**
 - `receive` returns the server's bytes whole. If there's no guess before or after the call, it returns nothing else.
 - The bytes that draw guesses leave the row showing the predicted line. Those that take them away put back every cell, the cursor and the selected colors. Neither leaves the row or begins a wrap. Guesses come off before the server's bytes are written.
-- On the full screen, a guess never changes anything beyond a border of `│`, `┃`, `║` or their junctions, and never puts the cursor there. It can cross any other border, such as vim's `|` or tmux's arrows and numbers, and push the next pane's text along until it's withdrawn.
+- On the full screen, a guess never changes anything beyond a border of `│`, `┃`, `║` or their junctions, or beyond a `←` or `→` that has one of those straight above or below it, and never puts the cursor there. It can cross any other border (see Limits).
 - Whatever is drawn beyond the server's own characters is underlined, and was typed or put back by Ctrl-Y. In the line that's predicted for Ctrl-Y, all of its text is underlined. That it stays so until it's answered is only tested.
 - No output changes the size that the library takes the window to have, which is the last one that you gave it.
 

@@ -11,7 +11,6 @@ import ./src/display { Display }
 import ./src/guesser { Guesser }
 import ./src/history { History }
 import ./src/keys { Keyboard }
-import ./src/line { Cell }
 import ./src/paint { Overlay }
 import ./src/row { Extent }
 import ./src/screen { Screen }
@@ -44,12 +43,7 @@ pub type Session {
   claim if @shown() is some(overlay) { overlay.canvas == @screen.canvas() }
   // On the full screen that line has no border in it, so drawing on it can't reach another pane.
   claim if @screen.is_full() and @shown() is some(overlay) {
-    every column, cell in overlay.canvas.line.cells {
-      not is_bar(cell)
-        and if cell is :glyph('←' | '→', _) {
-          not is_bar(@screen.cell_near(column, -1)) and not is_bar(@screen.cell_near(column, 1))
-        }
-    }
+    @screen.has_no_border_in(overlay.canvas.line)
   }
   // Whatever is shown has a deadline.
   claim if @shown() is not none { @deadline() is not none }
@@ -142,6 +136,7 @@ export fn Session.press(edit self, keys: [u8], now: Moment) -> List<u8> {
     @screen.note_key(key)
   }
 
+  prove if @shown() is some(overlay) { overlay.canvas == old @screen.canvas() }
   redraw(before, @shown())
 }
 
@@ -256,10 +251,6 @@ spec fn Session.is_bare(self, row: Display) -> Bool {
   @screen.canvas() is some(canvas) and paint.is_bare(row, canvas)
 }
 
-spec fn is_bar(cell: Cell?) -> Bool {
-  cell is some(:glyph('│' | '┃' | '║' | '├'..='╋' | '╞'..='╬', _))
-}
-
 fn extent(size: Int) -> Extent { Extent.of(size) else fail Problem.bad_size }
 
 // Guesses stay off the screen while the server is in the middle of a sequence.
@@ -268,6 +259,18 @@ fn Session.shown(self) -> Overlay? {
 }
 
 fn redraw(before: Overlay?, after: Overlay?) -> List<u8> {
+  // This makes the proof of `press` much quicker.
+  claim every row: Display {
+    match (before, after) {
+      (none, none) => row.after(result) == row
+      (none, some(next)) => if paint.is_bare(row, next.canvas) { next.is_on(row.after(result)) }
+      (some(last), none) => if last.is_on(row) { paint.is_bare(row.after(result), last.canvas) }
+      (some(last), some(next)) => if last.is_on(row) and last.canvas == next.canvas {
+        next.is_on(row.after(result))
+      }
+    }
+  }
+
   if before == after { [] } else { undo(before) + draw(after) }
 }
 

@@ -2,7 +2,7 @@
 // goes all over the screen there, so its moves alone don't tell. Taking an old line for a new one
 // could put a password on the screen.
 
-import ./grid { Area, Grid, Index, Place, Span, divides }
+import ./grid { Area, Grid, Index, Place, Span }
 
 // How many lines are remembered, so that output can't fill the client's memory.
 const max_visits = 64
@@ -188,9 +188,12 @@ fn Visit.is_replaced(self, grid: Grid) -> Bool {
 
 // Returns what a reader sees, without the spaces at its end. The pane may have got narrower.
 fn text_at(grid: Grid, row: Int, columns: Span) -> List<Char?> {
-  var cells = grid.cells(row, columns)
-  if cells.find_where(cell => divides(cell)) is some(end) { cells.truncate(end) }
-  var text = cells.map(cell => cell.character())
+  var text = List<Char?>()
+  for column in columns.start..columns.end {
+    if grid.divides(row, column) { break }
+    text.push(grid.cell(row, column).character())
+  }
+
   while text.last() is some(some(' ')) { text.pop() }
   text
 }
@@ -207,6 +210,6 @@ fn start_of_wrap(grid: Grid, place: Place) -> Index {
 fn is_full(grid: Grid, row: Index, columns: Span) -> Bool {
   part = grid.cells(row, columns)
   not grid.is_pane_edge(row, columns)
-    and not part.any(cell => cell is :blank or divides(cell))
+    and not (any at, cell in part { cell is :blank or grid.divides(row, columns.start + at) })
     and part.last_items(2).any(cell => cell.character() != ' ')
 }

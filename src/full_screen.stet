@@ -2,7 +2,7 @@
 // comes back to my line. Like Row, this forgets whatever terminals disagree on.
 
 import ./focus { Focus }
-import ./grid { Area, Grid, Index, Place, Side, Span, divides, lost }
+import ./grid { Area, Grid, Index, Place, Side, Span, lost }
 import ./keys { Key }
 import ./line { Cell, Line }
 import ./row { Erasure }
@@ -73,8 +73,10 @@ pub spec fn FullScreen.cell_near(self, column: Int, rows_down: Int) -> Cell? {
 }
 
 pub spec fn FullScreen.is_in_one_pane(self) -> Bool {
+  opaque
+
   Place { row, columns } = @focus.place else return true
-  every column in columns.start..columns.end { not divides(@grid.cell(row, column)) }
+  every column in columns.start..columns.end { not @grid.divides(row, column) }
 }
 
 // Takes the end of a read, and an id that no line has had.
@@ -140,7 +142,10 @@ fn FullScreen.add_mark(edit self) {
 // Makes a cell unknown. If it was a border, it may still be one.
 fn FullScreen.blur(edit self, column: Index) {
   row = @cursor.row else return @lose_cells()
-  if not divides(@grid.cell(row, column)) { @fill_row(column, column + 1, :unknown) }
+  cell = @grid.cell(row, column)
+  if grid.always_divides(cell) { return }
+  may_be_border = cell is :glyph(character, _) and grid.is_arrow(character)
+  @fill_row(column, column + 1, if may_be_border { lost } else { :unknown })
 }
 
 // Records text that takes at most `width` columns, and may join the character before it.

@@ -42,7 +42,10 @@ pub const lost = Cell.glyph('╳', style.plain)
 
 pub fn is_border(character: Char) -> Bool { character is '│' | '┃' | '║' | '├'..='╋' | '╞'..='╬' }
 
-pub fn divides(cell: Cell) -> Bool {
+// tmux may put one of these in a border, to point at the active pane.
+pub fn is_arrow(character: Char) -> Bool { character is '←' | '→' }
+
+pub fn always_divides(cell: Cell) -> Bool {
   cell is :glyph(character, _) and (is_border(character) or cell == lost)
 }
 
@@ -72,6 +75,17 @@ pub fn Grid.holds(self, area: Area) -> Bool {
 pub fn Grid.cell(self, row: Int, column: Int) -> Cell {
   if not (0 <= row < @height and 0 <= column < @width) { return lost }
   @strips[row].cells.get(column) else @strips[row].rest
+}
+
+// An arrow is a border if there's one straight above or below it, other than the window's edge.
+pub fn Grid.divides(self, row: Int, column: Int) -> Bool {
+  cell = @cell(row, column)
+  if cell is :glyph(character, _) and is_arrow(character) {
+    (row > 0 and always_divides(@cell(row - 1, column)))
+      or (row < @height - 1 and always_divides(@cell(row + 1, column)))
+  } else {
+    always_divides(cell)
+  }
 }
 
 pub fn Grid.cells(self, row: Int, columns: Span) -> List<Cell> {
@@ -137,20 +151,20 @@ fn Grid.swap(edit self, upper: Index, lower: Index, columns: Span) {
 
 // Returns the part of the row around this cell, or none if the cell is a border.
 pub fn Grid.place_at(self, row: Index, column: Index) -> Place? {
-  claim (result is none) == divides(@cell(row, column))
+  claim (result is none) == @divides(row, column)
   claim if result is some(place) {
     Span { start, end } = place.columns
     place.row == row
       and start <= column < end
-      and divides(@cell(row, start - 1))
-      and divides(@cell(row, end))
-      and every at in start..end { not divides(@cell(row, at)) }
+      and @divides(row, start - 1)
+      and @divides(row, end)
+      and every at in start..end { not @divides(row, at) }
   }
 
-  if column >= @width or divides(@cell(row, column)) { return none }
+  if column >= @width or @divides(row, column) { return none }
   var start = column, end: Side = column + 1
-  while start > 0 and not divides(@cell(row, start - 1)) { start -= 1 }
-  while end < @width and not divides(@cell(row, end)) { end += 1 }
+  while start > 0 and not @divides(row, start - 1) { start -= 1 }
+  while end < @width and not @divides(row, end) { end += 1 }
   Place { row, columns: Span { start, end } }
 }
 

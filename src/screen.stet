@@ -24,8 +24,25 @@ pub type Screen { parser: Parser, terminal: Terminal }
 // Its columns and rows.
 pub spec fn Screen.size(self) -> (Int, Int) { @terminal.row.size() }
 
+// Whether my line has no bar in it, and no arrow with a bar straight above or below it.
+pub spec fn Screen.has_no_border_in(self, line: Line) -> Bool {
+  opaque
+
+  every column, cell in line.cells {
+    if cell is :glyph('←' | '→', _) {
+      not is_bar(@cell_near(column, -1)) and not is_bar(@cell_near(column, 1))
+    } else {
+      not is_bar(cell)
+    }
+  }
+}
+
+spec fn is_bar(cell: Cell?) -> Bool {
+  cell is some(:glyph('│' | '┃' | '║' | '├'..='╋' | '╞'..='╬', _))
+}
+
 // The cell of the full screen that's so many rows below this column of my line.
-pub spec fn Screen.cell_near(self, column: Int, rows_down: Int) -> Cell? {
+spec fn Screen.cell_near(self, column: Int, rows_down: Int) -> Cell? {
   (try @terminal.full).cell_near(column, rows_down)
 }
 
@@ -92,9 +109,7 @@ pub fn Screen.column(self) -> Size? {
 
 // Returns none if a guess that was drawn now might not be undone exactly.
 pub fn Screen.canvas(self) -> Canvas? {
-  claim if @is_full() and result is some(canvas) {
-    every cell in canvas.line.cells { not grid.divides(cell) }
-  }
+  claim if @is_full() and result is some(canvas) { @has_no_border_in(canvas.line) }
 
   Terminal { row, follows_character, .. } = @terminal
   if @is_inside_sequence() or not @terminal.has_usual_modes() { return none }
@@ -214,8 +229,10 @@ fn Terminal.print(edit self, character: Char) {
 
 fn Terminal.print_on_full_screen(edit self, character: Char, cell: Cell, width: u16) {
   // Without UTF-8, tmux draws its borders with letters in another character set.
-  may_be_border =
-    grid.is_border(character) or @modes.has(:other_character_set) or @modes.has(:shifted_out)
+  may_be_border = grid.is_border(character)
+    or grid.is_arrow(character)
+    or @modes.has(:other_character_set)
+    or @modes.has(:shifted_out)
   filler = @filler()
   kept = if cell is :unknown and may_be_border { grid.lost } else { cell }
   if edit @full is some(full) { full.write(kept, width, filler, @wraps) }

@@ -52,6 +52,11 @@ fn Desk.new(seed: Int) -> Desk {
   for row in 1..=2 * height + 1 { client.receive("^[{row};{width + 1}H│") }
   client.receive("^[{height + 1}H{"─".repeat(width)}┼{"─".repeat(width)}")
 
+  // tmux puts its arrows beside a pane's second row.
+  for row in [2, height + 3] {
+    client.receive("^[{row};{width + 1}H{["│", "←", "→"][seed % 3]}")
+  }
+
   var others =
     List.filled_by(4, at => Pane { top: at / 2 * (height + 1), left: at % 2 * (width + 1) })
   prompts = others.map(pane => pane.repaint()).join("")
