@@ -65,6 +65,7 @@ pub fn Emulator.write(edit self, bytes: [u8]) {
       continue
     }
 
+    if @unfinished.starts_with("\u{1b}P") and not @unfinished.ends_with("\u{1b}\\") { continue }
     if @unfinished is [0x1B] | [0x1B, '['] or (@unfinished.size > 2 and byte < '@') { continue }
     whole = @unfinished.take()
     match whole {
@@ -74,6 +75,7 @@ pub fn Emulator.write(edit self, bytes: [u8]) {
       ['\r'] => @slide(0, @y)
       ['\n'] => @feed_line()
       [0x1B, 'M'] => @feed_line(-1)
+      [0x1B, 'P', '=', '1' | '2', 's', 0x1B, '\\'] => {}
       [0x1B, '7'] => @save_cursor()
       [0x1B, '8'] => @restore_cursor()
       _ if whole.ends_with("?1049h") => {

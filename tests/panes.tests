@@ -32,6 +32,15 @@ test "a status line that changes is no surprise, and puts off no deadline" {
   expect client.session.deadline() is none and client.session.is_guessing()
 }
 
+test "the marks of a synchronized update cost no guesses" {
+  var client = Client(40, 6)
+  client.receive("{full_screen}^P=1s^\\$ ^P=2s^\\")
+  client.expect_line_guessed()
+  client.wait_until(10_700)
+  expect client.receive("^P=1s^\\^[6;1H12:01^[1;4H^P=2s^\\") == "$ aPT LIST|"
+  expect client.session.is_guessing() and client.session.deadline() == Moment.epoch() + 12_500ms
+}
+
 fn after_scrolling_to(prompt: Str) -> Client {
   var client = after_first_echo("^[5;1H$ ")
   client.press("u\r")
