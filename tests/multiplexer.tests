@@ -44,7 +44,14 @@ fn Pane.feed_line(edit self, uses_margins: Bool) -> Text {
   "{margins}{@go(height - 1, width - 1)}\n^[r^[s{@go_to_end()}"
 }
 
-type Desk { rng: Rng, client: Client, mine: Pane, others: List<Pane>, uses_margins: Bool }
+type Desk {
+  rng: Rng,
+  client: Client,
+  synchronized: Client,  // It gets each read as a synchronized update, and has to show the same.
+  mine: Pane,
+  others: List<Pane>,
+  uses_margins: Bool,
+}
 
 fn Desk.new(seed: Int) -> Desk {
   var rng = random.new(seed), client = Client(2 * width + 1, 2 * height + 2)
@@ -62,7 +69,7 @@ fn Desk.new(seed: Int) -> Desk {
   prompts = others.map(pane => pane.repaint()).join("")
   mine = others.remove(rng.below(4))
   client.receive(prompts + mine.go_to_end())
-  Desk { uses_margins: rng.below(2) == 0, rng, client, mine, others }
+  Desk { uses_margins: rng.below(2) == 0, rng, client, synchronized: client, mine, others }
 }
 
 fn Desk.word(edit self) -> Text {
@@ -79,16 +86,29 @@ fn Desk.expect_no_harm(self) {
   }
 
   expect (terminal.x, terminal.y) == (bare.x, bare.y) or @mine.has(terminal.x, terminal.y)
+  expect @synchronized.terminal.rows == terminal.rows
+  expect @synchronized.session.is_guessing() == @client.session.is_guessing()
+  expect @synchronized.session.deadline() == @client.session.deadline()
 }
 
 fn Desk.press(edit self, keys: Str) {
   @client.press(keys)
+  @synchronized.press(keys)
   @expect_no_harm()
 }
 
 fn Desk.receive(edit self, output: Str) {
+  // A mark can't go inside another sequence.
+  start = if @client.bare.unfinished.is_empty() { "^P=1s^\\" } else { "" }
   @client.receive(output)
+  end = if @client.bare.unfinished.is_empty() { "^P=2s^\\" } else { "" }
+  @synchronized.receive("{start}{output}{end}")
   @expect_no_harm()
+}
+
+fn Desk.wait(edit self, time: Duration) {
+  @client.wait(time)
+  @synchronized.wait(time)
 }
 
 fn Desk.answer(edit self, text: Str) { @receive(@mine.print(text, @uses_margins)) }
@@ -113,7 +133,7 @@ fn Desk.type_password_during(edit self, output: Str) {
     @receive(piece)
     rest = rest[piece.size..]
     if @rng.below(6) == 0 {
-      @client.wait(3s)  // Or else the last try would cast doubt on this one.
+      @wait(3s)  // Or else the last try would cast doubt on this one.
       @press("{@word()}z")
     }
   }
@@ -134,7 +154,7 @@ test "every key of a command but the first is shown at once, whatever the other 
       word = desk.word()
       desk.press(word)
       deadline = desk.client.session.deadline()
-      desk.client.wait(500ms)
+      desk.wait(500ms)
       desk.receive(desk.trip() + desk.trip())
       expect desk.client.terminal.line().contains("$ {letter}{word.upper_ascii()}|")
       expect desk.client.session.deadline() == deadline
@@ -156,7 +176,7 @@ test "no guess leaves my pane, whatever I type" {
       desk.receive(desk.trip())
     }
 
-    desk.client.wait(2s)
+    desk.wait(2s)
     expect desk.client.terminal == desk.client.bare
   }
 }

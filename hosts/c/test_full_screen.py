@@ -80,6 +80,10 @@ class RemoteTmuxTest(FullScreenTest):
     def test_right_pane(self):
         self.work_in(f"split-window -dhb {LOG}")
 
+    def test_synchronized_updates(self):
+        self.work_in("set -as terminal-features ,*:sync", f"split-window -dh {LOG}")
+        self.assertIn("\x1bP=1s", self.written())
+
     def test_side_margins(self):
         # The local tmux doesn't obey them, so this only checks what's written.
         self.work_in("set -as terminal-features ,*:margins", f"split-window -dhb {LOG}")
