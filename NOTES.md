@@ -30,6 +30,7 @@ README.md gives their limits.
 - When output takes the line through what each key predicted, in order, those keys are answered, whether it comes in one read or several. Keys that get no answer expire, even if they cancel out.
 - Keys whose answers might have been a redraw still cast doubt on the next echo, as unanswered ones do.
 - A change of color, or a change after the cursor such as a shell's suggestion, isn't a surprise. The second is one while a Delete is unanswered.
+- The marks around a synchronized update, `ESC P = 1 s ESC \` and `ESC P = 2 s ESC \`, cost no guesses.
 - After a resize, a sequence that isn't understood or a move up outside the full screen, rows may get no guesses until the server erases them or output has scrolled past them.
 - A few thousand of the latest unanswered keys, passwords among them, are kept in memory until the next echo that counts. Up to 1,024 characters of the line that I'm typing are kept until Enter or a special key. Neither is wiped.
 

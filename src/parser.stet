@@ -155,7 +155,12 @@ fn read_system_command(body: [u8]) -> Event {
   if is_drawn { :picture } else { :window_setting }
 }
 
-// vim asks about the terminal's keys and settings as it starts, and sends `zz` to see it ignored.
 fn read_device_string(body: [u8]) -> Event {
-  if body is ['P', '+' | '$', 'q', ..] | ['P', 'z', 'z'] { :window_setting } else { :picture }
+  match body {
+    // vim asks about the terminal's keys and settings as it starts, and sends `zz` to see it
+    // ignored.
+    ['P', '+' | '$', 'q', ..] | "Pzz" => :window_setting
+    "P=1s" | "P=2s" => :window_setting  // These begin and end a synchronized update.
+    else => :picture
+  }
 }
