@@ -1,7 +1,16 @@
 // A small whole-screen terminal for tests, which shares no code with the library. Every character
 // takes one column, and it panics at a sequence that it doesn't know.
 
-pub data Ink { bold: Bool = false, underline: Bool = false, color: Int = 0, background: Int = 0 }
+pub data Ink {
+  bold: Bool = false,
+  underline: Bool = false,
+  curly: Bool = false,
+  overline: Bool = false,
+  color: u8 = 0,
+  background: u8 = 0,
+  underline_color: u8 = 0,
+}
+
 pub data Spot { character: Char? = none, ink: Ink = Ink {} }
 
 pub data Emulator {
@@ -19,6 +28,7 @@ pub data Emulator {
   margins: (Int, Int)? = none,          // The first and last rows that scroll.
   side_margins: (Int, Int)? = none,
   allows_side_margins: Bool = false,
+  obeys_extras: Bool = true,  // Otherwise it ignores what only some terminals know.
 }
 
 pub fn Emulator.new(width: Int, height: Int) -> Emulator {
@@ -101,6 +111,7 @@ pub fn Emulator.write(edit self, bytes: [u8]) {
         @allows_side_margins = false
         @side_margins = none
       }
+      [.., 'm'] => for code in whole[2..whole.size - 1].split(';') { @select(code) }
       else => @run(byte, whole[2..whole.size - 1].split(';').map(digits => digits.to_int() else 0))
     }
 
@@ -219,16 +230,24 @@ fn Emulator.run(edit self, command: u8, numbers: [Int]) {
       @rows[@y].insert(right, erased)
     }
     'b' => if @repeatable is some(character) { @print(character) }
-    'm' => for code in numbers {
-      match code {
-        0 => @ink = Ink {}
-        1 => @ink.bold = true
-        4 => @ink.underline = true
-        30..=37 => @ink.color = code
-        40..=47 => @ink.background = code
-        else => panic("the emulator doesn't know this style")
-      }
-    }
     else => panic("the emulator doesn't know this sequence")
+  }
+}
+
+fn Emulator.select(edit self, code: [u8]) {
+  if (code.has(':') or code == "53") and not @obeys_extras { return }
+  match code {
+    "" | "0" => @ink = Ink {}
+    "1" => @ink.bold = true
+    "4" | "4:3" => @ink = Ink { ..@ink, underline: true, curly: code == "4:3" }
+    "24" | "4:0" => @ink = Ink { ..@ink, underline: false, curly: false }
+    "39" => @ink.color = 0
+    "49" => @ink.background = 0
+    "59" => @ink.underline_color = 0
+    "53" | "55" => @ink.overline = code == "53"
+    ['3', '0'..='7'] | ['3', '8', ':', ..] => @ink.color = code[1]
+    ['4', '0'..='7'] | ['4', '8', ':', ..] => @ink.background = code[1]
+    ['5', '8', ':', ..] => @ink.underline_color = code[1]
+    else => panic("the emulator doesn't know this style")
   }
 }
