@@ -1,5 +1,6 @@
 // Output that terminals treat differently. It may cost guesses only while that still shows.
 
+import random
 import ../foretype { Client, full_screen }
 
 const clear = "^[H^[2J"
@@ -12,4 +13,42 @@ test "guessing is back once odd output has been cleared or scrolled past" {
   client.wait_until(500)
   client.receive("{each(clear, scroll)}$ ")
   client.expect_line_guessed()
+}
+
+// Sends random output to a terminal that obeys all of it, and one that doesn't. Spaces separate the
+// pieces. Client checks that the guesses leave no trace in either.
+fn expect_guesses_just_when_terminals_agree(output: Str) {
+  pieces = output.split(' ').list()
+  var agreed = 0
+  for seed in 0..200 {
+    var rng = random.new(seed), clients = [Client(40, 6), Client(40, 6)]
+    clients[1].terminal.obeys_extras = false
+    clients[1].bare.obeys_extras = false
+    for _ in 0..10 {
+      odd = List.filled_by(rng.below(6), _ => "{pieces[rng.below(pieces.size)]}").join("")
+      ending = [clear, scroll][rng.below(2)]
+      for edit client in clients {
+        client.receive("{odd}{ending}$ ")
+        client.wait(3s)
+        client.press("ab")
+        client.receive("a")
+      }
+
+      echoes = clients.map(client => client.bare.rows[client.bare.y][2])
+      do_agree = echoes[0] == echoes[1] and echoes[0].character == 'a'
+      agreed += Int(do_agree)
+      for edit client in clients {
+        expect client.terminal.line().ends_with("B|") == do_agree
+        client.wait(3s)
+      }
+    }
+  }
+
+  expect 200 < agreed < 1800
+}
+
+test "a style costs guesses just until it's turned off" {
+  on = "^[4m ^[1;31m ^[4:3m ^[1;4:3m ^[38:5:1m ^[48:2::1:2:3m ^[4:3;58:2:1:2:3m ^[53m ^[0;4:3m"
+  off = "^[m ^[4:3;0m ^[24m ^[4:0m ^[39m ^[49m ^[59m ^[55m ^[4:0;59m ^[39;49m"
+  expect_guesses_just_when_terminals_agree("x {on} {off} ^7^[m^8 ^[?1049h^[m^[?1049l")
 }
