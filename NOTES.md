@@ -4,7 +4,7 @@
 README.md gives their limits.
 
 1. My password stays off the screen: after Enter or Ctrl-O, nothing I type is shown until the server has echoed a character on the new line. Nor does Ctrl-Y ever show text that hasn't been on the screen.
-2. Once all guesses are settled, my terminal shows exactly what the server's output alone would have shown.
+2. Once all guesses are settled, my terminal shows exactly what the server's output alone would have shown, in the same colors and styles.
 3. The keys that I send are never changed.
 4. Every byte from the server reaches my terminal at once, unchanged and in order.
 5. A wrong guess doesn't stay: when the server does something else, or doesn't answer in time, guesses are withdrawn and guessing stops.
@@ -32,6 +32,7 @@ README.md gives their limits.
 - A change of color, or a change after the cursor such as a shell's suggestion, isn't a surprise. The second is one while a Delete is unanswered.
 - The marks around a synchronized update, `ESC P = 1 s ESC \` and `ESC P = 2 s ESC \`, cost no guesses.
 - After a resize, a sequence that isn't understood or a move up outside the full screen, rows may get no guesses until the server erases them or output has scrolled past them.
+- Nothing is guessed while a curly underline, an overline or a color that's written with colons is on. Its own code turns it off, as a reset does. But `4:0` can't be relied on to end a plain underline, since some terminals ignore it.
 - A few thousand of the latest unanswered keys, passwords among them, are kept in memory until the next echo that counts. Up to 1,024 characters of the line that I'm typing are kept until Enter or a special key. Neither is wiped.
 
 ## Ctrl-U and Ctrl-Y

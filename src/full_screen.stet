@@ -6,7 +6,7 @@ import ./grid { Area, Grid, Index, Place, Side, Span, lost }
 import ./keys { Key }
 import ./line { Cell, Line }
 import ./row { Erasure }
-import ./style { Style }
+import ./style { Pen }
 
 data Cursor {
   row: Index? = none,
@@ -19,7 +19,7 @@ pub type FullScreen {
   grid: Grid,
   cursor: Cursor = Cursor {},
   saved_cursor: Cursor = Cursor {},
-  saved_pen: Style? = none,
+  saved_pen: Pen? = none,
 
   // What's between the margins, if that's known.
   margin_rows: Span?,
@@ -209,7 +209,7 @@ pub fn FullScreen.command(edit self, command: u8, first: u16, second: u16, fille
   }
 }
 
-pub fn FullScreen.save_cursor(edit self, pen: Style?) {
+pub fn FullScreen.save_cursor(edit self, pen: Pen?) {
   @saved_cursor = if @margins() is none { Cursor {} } else { @cursor }
   @saved_pen = pen
 }
@@ -220,7 +220,7 @@ pub fn FullScreen.forget_saved_cursor(edit self) {
 }
 
 // Returns the pen that was saved with it.
-pub fn FullScreen.restore_cursor(edit self) -> Style? {
+pub fn FullScreen.restore_cursor(edit self) -> Pen? {
   @move_to(@saved_cursor.row, @saved_cursor.column)
   @saved_pen
 }

@@ -1,5 +1,6 @@
 // Splits the server's output into characters, controls and escape sequences, as a terminal does.
 
+import ./style { Code }
 import ./utf8
 
 // A control sequence. `ESC [ ? 25 h` has the marker '?', the number 25 and the command 'h'.
@@ -12,6 +13,7 @@ pub type Event =
   | control(u8)
   | escape(u8?, u8)  // Its intermediate byte, if it has one, and its command.
   | sequence(Sequence)
+  | style(List<Code>)
   | link(Bool)      // Whether the text that follows is a hyperlink.
   | window_setting  // A title, a query or the like, which leaves the screen alone.
   | picture         // A string that may draw something and move the cursor.
@@ -110,7 +112,11 @@ fn Parser.push_escape(edit self, byte: u8) -> Event? {
 
 fn read_sequence(body: [u8], command: u8) -> Event {
   if command == 'm' and omits_color_number(body) { return :unreadable_style }
-  if body.size < max_body and read_parts(body, command) is some(parts) { return :sequence(parts) }
+  if body.size < max_body {
+    if command == 'm' and read_codes(body) is some(codes) { return :style(codes) }
+    if read_parts(body, command) is some(parts) { return :sequence(parts) }
+  }
+
   if command == 'm' and body.is_ascii() { :unreadable_style } else { :unreadable }
 }
 
@@ -138,11 +144,25 @@ fn read_parts(body: [u8], command: u8) -> Sequence? {
     rest = rest[..rest.size - 1]
   }
 
-  for digits in rest.split(';') {
-    sequence.numbers.push(if digits.is_empty() { 0 } else { try u16.of(try digits.to_u64()) })
-  }
-
+  for digits in rest.split(';') { sequence.numbers.push(try read_number(digits)) }
   sequence
+}
+
+fn read_codes(body: [u8]) -> List<Code>? {
+  var codes = List<Code>()
+  for text in body.split(';') { codes.push(try read_code(text)) }
+  codes
+}
+
+fn read_code(text: [u8]) -> Code? {
+  if read_number(text) is some(number) { return :number(number) }
+  var numbers = List<u16>()
+  for digits in text.split(':') { numbers.push(try read_number(digits)) }
+  :group(numbers)
+}
+
+fn read_number(digits: [u8]) -> u16? {
+  if digits.is_empty() { 0 } else { u16.of(try digits.to_u64()) }
 }
 
 fn read_system_command(body: [u8]) -> Event {

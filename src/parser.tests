@@ -12,7 +12,8 @@ expect events("\u{1b}7\u{1b}(B") == [:escape(none, '7'), :escape('(', 'B')]
 expect events("\u{1b}]0;title\u{7}a") == [:window_setting, :character('a')]
 expect events("\u{1b}]8;;file:a;\u{7}\u{1b}]8;;\u{7}") == [:link(true), :link(false)]
 expect events("\u{1b}Pq\u{7}#\u{1b}\\") == [:picture, :escape(none, '\\')]
-expect events("\u{1b}[4:3m\u{1b}[99999C") == [:unreadable_style, :unreadable]
+expect events("\u{1b}[1;4::3;m") == [:style([:number(1), :group([4, 0, 3]), :number(0)])]
+expect events("\u{1b}[4:99999m\u{1b}[99999C") == [:unreadable_style, :unreadable]
 expect events("\u{1b}[{"1;".repeat(500)}H") == [:unreadable]
 expect events("\u{1b}[1{each("\u{18}", "\u{1a}")}m") == [:invalid_character, :character('m')]
 expect events([0x80]) == [:invalid_character]

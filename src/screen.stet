@@ -7,7 +7,7 @@ import ./keys { Key }
 import ./line { Cell, Line, Narrow }
 import ./parser { Event, Parser, Sequence }
 import ./row { Extent, Row, Scrolling }
-import ./style { Style }
+import ./style { Pen, Style }
 
 // The server's line, and all else that it takes to draw on it and then put it back.
 pub data Canvas {
@@ -114,7 +114,7 @@ pub fn Screen.canvas(self) -> Canvas? {
   Terminal { row, follows_character, .. } = @terminal
   if @is_inside_sequence() or not @terminal.has_usual_modes() { return none }
   line = try if @terminal.full is some(full) { full.line() } else { row.line() }
-  pen = try @terminal.pen
+  pen = try @terminal.style()
   if follows_character and line.style_before_cursor() != pen { return none }
   Canvas { line, line_id: @line_id(), pen, follows_character }
 }
@@ -131,11 +131,11 @@ type Mode =
   | side_margins
   | full_screen
 
-type MainScreen { row: Row, pen: Style? }
+type MainScreen { row: Row, pen: Pen? }
 
 pub type Terminal {
   row: Row,
-  pen: Style? = style.plain,
+  pen: Pen? = Pen(),
   modes: List<Mode> = [],
   follows_character: Bool = false,
   wraps: Bool = true,
@@ -143,7 +143,7 @@ pub type Terminal {
   has_margins: Bool = false,
   has_side_margins: Bool = false,
   has_usual_tabs: Bool = true,
-  saved_pen: Style? = none,
+  saved_pen: Pen? = none,
   saved_modes: List<Mode> = [],
   main_screen: MainScreen? = none,  // It's kept while a full-screen program runs.
   full: FullScreen? = none,         // While there is one, it has my line, and `row` doesn't.
@@ -162,6 +162,9 @@ pub fn Terminal.cells(self) -> [Cell]? {
 pub fn Terminal.cursor(self) -> Int? {
   if @full is some(full) { full.column() } else { @row.cursor() }
 }
+
+// Returns the style of the next character, if terminals agree on it.
+fn Terminal.style(self) -> Style? { @pen?.certain_style() }
 
 fn Terminal.has_usual_modes(self) -> Bool {
   @modes.all(mode => mode is :full_screen | :side_margins and @full is not none)
@@ -182,6 +185,7 @@ fn Terminal.apply(edit self, event: Event) {
     :control(byte) => @control(byte)
     :escape(intermediate, command) => @escape(intermediate, command)
     :sequence(sequence) => @sequence(sequence)
+    :style(codes) => @pen = style.after_codes(@pen, codes)
     :link(is_open) => @set_mode(:hyperlink, is_open)
     :window_setting => {}
     :picture => @forget()
@@ -214,7 +218,7 @@ fn Terminal.print(edit self, character: Char) {
   if edit @full is some(full) and @modes.has(:insert) { full.lose_row() }
   width = if character <= '~' { 1 } else { line.width(character) else return @scribble(2) }
   cell: Cell = if @has_usual_modes()
-      and @pen is some(pen)
+      and @style() is some(pen)
       and Narrow.of(character) is some(narrow) {
     :glyph(narrow, pen)
   } else {
@@ -240,7 +244,7 @@ fn Terminal.print_on_full_screen(edit self, character: Char, cell: Cell, width: 
 
 // Only some terminals erase with the pen's background.
 fn Terminal.filler(self) -> Cell {
-  if @pen is some(pen) and not pen.has_background() { :blank } else { :unknown }
+  if @style() is some(pen) and not pen.has_background() { :blank } else { :unknown }
 }
 
 fn Terminal.scrolling(self) -> Scrolling {
@@ -286,7 +290,6 @@ fn Terminal.sequence(edit self, sequence: Sequence) {
 
   Sequence { marker, numbers, intermediate, command } = sequence
   match (marker, intermediate, command) {
-    (none, none, 'm') => @pen = style.after_codes(@pen, numbers)
     (none | some('?'), none, 'h' | 'l') => {
       for number in numbers { @switch(marker, number, is_on: command == 'h') }
     }
@@ -294,7 +297,7 @@ fn Terminal.sequence(edit self, sequence: Sequence) {
 
     // Only some terminals obey a soft reset.
     (none, some('!'), 'p') => {
-      if @pen != style.plain { @pen = none }
+      if @pen != Pen() { @pen = none }
       @forget_saved_cursor()
       if edit @full is some(full) { full.doubt_margins() }
     }

@@ -65,6 +65,11 @@ test "a color with a number left out is unknown" {
   expect after(each("^[;1m", "^[;38;5;0m", "^[38;2;0;0;0m")) is not none
 }
 
+test "a color that terminals may take for other codes is unknown even once it's turned off" {
+  expect after("^[{each("58;5;1", "38;5:1", "38:5;1", "38:2:1;1;1", "38;2;1:2:3")}m^[39;59m")
+    is none
+}
+
 // tmux doesn't clear all of a gap that's wider than the text which it moves.
 expect after("012345678\r^[6@") == "|??????0123"
 expect after("012345678\r^[5@") == "|.....01234"

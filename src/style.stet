@@ -50,38 +50,84 @@ pub fn Style.underlined(self) -> Style {
   marked
 }
 
-// Returns the style after a sequence with these codes. None stands for a style that isn't known,
-// which lasts from a code that isn't understood until the next reset.
-pub fn after_codes(before: Style?, codes: [u16]) -> Style? {
-  var style = before, rest = codes
+// What stands between two semicolons. Colons divide the numbers of a group, as in `4:3`.
+pub type Code = number(u16) | group(List<u16>)
+
+type Aspect = underline | foreground | background | underline_color | overline
+
+table aspect_of(code: u16) -> Aspect? {
+  4 or 24              => :underline
+  30..=39 or 90..=97   => :foreground
+  40..=49 or 100..=107 => :background
+  58 or 59             => :underline_color
+  53 or 55             => :overline
+  else                 => none
+}
+
+// What the server has selected. A code that only some terminals obey is left out of `style`, and
+// puts its aspect in doubt until another code sets that.
+pub type Pen {
+  style: Style = plain,
+  doubts: [Bool; 5] = [false; 5],  // One for each Aspect.
+}
+
+pub fn Pen.new() -> Pen { Pen {} }
+
+pub fn Pen.certain_style(self) -> Style? {
+  if @doubts == [false; 5] { @style } else { none }
+}
+
+// Returns the pen after a sequence with these codes. None stands for a pen of which nothing is
+// known, which lasts from a code that isn't understood until the next reset.
+pub fn after_codes(before: Pen?, codes: [Code]) -> Pen? {
+  var pen = before, rest = codes
   while rest.first() is some(code) {
-    if code is 38 | 48 | 58 {
+    if code is :number(number) and number is 38 | 48 | 58 {
       (color, size) = try read_color(rest[1..])
-      style = if style is some(known) { known.with_color(code, color) } else { none }
+      pen = pen?.with_color(number, color)
       rest = rest[1 + size..]
     } else {
-      style = if code == 0 {
-        plain
-      } else if style is some(known) {
-        known.with_code(code)
-      } else {
-        none
-      }
-
+      pen = if code is :number(0) { Pen() } else { pen?.with_code(code) }
       rest = rest[1..]
     }
   }
 
-  style
+  pen
 }
 
 // Returns the color that `codes` begins with, and how many codes it takes.
-fn read_color(codes: [u16]) -> (Color, Int)? {
+fn read_color(codes: [Code]) -> (Color, Int)? {
   match codes {
-    [5, index, ..] => (:indexed(try u8.of(index)), 2)
-    [2, red, green, blue, ..] => (:rgb(try u8.of(red), try u8.of(green), try u8.of(blue)), 4)
+    [:number(5), :number(index), ..] => (:indexed(try u8.of(index)), 2)
+    [:number(2), :number(red), :number(green), :number(blue), ..] =>
+      (:rgb(try u8.of(red), try u8.of(green), try u8.of(blue)), 4)
     else => none
   }
+}
+
+fn Pen.with_color(self, code: u16, color: Color) -> Pen? {
+  proved require color is not :basic(_)
+
+  Pen { ..self, style: try @style.with_color(code, color) }.with_doubt(code, false)
+}
+
+fn Pen.with_code(self, code: Code) -> Pen? {
+  match code {
+    :number(number) if number is 53 | 55 | 59 => @with_doubt(number, number == 53)
+    :number(number) => Pen { ..self, style: try @style.with_code(number) }.with_doubt(number, false)
+
+    // A terminal that ignores `4:0` keeps a plain underline.
+    :group([4, shape]) => @with_doubt(4, shape != 0 or @style.is_underlined())
+    :group([number, 5, _] | [number, 2, _, _, _, ..]) if number is 38 | 48 | 58 =>
+      @with_doubt(number, true)
+    :group(_) => none
+  }
+}
+
+fn Pen.with_doubt(self, code: u16, is_in_doubt: Bool) -> Pen {
+  var changed = self
+  if aspect_of(code) is some(aspect) { changed.doubts[Int(aspect)] = is_in_doubt }
+  changed
 }
 
 fn Style.with_color(self, code: u16, color: Color) -> Style? {

@@ -1,4 +1,8 @@
-fn selected(codes: [u16]) -> Text? { after_codes(plain, codes).map(style => style.sequence()) }
+fn after(before: Pen?, codes: [u16]) -> Style? {
+  after_codes(before, codes.map(code => Code.number(code)))?.certain_style()
+}
+
+fn selected(codes: [u16]) -> Text? { after(Pen(), codes).map(style => style.sequence()) }
 
 expect selected([1, 31, 104]) == "\u{1b}[0;1;31;104m"
 expect selected([1, 2, 7, 22, 32, 39]) == "\u{1b}[0;7m"
@@ -18,19 +22,19 @@ test "a style that isn't understood is unknown until it's reset" {
 }
 
 test "a style's sequence selects that style" (codes: List<u8>) {
-  style = after_codes(plain, codes.map(code => u16(code % 50))) else return
+  style = after(Pen(), codes.map(code => u16(code % 50))) else return
   text = style.sequence()
   written = text[2..text.size - 1].split(';').map(code => u16(code.to_int() else panic("a code")))
-  expect after_codes(none, written) == style
+  expect after(none, written) == style
 }
 
 test "each attribute is turned off by its own code" {
   code: u16 = each(2, 3, 4, 5, 7, 8, 9)
-  expect after_codes(plain, [code, code + 20]) == plain
+  expect after(Pen(), [code, code + 20]) == plain
 }
 
 fn conceals(codes: [u16]) -> Bool {
-  (after_codes(plain, codes) else panic("it's known")).is_concealed()
+  (after(Pen(), codes) else panic("it's known")).is_concealed()
 }
 
 test "text is concealed if it's hidden, or has its background's color" {

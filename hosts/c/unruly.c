@@ -30,6 +30,7 @@ static const char *noise[] = {
     // Styles.
     "\033[m", "\033[1;31m", "\033[4m", "\033[44m", "\033[49m", "\033[38;5;99m", "\033[4:3m",
     "\033[2;3;38;2;1;2;3m", "\033[53m", "\033[38;5;m", "\033[38;2;;9;m", "\033[;1m",
+    "\033[1;4:3mx\033[4:0m", "\033[38:5:1mx\033[39m", "\033[48:2::1:2:3m", "\033[24;55m",
     // Modes and strings.
     "\033[4h", "\033(0", "\033)0\016", "\033[?7l", "\033[?7h", "\033[?6h", "\033[?6l\r",
     "\033[?1049hfull\033[?1049l", "\033[?1049l", "\033]0;title\007", "\033[!p", "\033c",
