@@ -28,6 +28,8 @@ pub data Emulator {
   margins: (Int, Int)? = none,          // The first and last rows that scroll.
   side_margins: (Int, Int)? = none,
   allows_side_margins: Bool = false,
+  is_shifted_out: Bool = false,
+  shifted_set: u8 = 'B',      // Any other turns shifted text into `#`.
   obeys_extras: Bool = true,  // Otherwise it ignores what only some terminals know.
 }
 
@@ -76,7 +78,8 @@ pub fn Emulator.write(edit self, bytes: [u8]) {
     }
 
     if @unfinished.starts_with("\u{1b}P") and not @unfinished.ends_with("\u{1b}\\") { continue }
-    if @unfinished is [0x1B] | [0x1B, '['] or (@unfinished.size > 2 and byte < '@') { continue }
+    if @unfinished is [0x1B] | [0x1B, '[' | ')' | '-'] { continue }
+    if @unfinished is [0x1B, '[', ..] and byte < '@' { continue }
     whole = @unfinished.take()
     match whole {
       [0x07] => {}
@@ -84,6 +87,8 @@ pub fn Emulator.write(edit self, bytes: [u8]) {
       ['\t'] => @slide((@x / 8 + 1) * 8, @y)
       ['\r'] => @slide(0, @y)
       ['\n'] => @feed_line()
+      [0x0E | 0x0F] => @is_shifted_out = byte == 0x0E
+      [0x1B, ')' | '-', set] => @shifted_set = set
       [0x1B, 'M'] => @feed_line(-1)
       [0x1B, 'P', '=', '1' | '2', 's', 0x1B, '\\'] => {}
       [0x1B, '7'] => @save_cursor()
@@ -125,7 +130,8 @@ fn Emulator.print(edit self, character: Char) {
     @feed_line()
   }
 
-  @rows[@y][@x] = Spot { character, ink: @ink }
+  shown = if @is_shifted_out and @shifted_set != 'B' { '#' } else { character }
+  @rows[@y][@x] = Spot { character: shown, ink: @ink }
   @repeatable = character
   if @x == @sides().1 or @x == @rows[0].size - 1 { @will_wrap = true } else { @x += 1 }
 }
