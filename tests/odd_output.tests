@@ -52,3 +52,7 @@ test "a style costs guesses just until it's turned off" {
   off = "^[m ^[4:3;0m ^[24m ^[4:0m ^[39m ^[49m ^[59m ^[55m ^[4:0;59m ^[39;49m"
   expect_guesses_just_when_terminals_agree("x {on} {off} ^7^[m^8 ^[?1049h^[m^[?1049l")
 }
+
+test "0x0E costs them just while it selects another character set" {
+  expect_guesses_just_when_terminals_agree("x \u{e} \u{e} \u{f} ^)0 ^-A ^)B ^)B ^[31m ^[m")
+}
