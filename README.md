@@ -26,7 +26,7 @@ Include `foretype.h`. hosts/c/first.c is the smallest caller, and hosts/c/slowte
 - `patience` is how many microseconds a guess may go unanswered, so make it well over the round trip. It can be from 1 to `foretype_max_patience`, which is 2^60 and as good as never. Any other gets `bad_patience`.
 - Use a session from one thread at a time.
 
-The terminal has to behave like xterm, use UTF-8, and give characters their usual widths as of Unicode 17. If it's sent side margins, it has to obey them. A session starts with the cursor at the start of a blank row, nothing below it, and no colors selected, as a shell leaves it for a command.
+The terminal has to behave like xterm, use UTF-8, and give characters their usual widths as of Unicode 17. If it's sent side margins, it has to obey them. A session starts with the cursor at the start of a blank row, nothing below it, and no colors or other character sets selected, as a shell leaves it for a command.
 
 ## Limits
 **A password can still be shown.** The library takes an echo as proof that no password is being typed, and then shows what was typed straight after it. The bytes can mislead it when:

@@ -55,8 +55,8 @@ pub type Session {
   }
 
 // Begins a session. The cursor has to be at the start of a blank row, with nothing below it and no
-// colors selected, as a shell leaves it for a command. A guess that the server hasn't answered
-// within `patience_micros` is withdrawn.
+// colors or other character sets selected, as a shell leaves it for a command. A guess that the
+// server hasn't answered within `patience_micros` is withdrawn.
 export fn Session.new(columns: Int, rows: Int, patience_micros: Int) -> Session fails Problem {
   claim if 0 < patience_micros <= max_patience.micros() {
     succeeds == (1 <= columns <= 65_535 and 1 <= rows <= 65_535)

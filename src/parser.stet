@@ -18,6 +18,7 @@ pub type Event =
   | window_setting  // A title, a query or the like, which leaves the screen alone.
   | picture         // A string that may draw something and move the cursor.
   | unreadable_style
+  | unreadable_shifted_set  // It may choose the character set that 0x0E selects.
   | unreadable
 
 type State = ground | escape | sequence | system_command | device_string
@@ -106,6 +107,7 @@ fn Parser.push_escape(edit self, byte: u8) -> Event? {
       @collect(byte)
     }
     [] | [' '..='/'] => :escape(@body.first(), byte)
+    [')' | '-', ..] | ['$', ')' | '-', ..] => :unreadable_shifted_set
     else => :unreadable
   }
 }

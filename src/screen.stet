@@ -120,7 +120,8 @@ pub fn Screen.canvas(self) -> Canvas? {
 }
 
 // While any of these is on, nothing is guessed, and what's printed is unknown. That doesn't go for
-// the last two while there's a FullScreen to follow them.
+// `shifted_out` with the usual character set, or for the last two while there's a FullScreen to
+// follow them.
 type Mode =
   | hyperlink
   | other_character_set
@@ -131,7 +132,7 @@ type Mode =
   | side_margins
   | full_screen
 
-type MainScreen { row: Row, pen: Pen? }
+type MainScreen { row: Row, pen: Pen?, modes: List<Mode> }
 
 pub type Terminal {
   row: Row,
@@ -143,6 +144,8 @@ pub type Terminal {
   has_margins: Bool = false,
   has_side_margins: Bool = false,
   has_usual_tabs: Bool = true,
+  has_shifted_set: Bool = false,  // Another character set may have been chosen for shifted text.
+  had_shifted_set: Bool = false,  // One was, so it may have been saved along with a cursor.
   saved_pen: Pen? = none,
   saved_modes: List<Mode> = [],
   main_screen: MainScreen? = none,  // It's kept while a full-screen program runs.
@@ -167,7 +170,11 @@ pub fn Terminal.cursor(self) -> Int? {
 fn Terminal.style(self) -> Style? { @pen?.certain_style() }
 
 fn Terminal.has_usual_modes(self) -> Bool {
-  @modes.all(mode => mode is :full_screen | :side_margins and @full is not none)
+  @modes.all(mode => match mode {
+    :shifted_out => not @has_shifted_set
+    :full_screen | :side_margins => @full is not none
+    else => false
+  })
 }
 
 spec fn Terminal.has_size(self, size: (Int, Int)) -> Bool {
@@ -190,6 +197,10 @@ fn Terminal.apply(edit self, event: Event) {
     :window_setting => {}
     :picture => @forget()
     :unreadable_style => @pen = none
+    :unreadable_shifted_set => {
+      @choose_shifted_set(is_usual: false)
+      @forget_row_and_pen()
+    }
     :unreadable => @forget_row_and_pen()
   }
 
@@ -236,7 +247,7 @@ fn Terminal.print_on_full_screen(edit self, character: Char, cell: Cell, width: 
   may_be_border = grid.is_border(character)
     or grid.is_arrow(character)
     or @modes.has(:other_character_set)
-    or @modes.has(:shifted_out)
+    or (@modes.has(:shifted_out) and @has_shifted_set)
   filler = @filler()
   kept = if cell is :unknown and may_be_border { grid.lost } else { cell }
   if edit @full is some(full) { full.write(kept, width, filler, @wraps) }
@@ -273,9 +284,9 @@ fn Terminal.escape(edit self, intermediate: u8?, command: u8) {
     (none, 'H') => @has_usual_tabs = false
     (none, 'c') => @reset()
     (some('('), _) => @set_mode(:other_character_set, command != 'B')
-
-    // The keypad's modes, the end of a string, and the character set for shifted text.
-    (none, '=' | '>' | '\\') | (some(')'), _) => {}
+    (some(')'), _) => @choose_shifted_set(is_usual: command == 'B')
+    (some('-'), _) => @choose_shifted_set(is_usual: false)
+    (none, '=' | '>' | '\\') => {}  // The keypad's modes, and the end of a string.
     (none, _) => {
       @row.forget()
       filler = @filler()
@@ -283,6 +294,11 @@ fn Terminal.escape(edit self, intermediate: u8?, command: u8) {
     }
     else => @forget()
   }
+}
+
+fn Terminal.choose_shifted_set(edit self, is_usual: Bool) {
+  @has_shifted_set = not is_usual
+  if not is_usual { @had_shifted_set = true }
 }
 
 fn Terminal.sequence(edit self, sequence: Sequence) {
@@ -386,6 +402,7 @@ fn Terminal.switch(edit self, marker: u8?, number: u16, is_on: Bool) {
       // This may save or restore the cursor.
       @forget_row_and_pen()
       @forget_saved_cursor()
+      @restore_modes([])
     }
     else => {}
   }
@@ -434,13 +451,19 @@ fn Terminal.forget_saved_cursor(edit self) {
 fn Terminal.restore_cursor(edit self) {
   @row.restore_cursor()
   @pen = if edit @full is some(full) { full.restore_cursor() } else { @saved_pen }
-  for mode in @saved_modes { @modes.push_unique(mode) }
+  @restore_modes(@saved_modes)
+}
+
+// Records that these modes, and any earlier set for shifted text, may be back with the cursor.
+fn Terminal.restore_modes(edit self, saved: [Mode]) {
+  for mode in saved { @modes.push_unique(mode) }
+  @has_shifted_set = @had_shifted_set
 }
 
 fn Terminal.enter_full_screen(edit self) {
   // Only some terminals save the cursor and clear the full screen if they're on it already.
-  @main_screen = if @modes.is_empty() and not @may_be_full {
-    MainScreen { row: @row, pen: @pen }
+  @main_screen = if @has_usual_modes() and not @may_be_full {
+    MainScreen { row: @row, pen: @pen, modes: @modes }
   } else {
     none
   }
@@ -471,6 +494,7 @@ fn Terminal.leave_full_screen(edit self) {
 
   // Only some terminals use the saved cursor's place to keep the main screen's.
   @forget_saved_cursor()
+  @restore_modes(@main_screen?.modes else [])
   if @main_screen.take() is some(main) {
     @pen = main.pen
     @row.return_to(main.row)

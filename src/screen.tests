@@ -30,7 +30,7 @@ test "what couldn't be put back is unknown" {
 }
 
 test "there's nothing to draw on in an unusual state" {
-  unusual = each("^[", "^[4h", "^(0", "\u{e}", "^[53m", "^[?1049h\r", "^[5S", "0123456789", "日")
+  unusual = each("^[", "^[4h", "^(0", "^)0\u{e}", "^[53m", "^[?1049h\r", "^[5S", "0123456789", "日")
   expect after(unusual) is none
   expect after("{unusual}^c$ ") == "$ |........"
 }
@@ -38,6 +38,25 @@ test "there's nothing to draw on in an unusual state" {
 expect after("^(0^7^(B^8") is none
 expect after("^[?6h^7^[?6l^8\r^[K") is none
 expect after("^[?7l0123456789ab") is none
+
+test "shifted text is unknown if another character set may have been chosen for it" {
+  output = each(
+    "^)%5\u{e}",
+    "^$)C\u{e}",
+    "^)0^7^)B^8\u{e}",
+    "^)0^[?1048h^)B^[?1048l\u{e}",
+    "^)0^[?1049h^)B^[?1049l\u{e}",
+    "\u{e}^7\u{f}^8^)0",
+    "\u{e}^[?1049h\u{f}^[?1049l^)0",
+  )
+  expect after("{output}^[m^[H^[2J") is none
+  expect after("{output}{each("\u{f}", "^)B", "^c\u{e}")}^[m^[H^[2J") == "|.........."
+}
+
+test "otherwise it's known, in a full-screen program and after it" {
+  expect after("\u{e}$ ^[?1049h^[H日a") == "??a|......."
+  expect after("\u{e}$ ^[?1049h^[?1049l") == "$ |........"
+}
 
 test "the line and the pen come back after a full-screen program" {
   output = "^[31m$ ^[?1049h^[m^[H^[2Jtext^[?1049l"

@@ -35,6 +35,7 @@ static const char *noise[] = {
     "\033[4h", "\033(0", "\033)0\016", "\033[?7l", "\033[?7h", "\033[?6h", "\033[?6l\r",
     "\033[?1049hfull\033[?1049l", "\033[?1049l", "\033]0;title\007", "\033[!p", "\033c",
     "\033[?1049h\033[?47l\rmain text\033[?1049l", "\033[?1047hfull\033[?1049l",
+    "\016", "\033)B",
     // The full screen, with borders and a status line.
     "\033[?1049h\033[H", "\033[?1049h\033[r\033[2J\033[3H", "\033[?1049h\033[r\033[2J\033[6H",
     "\0337\033[12G│\0338", "│", "\0337\033[6Hstatus\0338", "\033D", "\033Pzz\033\\\033[0%m",
