@@ -29,7 +29,8 @@ pub data Emulator {
   side_margins: (Int, Int)? = none,
   allows_side_margins: Bool = false,
   is_shifted_out: Bool = false,
-  shifted_set: u8 = 'B',      // Any other turns shifted text into `#`.
+  shifted_set: u8 = 'B',  // Any other turns shifted text into `#`.
+  is_in_string: Bool = false,
   obeys_extras: Bool = true,  // Otherwise it ignores what only some terminals know.
 }
 
@@ -73,15 +74,23 @@ pub fn Emulator.write(edit self, bytes: [u8]) {
     if @unfinished[0] >= ' ' {
       (character, _) = @unfinished.decode_char(0) else continue
       @unfinished.clear()
-      @print(character)
+      if character is '\u{80}'..='\u{9f}' {
+        if @obeys_extras { @run_control(byte) }
+      } else if not @is_in_string {
+        @print(character)
+      }
+
       continue
     }
+
+    if byte == 0x1B { @is_in_string = false }
 
     if @unfinished.starts_with("\u{1b}P") and not @unfinished.ends_with("\u{1b}\\") { continue }
     if @unfinished is [0x1B] | [0x1B, '[' | ')' | '-'] { continue }
     if @unfinished is [0x1B, '[', ..] and byte < '@' { continue }
     whole = @unfinished.take()
     match whole {
+      _ if @is_in_string => {}
       [0x07] => {}
       [0x08] => @slide(@x - 1, @y)
       ['\t'] => @slide((@x / 8 + 1) * 8, @y)
@@ -121,6 +130,22 @@ pub fn Emulator.write(edit self, bytes: [u8]) {
     }
 
     @repeatable = none
+  }
+}
+
+fn Emulator.run_control(edit self, code: u8) {
+  match code {
+    0x85 if not @is_in_string => {
+      @slide(0, @y)
+      @feed_line()
+    }
+    0x8D if not @is_in_string => @feed_line(-1)
+    0x90 | 0x98 | 0x9C..=0x9F => @is_in_string = code != 0x9C
+    0x9B => {
+      @is_in_string = false
+      @unfinished = [0x1B, '[']
+    }
+    else => {}
   }
 }
 

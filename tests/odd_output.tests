@@ -7,7 +7,7 @@ const clear = "^[H^[2J"
 const scroll = "\r\n".repeat(12)
 
 test "guessing is back once odd output has been cleared or scrolled past" {
-  odd = each("^[4:3mx^[4:0m", "^[38:5:1mx^[39m", "a\u{e}b")
+  odd = each("itâ\u{80}\u{99}s", "^[4:3mx^[4:0m", "^[38:5:1mx^[39m", "a\u{e}b")
   var client = Client(40, 6)
   client.receive("{each("", full_screen)}{odd}\r\n$ ")
   client.wait_until(500)
