@@ -56,3 +56,16 @@ test "a style costs guesses just until it's turned off" {
 test "0x0E costs them just while it selects another character set" {
   expect_guesses_just_when_terminals_agree("x \u{e} \u{e} \u{f} ^)0 ^-A ^)B ^)B ^[31m ^[m")
 }
+
+test "text that's encoded twice costs them just while it may hide or color what follows" {
+  text = "’ ‘ “ ” — … é Å ß č ^[m ^[m Û35m".bytes.map(byte => "{Char(byte)}").join("")
+  expect_guesses_just_when_terminals_agree(text)
+}
+
+test "none of it outlasts a cleared screen, unless it may set a style" {
+  control = Char(u8(each(0x80..=0x9F)))
+  var client = Client(40, 6)
+  client.receive("{each("", full_screen)}{control}35m{clear}$ ")
+  client.press("ab")
+  expect client.receive("a") == if control == '\u{9b}' { "$ a|" } else { "$ aB|" }
+}
