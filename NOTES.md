@@ -34,6 +34,7 @@ README.md gives their limits.
 - After a resize, a sequence that isn't understood or a move up outside the full screen, rows may get no guesses until the server erases them or output has scrolled past them.
 - Nothing is guessed while a curly underline, an overline or a color that's written with colons is on. Its own code turns it off, as a reset does. But `4:0` can't be relied on to end a plain underline, since some terminals ignore it.
 - The byte 0x0E stops the guessing only while another character set may have been chosen for it. Restoring the cursor may bring back any that was chosen since the terminal was reset.
+- A character from U+0080 to U+009F, as in text that's encoded twice, costs guesses at most until the screen is cleared or has scrolled past it, unless it may begin a sequence or a string.
 - A few thousand of the latest unanswered keys, passwords among them, are kept in memory until the next echo that counts. Up to 1,024 characters of the line that I'm typing are kept until Enter or a special key. Neither is wiped.
 
 ## Ctrl-U and Ctrl-Y

@@ -69,6 +69,11 @@ If a password does reach the screen and Ctrl-U takes it back, Ctrl-Y can show it
 
 **A border of plain `|` or digits is taken for text,** along with any arrow in it. vim has one between its windows, and so does tmux with `pane-border-lines simple` or `number`. A guess can cross it, push the next pane's text along and put the cursor there, until it's withdrawn.
 
+**Guessing stays off where there's no telling how later text will look.** To get it back, run `printf '\033c'`, which resets the terminal and clears the screen. It can be off after:
+- A style that the library doesn't know, or a curly underline, an overline or a color with colons that's left on. A sequence that can't be read, U+009B or a stray `tput rmcup` may set any style. `tput sgr0` is enough for these.
+- Another character set that's left selected, as by 0x0E once one has been chosen for it. `cat` of a binary file can do that, or leave other modes on.
+- U+0090, U+0098 or U+009D to U+009F, as in `”` or `ß` encoded twice. Some terminals then hide all output up to the next escape sequence. `clear` is enough for these.
+
 **A resize through a guess can leave the line wrong** until the server redraws it. Some of the guess may stay, or real text may be erased. Widening the window can do that too, on a line that had wrapped.
 
 **Emoji** are taken to have xterm's widths. In a terminal that differs, guesses near the right edge can leave the line wrong. A line with a joined emoji, such as 👩‍💻, gets no guesses.
@@ -110,6 +115,8 @@ What the bytes do is proved of a model of one xterm row, src/display.stet. It ho
 ## What's only tested
 - **That the library follows the server's output rightly,** and so that the whole screen matches that output once guesses are settled. What it knows of the row is compared with a small emulator after each piece of random output. Random sessions are also played with and without the library, in the emulator and in tmux, and the screens compared. Only the emulator has side margins or is resized, and it doesn't wrap its text again.
 - **What counts as a new line, and telling an echo from a prompt, a mask or an earlier key.** That's what protects a password that's typed once the new line has come, and it can't always be done (see Limits). Which styles conceal text is only tested too.
+- That guessing comes back after odd output just when it can. Random styles, character sets and doubly encoded text go to an emulator that obeys them all, and to one that ignores what only some terminals know.
+- That synchronized updates get the same guesses as other output.
 - That anything is guessed at all, and that guesses are right for an ordinary line editor.
 - How much Ctrl-U removes, that Ctrl-Y's text is what the latest Ctrl-U took, and when there's no telling.
 - Which line of the full screen is mine: that output elsewhere is no surprise, no answer and no echo, and that guesses are withdrawn when a read ends away from my line, or the full screen is entered or left.

@@ -124,6 +124,7 @@ pub fn Screen.canvas(self) -> Canvas? {
 // follow them.
 type Mode =
   | hyperlink
+  | open_string  // Some terminals are inside a string, and are dropping all text and controls.
   | other_character_set
   | shifted_out
   | insert
@@ -186,6 +187,7 @@ spec fn Terminal.has_size(self, size: (Int, Int)) -> Bool {
 fn Terminal.apply(edit self, event: Event) {
   claim if (old self).has_size(old @row.size()) { @has_size(old @row.size()) }
 
+  if event is not :character(_) | :invalid_character | :control(_) { @end_string() }
   match event {
     :character(character) => @print(character)
     :invalid_character => @scribble(4)  // A terminal may show a mark for each of its bytes.
@@ -222,9 +224,29 @@ fn Terminal.forget_row_and_pen(edit self) {
   @pen = none
 }
 
+// Only some terminals take U+0080 to U+009F as controls. Others drop them, or show a mark.
+fn Terminal.doubtful_control(edit self, character: Char) {
+  @scribble(2)
+  match character {
+    // These move the cursor, or change the text that's next.
+    '\u{84}' | '\u{85}' | '\u{8d}'..='\u{8f}' | '\u{96}' => @forget()
+    '\u{88}' => @has_usual_tabs = false
+    '\u{90}' | '\u{98}' | '\u{9d}'..='\u{9f}' => @set_mode(:open_string, true)
+    '\u{9c}' => @end_string()
+    '\u{9b}' => @forget_row_and_pen()  // This may begin any sequence that `ESC [` does.
+    else => {}
+  }
+}
+
+fn Terminal.end_string(edit self) {
+  if not @modes.has(:open_string) { return }
+  @set_mode(:open_string, false)
+  @row.scribble()
+  if edit @full is some(full) { full.forget() }
+}
+
 fn Terminal.print(edit self, character: Char) {
-  // Only some terminals take these as controls.
-  if character is '\u{80}'..='\u{9f}' { return @forget_row_and_pen() }
+  if character is '\u{80}'..='\u{9f}' { return @doubtful_control(character) }
 
   if edit @full is some(full) and @modes.has(:insert) { full.lose_row() }
   width = if character <= '~' { 1 } else { line.width(character) else return @scribble(2) }
@@ -259,7 +281,8 @@ fn Terminal.filler(self) -> Cell {
 }
 
 fn Terminal.scrolling(self) -> Scrolling {
-  if @has_margins { return :within_margins }
+  // In either case, a line feed may get no nearer to the blank rows.
+  if @has_margins or @modes.has(:open_string) { return :within_margins }
   if @filler() is :blank { :adds_blank_row } else { :adds_colored_row }
 }
 

@@ -142,8 +142,17 @@ test "after something that may change the pen, nothing is drawn until it's reset
   expect after("{output}^[m") is not none
 }
 
+test "after a string that only some terminals begin, the cursor may be where it began" {
+  ending = each("^[m", "\u{9c}")
+  expect after("a\u{9d}\r\n{ending}$ ") is none
+  expect after("a\u{9d}\r\n{ending}\r\n$ ") == "$ |........"
+  expect after("^[Ha\u{9d}\n\n\n\n{ending}\r\n$ ") == "$ |????????"
+  expect after("^[?1049h^[Ha\u{9d}\r\n{ending}\r\n$ ") is none
+}
+
 test "the cursor is lost wherever terminals would put it in different places" {
-  output = each("\u{8}", "^H\t", "^[3g\t", "a\u{18}", "a\u{1a}", "^[?7l0123456789^[?7ha")
+  output =
+    each("\u{8}", "^H\t", "\u{88}\r\t", "^[3g\t", "a\u{18}", "a\u{1a}", "^[?7l0123456789^[?7ha")
   expect after(output) is none
 }
 

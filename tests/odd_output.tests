@@ -16,7 +16,8 @@ test "guessing is back once odd output has been cleared or scrolled past" {
 }
 
 // Sends random output to a terminal that obeys all of it, and one that doesn't. Spaces separate the
-// pieces. Client checks that the guesses leave no trace in either.
+// pieces. The next line has to be guessed just if both show its echo, and in the same style. Client
+// checks that the guesses leave no trace in either.
 fn expect_guesses_just_when_terminals_agree(output: Str) {
   pieces = output.split(' ').list()
   var agreed = 0
@@ -24,18 +25,18 @@ fn expect_guesses_just_when_terminals_agree(output: Str) {
     var rng = random.new(seed), clients = [Client(40, 6), Client(40, 6)]
     clients[1].terminal.obeys_extras = false
     clients[1].bare.obeys_extras = false
-    for _ in 0..10 {
+    for letter in "cdefghijkl".chars {
       odd = List.filled_by(rng.below(6), _ => "{pieces[rng.below(pieces.size)]}").join("")
       ending = [clear, scroll][rng.below(2)]
       for edit client in clients {
         client.receive("{odd}{ending}$ ")
         client.wait(3s)
-        client.press("ab")
-        client.receive("a")
+        client.press("{letter}b")
+        client.receive("{letter}")
       }
 
       echoes = clients.map(client => client.bare.rows[client.bare.y][2])
-      do_agree = echoes[0] == echoes[1] and echoes[0].character == 'a'
+      do_agree = echoes[0] == echoes[1] and echoes[0].character == letter
       agreed += Int(do_agree)
       for edit client in clients {
         expect client.terminal.line().ends_with("B|") == do_agree

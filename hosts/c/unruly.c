@@ -21,6 +21,7 @@ static const char *noise[] = {
     "$ ", "> ", "some words ", "日本", "e\xcc\x81", "\xcc\x81", "\xff", "\033[2b",
     "tail\033[4D", "日\033[2D", "\033[7mx \033[m\b\b",
     "👩\u200d💻", "❤\ufe0f", "👍🏽", "🇫🇷", "\u00ad", "\u200b", "\u2029", "\u0378", "का",
+    "itâ\xc2\x80\xc2\x99s", "â\xc2\x80\xc2\x9d",
     // Moves.
     "\r", "\n", "\r\n$ ", "\r\n$ ", "\b", "\t", "\033[A", "\033[2B", "\033[3C", "\033[2D",
     "\033[5G", "\033[H", "\033[3;4H", "\033[2d", "\033M", "\0337", "\0338", "\033[s", "\033[u",
