@@ -261,7 +261,10 @@ fn Terminal.print(edit self, character: Char) {
   if @full is not none { @print_on_full_screen(character, cell, width) }
   if not @wraps and @row.reaches_edge(width) { return @row.scribble() }
   if @modes.has(:insert) { @row.erase(:to_end, :unknown) }
-  @row.write(cell, width, @scrolling())
+
+  // It only matters if the text wraps, and this runs for every character.
+  scrolling: Scrolling = if @row.reaches_edge(width) { @scrolling() } else { :within_margins }
+  @row.write(cell, width, scrolling)
 }
 
 fn Terminal.print_on_full_screen(edit self, character: Char, cell: Cell, width: u16) {

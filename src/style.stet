@@ -68,13 +68,13 @@ table aspect_of(code: u16) -> Aspect? {
 // puts its aspect in doubt until another code sets that.
 pub type Pen {
   style: Style = plain,
-  doubts: [Bool; 5] = [false; 5],  // One for each Aspect.
+  doubts: u8 = 0,  // A bit for each Aspect.
 }
 
 pub fn Pen.new() -> Pen { Pen {} }
 
 pub fn Pen.certain_style(self) -> Style? {
-  if @doubts == [false; 5] { @style } else { none }
+  if @doubts == 0 { @style } else { none }
 }
 
 // Returns the pen after a sequence with these codes. None stands for a pen of which nothing is
@@ -125,9 +125,8 @@ fn Pen.with_code(self, code: Code) -> Pen? {
 }
 
 fn Pen.with_doubt(self, code: u16, is_in_doubt: Bool) -> Pen {
-  var changed = self
-  if aspect_of(code) is some(aspect) { changed.doubts[Int(aspect)] = is_in_doubt }
-  changed
+  bit = u8(1) << Int(aspect_of(code) else return self)
+  Pen { ..self, doubts: if is_in_doubt { @doubts | bit } else { @doubts & ~bit } }
 }
 
 fn Style.with_color(self, code: u16, color: Color) -> Style? {
