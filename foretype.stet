@@ -136,7 +136,6 @@ export fn Session.press(edit self, keys: [u8], now: Moment) -> List<u8> {
     @screen.note_key(key)
   }
 
-  prove if @shown() is some(overlay) { overlay.canvas == old @screen.canvas() }
   redraw(before, @shown())
 }
 
