@@ -1,5 +1,8 @@
 # Notes
 
+## Open questions
+- Should scrolling alone bring the guessing back after `”` or `ß` that's encoded twice, as it does after `’`? It doesn't now. Some terminals take U+009D or U+009F to begin a string, and hide all output until the next escape sequence, so a guess would break rule 2 there. `clear` does bring it back.
+
 ## Rules that must always hold
 README.md gives their limits.
 
@@ -34,7 +37,7 @@ README.md gives their limits.
 - After a resize, a sequence that isn't understood or a move up outside the full screen, rows may get no guesses until the server erases them or output has scrolled past them.
 - Nothing is guessed while a curly underline, an overline or a color that's written with colons is on. Its own code turns it off, as a reset does. But `4:0` can't be relied on to end a plain underline, since some terminals ignore it.
 - The byte 0x0E stops the guessing only while another character set may have been chosen for it. Restoring the cursor may bring back any that was chosen since the terminal was reset.
-- A character from U+0080 to U+009F, as in text that's encoded twice, costs guesses at most until the screen is cleared or has scrolled past it, unless it may begin a sequence or a string.
+- A character from U+0080 to U+009F, as in text that's encoded twice, costs guesses at most until the screen is cleared or has scrolled past it, unless it may begin a sequence or a string. On the full screen, if it may have moved the cursor or its line may have wrapped, the program has to place the cursor again too.
 - A few thousand of the latest unanswered keys, passwords among them, are kept in memory until the next echo that counts. Up to 1,024 characters of the line that I'm typing are kept until Enter or a special key. Neither is wiped.
 
 ## Ctrl-U and Ctrl-Y
@@ -49,7 +52,7 @@ README.md gives their limits.
 
 ## On the full screen
 - My line is the part of the cursor's row between the nearest vertical borders (`│`, `┃`, `║` or a junction of one) or edges of the window. Every rule about a line applies to that part, and a border acts as the window's edge does. A plain `|` is text, and so are digits and corners.
-- `←` or `→` is a border if one of those is straight above or below it, and is otherwise text. It's also taken for one where there's no telling: if a cell above or below may hold anything, or its own style is unknown, or it has a combining mark.
+- `←` or `→` is a border if one of those is straight above or below it, and is otherwise text, even next to another arrow. It's also taken for one where there's no telling: if a cell above or below may hold anything, or its own style is unknown, or it has a combining mark.
 - A read that changes something elsewhere and returns the cursor to my line is no surprise. It answers no key, is no echo, and puts off no deadline. A read that ends with the cursor away from my line withdraws the guesses and stops the guessing.
 - At the bottom of a pane, the new line after Enter is on the same row, once the pane has scrolled or been repainted. A trip to the status line and back doesn't make a new line, even if Enter is pressed during it. Nor does another pane scrolling, or text that wraps in my pane.
 - Entering or leaving the full screen withdraws the guesses, and guessing waits for a new echo. After a resize, it can start again once the program has redrawn its screen.

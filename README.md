@@ -70,9 +70,9 @@ If a password does reach the screen and Ctrl-U takes it back, Ctrl-Y can show it
 **A border of plain `|` or digits is taken for text,** along with any arrow in it. vim has one between its windows, and so does tmux with `pane-border-lines simple` or `number`. A guess can cross it, push the next pane's text along and put the cursor there, until it's withdrawn.
 
 **Guessing stays off where there's no telling how later text will look.** To get it back, run `printf '\033c'`, which resets the terminal and clears the screen. It can be off after:
-- A style that the library doesn't know, or a curly underline, an overline or a color with colons that's left on. A sequence that can't be read, U+009B or a stray `tput rmcup` may set any style. `tput sgr0` is enough for these.
+- A style that the library doesn't know, or a curly underline, an overline or a color with colons that's left on. A sequence that can't be read, U+009B or a stray `tput rmcup` may set any style. `tput sgr0; clear` is enough for these.
 - Another character set that's left selected, as by 0x0E once one has been chosen for it. `cat` of a binary file can do that, or leave other modes on.
-- U+0090, U+0098 or U+009D to U+009F, as in `”` or `ß` encoded twice. Some terminals then hide all output up to the next escape sequence. `clear` is enough for these.
+- U+0090, U+0098 or U+009D to U+009F, as in `”` or `ß` encoded twice. Some terminals then hide all output up to the next escape sequence, so that sequence's line gets no guesses either. `clear` is enough for these.
 
 **A resize through a guess can leave the line wrong** until the server redraws it. Some of the guess may stay, or real text may be erased. Widening the window can do that too, on a line that had wrapped.
 
@@ -96,7 +96,7 @@ On the full screen, "line" and "row" here mean my pane's part of the row.
 **The screen**
 - `receive` returns the server's bytes whole. If there's no guess before or after the call, it returns nothing else.
 - The bytes that draw guesses leave the row showing the predicted line. Those that take them away put back every cell, the cursor and the selected colors. Neither leaves the row or begins a wrap. Guesses come off before the server's bytes are written.
-- On the full screen, a guess never changes anything beyond a border of `│`, `┃`, `║` or their junctions, or beyond a `←` or `→` that has one of those straight above or below it, and never puts the cursor there. It can cross any other border (see Limits).
+- On the full screen, a guess never changes anything beyond a border of `│`, `┃`, `║` or their junctions, or beyond a `←` or `→` that has one of those straight above or below it, and never puts the cursor there. That a border still counts when its style is unknown is only tested. A guess can cross any other border (see Limits).
 - Whatever is drawn beyond the server's own characters is underlined, and was typed or put back by Ctrl-Y. In the line that's predicted for Ctrl-Y, all of its text is underlined. That it stays so until it's answered is only tested.
 - No output changes the size that the library takes the window to have, which is the last one that you gave it.
 

@@ -12,7 +12,7 @@ All of it went through the built C library.
 ### Bugs
 Each was also seen through `slowterm 1000` in a real terminal. None shows a password or outlasts the line.
 
-**1. A guess crosses into the next tmux pane where the border has an arrow in it.**
+**1. A guess crosses into the next tmux pane where the border has an arrow in it.** Since fixed. README.md gives numbered borders as a limit.
 - Input: in a window of 40 by 6, run tmux with `set -g pane-border-indicators arrows`, split side by side, with `one` and `two` on the right pane's first rows. In the left pane press Enter, to reach row 2. Type `a`, wait for its echo, and type the rest of the alphabet.
 - Right: the guesses stop short of the border, as they do at a `│`. Rule 9 in NOTES.md says that a guess never changes anything outside my pane or puts the cursor there, and README.md called that proved.
 - Seen: until the server answers, row 2 is `$ abcdefghijklmnopqrstuvwxyz←two`. The border and `two` have moved 8 columns, and the cursor is in the right pane. Borders are pushed along with `pane-border-lines number` too.
@@ -30,7 +30,7 @@ Each was also seen through `slowterm 1000` in a real terminal. None shows a pass
 
 ### For the owner to decide
 These gaps are known or look deliberate. I saw each of them, and each could hurt.
-- **A stalled link can show a password, in a way that README.md's Limits don't list.** With a patience of 2,000, type `cd` and Enter at 0, `su` at 100, and Enter at 2,200. The server sends `cd\r\n$ ` at 2,300, I type `sunshine` ahead of its prompt, and it sends `su`. The row shows `$ sunshine`. NOTES.md lets a pause clear that doubt.
+- **A stalled link can show a password, in a way that README.md's Limits don't list.** With a patience of 2,000, type `cd` and Enter at 0, `su` at 100, and Enter at 2,200. The server sends `cd\r\n$ ` at 2,300, I type `sunshine` ahead of its prompt, and it sends `su`. The row shows `$ sunshine`. NOTES.md lets a pause clear that doubt. Since fixed.
 - **The four listed password cases that I tried each show all of it:** one typed straight after an echoed `y`, one whose first letter is echoed, `root123` at a prompt that stalls before `root`, and `xyzzy` under a mask of `x`.
 - **Ctrl-Y can reveal a password that was echoed in black on a black terminal.** After `Password: \e[30m`, `hunter` is echoed and taken back. Ctrl-Y at the next prompt shows it in the usual color, since the library doesn't know the terminal's own background.
 - **A plain `|` isn't a border,** so what bug 1 describes also happens in vim's side-by-side windows, and in tmux with `pane-border-lines simple`.
@@ -49,13 +49,13 @@ This looks where the review above didn't. All of it went through the built C lib
 ### Bugs
 Each was also seen through `slowterm 1000` in a real terminal. Each costs guesses, and none shows a password or harms the screen. "Try a line" means: wait for longer than the patience, type `e`, wait for its echo, and type `cho hi`, which should be shown at once.
 
-**1. One stray character or style in some output stops the guessing on all later lines.**
+**1. One stray character or style in some output stops the guessing on all later lines.** Since fixed. README.md gives `tput rmcup` as a limit.
 - Input: in bash with `PS1='$ '`, run `printf 'it\xc3\xa2\xc2\x80\xc2\x99s\n'`. That's `it’s` encoded twice, as it often is in logs. Run `clear`, and try a line. Run `seq 30` in a window of 10 rows, and try another.
 - Right: both are guessed. NOTES.md says that after a sequence that isn't understood, rows may get no guesses "until the server erases them or output has scrolled past them".
 - Seen: neither is, nor is any later line, until something such as `tput sgr0` happens to reset the colors. `printf '\e[4:3mx\e[4:0m\n'`, which is a curly underline that's turned off again, does the same. So do `printf '\e[38:5:1mx\e[39m\n'` and a stray `tput rmcup`.
 - After `printf 'a\016b\n'`, a byte that most binary files have, a colored prompt and `tput sgr0` don't help, and vim gets no guesses either. `reset` ends it.
 
-**2. tmux gets next to no guesses when it uses synchronized updates, as it does for iTerm2.**
+**2. tmux gets next to no guesses when it uses synchronized updates, as it does for iTerm2.** Since fixed.
 - Input: run `tmux -T sync`, with one pane or two side by side, and try a line seven times. Plain `tmux` turns this on by itself if its version query gets iTerm2's answer, `\eP>|iTerm2 3.4.19\e\\`. I gave that answer by hand, having no iTerm2.
 - Right: all seven are guessed, as they are without `-T sync`. README.md says that the library works in tmux. The marks that tmux adds, `\eP=1s\e\\` and `\eP=2s\e\\`, draw nothing. README.md's only warning is that a sequence that isn't understood costs the screen until it's printed again, and here a redraw doesn't help.
 - Seen: none of the seven is guessed. With iTerm2's answer, the guessing lasted until the first scroll, split or `clear`.
@@ -78,5 +78,5 @@ Each was also seen through `slowterm 1000` in a real terminal. Each costs guesse
 ### For the owner to decide
 I saw each of these, and each could hurt.
 - **A character whose width the terminal disagrees on can garble the middle of a command, and it stays garbled.** README.md asks for Unicode 17's widths, but only warns of emoji near the right edge. tmux on Debian 12 gives `☰` one column, and the library gives it two. With that as the terminal and `PS1='☰ '`, type `echo hello`, Ctrl-A, `x` and `y`, waiting for each echo. Once all is settled the row is `☰ xy echo heloo`, though bash has `xyecho hello`. U+06DD does such harm too.
-- **Ctrl-O can show a password, which README.md's Limits don't list.** It runs a command in bash, as Enter does. With `su` as the last command, press Up at 0 and Ctrl-O at 300, and type `sunshine` at 500, ahead of its prompt. The server sends `su` at 1,000, and the row shows `$ sunshine`. With Enter in place of Ctrl-O it stays hidden.
+- **Ctrl-O can show a password, which README.md's Limits don't list.** It runs a command in bash, as Enter does. With `su` as the last command, press Up at 0 and Ctrl-O at 300, and type `sunshine` at 500, ahead of its prompt. The server sends `su` at 1,000, and the row shows `$ sunshine`. With Enter in place of Ctrl-O it stays hidden. Since fixed.
 - **Python 3.13's prompt outside tmux got no guesses in any session, and nor did a search in less.** NOTES.md's rule about a move up, and README.md's about what can't be followed, allow that, but a user wouldn't know it from them.
