@@ -17,7 +17,7 @@ def styled_cells(capture):
         if character == "\n":
             # tmux prints an erased cell at a row's end only if it was once written, whatever its
             # background. The tests against src/emulator.tests compare those cells.
-            while rows[-1][-1:] in ([" "], [" /44"]):
+            while rows[-1][-1:] in ([" "], [" /44"], [" /48;2;1;2;3"]):
                 rows[-1].pop()
             rows.append([])
         elif character in ("\x0e", "\x0f"):
