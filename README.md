@@ -125,4 +125,4 @@ What the bytes do is proved of a model of one xterm row, src/display.stet. It ho
 - The C callers, including slowterm with a real bash, tmux and vim.
 - That memory doesn't grow with the input. Ordinary output passes at about 75 MB/s. On a full screen of 200 by 50 it's about 30 MB/s, or 3 MB/s in a pane that scrolls between side margins. The largest that's followed, 1,000 by 1,000, takes about 30 MB, and over a millisecond for each such scroll. Taking back and bringing back 32,768 characters 128 times takes about half a second.
 
-test/hosts.sh runs the C tests. It needs cc and python3, and skips the tests that need tmux or vim if those are missing. NOTES.md says when nothing is guessed.
+test/hosts.sh and test/flood.sh run the C tests. They need cc and python3, and skip the tests that need tmux or vim if those are missing. NOTES.md says when nothing is guessed.

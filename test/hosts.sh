@@ -10,5 +10,4 @@ done
 
 dist/first
 dist/patience
-dist/flood
 python3 -B -m unittest discover -s hosts/c
