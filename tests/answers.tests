@@ -2,7 +2,7 @@
 // the answers into reads at random.
 
 import random
-import ../foretype { Client, patience }
+import ./client { Client, patience }
 
 // There are few letters, so that what's printed for one key often looks like the next one's answer.
 const keys: List<Text> = ["a", "b", " ", "\u{7f}", "^[D", "^[C", "^[3~"]

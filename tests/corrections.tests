@@ -1,6 +1,6 @@
 // Keys that cancel out, such as a letter and Backspace. Their answers leave the line as it was.
 
-import ../foretype { Client }
+import ./client { Client }
 
 fn at(ms: Int) -> Moment { Moment.epoch() + ms * 1ms }
 

@@ -2,7 +2,7 @@
 // others print text that's often just what I typed.
 
 import random { Rng }
-import ../foretype { Client }
+import ./client { Client }
 
 const width = 14  // Each pane's.
 const height = 3

@@ -1,7 +1,7 @@
 // Output that terminals treat differently. It may cost guesses only while that still shows.
 
 import random
-import ../foretype { Client, full_screen }
+import ./client { Client, full_screen }
 
 const clear = "^[H^[2J"
 const scroll = "\r\n".repeat(12)

@@ -1,6 +1,7 @@
 // Typing on the full screen, with output like tmux's and vim's.
 
-import ../foretype { Client, Session, full_screen }
+import ../foretype { Session }
+import ./client { Client, full_screen }
 
 const border = "^[1;21H│^[2;21H│^[3;21H│^[4;21H│^[5;21H│"
 

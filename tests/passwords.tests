@@ -2,7 +2,7 @@
 // often mistaken for an echo. Only the password has a `z`.
 
 import random { Rng }
-import ../foretype { Client }
+import ./client { Client }
 
 fn one_of(edit rng: Rng, choices: [Str]) -> Text { choices[rng.below(choices.size)] }
 

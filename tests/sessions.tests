@@ -2,7 +2,7 @@
 // exactly what the server's output alone gives.
 
 import random
-import ../foretype { Client }
+import ./client { Client }
 
 const keys: List<Text> = ["a", "b", "c", "d", "e", " ", "\u{7f}", "^[D", "^[D", "^[C", "^[3~"]
 

@@ -1,6 +1,7 @@
 // Ctrl-U and Ctrl-Y.
 
-import ../foretype { Client, Session }
+import ../foretype { Session }
+import ./client { Client }
 
 const ctrl_u = "\u{15}"
 const ctrl_y = "\u{19}"
