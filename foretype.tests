@@ -1,15 +1,7 @@
-import ./tests/client { Client, full_screen, patience }
-
-fn after_first_echo() -> Client {
-  var client = Client()
-  client.receive("^[1;32m$^[0m ")
-  expect client.press("s") == "$ |"
-  expect client.receive("s") == "$ s|"
-  client
-}
+import ./tests/client { Client, at_prompt, full_screen, green_prompt, patience }
 
 test "keys are shown at once, and lose their underline as they're confirmed" {
-  var client = after_first_echo()
+  var client = at_prompt(green_prompt).after_echo("s")
   expect client.press("ort") == "$ sORT|"
   expect client.receive("o") == "$ soRT|"
   expect client.receive("rt") == "$ sort|"
@@ -17,25 +9,25 @@ test "keys are shown at once, and lose their underline as they're confirmed" {
 }
 
 test "deletions and cursor moves are guessed" {
-  var client = after_first_echo()
+  var client = at_prompt(green_prompt).after_echo("s")
   expect client.press("rtx\u{7f}") == "$ sRT|"
   expect client.press("^[D^[Do") == "$ sO|RT"
   expect client.press("^[C^[3~") == "$ sOR|"
   expect client.receive("rtx\u{8}^[K\u{8}") == "$ sOr|"
   expect client.receive("\u{8}ort\u{8}\u{8}") == "$ sor|"
   expect client.receive("^[C^[K") == "$ sor|"
-  expect client.session.deadline() is none and client.session.is_guessing()
+  expect client.is_settled()
 }
 
 test "backspace doesn't eat the prompt" {
-  var client = after_first_echo()
+  var client = at_prompt(green_prompt).after_echo("s")
   expect client.press("\u{7f}\u{7f}\u{7f}") == "$ |"
 }
 
 test "a password stays off the screen, however early it's typed" {
   replies = ["u", "\r\n", "P", "ass", "word: "]
   typed_at = each(0..=5)
-  var client = after_first_echo()
+  var client = at_prompt(green_prompt).after_echo("s")
   expect client.press("u\r") == "$ sU|"
   for reply in replies[..typed_at] { client.receive(reply) }
   expect client.session.press(each("Pass1", "unicorn", "assume"), client.now).is_empty()
@@ -48,7 +40,7 @@ test "a password stays off the screen, however early it's typed" {
 }
 
 test "guessing begins again with the first echo on the new line" {
-  var client = after_first_echo()
+  var client = at_prompt(green_prompt).after_echo("s")
   client.press("\r")
   client.receive("\r\n$ ")
   expect client.press("pwd") == "$ |"
@@ -90,7 +82,7 @@ test "output that ends inside a sequence isn't a pause" {
 }
 
 test "the late echo of a withdrawn guess isn't taken for a password's" {
-  var client = after_first_echo()
+  var client = at_prompt(green_prompt).after_echo("s")
   expect client.press("udo -v\r") == "$ sUDO -V|"
   expect client.receive("\r\n[1] Done\r\n$ s") == "$ s|"
   client.press("unicorn")
@@ -98,7 +90,7 @@ test "the late echo of a withdrawn guess isn't taken for a password's" {
 }
 
 test "withdrawn guesses and the keys after them are doubted in the order they were typed" {
-  var client = after_first_echo()
+  var client = at_prompt(green_prompt).after_echo("s")
 
   // Ctrl-E stops the guessing, and has no echo at the end of a line.
   expect client.press("u\u{5}do -v\r") == "$ sU|"
@@ -113,7 +105,7 @@ test "the late echo of a corrected command isn't taken for a password's" {
     ("d^[Du^[C", "d\u{8}ud"),
     ("uxd^[D^[D^[3~^[C", "uxd^[2D^[P^[C"),
   )
-  var client = after_first_echo()
+  var client = at_prompt(green_prompt).after_echo("s")
 
   // After Ctrl-E, the keys aren't guessed.
   client.press("{each("", "\u{5}")}{keys}o -v\r")
@@ -123,7 +115,7 @@ test "the late echo of a corrected command isn't taken for a password's" {
 }
 
 test "an echo that stops between two corrections isn't taken for a password's" {
-  var client = after_first_echo()
+  var client = at_prompt(green_prompt).after_echo("s")
   client.press("\rsx\u{7f}un\u{7f}do -v\r")
   client.receive("\r\n$ ")
   client.press("sunny")
@@ -132,7 +124,7 @@ test "an echo that stops between two corrections isn't taken for a password's" {
 
 test "a command that was recalled ahead of its prompt isn't taken for a password's echo" {
   (early, late) = each(("", "\r\n$ "), ("\r\n", "done\r\n$ "))
-  var client = after_first_echo()
+  var client = at_prompt(green_prompt).after_echo("s")
   client.press("\r")
   client.receive(early)
   client.press("^[A\r")
@@ -142,7 +134,7 @@ test "a command that was recalled ahead of its prompt isn't taken for a password
 }
 
 test "a command that was recalled at its prompt casts no doubt on the next" {
-  var client = after_first_echo()
+  var client = at_prompt(green_prompt).after_echo("s")
   client.press("\r")
   client.receive("\r\n$ ")
   client.press("^[A\r{each("", "cd\r")}")
@@ -152,8 +144,7 @@ test "a command that was recalled at its prompt casts no doubt on the next" {
 }
 
 test "a password stays off the screen after Ctrl-O runs a command" {
-  var client = Client(40, 6)
-  client.receive("{each("", full_screen)}$ ")
+  var client = at_prompt("{each("", full_screen)}$ ")
   client.press("^[A")
   client.wait_until(300)
   client.press("\u{f}")
@@ -164,7 +155,7 @@ test "a password stays off the screen after Ctrl-O runs a command" {
 }
 
 test "a command that was typed ahead stays in doubt while the link is stalled" {
-  var client = after_first_echo()
+  var client = at_prompt(green_prompt).after_echo("s")
   client.press("\rsu\r")
   client.receive("\r\n$ ")
   client.wait(3s)
@@ -173,8 +164,7 @@ test "a command that was typed ahead stays in doubt while the link is stalled" {
 }
 
 test "so does one that's entered after a stall on the line that Enter ended" {
-  var client = Client(40, 6)
-  client.receive("$ ")
+  var client = at_prompt()
   client.press("cd\r")
   client.wait_until(100)
   client.press("su")
@@ -196,7 +186,7 @@ test "so does one that's entered after a stall on the line that Enter ended" {
 }
 
 test "a prompt that's written over other text isn't an echo" {
-  var client = after_first_echo()
+  var client = at_prompt(green_prompt).after_echo("s")
   client.press("\r")
   client.receive("\r\nWait...")
   client.press("dragon")
@@ -205,7 +195,7 @@ test "a prompt that's written over other text isn't an echo" {
 
 test "a password that needs no Enter isn't shown by the next command's echo" {
   (password, expected) = each(("lemon7", "Key:$ l|"), ("secret", "Key:$ lS|"))
-  var client = after_first_echo()
+  var client = at_prompt(green_prompt).after_echo("s")
   client.press("\r")
   client.receive("\r\nKey:")
   client.press(password)
@@ -216,7 +206,7 @@ test "a password that needs no Enter isn't shown by the next command's echo" {
 }
 
 test "a letter in the middle of a prompt isn't an echo" {
-  var client = after_first_echo()
+  var client = at_prompt(green_prompt).after_echo("s")
   client.press("\r")
   client.receive("\r\n[sudo] ")
   client.press("wombat")
@@ -250,7 +240,7 @@ test "text that came before the keys isn't their echo, even if it ended inside a
 }
 
 test "a surprise stops the guessing until the next echo" {
-  var client = after_first_echo()
+  var client = at_prompt(green_prompt).after_echo("s")
   client.press("ab")
   expect client.receive("!") == "$ s!|"
   expect client.press("cd") == "$ s!|"
@@ -258,14 +248,14 @@ test "a surprise stops the guessing until the next echo" {
 }
 
 test "a password prompt stops the guessing, even with no Enter and no guess left" {
-  var client = after_first_echo()
+  var client = at_prompt(green_prompt).after_echo("s")
   client.receive("{each("\r\n", "\r", " ")}Password: ")
   client.press("secret")
   expect client.terminal == client.bare
 }
 
 test "nothing is guessed after an edit that couldn't be guessed" {
-  var client = after_first_echo()
+  var client = at_prompt(green_prompt).after_echo("s")
   expect client.press("{each("日", "^[C", "^[3~")}a") == "$ s|"
 }
 
@@ -278,7 +268,7 @@ test "a cleared screen is a surprise, even if it looks like a guess" {
 }
 
 test "nothing is guessed after a key whose effect is unknown, until the next echo" {
-  var client = after_first_echo()
+  var client = at_prompt(green_prompt).after_echo("s")
   expect client.press("o\tfile") == "$ sO|"
   expect client.receive("o") == "$ so|"
   expect client.receive("rt ") == "$ sort |"
@@ -286,7 +276,7 @@ test "nothing is guessed after a key whose effect is unknown, until the next ech
 }
 
 test "guesses that get no answer are withdrawn" {
-  var client = after_first_echo()
+  var client = at_prompt(green_prompt).after_echo("s")
   client.press("ab")
   expect client.wait(1999ms) == "$ sAB|"
   expect client.wait(1ms) == "$ s|"
@@ -294,7 +284,7 @@ test "guesses that get no answer are withdrawn" {
 }
 
 test "a client that's too busy to tick still has overdue guesses withdrawn" {
-  var client = after_first_echo()
+  var client = at_prompt(green_prompt).after_echo("s")
   client.press("ab")
   client.now += 2s
   line = if each(true, false) { client.press("c") } else { client.receive("^[0m") }
@@ -316,7 +306,7 @@ test "each guess has the patience to itself, from when it's first shown" {
 }
 
 test "nothing is written into the middle of the server's sequence" {
-  var client = after_first_echo()
+  var client = at_prompt(green_prompt).after_echo("s")
   client.press("a")
   client.receive("^[3")
   expect client.session.press("b", client.now).is_empty()
@@ -324,13 +314,13 @@ test "nothing is written into the middle of the server's sequence" {
 }
 
 test "the server can repeat its last character after a guess was drawn" {
-  var client = after_first_echo()
+  var client = at_prompt(green_prompt).after_echo("s")
   client.press("sh")
   expect client.receive("^[b") == "$ ss|"
 }
 
 test "the server can't repeat a character that was only put back" {
-  var client = after_first_echo()
+  var client = at_prompt(green_prompt).after_echo("s")
   client.receive("^[0m")
   client.press("\u{7f}")
   expect client.receive("^[b") == "$ s|"
@@ -347,9 +337,9 @@ test "guesses stop short of the last column, and go on in the next row" {
 }
 
 test "a resize or the end of the connection withdraws the guesses" {
-  var client = after_first_echo()
+  var client = at_prompt(green_prompt).after_echo("s")
   client.press("ab")
-  written = if each(true, false) { client.session.resize(40, 4) } else { client.session.withdraw() }
+  written = if each(true, false) { client.session.resize(50, 6) } else { client.session.withdraw() }
   expect client.show(written) == "$ s|"
   expect client.press("c") == "$ s|"
 }

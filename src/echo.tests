@@ -1,9 +1,4 @@
-import ./pictures { pictured }
-import ./style
-
-fn canvas(picture: Str, line_id: u64 = 0) -> Canvas {
-  Canvas { line: pictured(picture), line_id, pen: style.plain, follows_character: false }
-}
+import ./pictures { canvas }
 
 // `<` stands for the Left key.
 fn Watch.type_text(edit self, text: Str, line_id: u64 = 0) {

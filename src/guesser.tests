@@ -1,17 +1,12 @@
-import ./pictures { picture, pictured }
+import ./pictures { canvas, picture }
 import ./screen { Screen }
-import ./style
 
 const start = Moment.epoch()
-
-fn canvas(text: Str, line_id: u64 = 0) -> Canvas {
-  Canvas { line: pictured(text), line_id, pen: style.plain, follows_character: false }
-}
 
 fn Guesser.shown(self) -> Text? { @overlay.map(overlay => picture(overlay.guess)) }
 
 // Returns a guesser after "abc" was typed and the "a" was echoed.
-fn guessing() -> Guesser {
+fn awaiting_bc() -> Guesser {
   var guesser = Guesser(canvas("$ |......"), 2s)
   for character in "abc".chars { guesser.press(:editing(:insert(character)), 0, 2, start) }
   expect guesser.shown() is none
@@ -20,7 +15,7 @@ fn guessing() -> Guesser {
 }
 
 test "guesses are confirmed one at a time or together" {
-  var guesser = guessing()
+  var guesser = awaiting_bc()
   if each(true, false) { guesser.observe(canvas("$ ab|...."), start) }
   expect guesser.shown() == "$ abc|..."
   guesser.observe(canvas("$ abc|..."), start)
@@ -28,7 +23,7 @@ test "guesses are confirmed one at a time or together" {
 }
 
 test "a surprise withdraws the guesses and stops the guessing" {
-  var guesser = guessing()
+  var guesser = awaiting_bc()
   guesser.observe(
     each(canvas("$ aB|...."), canvas("$ |a....."), canvas("$ ab|....", 1), none),
     start,
@@ -37,13 +32,13 @@ test "a surprise withdraws the guesses and stops the guessing" {
 }
 
 test "a suggestion after the cursor is no surprise" {
-  var guesser = guessing()
+  var guesser = awaiting_bc()
   guesser.observe(canvas("$ abc|de."), start)
   expect guesser.is_guessing()
 }
 
 test "guesses last until the oldest one's deadline" {
-  var guesser = guessing()
+  var guesser = awaiting_bc()
   guesser.press(:editing(:left), 0, 2, start + 1s)
   guesser.expire(start + 1999ms)
   expect guesser.shown() == "$ ab|c..."
@@ -52,7 +47,7 @@ test "guesses last until the oldest one's deadline" {
 }
 
 test "a stuck key stops the guessing" {
-  var guesser = guessing()
+  var guesser = awaiting_bc()
   for _ in 0..max_guesses {
     guesser.press(:editing(:left), 0, 2, start)
     guesser.press(:editing(:right), 0, 2, start)
@@ -62,7 +57,7 @@ test "a stuck key stops the guessing" {
 }
 
 test "answered keys that cancel out don't pile up, or count as a stuck key" {
-  var guesser = guessing(), screen = Screen(8, 1)
+  var guesser = awaiting_bc(), screen = Screen(8, 1)
   screen.feed("$ abc", _ => {})
   guesser.observe(canvas("$ abc|..."), start)
   for _ in 0..4 * max_guesses {

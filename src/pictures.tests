@@ -2,6 +2,7 @@
 
 import ./grid { Area, Grid, Span }
 import ./line { Cell, Line }
+import ./screen { Canvas }
 import ./style
 
 pub fn picture(line: Line) -> Text {
@@ -22,6 +23,10 @@ pub fn pictured(text: Str) -> Line {
   characters = text.char_list()
   cells = characters.filter(character => character != '|').map(character => cell_of(character))
   Line { cells, cursor: characters.find('|') else panic("a picture needs a cursor") }
+}
+
+pub fn canvas(text: Str, line_id: u64 = 0) -> Canvas {
+  Canvas { line: pictured(text), line_id, pen: style.plain, follows_character: false }
 }
 
 // A grid has no cursor, so `|` is text there.

@@ -1,76 +1,51 @@
 // Keys that cancel out, such as a letter and Backspace. Their answers leave the line as it was.
 
-import ./client { Client }
-
-fn at(ms: Int) -> Moment { Moment.epoch() + ms * 1ms }
-
-// Returns a client that's guessing at `$ s`, at 500 ms.
-fn guessing() -> Client {
-  var client = Client(80)
-  client.receive("$ ")
-  client.press("s")
-  client.now = at(500)
-  client.receive("s")
-  client
-}
-
-// The same at `$ su`, at 1,000 ms.
-fn guessing_after_u() -> Client {
-  var client = guessing()
-  client.press("u")
-  client.now = at(1000)
-  client.receive("u")
-  client
-}
-
-fn is_settled(client: Client) -> Bool {
-  client.session.deadline() is none and client.session.is_guessing()
-}
+import ./client { at, at_prompt }
 
 test "a correction that's answered in one read doesn't make later guesses vanish" {
-  var client = guessing()
+  var client = at_prompt().after_echo("s")
   client.press("a\u{7f}")
-  client.now = at(1000)
+  client.wait_until(1000)
   client.receive("a\u{8}^[K")
-  expect is_settled(client)
-  client.now = at(2400)
+  expect client.is_settled()
+  client.wait_until(2400)
   client.press("bcd")
-  client.now = at(2600)
+  client.wait_until(2600)
   expect client.press("e") == "$ sBCDE|" and client.session.deadline() == at(4400)
 }
 
 test "a letter that's typed again after its correction is confirmed by its echo" {
-  var client = guessing()
+  var client = at_prompt().after_echo("s")
   client.press("a\u{7f}")
-  client.now = at(1000)
+  client.wait_until(1000)
   client.receive("a\u{8} \u{8}")
-  client.now = at(1200)
+  client.wait_until(1200)
   client.press("a")
-  client.now = at(1700)
-  expect client.receive("a") == "$ sa|" and is_settled(client)
+  client.wait_until(1700)
+  expect client.receive("a") == "$ sa|" and client.is_settled()
 }
 
 test "Left and Right are answered in one read" {
-  var client = guessing()
+  var client = at_prompt().after_echo("s")
   client.press("^[D^[C")
-  client.now = at(1000)
+  client.wait_until(1000)
   client.receive("\u{8}^[C")
-  expect is_settled(client)
-  client.now = at(4000)
+  expect client.is_settled()
+  client.wait_until(4000)
   expect client.press("u") == "$ sU|"
 }
 
 test "deleting a letter and retyping it are answered in one read" {
-  var client = guessing_after_u()
+  var client = at_prompt().after_echo("su")
   client.press("\u{7f}u")
-  client.now = at(1500)
-  expect client.receive("\u{8}^[Ku") == "$ su|" and is_settled(client)
+  client.wait_until(1500)
+  expect client.receive("\u{8}^[Ku") == "$ su|" and client.is_settled()
 }
 
 test "keys that get no answer expire, even if they cancel out" {
-  var client = guessing()
+  var client = at_prompt().after_echo("s")
   client.press("a\u{7f}")
-  client.now = at(1000)
+  client.wait_until(1000)
   client.receive(each("^[0m", "\r$ s^[K"))
   expect client.session.deadline() == at(2500)
   client.wait(1499ms)
@@ -80,12 +55,12 @@ test "keys that get no answer expire, even if they cancel out" {
 }
 
 test "a server may redraw its line for each key" {
-  var client = guessing_after_u()
+  var client = at_prompt().after_echo("su")
   client.press("^[D^[C")
-  client.now = at(1500)
+  client.wait_until(1500)
   expect client.receive("\r$ su^[K\u{8}") == "$ su|" and client.session.is_guessing()
-  client.now = at(1600)
-  expect client.receive("\r$ su^[K") == "$ su|" and is_settled(client)
+  client.wait_until(1600)
+  expect client.receive("\r$ su^[K") == "$ su|" and client.is_settled()
 }
 
 test "a correction is answered wherever its bytes are cut" {
@@ -96,19 +71,19 @@ test "a correction is answered wherever its bytes are cut" {
     ("^[D^[3~u", "\u{8}^[Pu"),
     ("ab\u{7f}\u{7f}", "^[31mab^[0m^[2D^[K"),
   )
-  var client = guessing_after_u()
+  var client = at_prompt().after_echo("su")
   client.press(keys)
   client.wait(1s)
   client.press("x")
   cut = each(0..=output.size)
   client.receive(output[..cut])
   expect client.receive(output[cut..]).ends_with("X|") and client.session.deadline() == at(4000)
-  expect client.receive("x").ends_with("x|") and is_settled(client)
+  expect client.receive("x").ends_with("x|") and client.is_settled()
 }
 
 test "answered keys don't expire while the output stalls inside a sequence" {
   (keys, output, expected) = each(("a", "a", "$ saB|"), ("a\u{7f}", "a\u{8}^[K", "$ sB|"))
-  var client = guessing()
+  var client = at_prompt().after_echo("s")
   client.press(keys)
   client.receive("{output}^[")
   client.wait(3s)
@@ -118,25 +93,25 @@ test "answered keys don't expire while the output stalls inside a sequence" {
 
 test "keys aren't answered out of order, and nor is a Delete until something is deleted" {
   (keys, output) = each(("a\u{7f}^[D^[C", "\u{8}^[Ca\u{8}^[K"), ("^[D^[3~u^[D", "\u{8}^[0m"))
-  var client = guessing_after_u()
+  var client = at_prompt().after_echo("su")
   client.press(keys)
   client.receive(output)
   expect client.session.deadline() == at(3000)
 }
 
 test "keys that a redraw seemed to answer may still get their own answers" {
-  var client = guessing_after_u()
+  var client = at_prompt().after_echo("su")
   client.press("^[D^[C^[Dx")
   for output in ["\r$ su^[K\u{8}", "\r$ su^[K", "\r$ su^[K\u{8}"] {
     expect client.receive(output) == "$ sX|u"
   }
 
-  expect client.receive("\r$ sxu^[K\u{8}") == "$ sx|u" and is_settled(client)
+  expect client.receive("\r$ sxu^[K\u{8}") == "$ sx|u" and client.is_settled()
 }
 
 test "a second answer is a surprise if it's late, or if the first couldn't be a redraw" {
   (keys, output, delay) = each(("^[D^[C", "\u{8}^[C", 2s), ("a\u{7f}", "a\u{8}^[K", 0s))
-  var client = guessing()
+  var client = at_prompt().after_echo("s")
   client.press(keys)
   client.receive(output)
   client.wait(delay)
@@ -145,7 +120,7 @@ test "a second answer is a surprise if it's late, or if the first couldn't be a 
 }
 
 test "the echo of a key that a suggestion seemed to answer isn't taken for a password's" {
-  var client = guessing()
+  var client = at_prompt().after_echo("s")
   client.press("ud\u{7f}\r")
   client.receive("u^[34mdo^[0m\u{8}\u{8}")
   client.receive("\r\n[1] Done\r\n$ su")

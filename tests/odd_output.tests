@@ -1,15 +1,14 @@
 // Output that terminals treat differently. It may cost guesses only while that still shows.
 
 import random
-import ./client { Client, full_screen }
+import ./client { Client, at_prompt, full_screen }
 
 const clear = "^[H^[2J"
 const scroll = "\r\n".repeat(12)
 
 test "guessing is back once odd output has been cleared or scrolled past" {
   odd = each("itâ\u{80}\u{99}s", "^[4:3mx^[4:0m", "^[38:5:1mx^[39m", "a\u{e}b")
-  var client = Client(40, 6)
-  client.receive("{each("", full_screen)}{odd}\r\n$ ")
+  var client = at_prompt("{each("", full_screen)}{odd}\r\n$ ")
   client.wait_until(500)
   client.receive("{each(clear, scroll)}$ ")
   client.expect_line_guessed()
@@ -65,8 +64,7 @@ test "text that's encoded twice costs them just while it may hide or color what 
 
 test "none of it outlasts a cleared screen, unless it may set a style" {
   control = Char(u8(each(0x80..=0x9F)))
-  var client = Client(40, 6)
-  client.receive("{each("", full_screen)}{control}35m{clear}$ ")
+  var client = at_prompt("{each("", full_screen)}{control}35m{clear}$ ")
   client.press("ab")
   expect client.receive("a") == if control == '\u{9b}' { "$ a|" } else { "$ aB|" }
 }

@@ -1,49 +1,38 @@
 // Typing on the full screen, with output like tmux's and vim's.
 
 import ../foretype { Session }
-import ./client { Client, full_screen }
+import ./client { Client, at, at_prompt, full_screen }
 
 const border = "^[1;21H│^[2;21H│^[3;21H│^[4;21H│^[5;21H│"
 
-fn opened(opening: Str) -> Client {
-  var client = Client(40, 6)
-  client.receive("^[?1049h^[H^[2J^[6;1Hbash 12:00")
-  client.receive(opening)
-  client
-}
-
-fn after_first_echo(opening: Str) -> Client {
-  var client = opened(opening)
-  client.press("s")
-  expect client.terminal == client.bare
-  client.wait(500ms)
-  client.receive("s")
+fn above_status_line(output: Str) -> Client {
+  var client = at_prompt("{full_screen}^[6;1Hbash 12:00")
+  client.receive(output)
   client
 }
 
 test "a status line that changes is no surprise, and puts off no deadline" {
-  var client = after_first_echo("^[1;1H$ ")
+  var client = above_status_line("^[1;1H$ ").after_echo("s")
   expect client.press("udo") == "$ sUDO|"
   client.wait(200ms)
   expect client.receive(each("^[6;1Hbash 12:01^[1;4H", "^7^[6;1Hbash 12:01^8")) == "$ sUDO|"
   expect client.terminal.row(5) == "bash 12:01"
-  expect client.session.deadline() == Moment.epoch() + 2500ms
+  expect client.session.deadline() == at(2500)
   client.wait(300ms)
   expect client.receive("udo") == "$ sudo|"
-  expect client.session.deadline() is none and client.session.is_guessing()
+  expect client.is_settled()
 }
 
 test "the marks of a synchronized update cost no guesses" {
-  var client = Client(40, 6)
-  client.receive("{full_screen}^P=1s^\\$ ^P=2s^\\")
+  var client = at_prompt("{full_screen}^P=1s^\\$ ^P=2s^\\")
   client.expect_line_guessed()
   client.wait_until(10_700)
   expect client.receive("^P=1s^\\^[6;1H12:01^[1;4H^P=2s^\\") == "$ aPT LIST|"
-  expect client.session.is_guessing() and client.session.deadline() == Moment.epoch() + 12_500ms
+  expect client.session.is_guessing() and client.session.deadline() == at(12_500)
 }
 
 fn after_scrolling_to(prompt: Str) -> Client {
-  var client = after_first_echo("^[5;1H$ ")
+  var client = above_status_line("^[5;1H$ ").after_echo("s")
   client.press("u\r")
   client.wait(500ms)
   client.receive("u^[1;5r^[5;1H\n^[K^[1;6r^[5;1H{prompt}")
@@ -52,9 +41,7 @@ fn after_scrolling_to(prompt: Str) -> Client {
 }
 
 fn type_ls(edit client: Client) -> Text {
-  client.press("l")
-  client.wait(500ms)
-  client.receive("l")
+  client.type_and_echo("l")
   client.press("s")
 }
 
@@ -71,7 +58,7 @@ test "the new line is on the same row once the pane has scrolled" {
 }
 
 test "a trip to the status line isn't a new line, even if Enter is pressed during it" {
-  var client = after_first_echo("^[1;1H$ ")
+  var client = above_status_line("^[1;1H$ ").after_echo("s")
   (early, late) = each(("\r", ""), ("", "\r"), ("\r", "\r"), ("\r\u{15}", ""))
   client.press(early)
   client.wait(100ms)
@@ -87,7 +74,7 @@ test "a trip to the status line isn't a new line, even if Enter is pressed durin
 }
 
 test "guesses stop short of a pane's last column" {
-  var client = after_first_echo("{border}^[1;22Hlog 1^[1;1H$ ")
+  var client = above_status_line("{border}^[1;22Hlog 1^[1;1H$ ").after_echo("s")
   expect client.press("abcdefghijklmnopqrst") == "$ sABCDEFGHIJKLMNOP| │log 1"
   expect not client.session.is_guessing()
   expect client.wait(2s) == "$ s|                 │log 1"
@@ -95,11 +82,8 @@ test "guesses stop short of a pane's last column" {
 
 test "so they do where the border has an arrow in it" {
   arrow = each("←", "→")
-  var client = Client(40, 6)
-  client.receive("{full_screen}^[1;21H│one^[2;21H{arrow}two^[3;21H│^[2;1H$ ")
-  client.press("a")
-  client.wait_until(500)
-  client.receive("a")
+  var client = at_prompt("{full_screen}^[1;21H│one^[2;21H{arrow}two^[3;21H│^[2;1H$ ")
+  client.start_guessing("a")
   expect client.press("bcdefghijklmnopqrstuvwxyz") == "$ aBCDEFGHIJKLMNOPQ| {arrow}two"
   expect client.terminal.y == 1 and not client.session.is_guessing()
 }
@@ -118,11 +102,8 @@ test "no guess passes an arrow in a border, however and whenever each is drawn" 
 }
 
 test "an arrow with no border above or below it is text" {
-  var client = Client(40, 6)
-  client.receive("{full_screen}{each("", "^[3H", "^[6H", "^[2;3H│ │^[3H")}$ ")
-  client.press("a")
-  client.wait_until(500)
-  client.receive("a")
+  var client = at_prompt("{full_screen}{each("", "^[3H", "^[6H", "^[2;3H│ │^[3H")}$ ")
+  client.start_guessing("a")
   client.press("→b")
   client.wait_until(1000)
   client.receive("→b")
@@ -131,13 +112,13 @@ test "an arrow with no border above or below it is text" {
 }
 
 test "another pane that changes on my row is no surprise" {
-  var client = after_first_echo("{border}^[1;1Hlog 1^[1;22H$ ")
+  var client = above_status_line("{border}^[1;1Hlog 1^[1;22H$ ").after_echo("s")
   client.press("ab^[D")
   client.wait(200ms)
   expect client.receive("^[1;1Hlog 2^[1;25H") == "log 2               │$ sA|B"
   client.wait(300ms)
   expect client.receive("ab^[D") == "log 2               │$ sa|b"
-  expect client.session.deadline() is none and client.session.is_guessing()
+  expect client.is_settled()
 }
 
 test "scrolling between side margins makes a new line only in that pane" {
@@ -145,7 +126,7 @@ test "scrolling between side margins makes a new line only in that pane" {
     ("^[1;5r^[22;40s^[5;40H\n^[1;6r^[s^[5;22H$ ", "log 1               │$ lS|"),
     ("^[1;5r^[1;20s^[5;20H\n^[1;6r^[s^[5;25H", "                    │$ sl|"),
   )
-  var client = after_first_echo("^[?69h{border}^[5;1Hlog 1^[5;22H$ ")
+  var client = above_status_line("^[?69h{border}^[5;1Hlog 1^[5;22H$ ").after_echo("s")
   client.press("\r")
   client.wait(500ms)
   client.receive(scrolling)
@@ -155,22 +136,19 @@ test "scrolling between side margins makes a new line only in that pane" {
 }
 
 test "Ctrl-B and Ctrl-F stop the guessing on the full screen" {
-  var client = after_first_echo("^[1;1H$ ")
+  var client = above_status_line("^[1;1H$ ").after_echo("s")
   (keys, expected) = each(("u\u{2}n", "$ sU|"), ("u^[D\u{6}n", "$ s|U"))
   expect client.press(keys) == expected
   expect not client.session.is_guessing()
 }
 
 test "Ctrl-B is still Left outside it" {
-  var client = Client(40, 6)
-  client.receive("$ ")
-  client.press("s")
-  client.receive("s")
+  var client = at_prompt().after_echo("s")
   expect client.press("u\u{2}n") == "$ sN|U"
 }
 
 test "vim answers a space by moving the cursor, and Escape stops the guessing" {
-  var client = opened("^[1;1Hhello")
+  var client = above_status_line("^[1;1Hhello")
   client.press("x")
   client.wait(500ms)
   client.receive("x^[6;30H1,7^[1;7H")
@@ -184,7 +162,7 @@ test "vim answers a space by moving the cursor, and Escape stops the guessing" {
 }
 
 test "a space that vim moved over is part of the text" {
-  var client = after_first_echo("^[1;1Hhi")
+  var client = above_status_line("^[1;1Hhi").after_echo("s")
   client.press("  a b")
   client.receive("^[2Ca^[Cb")
   expect client.press("{"^[D".repeat(5)}xyz") == "hisXYZ|  a b"
@@ -193,12 +171,12 @@ test "a space that vim moved over is part of the text" {
 }
 
 test "a prompt at the right edge isn't" {
-  var client = after_first_echo("^[1;8Hok^[1;1H$ ")
+  var client = above_status_line("^[1;8Hok^[1;1H$ ").after_echo("s")
   expect client.press("ab") == "$ sAB|  ok"
 }
 
 test "a read that ends away from my line withdraws the guesses, however alike the lines are" {
-  var client = after_first_echo("{border}^[1;22H$ s^[2;1H$ s^[1;1H$ ")
+  var client = above_status_line("{border}^[1;22H$ s^[2;1H$ s^[1;1H$ ").after_echo("s")
   client.press("udo")
   client.receive(each("^[1;25H", "^[2;4H", "^[1;21H", "^[6;1Hbash 12:01"))
   expect client.session.deadline() is none and not client.session.is_guessing()
@@ -208,7 +186,7 @@ test "a read that ends away from my line withdraws the guesses, however alike th
 }
 
 test "what's printed elsewhere answers no key, and is no echo" {
-  var client = opened("{border}^[1;1H$ ")
+  var client = above_status_line("{border}^[1;1H$ ")
   client.press("su")
   expect client.receive("^[1;22Hs^[1;3H") == "$ |                  │s"
   client.receive("s")
@@ -216,13 +194,13 @@ test "what's printed elsewhere answers no key, and is no echo" {
 }
 
 test "a prompt that stalls is doubted, whatever is in the pane beside it" {
-  var client = opened("{border}^[1;1Hlog 1^[1;22HPass")
+  var client = above_status_line("{border}^[1;1Hlog 1^[1;22HPass")
   client.press("wombat")
   expect client.receive("w") == "log 1               │Passw|"
 }
 
 test "a password isn't echoed by a status line or another pane that a read stops in" {
-  var client = after_first_echo("{border}^[3;1H{"─".repeat(20)}┤^[1;1H$ ")
+  var client = above_status_line("{border}^[3;1H{"─".repeat(20)}┤^[1;1H$ ").after_echo("s")
   client.press("\r")
   client.receive(each("", "\r\nPassword: "))
   client.receive(each("^[6;1Hbash 12:0", "^[2;22Hlog ", "^[4;1Hlog "))
@@ -232,7 +210,7 @@ test "a password isn't echoed by a status line or another pane that a read stops
 }
 
 test "nor by an earlier line, when a read stops while that's being repainted" {
-  var client = after_first_echo("^[1;1H$ ")
+  var client = above_status_line("^[1;1H$ ").after_echo("s")
   client.press("udo\r")
   client.receive("udo\r\nPassword: ")
   client.receive("^[?25l^[H^[K$ s")
@@ -241,14 +219,14 @@ test "nor by an earlier line, when a read stops while that's being repainted" {
 }
 
 test "guessing starts in the pane that I switch to" {
-  var client = after_first_echo("{border}^[1;22H$ ^[1;1H$ ")
+  var client = above_status_line("{border}^[1;22H$ ^[1;1H$ ").after_echo("s")
   client.press("\r\u{2}o")
   client.receive("\r\n^[1;24H")
   expect type_ls(edit client) == "$ s                 │$ lS|"
 }
 
 test "a line that Enter ended gets guesses again after an echo on another" {
-  var client = after_first_echo("^[1;1Hit i")
+  var client = above_status_line("^[1;1Hit i").after_echo("s")
   client.press("\r")
   client.receive("\r\n")
   expect type_ls(edit client) == "lS|"
@@ -266,7 +244,7 @@ test "a repaint that scrolls my pane makes a new line, and no other does" {
     ("^[5;20H^[1K\r$ ", "$ l|"),
     ("^[4;22Hlog 1^[K^[5;22H^[K^[5;4H", "$ sl|"),
   )
-  var client = after_first_echo("{border}^[4;1Hout^[5;1H$ ")
+  var client = above_status_line("{border}^[4;1Hout^[5;1H$ ").after_echo("s")
   client.press("\r")
   if each(true, false) {
     client.receive(repaint)
@@ -278,13 +256,13 @@ test "a repaint that scrolls my pane makes a new line, and no other does" {
 }
 
 test "a repaint may bring the answers to keys" {
-  var client = after_first_echo("^[4;1Hout^[5;1H$ ")
+  var client = above_status_line("^[4;1Hout^[5;1H$ ").after_echo("s")
   client.press("\u{7f}ab")
   expect client.receive("^[4;1Hout^[K\r\n$ a^[K") == "$ aB|"
 }
 
 test "entering or leaving the full screen withdraws the guesses until a new echo" {
-  var client = after_first_echo("^[1;1H$ ")
+  var client = above_status_line("^[1;1H$ ").after_echo("s")
   client.press("ab")
   client.receive(each("^[?1049l$ s", "^[?1049l^[?1049h^[H$ s"))
   expect client.session.deadline() is none and not client.session.is_guessing()
@@ -292,7 +270,7 @@ test "entering or leaving the full screen withdraws the guesses until a new echo
 }
 
 test "after a resize, guessing waits for the redraw" {
-  var client = after_first_echo("^[1;1H$ ")
+  var client = above_status_line("^[1;1H$ ").after_echo("s")
   client.resize(each(50, 1001))
   client.resize(each(30, 1000))
   client.receive("^[1;4H")
@@ -303,7 +281,7 @@ test "after a resize, guessing waits for the redraw" {
 }
 
 test "a resize and its redraw don't make a new line" {
-  var client = after_first_echo("^[1;1H$ ")
+  var client = above_status_line("^[1;1H$ ").after_echo("s")
   client.press("\r")
   client.resize(30)
   client.receive("^[H$ s^[K\r\n^[K^[1;4H")

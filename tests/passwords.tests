@@ -26,8 +26,7 @@ fn receive(edit client: Client, edit rng: Rng, output: Str) {
 
 // A library that never guessed would keep passwords too.
 fn expect_guessing_to_start(edit client: Client) {
-  client.press("x")
-  client.receive("x")
+  client.type_and_echo("x")
   expect client.press("y").contains("xY|")
 }
 

@@ -1,44 +1,23 @@
 // Ctrl-U and Ctrl-Y.
 
 import ../foretype { Session }
-import ./client { Client }
+import ./client { Client, at, at_prompt }
 
 const ctrl_u = "\u{15}"
 const ctrl_y = "\u{19}"
 const erase_two = "\u{8}\u{8}^[K"
 
-fn at(ms: Int) -> Moment { Moment.epoch() + ms * 1ms }
-
-fn receive_at(edit client: Client, ms: Int, output: Str) -> ignorable Text {
-  client.now = at(ms)
-  client.receive(output)
-}
-
-// Returns a client that's guessing at `$ ls`, at 1,000 ms.
-fn opening(prompt: Str = "$ ") -> Client {
-  var client = Client(40, 6)
-  client.receive(prompt)
-  client.press("l")
-  receive_at(edit client, 500, "l")
-  client.press("s")
-  receive_at(edit client, 1000, "s")
-  client
-}
-
-fn is_settled(client: Client) -> Bool {
-  client.session.deadline() is none and client.session.is_guessing()
-}
-
 // Returns a client that's guessing at `$ `, at 1,500 ms.
 fn after_taking_back_ls() -> Client {
-  var client = opening()
+  var client = at_prompt().after_echo("ls")
   expect client.press(ctrl_u) == "$ |"
   expect client.session.is_guessing() and client.session.deadline() == at(3000)
-  expect receive_at(edit client, 1500, erase_two) == "$ |"
+  client.wait_until(1500)
+  expect client.receive(erase_two) == "$ |"
   client
 }
 
-test "Ctrl-U is guessed, and then answered" { expect is_settled(after_taking_back_ls()) }
+test "Ctrl-U is guessed, and then answered" { expect after_taking_back_ls().is_settled() }
 
 test "Ctrl-U with nothing to remove stops the guessing" {
   var client = after_taking_back_ls()
@@ -46,13 +25,13 @@ test "Ctrl-U with nothing to remove stops the guessing" {
 }
 
 test "Ctrl-U is guessed only back to the echo that started the guessing" {
-  var client = opening("$ git ")
+  var client = at_prompt("$ git ").after_echo("ls")
   expect client.press(ctrl_u) == "$ git |"
   expect client.receive("^[6D^[K") == "$ |" and not client.session.is_guessing()
 }
 
 test "text comes back in its own colors if its Ctrl-U isn't answered" {
-  var client = opening()
+  var client = at_prompt().after_echo("ls")
   client.press(" -a^[D")
   client.receive(" ^[1;31m-^[44ma^[0m\u{8}")
   before = client.terminal
@@ -65,13 +44,13 @@ test "text comes back in its own colors if its Ctrl-U isn't answered" {
 test "Ctrl-U and retyping are answered in one read, however the text is erased" {
   erasure = each(erase_two, "^[2D^[2P", "\r$ ^[K", "\r^[K$ ", "\u{8} \u{8}\u{8} \u{8}")
   retyped = each("l", "ls")
-  var client = opening()
+  var client = at_prompt().after_echo("ls")
   client.press("{ctrl_u}{retyped}")
-  expect client.receive("{erasure}{retyped}") == "$ {retyped}|" and is_settled(client)
+  expect client.receive("{erasure}{retyped}") == "$ {retyped}|" and client.is_settled()
 }
 
 test "the late echo of a command that Ctrl-U corrected isn't taken for a password's" {
-  var client = opening()
+  var client = at_prompt().after_echo("ls")
   client.press("\rxu^[D{ctrl_u}s^[C\r")
   client.receive("\r\n$ ")
   client.press("sunny")
@@ -88,39 +67,33 @@ fn underlined(client: Client) -> Text {
   text
 }
 
-// Types an `e` after 100 ms, and has it echoed 500 ms later.
-fn start_guessing(edit client: Client) {
-  client.now += 100ms
-  client.press("e")
-  client.now += 500ms
-  client.receive("e")
-  expect client.session.is_guessing()
-}
-
 fn expect_nothing_from_ctrl_y(edit client: Client) {
   expect client.session.is_guessing()
   expect client.session.press(ctrl_y, client.now).is_empty() and not client.session.is_guessing()
 }
 
 test "Ctrl-Y brings back what Ctrl-U took" {
-  var client = opening()
+  var client = at_prompt().after_echo("ls")
   expect client.press("{ctrl_u}sudo {ctrl_y}") == "$ SUDO LS|" and underlined(client) == "sudo ls"
-  expect receive_at(edit client, 1500, "{erase_two}sudo ls") == "$ sudo ls|" and is_settled(client)
+  client.wait_until(1500)
+  expect client.receive("{erase_two}sudo ls") == "$ sudo ls|" and client.is_settled()
 }
 
 test "and does so in a pane" {
-  var client = opening("^[?1049h^[H^[2J^[1;21H│log 1^[1;1H$ ")
+  var client = at_prompt("^[?1049h^[H^[2J^[1;21H│log 1^[1;1H$ ").after_echo("ls")
   expect client.press(ctrl_u) == "$ |                  │log 1"
   expect client.press("sudo {ctrl_y}") == "$ SUDO LS|           │log 1"
   expect underlined(client) == "sudo ls"
-  expect receive_at(edit client, 1500, "\u{8}\u{8}^[2Xsudo ls") == "$ sudo ls|           │log 1"
-  expect is_settled(client)
+  client.wait_until(1500)
+  expect client.receive("\u{8}\u{8}^[2Xsudo ls") == "$ sudo ls|           │log 1"
+  expect client.is_settled()
 }
 
 test "both keys move the text after the cursor, and expire without a trace" {
-  var client = opening()
+  var client = at_prompt().after_echo("ls")
   client.press(" -a")
-  receive_at(edit client, 1500, " -a")
+  client.wait_until(1500)
+  client.receive(" -a")
   expect client.press("^[D^[D{ctrl_u}") == "$ |-a" and underlined(client) == ""
   expect client.press("{ctrl_y}{ctrl_y}") == "$ LS LS |-a" and underlined(client) == "ls ls "
   expect client.wait(2s) == "$ ls -a|" and not client.session.is_guessing()
@@ -129,14 +102,15 @@ test "both keys move the text after the cursor, and expire without a trace" {
 test "Ctrl-Y works on a later line" {
   var client = after_taking_back_ls()
   client.press("cd\r")
-  receive_at(edit client, 2000, "cd\r\n$ ")
-  start_guessing(edit client)
+  client.wait_until(2000)
+  client.receive("cd\r\n$ ")
+  client.start_guessing("e")
   expect client.press("cho {ctrl_y}") == "$ eCHO LS|" and underlined(client) == "cho ls"
   expect client.terminal.y == 1
 }
 
 test "Ctrl-Y with no text stops the guessing" {
-  var client = opening()
+  var client = at_prompt().after_echo("ls")
   expect_nothing_from_ctrl_y(edit client)
 }
 
@@ -149,34 +123,36 @@ test "so does one whose text wouldn't all fit" {
 test "so does one after Ctrl-W or Ctrl-K" {
   var client = after_taking_back_ls()
   client.press("a{each("\u{17}", "^[D\u{b}")}")
-  receive_at(edit client, 2000, "a")
-  receive_at(edit client, 2100, "\u{8}^[K")
-  start_guessing(edit client)
+  client.wait_until(2000)
+  client.receive("a")
+  client.wait_until(2100)
+  client.receive("\u{8}^[K")
+  client.start_guessing("e")
   expect client.terminal.line() == "$ e|"
   expect_nothing_from_ctrl_y(edit client)
 }
 
 test "even if the Ctrl-U before those is only answered afterward" {
-  var client = opening()
+  var client = at_prompt().after_echo("ls")
   client.press("{ctrl_u}{each("\u{17}", "\u{b}")}")
   client.receive(erase_two)
-  start_guessing(edit client)
+  client.start_guessing("e")
   expect_nothing_from_ctrl_y(edit client)
 }
 
 test "so does one whose Ctrl-U got no answer, or took more than was guessed" {
-  var client = opening("$ git ")
+  var client = at_prompt("$ git ").after_echo("ls")
   client.press(ctrl_u)
   if each(true, false) { client.wait(3s) } else { client.receive("^[6D^[K") }
-  start_guessing(edit client)
+  client.start_guessing("e")
   expect_nothing_from_ctrl_y(edit client)
 }
 
 test "text that Ctrl-Y puts back where it was stays underlined until it's answered" {
-  var client = opening()
+  var client = at_prompt().after_echo("ls")
   expect client.press("{ctrl_u}{ctrl_y}") == "$ LS|"
   expect client.receive(each("^[0m", "\r$ ls^[K")) == "$ LS|"
-  expect client.receive("{erase_two}ls") == "$ ls|" and is_settled(client)
+  expect client.receive("{erase_two}ls") == "$ ls|" and client.is_settled()
 }
 
 test "each counts as one key, however long its text" {
@@ -219,7 +195,7 @@ test "a Ctrl-U that took nothing is skipped" {
   client.receive(output)
   client.press(late)
   client.receive("\u{7}")
-  start_guessing(edit client)
+  client.start_guessing("e")
   expect client.press(ctrl_y) == "$ eLS|"
 }
 
@@ -230,17 +206,18 @@ test "one that took text which I hadn't typed isn't" {
   client.receive(output)
   client.press(ctrl_u)
   client.receive(erase_two)
-  start_guessing(edit client)
+  client.start_guessing("e")
   expect_nothing_from_ctrl_y(edit client)
 }
 
 test "Ctrl-Y brings back what was taken while guessing was off" {
-  var client = Client(40, 6)
-  client.receive("$ ")
+  var client = at_prompt()
   expect client.session.press("ls{ctrl_u}", client.now).is_empty()
-  receive_at(edit client, 500, "ls")
-  receive_at(edit client, 600, erase_two)
-  start_guessing(edit client)
+  client.wait_until(500)
+  client.receive("ls")
+  client.wait_until(600)
+  client.receive(erase_two)
+  client.start_guessing("e")
   expect client.press("cho {ctrl_y}") == "$ eCHO LS|" and underlined(client) == "cho ls"
 }
 
@@ -253,7 +230,7 @@ test "and does so however that's erased, and wherever the output is cut" {
   cut = each(0..=output.size)
   client.receive(output[..cut])
   client.receive(output[cut..])
-  start_guessing(edit client)
+  client.start_guessing("e")
   expect client.press(ctrl_y) == "$ eLS|"
 }
 
@@ -271,28 +248,28 @@ test "and whatever was typed around it" {
   client.receive("\r\n$ ")
   client.press(late)
   client.receive("cd{erase_two}{output}")
-  start_guessing(edit client)
+  client.start_guessing("e")
   expect client.press(ctrl_y) == "$ eCD|"
 }
 
 test "a Ctrl-U keeps its text if it's answered late, or along with a whole command" {
   (keys, delay, output) = each(("", 3s, ""), ("cd\r", 0s, "cd\r\n$ "))
-  var client = opening()
+  var client = at_prompt().after_echo("ls")
   client.press("{ctrl_u}{keys}")
   client.wait(delay)
   client.receive("{erase_two}{output}")
-  start_guessing(edit client)
+  client.start_guessing("e")
   expect client.press(ctrl_y) == "$ eLS|"
 }
 
 test "there's no telling what was taken if more is erased than I typed, wherever that's cut" {
   output = each("\u{8}".repeat(6) + "^[K", "\r^[K$ ", "\r$ ^[K")
-  var client = opening("$ git ")
+  var client = at_prompt("$ git ").after_echo("ls")
   client.press(ctrl_u)
   cut = each(0..=output.size)
   client.receive(output[..cut])
   client.receive(output[cut..])
-  start_guessing(edit client)
+  client.start_guessing("e")
   expect_nothing_from_ctrl_y(edit client)
 }
 
@@ -310,7 +287,7 @@ test "Ctrl-Y doesn't show a password that was taken back" {
   client.receive("su\r\nPassword: ")
   client.press("{late}\r")
   client.receive("{answer}\r\n$ ")
-  start_guessing(edit client)
+  client.start_guessing("e")
   expect_nothing_from_ctrl_y(edit client)
 }
 
@@ -326,67 +303,67 @@ test "nor one that was echoed invisibly" {
 
 test "both keys are answered wherever the output is cut" {
   output = "{erase_two}{each("ls", "^[32mls^[0m")}ls"
-  var client = opening()
+  var client = at_prompt().after_echo("ls")
   client.press("{ctrl_u}{ctrl_y}{ctrl_y}")
   client.wait(1s)
   client.press("x")
   cut = each(0..=output.size)
   client.receive(output[..cut])
   expect client.receive(output[cut..]) == "$ lslsX|" and client.session.deadline() == at(4000)
-  expect client.receive("x") == "$ lslsx|" and is_settled(client)
+  expect client.receive("x") == "$ lslsx|" and client.is_settled()
 }
 
 test "the rest of a partly answered Ctrl-Y keeps its underline and its deadline" {
   var client = after_taking_back_ls()
   client.press(ctrl_y)
-  expect receive_at(edit client, 2000, "l") == "$ lS|" and client.session.deadline() == at(3500)
+  client.wait_until(2000)
+  expect client.receive("l") == "$ lS|" and client.session.deadline() == at(3500)
   expect client.wait(1500ms) == "$ l|" and not client.session.is_guessing()
 }
 
 test "it's a surprise if the server erases less, or brings back something else" {
   (keys, output) = each((ctrl_u, "\u{8}^[K"), ("{ctrl_u}{ctrl_y}", "{erase_two}c"))
-  var client = opening()
+  var client = at_prompt().after_echo("ls")
   client.press(keys)
   client.receive(output)
   expect client.session.deadline() is none and not client.session.is_guessing()
 }
 
 test "a cursor that comes back from reprinting the line hasn't begun to answer Ctrl-U" {
-  var client = opening()
+  var client = at_prompt().after_echo("ls")
   client.press("^[D")
   client.receive("\u{8}")
   client.press("a^[C{ctrl_u}b\u{7f}")
   for output in ["as\u{8}", "s", "^[3D^[Kb\u{8}^[K"] { expect client.receive(output) == "$ |" }
-  expect is_settled(client)
+  expect client.is_settled()
 }
 
 test "text that's erased along with mine and then retyped wasn't just redrawn" {
-  var client = opening("$ git ")
+  var client = at_prompt("$ git ").after_echo("ls")
   client.press("{ctrl_u}git ")
   client.receive("^[6D^[Kgit \r\n$ ")
-  start_guessing(edit client)
+  client.start_guessing("e")
   expect_nothing_from_ctrl_y(edit client)
 }
 
 test "nor was text that Ctrl-Y put back in the same read" {
-  var client = opening()
+  var client = at_prompt().after_echo("ls")
   client.press("\t")
-  start_guessing(edit client)
+  client.start_guessing("e")
   expect client.press("{ctrl_u}{ctrl_y}") == "$ lsE|"
   client.receive("^[3D^[Klse")
   client.press("\r")
   client.receive("\r\n$ ")
   client.wait(3s)
-  start_guessing(edit client)
+  client.start_guessing("e")
   expect_nothing_from_ctrl_y(edit client)
 }
 
 test "text is seen to be erased even if a copy of it takes its place" {
-  var client = Client(40, 6)
-  client.receive("$ ")
+  var client = at_prompt()
   client.press("aa^[D{ctrl_u}\r")
   client.receive("aa\u{8}\u{8}^[P\r\n$ ")
-  start_guessing(edit client)
+  client.start_guessing("e")
   expect client.press(ctrl_y) == "$ eA|"
 }
 
@@ -395,7 +372,7 @@ test "the answer to Enter isn't taken for a Ctrl-U's" {
   client.press("\r{ctrl_u}")
   client.receive("\r^[K")
   client.receive("\n$ ")
-  start_guessing(edit client)
+  client.start_guessing("e")
   expect client.press(ctrl_y) == "$ eLS|"
 }
 
@@ -406,7 +383,7 @@ test "the answer to one Ctrl-U isn't taken for that of the next, whose text ends
   client.press("d{ctrl_u}")
   client.receive("d\u{8}^[K")
   client.receive("cd{erase_two}")
-  start_guessing(edit client)
+  client.start_guessing("e")
   expect client.press(ctrl_y) == "$ eCD|"
 }
 
@@ -416,16 +393,16 @@ test "text that vanishes with the cursor before it was only part of what was tak
   client.receive("$ cc\u{8}")
   client.press("ab{ctrl_u}\r")
   client.receive("abc\u{8}^[3D^[3P\r\n$ ")
-  start_guessing(edit client)
+  client.start_guessing("e")
   expect_nothing_from_ctrl_y(edit client)
 }
 
 test "Ctrl-Y keeps its text if the server only draws the line that all my keys led to" {
-  var client = opening()
+  var client = at_prompt().after_echo("ls")
   client.press("{ctrl_u}sudo {ctrl_y}")
-  expect client.receive("\u{8}\u{8}sudo ls") == "$ sudo ls|" and is_settled(client)
+  expect client.receive("\u{8}\u{8}sudo ls") == "$ sudo ls|" and client.is_settled()
   client.press("\r")
   client.receive("\r\n$ ")
-  start_guessing(edit client)
+  client.start_guessing("e")
   expect client.press(ctrl_y) == "$ eLS|"
 }
