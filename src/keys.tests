@@ -1,3 +1,5 @@
+import ../tests/client { ctrl_u, ctrl_y }
+
 fn keys(bytes: [u8], is_full_screen: Bool = false) -> List<Key> {
   var keyboard = Keyboard()
   bytes.filter_map(byte => keyboard.push(byte, is_full_screen))
@@ -20,5 +22,7 @@ expect keys("\u{8}\u{6}") == [:editing(:backspace), :editing(:right)]
 expect keys("\u{2}\u{6}\u{8}", is_full_screen: true) == [:other, :other, :editing(:backspace)]
 expect keys([0xC3, 0x7F]) == [:other]
 expect keys("\u{1b}[@a") == [:other, :editing(:insert('a'))]
-expect keys("\u{15}\u{19}", is_full_screen: true) == [:cut, :paste]
-expect keys("\u{17}\u{b}\u{1b}\u{15}\u{1b}\u{19}") == [:other_cut, :other_cut, :other_cut, :other]
+expect keys("{ctrl_u}{ctrl_y}", is_full_screen: true) == [:cut, :paste]
+
+expect keys("\u{17}\u{b}\u{1b}{ctrl_u}\u{1b}{ctrl_y}")
+  == [:other_cut, :other_cut, :other_cut, :other]

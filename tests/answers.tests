@@ -2,12 +2,10 @@
 // the answers into reads at random.
 
 import random
-import ./client { Client, patience }
+import ./client { Client, ctrl_u, ctrl_y, patience }
 
 // There are few letters, so that what's printed for one key often looks like the next one's answer.
 const keys: List<Text> = ["a", "b", " ", "\u{7f}", "^[D", "^[C", "^[3~"]
-const ctrl_u = "\u{15}"
-const ctrl_y = "\u{19}"
 
 type Manner =
   | shifts      // It has the terminal move the rest of the line.
@@ -22,8 +20,8 @@ type Editor { manner: Manner, text: Text = "x", cursor: Int = 1, taken: Text = "
 fn Editor.takes(self, key: Str) -> Bool {
   if @manner is :suggests and key.starts_with("^") { return false }
   match key {
-    "\u{7f}" | "^[D" | "\u{15}" => @cursor > 0
-    "\u{19}" => not @taken.is_empty() and @text.size + @taken.size < 20
+    "\u{7f}" | "^[D" | client.ctrl_u => @cursor > 0
+    client.ctrl_y => not @taken.is_empty() and @text.size + @taken.size < 20
     "^[C" | "^[3~" => not @text[@cursor..].is_blank()
     else => true
   }

@@ -4,6 +4,8 @@ import ../foretype { Session }
 import ../src/emulator { Emulator }
 
 pub const patience = 2s
+pub const ctrl_u = "\u{15}"
+pub const ctrl_y = "\u{19}"
 pub const full_screen = "^[?1049h^[H^[2J"
 pub const green_prompt = "^[1;32m$^[0m "
 

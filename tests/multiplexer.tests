@@ -2,7 +2,7 @@
 // others print text that's often just what I typed.
 
 import random { Rng }
-import ./client { Client }
+import ./client { Client, ctrl_u, ctrl_y, full_screen }
 
 const width = 14  // Each pane's.
 const height = 3
@@ -55,7 +55,7 @@ type Desk {
 
 fn Desk.new(seed: Int) -> Desk {
   var rng = random.new(seed), client = Client(2 * width + 1, 2 * height + 2)
-  client.receive("^[?1049h^[?69h^[2J^[99Hbash")
+  client.receive("{full_screen}^[?69h^[99Hbash")
   for row in 1..=2 * height + 1 { client.receive("^[{row};{width + 1}H│") }
   client.receive("^[{height + 1}H{"─".repeat(width)}┼{"─".repeat(width)}")
 
@@ -167,7 +167,7 @@ test "every key of a command but the first is shown at once, whatever the other 
 
 test "no guess leaves my pane, whatever I type" {
   var keys: List<Text> = ["a", "b ", "long word", "\u{7f}", "^[D", "^[D", "^[C", "^[3~", "│"]
-  if each(false, true) { keys += ["\u{15}", "\u{19}", "\u{19}"] }
+  if each(false, true) { keys += [ctrl_u, ctrl_y, ctrl_y] }
   for seed in 0..300 {
     var desk = Desk(seed)
     desk.start_guessing("c")

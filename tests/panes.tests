@@ -1,7 +1,7 @@
 // Typing on the full screen, with output like tmux's and vim's.
 
 import ../foretype { Session }
-import ./client { Client, at, at_prompt, full_screen }
+import ./client { Client, at, at_prompt, ctrl_u, full_screen }
 
 const border = "^[1;21H│^[2;21H│^[3;21H│^[4;21H│^[5;21H│"
 
@@ -59,7 +59,7 @@ test "the new line is on the same row once the pane has scrolled" {
 
 test "a trip to the status line isn't a new line, even if Enter is pressed during it" {
   var client = above_status_line("^[1;1H$ ").after_echo("s")
-  (early, late) = each(("\r", ""), ("", "\r"), ("\r", "\r"), ("\r\u{15}", ""))
+  (early, late) = each(("\r", ""), ("", "\r"), ("\r", "\r"), ("\r{ctrl_u}", ""))
   client.press(early)
   client.wait(100ms)
   client.receive("^[6;1Hbash 12:01")

@@ -2,7 +2,7 @@
 // often mistaken for an echo. Only the password has a `z`.
 
 import random { Rng }
-import ./client { Client }
+import ./client { Client, ctrl_u, full_screen }
 
 fn one_of(edit rng: Rng, choices: [Str]) -> Text { choices[rng.below(choices.size)] }
 
@@ -39,7 +39,7 @@ test "a password stays hidden, however its prompt ends and whatever is typed nex
     receive(edit client, edit rng, command)
     press(edit client, "\r")
     receive(edit client, edit rng, "\r\nKey:")
-    press(edit client, one_of(edit rng, ["", "\u{15}", "a\u{7f}"]))
+    press(edit client, one_of(edit rng, ["", ctrl_u, "a\u{7f}"]))
     press(edit client, "{word(edit rng)}z")
     press(edit client, one_of(edit rng, ["", "", "\r", "\u{3}"]))
     receive(edit client, edit rng, one_of(edit rng, ["$ ", " ", "\r\n$ ", "**", " cab> "]))
@@ -105,7 +105,7 @@ test "a password is never shown by the echo of commands that were entered ahead"
 test "nor by commands that were typed while the link stalled on the line that Enter ended" {
   for seed in 0..2000 {
     var rng = random.new(seed), client = Client(60), commands = List<Text>()
-    client.receive(one_of(edit rng, ["$ ", "^[?1049h^[H$ "]))
+    client.receive(one_of(edit rng, ["$ ", "{full_screen}$ "]))
     first = word(edit rng)
     echoed = rng.below(first.size + 1)
     client.press(first)

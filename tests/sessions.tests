@@ -2,7 +2,7 @@
 // exactly what the server's output alone gives.
 
 import random
-import ./client { Client }
+import ./client { Client, ctrl_u, ctrl_y }
 
 const keys: List<Text> = ["a", "b", "c", "d", "e", " ", "\u{7f}", "^[D", "^[D", "^[C", "^[3~"]
 
@@ -42,7 +42,7 @@ fn Server.answer(edit self, key: Str) {
   rest = copy @text[@cursor..]
   match key {
     "\r" => self = Server { in_transit: @in_transit + "\r\n$ ", taken: @taken }
-    "\u{7f}" | "^[D" | "\u{15}" if @cursor == 0 => @in_transit.add("\u{7}")
+    "\u{7f}" | "^[D" | client.ctrl_u if @cursor == 0 => @in_transit.add("\u{7}")
     "^[C" | "^[3~" if rest.is_empty() => @in_transit.add("\u{7}")
     "\u{7f}" => {
       @answer("^[D")
@@ -60,11 +60,11 @@ fn Server.answer(edit self, key: Str) {
       @text = @text[..@cursor] + rest[1..]
       @in_transit.add("^[P")
     }
-    "\u{15}" => {
+    client.ctrl_u => {
       @in_transit.add("^[{@cursor}D^[{@cursor}P")
       self = Server { ..self, text: rest, cursor: 0, taken: @text[..@cursor] }
     }
-    "\u{19}" => @answer(@taken)
+    client.ctrl_y => @answer(@taken)
     else => {
       @text.insert(@cursor, key)
       @cursor += key.size
@@ -139,7 +139,7 @@ test "guesses leave no trace when the window is resized" {
 test "Ctrl-U and Ctrl-Y leave no trace either" {
   var guessed = 0
   for seed in 0..300 {
-    guessed += run_unruly_session(u32(seed), choices: keys + ["\u{15}", "\u{19}"])
+    guessed += run_unruly_session(u32(seed), choices: keys + [ctrl_u, ctrl_y])
   }
 
   expect guessed > 1000
@@ -154,7 +154,7 @@ fn take_back_at_random(seed: Int, choices: [Text], has_passwords: Bool) -> (Text
     expect not client.press(key).contains("Z")
     server.answer(key)
     if has_passwords and key == "\r" {
-      expect not client.press("{keys[rng.below(5)]}z\u{15}\r").contains("Z")
+      expect not client.press("{keys[rng.below(5)]}z{ctrl_u}\r").contains("Z")
       server.answer("\r")
     }
 
@@ -168,12 +168,12 @@ fn take_back_at_random(seed: Int, choices: [Text], has_passwords: Bool) -> (Text
   client.press("x")
   client.receive("x")
   expect client.session.is_guessing()
-  (client.press("\u{19}").trim_prefix("$ x").trim_suffix("|"), server.taken.upper_ascii())
+  (client.press(ctrl_y).trim_prefix("$ x").trim_suffix("|"), server.taken.upper_ascii())
 }
 
 test "Ctrl-Y shows what the server took back or nothing, and never a password" {
   has_passwords = each(true, false)
-  choices = keys + ["\u{15}", "\u{15}", "\r"]
+  choices = keys + [ctrl_u, ctrl_u, "\r"]
   for seed in 0..2000 {
     (shown, taken) = take_back_at_random(seed, choices, has_passwords)
     expect shown == taken or shown.is_empty()
@@ -184,7 +184,7 @@ test "Ctrl-Y shows what the server took back or nothing, and never a password" {
 // erases just what I typed after it, that passes for the answer, as README.md says.
 test "after an earlier Ctrl-Y, it shows at worst the end of that text" {
   has_passwords = each(true, false)
-  choices = keys + ["\u{15}", "\u{15}", "\u{19}", "\r"]
+  choices = keys + [ctrl_u, ctrl_u, ctrl_y, "\r"]
   var partial = 0
   for seed in 0..2000 {
     (shown, taken) = take_back_at_random(seed, choices, has_passwords)
@@ -197,7 +197,7 @@ test "after an earlier Ctrl-Y, it shows at worst the end of that text" {
 
 // Right may accept a suggestion, and spaces alone can't be seen to be erased.
 test "it always shows text that I'd typed myself" {
-  choices = keys.filter(key => key != "^[C") + ["\u{15}", "\u{15}", "\r"]
+  choices = keys.filter(key => key != "^[C") + [ctrl_u, ctrl_u, "\r"]
   for seed in 0..2000 {
     (shown, taken) = take_back_at_random(seed, choices, has_passwords: false)
     expect shown == taken or (shown.is_empty() and taken.is_blank())

@@ -1,10 +1,8 @@
 // Ctrl-U and Ctrl-Y.
 
 import ../foretype { Session }
-import ./client { Client, at, at_prompt }
+import ./client { Client, at, at_prompt, ctrl_u, ctrl_y, full_screen }
 
-const ctrl_u = "\u{15}"
-const ctrl_y = "\u{19}"
 const erase_two = "\u{8}\u{8}^[K"
 
 // Returns a client that's guessing at `$ `, at 1,500 ms.
@@ -80,7 +78,7 @@ test "Ctrl-Y brings back what Ctrl-U took" {
 }
 
 test "and does so in a pane" {
-  var client = at_prompt("^[?1049h^[H^[2J^[1;21H│log 1^[1;1H$ ").after_echo("ls")
+  var client = at_prompt("{full_screen}^[1;21H│log 1^[1;1H$ ").after_echo("ls")
   expect client.press(ctrl_u) == "$ |                  │log 1"
   expect client.press("sudo {ctrl_y}") == "$ SUDO LS|           │log 1"
   expect underlined(client) == "sudo ls"
@@ -225,7 +223,7 @@ test "and does so however that's erased, and wherever the output is cut" {
   erasure = each(erase_two, "^[2D^[2P", "\r$ ^[K", "\r^[K$ ", "\u{8} \u{8}\u{8} \u{8}")
   output = "lx\u{8}^[Ks{erasure}"
   var client = Client(40, 6)
-  client.receive(each("$ ", "^[?1049h^[H^[2J$ "))
+  client.receive(each("$ ", "{full_screen}$ "))
   client.press("lx\u{7f}s{ctrl_u}{ctrl_u}")
   cut = each(0..=output.size)
   client.receive(output[..cut])
