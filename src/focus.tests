@@ -19,7 +19,7 @@ test "a repainted line is new if it or the line above has changed" {
   expect is_new_line("out..,$....", "$....,$....")
 }
 
-test "it isn't new if it has only grown, or was repainted alone" {
+test "a line isn't new if it has only grown, or was repainted alone" {
   expect not is_new_line("out..,$ l..", each("out..,$ l..", "out..,$ ls."))
   expect not is_new_line("out..,$ ls.", "out..,$ s..", first_painted: 1)
 }

@@ -9,7 +9,7 @@ fn canvas_after(output: Str) -> Canvas? {
 
 fn after(output: Str) -> Text? { canvas_after(output).map(canvas => picture(canvas.line)) }
 
-test "it follows what line editors send" {
+test "the screen follows what line editors send" {
   expect after("^[?2004h^]0;title\u{7}^[1;32m$^[m ls") == "$ ls|......"
   expect after("$ ls\u{8}^[K") == "$ l|......."
   expect after("$ ls^[2D^[@a") == "$ a|ls....."
@@ -53,7 +53,7 @@ test "shifted text is unknown if another character set may have been chosen for 
   expect after("{output}{each("\u{f}", "^)B", "^c\u{e}")}^[m^[H^[2J") == "|.........."
 }
 
-test "otherwise it's known, in a full-screen program and after it" {
+test "shifted text in the usual character set is known, in a full-screen program and after it" {
   expect after("\u{e}$ ^[?1049h^[H日a") == "??a|......."
   expect after("\u{e}$ ^[?1049h^[?1049l") == "$ |........"
 }
@@ -70,7 +70,7 @@ test "a saved cursor that may have been replaced isn't relied on" {
   expect after("a^7b{replacing}^8^[m\r^[K") == "|.........."
 }
 
-test "nor is one that may not have been saved, or not where it seemed to be" {
+test "a cursor that may not have been saved, or not where it seemed to be, isn't relied on" {
   saving = each("^[1;4s", "^[?69h\r^[s^[?69l", "^[?69h^[1;4s\r^[9C^7^[?69l", "^[20h\ra\n^7^[20l")
   expect after("a{saving}^8^[m") is none
 }
@@ -110,7 +110,7 @@ test "queries and settings leave the line alone" {
   expect after("a{harmless}b") == "ab|........"
 }
 
-test "so do vim's questions about the terminal" {
+test "vim's questions about the terminal leave the line alone" {
   expect after("a{each("^Pzz^\\", "^[0%m", "^P+q436f^\\", "^P$q q^\\")}b") == "ab|........"
 }
 

@@ -120,7 +120,7 @@ test "an answered key never expires or takes a guess away, however the answers a
   for seed in 0..500 { edit_a_line(manner, seed) }
 }
 
-test "nor does one among Ctrl-U and Ctrl-Y" {
+test "an answered key never expires or takes a guess away among Ctrl-U and Ctrl-Y" {
   manner = each(Manner.all)
   for seed in 0..500 { edit_a_line(manner, seed, keys + ["a", ctrl_u, ctrl_y]) }
 }

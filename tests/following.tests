@@ -83,7 +83,7 @@ test "the row is often known" {
   expect known > 10_000
 }
 
-test "so is the full screen, through margins and scrolling" {
+test "the full screen is often known, and rightly, through margins and scrolling" {
   var known = 0
   kinds = kinds_of_output[..5] + kinds_on_full_screen
   for seed in 0..2000 { known += follow_output(u32(seed), kinds) }

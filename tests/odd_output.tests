@@ -53,16 +53,16 @@ test "a style costs guesses just until it's turned off" {
   expect_guesses_just_when_terminals_agree("x {on} {off} ^7^[m^8 ^[?1049h^[m^[?1049l")
 }
 
-test "0x0E costs them just while it selects another character set" {
+test "0x0E costs guesses just while it selects another character set" {
   expect_guesses_just_when_terminals_agree("x \u{e} \u{e} \u{f} ^)0 ^-A ^)B ^)B ^[31m ^[m")
 }
 
-test "text that's encoded twice costs them just while it may hide or color what follows" {
+test "text that's encoded twice costs guesses just while it may hide or color what follows" {
   text = "’ ‘ “ ” — … é Å ß č ^[m ^[m Û35m".bytes.map(byte => "{Char(byte)}").join("")
   expect_guesses_just_when_terminals_agree(text)
 }
 
-test "none of it outlasts a cleared screen, unless it may set a style" {
+test "no character from U+0080 to U+009F outlasts a cleared screen, unless it may set a style" {
   control = Char(u8(each(0x80..=0x9F)))
   var client = at_prompt("{each("", full_screen)}{control}35m{clear}$ ")
   client.press("ab")

@@ -80,7 +80,7 @@ test "guesses stop short of a pane's last column" {
   expect client.wait(2s) == "$ s|                 │log 1"
 }
 
-test "so they do where the border has an arrow in it" {
+test "guesses stop short of a border that has an arrow in it" {
   arrow = each("←", "→")
   var client = at_prompt("{full_screen}^[1;21H│one^[2;21H{arrow}two^[3;21H│^[2;1H$ ")
   client.start_guessing("a")
@@ -142,7 +142,7 @@ test "Ctrl-B and Ctrl-F stop the guessing on the full screen" {
   expect not client.session.is_guessing()
 }
 
-test "Ctrl-B is still Left outside it" {
+test "Ctrl-B is Left outside the full screen" {
   var client = at_prompt().after_echo("s")
   expect client.press("u\u{2}n") == "$ sN|U"
 }
@@ -170,7 +170,7 @@ test "a space that vim moved over is part of the text" {
   expect client.wait(2s) == "his  a b|"
 }
 
-test "a prompt at the right edge isn't" {
+test "a prompt at the right edge isn't part of the text" {
   var client = above_status_line("^[1;8Hok^[1;1H$ ").after_echo("s")
   expect client.press("ab") == "$ sAB|  ok"
 }
@@ -209,7 +209,7 @@ test "a password isn't echoed by a status line or another pane that a read stops
   expect client.session.deadline() is none and not client.session.is_guessing()
 }
 
-test "nor by an earlier line, when a read stops while that's being repainted" {
+test "a password isn't echoed by an earlier line, when a read stops while that's being repainted" {
   var client = above_status_line("^[1;1H$ ").after_echo("s")
   client.press("udo\r")
   client.receive("udo\r\nPassword: ")

@@ -135,7 +135,7 @@ test "a command that was typed ahead stays in doubt while the link is stalled" {
   expect client.receive("su") == "$ su|"
 }
 
-test "so does one that's entered after a stall on the line that Enter ended" {
+test "a command that's entered after a stall on the line that Enter ended stays in doubt" {
   var client = at_prompt()
   client.press("cd\r")
   client.wait_until(100)
@@ -321,7 +321,7 @@ test "a password is never shown by the echo of commands that were entered ahead"
   }
 }
 
-test "nor by commands that were typed while the link stalled on the line that Enter ended" {
+test "a password is never shown by commands that were typed in a stall on the line that Enter ended" {
   for seed in 0..2000 {
     var rng = random.new(seed), client = Client(60), commands = List<Text>()
     client.receive(one_of(edit rng, ["$ ", "{full_screen}$ "]))

@@ -124,7 +124,7 @@ fn run_unruly_session(seed: u32, has_resizes: Bool = false, choices: [Text] = ke
 
 test "guesses leave no trace, whatever the server does" (seed: u32) { _ = run_unruly_session(seed) }
 
-test "those sessions do have guesses" {
+test "sessions with an unruly server do have guesses" {
   var guessed = 0
   for seed in 0..110 { guessed += run_unruly_session(u32(seed)) }
   expect guessed > 1000
@@ -136,7 +136,7 @@ test "guesses leave no trace when the window is resized" {
   expect guessed > 1000
 }
 
-test "Ctrl-U and Ctrl-Y leave no trace either" {
+test "Ctrl-U and Ctrl-Y leave no trace, whatever the server does" {
   var guessed = 0
   for seed in 0..300 {
     guessed += run_unruly_session(u32(seed), choices: keys + [ctrl_u, ctrl_y])
@@ -182,7 +182,7 @@ test "Ctrl-Y shows what the server took back or nothing, and never a password" {
 
 // An earlier Ctrl-Y may have added text that the library couldn't know. If an earlier key then
 // erases just what I typed after it, that passes for the answer, as README.md says.
-test "after an earlier Ctrl-Y, it shows at worst the end of that text" {
+test "after an earlier Ctrl-Y, Ctrl-Y shows at worst the end of what the server took back" {
   has_passwords = each(true, false)
   choices = keys + [ctrl_u, ctrl_u, ctrl_y, "\r"]
   var partial = 0
@@ -196,7 +196,7 @@ test "after an earlier Ctrl-Y, it shows at worst the end of that text" {
 }
 
 // Right may accept a suggestion, and spaces alone can't be seen to be erased.
-test "it always shows text that I'd typed myself" {
+test "Ctrl-Y always shows text that I'd typed myself" {
   choices = keys.filter(key => key != "^[C") + [ctrl_u, ctrl_u, "\r"]
   for seed in 0..2000 {
     (shown, taken) = take_back_at_random(seed, choices, has_passwords: false)

@@ -77,7 +77,7 @@ test "Ctrl-Y brings back what Ctrl-U took" {
   expect client.receive("{erase_two}sudo ls") == "$ sudo ls|" and client.is_settled()
 }
 
-test "and does so in a pane" {
+test "Ctrl-Y brings back what Ctrl-U took in a pane" {
   var client = at_prompt("{full_screen}^[1;21H│log 1^[1;1H$ ").after_echo("ls")
   expect client.press(ctrl_u) == "$ |                  │log 1"
   expect client.press("sudo {ctrl_y}") == "$ SUDO LS|           │log 1"
@@ -87,7 +87,7 @@ test "and does so in a pane" {
   expect client.is_settled()
 }
 
-test "both keys move the text after the cursor, and expire without a trace" {
+test "Ctrl-U and Ctrl-Y move the text after the cursor, and expire without a trace" {
   var client = at_prompt().after_echo("ls")
   client.press(" -a")
   client.wait_until(1500)
@@ -112,13 +112,13 @@ test "Ctrl-Y with no text stops the guessing" {
   expect_nothing_from_ctrl_y(edit client)
 }
 
-test "so does one whose text wouldn't all fit" {
+test "Ctrl-Y stops the guessing if its text wouldn't all fit" {
   var client = after_taking_back_ls()
   expect client.press("x".repeat(36)) == "$ {"X".repeat(36)}|"
   expect_nothing_from_ctrl_y(edit client)
 }
 
-test "so does one after Ctrl-W or Ctrl-K" {
+test "Ctrl-Y stops the guessing after Ctrl-W or Ctrl-K" {
   var client = after_taking_back_ls()
   client.press("a{each("\u{17}", "^[D\u{b}")}")
   client.wait_until(2000)
@@ -130,7 +130,7 @@ test "so does one after Ctrl-W or Ctrl-K" {
   expect_nothing_from_ctrl_y(edit client)
 }
 
-test "even if the Ctrl-U before those is only answered afterward" {
+test "Ctrl-Y has no text after Ctrl-W or Ctrl-K, even if an earlier Ctrl-U is answered afterward" {
   var client = at_prompt().after_echo("ls")
   client.press("{ctrl_u}{each("\u{17}", "\u{b}")}")
   client.receive(erase_two)
@@ -138,7 +138,7 @@ test "even if the Ctrl-U before those is only answered afterward" {
   expect_nothing_from_ctrl_y(edit client)
 }
 
-test "so does one whose Ctrl-U got no answer, or took more than was guessed" {
+test "Ctrl-Y stops the guessing if its Ctrl-U got no answer, or took more than was guessed" {
   var client = at_prompt("$ git ").after_echo("ls")
   client.press(ctrl_u)
   if each(true, false) { client.wait(3s) } else { client.receive("^[6D^[K") }
@@ -153,7 +153,7 @@ test "text that Ctrl-Y puts back where it was stays underlined until it's answer
   expect client.receive("{erase_two}ls") == "$ ls|" and client.is_settled()
 }
 
-test "each counts as one key, however long its text" {
+test "Ctrl-U and Ctrl-Y each count as one key, however long the text" {
   var client = Client(400)
   client.receive("$ ")
   client.press("x".repeat(300))
@@ -197,7 +197,7 @@ test "a Ctrl-U that took nothing is skipped" {
   expect client.press(ctrl_y) == "$ eLS|"
 }
 
-test "one that took text which I hadn't typed isn't" {
+test "a Ctrl-U that took text which I hadn't typed leaves Ctrl-Y with none" {
   (keys, output) = each(("^[A", "cd"), ("\t", "cd"), ("^[C", "cd"), ("\r", "\r\n$ cd"))
   var client = after_taking_back_ls()
   client.press(keys)
@@ -219,7 +219,7 @@ test "Ctrl-Y brings back what was taken while guessing was off" {
   expect client.press("cho {ctrl_y}") == "$ eCHO LS|" and underlined(client) == "cho ls"
 }
 
-test "and does so however that's erased, and wherever the output is cut" {
+test "Ctrl-Y brings back an unguessed Ctrl-U's text, however it's erased and the output is cut" {
   erasure = each(erase_two, "^[2D^[2P", "\r$ ^[K", "\r^[K$ ", "\u{8} \u{8}\u{8} \u{8}")
   output = "lx\u{8}^[Ks{erasure}"
   var client = Client(40, 6)
@@ -232,7 +232,7 @@ test "and does so however that's erased, and wherever the output is cut" {
   expect client.press(ctrl_y) == "$ eLS|"
 }
 
-test "and whatever was typed around it" {
+test "Ctrl-Y brings back an unguessed Ctrl-U's text, whatever was typed around it" {
   (early, late, output) = each(
     ("cd{ctrl_u}", "", ""),
     ("c", "d{ctrl_u}", ""),
@@ -289,7 +289,7 @@ test "Ctrl-Y doesn't show a password that was taken back" {
   expect_nothing_from_ctrl_y(edit client)
 }
 
-test "nor one that was echoed invisibly" {
+test "Ctrl-Y doesn't show a password that was echoed invisibly and taken back" {
   var session = Session(40, 6, 2_000_000), now = at(0)
   _ = session.receive("Key: ", now)
   _ = session.press("hunch{ctrl_u}\r", now)
@@ -299,7 +299,7 @@ test "nor one that was echoed invisibly" {
   expect session.is_guessing() and session.press(ctrl_y, now).is_empty()
 }
 
-test "both keys are answered wherever the output is cut" {
+test "Ctrl-U and Ctrl-Y are answered wherever the output is cut" {
   output = "{erase_two}{each("ls", "^[32mls^[0m")}ls"
   var client = at_prompt().after_echo("ls")
   client.press("{ctrl_u}{ctrl_y}{ctrl_y}")
@@ -319,7 +319,7 @@ test "the rest of a partly answered Ctrl-Y keeps its underline and its deadline"
   expect client.wait(1500ms) == "$ l|" and not client.session.is_guessing()
 }
 
-test "it's a surprise if the server erases less, or brings back something else" {
+test "it's a surprise if Ctrl-U erases less than was guessed, or Ctrl-Y brings back something else" {
   (keys, output) = each((ctrl_u, "\u{8}^[K"), ("{ctrl_u}{ctrl_y}", "{erase_two}c"))
   var client = at_prompt().after_echo("ls")
   client.press(keys)
@@ -344,7 +344,7 @@ test "text that's erased along with mine and then retyped wasn't just redrawn" {
   expect_nothing_from_ctrl_y(edit client)
 }
 
-test "nor was text that Ctrl-Y put back in the same read" {
+test "text that's erased along with mine and put back by Ctrl-Y in one read wasn't just redrawn" {
   var client = at_prompt().after_echo("ls")
   client.press("\t")
   client.start_guessing("e")
