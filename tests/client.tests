@@ -61,10 +61,10 @@ pub fn Client.wait(edit self, time: Duration) -> ignorable Text {
 pub fn Client.wait_until(edit self, ms: Int) { @wait(at(ms) - @now) }
 
 // The echo comes 500 ms later.
-pub fn Client.type_and_echo(edit self, key: Str) {
-  @press(key)
+pub fn Client.type_and_echo(edit self, keys: Str) {
+  @press(keys)
   @wait(500ms)
-  @receive(key)
+  @receive(keys)
 }
 
 // The key mustn't be shown before its echo, which has to start the guessing.

@@ -6,12 +6,27 @@ import ./client { Client, at_prompt, full_screen }
 const clear = "^[H^[2J"
 const scroll = "\r\n".repeat(12)
 
+fn Client.ignore_extras(edit self) {
+  @terminal.obeys_extras = false
+  @bare.obeys_extras = false
+}
+
 test "guessing is back once odd output has been cleared or scrolled past" {
   odd = each("itâ\u{80}\u{99}s", "^[4:3mx^[4:0m", "^[38:5:1mx^[39m", "a\u{e}b")
   var client = at_prompt("{each("", full_screen)}{odd}\r\n$ ")
   client.wait_until(500)
   client.receive("{each(clear, scroll)}$ ")
   client.expect_line_guessed()
+}
+
+test "after a doubly encoded ”, clearing brings the guessing back, and scrolling alone doesn't" {
+  (ending, expected, is_guessing) = each((scroll, "$ a|", false), (clear, "$ aPT|", true))
+  var client = Client(40, 6)
+  client.ignore_extras()
+  client.receive("â\u{80}\u{9d}\r\n")
+  client.receive("{ending}$ ")
+  client.type_and_echo("a")
+  expect client.press("pt") == expected and client.session.is_guessing() == is_guessing
 }
 
 // Sends random output to a terminal that obeys all of it, and one that doesn't. Spaces separate the
@@ -22,8 +37,7 @@ fn expect_guesses_just_when_terminals_agree(output: Str) {
   var agreed = 0
   for seed in 0..200 {
     var rng = random.new(seed), clients = [Client(40, 6), Client(40, 6)]
-    clients[1].terminal.obeys_extras = false
-    clients[1].bare.obeys_extras = false
+    clients[1].ignore_extras()
     for letter in "cdefghijkl".chars {
       odd = List.filled_by(rng.below(6), _ => "{pieces[rng.below(pieces.size)]}").join("")
       ending = [clear, scroll][rng.below(2)]

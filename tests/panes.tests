@@ -88,6 +88,19 @@ test "guesses stop short of a border that has an arrow in it" {
   expect client.terminal.y == 1 and not client.session.is_guessing()
 }
 
+test "guesses stop short of a border in another character set" {
+  var client = at_prompt("{full_screen}^)0^[1;21H\u{e}x\u{f}one^[1;1H$ ").after_echo("a")
+  expect client.press("bcdefghijklmnopqrstuvwxyz") == "$ aBCDEFGHIJKLMNOPQ| #one"
+  expect client.terminal.rows[0][20..] == client.bare.rows[0][20..]
+  expect not client.session.is_guessing()
+}
+
+test "guesses stop short of an arrow that has a bar only below it" {
+  var client = at_prompt("{full_screen}^[5;21H←one^[6;21H│^[5;1H$ ").after_echo("a")
+  expect client.press("bcdefghijklmnopqrstuvwxyz") == "$ aBCDEFGHIJKLMNOPQ| ←one"
+  expect client.terminal.y == 4 and not client.session.is_guessing()
+}
+
 test "no guess passes an arrow in a border, however and whenever each is drawn" {
   arrow = "^[3;21H{each("←", "^[32m→^[m", "^[4:3m←^[m", "^]8;;a\u{7}→^]8;;\u{7}", "←\u{fe0f}")}"
   bar = "^[{each(2, 4)};21H{each("│", "┃", "╬", "┬", "^[4:3m│^[m", "^(0x^(B")}"
@@ -255,6 +268,17 @@ test "a repaint that scrolls my pane makes a new line, and no other does" {
   expect type_ls(edit client).starts_with(expected)
 }
 
+test "a repaint makes a new line only if it takes in the start of the line above" {
+  (above, expected, is_guessing) = each(("^[1;5H2", "$ l|", false), ("^[1;1Hout 2", "$ lS|", true))
+  var client = at_prompt("{full_screen}out 1\r\n$ ").after_echo("a")
+  client.press("\r")
+  client.wait_until(1000)
+  client.receive("{above}^[2;1H$ ^[K")
+  client.wait_until(1100)
+  expect type_ls(edit client) == expected and client.terminal.y == 1
+  expect client.session.is_guessing() == is_guessing
+}
+
 test "a repaint may bring the answers to keys" {
   var client = above_status_line("^[4;1Hout^[5;1H$ ").after_echo("s")
   client.press("\u{7f}ab")
@@ -286,4 +310,12 @@ test "a resize and its redraw don't make a new line" {
   client.resize(30)
   client.receive("^[H$ s^[K\r\n^[K^[1;4H")
   expect type_ls(edit client) == "$ sl|"
+}
+
+test "a window of more than 1,000 columns gets no guesses on the full screen" {
+  (columns, expected, is_guessing) = each((1000, "$ aPT|", true), (1001, "$ a|", false))
+  var client = Client(columns, 6)
+  client.receive("{full_screen}$ ")
+  client.type_and_echo("a")
+  expect client.press("pt") == expected and client.session.is_guessing() == is_guessing
 }

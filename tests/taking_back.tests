@@ -146,6 +146,27 @@ test "Ctrl-Y stops the guessing if its Ctrl-U got no answer, or took more than w
   expect_nothing_from_ctrl_y(edit client)
 }
 
+test "an echo starts the guessing after a Ctrl-U that expired and a Ctrl-Y with no text" {
+  var client = at_prompt().after_echo("a")
+  client.press(ctrl_u)
+  expect client.wait(2s) == "$ a|"
+  expect client.press("{ctrl_y}a") == "$ a|"
+  client.wait_until(3000)
+  expect client.receive("a") == "$ aa|" and client.session.is_guessing()
+}
+
+test "Alt-D and Alt-Backspace leave Ctrl-Y's text alone" {
+  var client = at_prompt()
+  client.type_and_echo("ls")
+  client.press(ctrl_u)
+  client.wait_until(1000)
+  client.receive(erase_two)
+  client.press(each("^d", "^\u{7f}"))
+  client.wait_until(1100)
+  client.start_guessing("e")
+  expect client.press(ctrl_y) == "$ eLS|" and client.session.is_guessing()
+}
+
 test "text that Ctrl-Y puts back where it was stays underlined until it's answered" {
   var client = at_prompt().after_echo("ls")
   expect client.press("{ctrl_u}{ctrl_y}") == "$ LS|"
