@@ -42,7 +42,7 @@ pub type Session {
   claim @screen.is_inside_sequence() or @guesser.is_based_on(@screen.canvas())
   claim if @shown() is some(overlay) { overlay.canvas == @screen.canvas() }
   // On the full screen that line has no border in it, so drawing on it can't reach another pane.
-  claim if @screen.is_full() and @shown() is some(overlay) {
+  claim if @screen.is_full_screen() and @shown() is some(overlay) {
     @screen.has_no_border_in(overlay.canvas.line)
   }
   // Whatever is shown has a deadline.
@@ -85,7 +85,9 @@ export fn Session.press(edit self, keys: [u8], now: Moment) -> List<u8> {
   claim if old @awaits_new_line() { @awaits_new_line() }
 
   // Ctrl-B and Ctrl-F stop it on the full screen.
-  claim if old @screen.is_full() and (keys.has(0x02) or keys.has(0x06)) { not @is_guessing() }
+  claim if old @screen.is_full_screen() and (keys.has(0x02) or keys.has(0x06)) {
+    not @is_guessing()
+  }
 
   // While it's stopped, nothing that's typed reaches the terminal.
   claim if not old @is_guessing() { result.is_empty() or result == undo(old @shown()) }
@@ -113,7 +115,7 @@ export fn Session.press(edit self, keys: [u8], now: Moment) -> List<u8> {
   for at, byte in keys {
     invariant @screen.canvas() == old @screen.canvas()
     invariant @screen.is_inside_sequence() or @guesser.is_based_on(old @screen.canvas())
-    invariant if @screen.is_full() and (keys[..at].has(0x02) or keys[..at].has(0x06)) {
+    invariant if @screen.is_full_screen() and (keys[..at].has(0x02) or keys[..at].has(0x06)) {
       not @guesser.is_guessing()
     }
 
@@ -130,7 +132,7 @@ export fn Session.press(edit self, keys: [u8], now: Moment) -> List<u8> {
       not @guesser.is_guessing() and identical(@guesser.overlay, unexpired.overlay)
     }
 
-    key = @keyboard.push(byte, @screen.is_full()) else continue
+    key = @keyboard.push(byte, @screen.is_full_screen()) else continue
     @history = proof_only(@history.after_key(key, @guesser.guessed(), @guesser.clipboard.text))
     @guesser.press(key, @screen.line_id(), @screen.column(), now)
     @screen.note_key(key)
@@ -173,7 +175,7 @@ export fn Session.receive(edit self, output: [u8], now: Moment) -> List<u8> {
 
   spec line_id = @screen.line_id()
   edit guesser = @guesser
-  @screen.feed(output, row => guesser.follow(row))
+  @screen.feed(output, terminal => guesser.follow(terminal))
   @history = proof_only(@history.after_output(is_new_line: @screen.line_id() != line_id))
   @guesser.note_output(now)
   if not @screen.is_inside_sequence() { @guesser.observe(@screen.canvas(), now) }

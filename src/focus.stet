@@ -202,12 +202,12 @@ fn text_at(grid: Grid, row: Int, columns: Span) -> List<Char?> {
 // the cursor, so any full row is taken to have wrapped.
 fn start_of_wrap(grid: Grid, place: Place) -> Index {
   var row = place.row
-  while row > 0 and is_full(grid, row - 1, place.columns) { row -= 1 }
+  while row > 0 and is_row_full(grid, row - 1, place.columns) { row -= 1 }
   row
 }
 
 // A row isn't full if it's padded with spaces, or has a gap before a prompt at its right edge.
-fn is_full(grid: Grid, row: Index, columns: Span) -> Bool {
+fn is_row_full(grid: Grid, row: Index, columns: Span) -> Bool {
   part = grid.cells(row, columns)
   not grid.is_pane_edge(row, columns)
     and not (any at, cell in part { cell is :blank or grid.divides(row, columns.start + at) })

@@ -63,7 +63,7 @@ test "answered keys that cancel out don't pile up, or count as a stuck key" {
   for _ in 0..4 * max_guesses {
     guesser.press(:editing(:left), 0, 5, start)
     guesser.press(:editing(:right), 0, 5, start)
-    screen.feed("\u{8}c", row => guesser.follow(row))
+    screen.feed("\u{8}c", terminal => guesser.follow(terminal))
     guesser.observe(canvas("$ abc|..."), start)
     expect guesser.is_guessing() and guesser.deadline() is none
   }

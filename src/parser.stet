@@ -14,9 +14,9 @@ pub type Event =
   | escape(u8?, u8)  // Its intermediate byte, if it has one, and its command.
   | sequence(Sequence)
   | style(List<Code>)
-  | link(Bool)      // Whether the text that follows is a hyperlink.
-  | window_setting  // A title, a query or the like, which leaves the screen alone.
-  | picture         // A string that may draw something and move the cursor.
+  | link(Bool)    // Whether the text that follows is a hyperlink.
+  | inert_string  // It draws nothing, like a title, a query or a synchronized update's mark.
+  | picture       // A string that may draw something and move the cursor.
   | unreadable_style
   | unreadable_shifted_set  // It may choose the character set that 0x0E selects.
   | unreadable
@@ -174,15 +174,15 @@ fn read_system_command(body: [u8]) -> Event {
   }
 
   is_drawn = ["1337;File", "1337;MultipartFile", "66;"].any(prefix => body.starts_with(prefix))
-  if is_drawn { :picture } else { :window_setting }
+  if is_drawn { :picture } else { :inert_string }
 }
 
 fn read_device_string(body: [u8]) -> Event {
   match body {
     // vim asks about the terminal's keys and settings as it starts, and sends `zz` to see it
     // ignored.
-    ['P', '+' | '$', 'q', ..] | "Pzz" => :window_setting
-    "P=1s" | "P=2s" => :window_setting  // These begin and end a synchronized update.
+    ['P', '+' | '$', 'q', ..] | "Pzz" => :inert_string
+    "P=1s" | "P=2s" => :inert_string  // These begin and end a synchronized update.
     else => :picture
   }
 }

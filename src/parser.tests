@@ -9,7 +9,7 @@ fn events(bytes: [u8]) -> List<Event> { events_of([bytes]) }
 expect events("é\r") == [:character('é'), :control('\r')]
 expect events([0xC3, 'a', 0xFF]) == [:invalid_character, :character('a'), :invalid_character]
 expect events("\u{1b}7\u{1b}(B") == [:escape(none, '7'), :escape('(', 'B')]
-expect events("\u{1b}]0;title\u{7}a") == [:window_setting, :character('a')]
+expect events("\u{1b}]0;title\u{7}a") == [:inert_string, :character('a')]
 expect events("\u{1b}]8;;file:a;\u{7}\u{1b}]8;;\u{7}") == [:link(true), :link(false)]
 expect events("\u{1b}Pq\u{7}#\u{1b}\\") == [:picture, :escape(none, '\\')]
 expect events("\u{1b}[1;4::3;m") == [:style([:number(1), :group([4, 0, 3]), :number(0)])]

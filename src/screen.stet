@@ -95,7 +95,7 @@ pub fn Screen.note_echo(edit self) {
 
 pub fn Screen.is_inside_sequence(self) -> Bool { not @parser.is_idle() }
 
-pub fn Screen.is_full(self) -> Bool { @terminal.modes.has(:full_screen) }
+pub fn Screen.is_full_screen(self) -> Bool { @terminal.modes.has(:full_screen) }
 
 pub fn Screen.line_id(self) -> u64 { @terminal.line_id() }
 
@@ -109,7 +109,7 @@ pub fn Screen.column(self) -> Size? {
 
 // Returns none if a guess that was drawn now might not be undone exactly.
 pub fn Screen.canvas(self) -> Canvas? {
-  claim if @is_full() and result is some(canvas) { @has_no_border_in(canvas.line) }
+  claim if @is_full_screen() and result is some(canvas) { @has_no_border_in(canvas.line) }
 
   Terminal { row, follows_character, .. } = @terminal
   if @is_inside_sequence() or not @terminal.has_usual_modes() { return none }
@@ -196,7 +196,7 @@ fn Terminal.apply(edit self, event: Event) {
     :sequence(sequence) => @sequence(sequence)
     :style(codes) => @pen = style.after_codes(@pen, codes)
     :link(is_open) => @set_mode(:hyperlink, is_open)
-    :window_setting => {}
+    :inert_string => {}
     :picture => @forget()
     :unreadable_style => @pen = none
     :unreadable_shifted_set => {

@@ -36,9 +36,11 @@ type Stage =
 
 // How much of the line is as it was: the text, only what's before it, less than that, or nothing.
 type Remains = text | context | less | nothing
-type Cursor = before_start | at_start | past_end | elsewhere
 
-table next_stage(stage: Stage, remains: Remains, cursor: Cursor) -> Stage {
+// Where the cursor is, compared with the text.
+type Position = before_start | at_start | past_end | elsewhere
+
+table next_stage(stage: Stage, remains: Remains, cursor: Position) -> Stage {
   :passed  | _        | _             => :passed
   :overrun | _        | _             => :overrun
   _        | :nothing | _             => :wiped
@@ -111,7 +113,7 @@ fn Sighting.remains(self, cells: [Cell], cursor: Size, is_whole: Bool) -> Remain
   if cursor == @start and not line.read_alike(sequel, @sequel) { :context } else { :text }
 }
 
-fn Sighting.locate(self, cursor: Size) -> Cursor {
+fn Sighting.locate(self, cursor: Size) -> Position {
   if cursor < @start { return :before_start }
   if cursor == @start { return :at_start }
   if cursor > @start + @text.size { :past_end } else { :elsewhere }

@@ -10,10 +10,10 @@ pub type Trail {
   reached: Line? = none,          // The last of those.
   awaited: Line? = none,          // The next one, so that it's only worked out once.
   is_exact: Bool = true,          // Each of them was right after the cursor too.
-  last_echo: Echo? = none,        // The last character that appeared while that held.
+  last_printed: Printed? = none,  // The last character that appeared while that held.
 }
 
-data Echo { passed: Size, column: Int, character: Char }
+data Printed { passed: Size, column: Int, character: Char }
 
 pub fn Trail.new() -> Trail { Trail {} }
 
@@ -43,7 +43,7 @@ pub fn Trail.follow(edit self, key: Edit, start: Canvas, terminal: Terminal) {
   @passed += 1
   @is_exact = @is_exact and is_whole
   if @is_exact and last_inserted(key) is some(character) {
-    @last_echo = Echo { passed: @passed, column: awaited.cursor - 1, character }
+    @last_printed = Printed { passed: @passed, column: awaited.cursor - 1, character }
   }
 
   @reached = @awaited.take()
@@ -72,6 +72,6 @@ pub fn Trail.progress(self, key: Edit, start: Canvas, end: Line) -> Int? {
 // Returns how many of the keys were surely answered, given the line that the output left. A redraw
 // can pass keys too, but it doesn't print a character and then take it away.
 pub fn Trail.count_sure(self, end: Line) -> Size {
-  echo = @last_echo else return 0
-  if end.cells.get(echo.column)?.character() == echo.character { 0 } else { echo.passed }
+  Printed { passed, column, character } = @last_printed else return 0
+  if end.cells.get(column)?.character() == character { 0 } else { passed }
 }
