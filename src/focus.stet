@@ -21,7 +21,7 @@ pub type Focus {
 pub fn Focus.new(line_id: u64) -> Focus { Focus { line_id } }
 
 // Takes where a read left the cursor, and an id that no line has had.
-pub fn Focus.settle(edit self, grid: Grid, cursor: Place?, new_id: u64, is_hidden: Bool = false) {
+pub fn Focus.settle(edit self, grid: Grid, cursor: Place?, new_id: u64, is_hidden: Bool) {
   // Keys that were typed before Enter may still be changing the line that it ended.
   for edit visit in @visits {
     if visit.is_entered and not visit.is_neighbor_painted {

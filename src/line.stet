@@ -107,14 +107,7 @@ pub fn Line.after(self, key: Edit, pen: Style, input_start: Size) -> Line? {
     guess.has_same_unknowns(self) and guess.cells.last() == @cells.last()
   }
 
-  // Every character in a guess is underlined, unless it was on the line already.
-  claim if result is some(guess) {
-    every cell in guess.cells {
-      if cell is :glyph(_, look) { look.is_underlined() or @cells.has(cell) }
-    }
-  }
-
-  // What's typed or put back goes at the cursor, underlined, and nothing else is added to the line.
+  // What's typed or put back goes at the cursor, underlined.
   claim if result is some(guess) {
     every at, character in key.inserted() {
       guess.cells[@cursor + at] is :glyph(shown, look)
@@ -123,6 +116,7 @@ pub fn Line.after(self, key: Edit, pen: Style, input_start: Size) -> Line? {
     }
   }
 
+  // Nothing else is added, so every character is underlined unless it was on the line already.
   claim if result is some(guess) { guess.adds_only(key.inserted(), self) }
 
   match key {

@@ -12,13 +12,19 @@ expect selected([38, 5, 0, 48, 2, 1, 0, 3, 4]) == "\u{1b}[0;4;38;5;0;48;2;1;0;3m
 expect plain.underlined().sequence() == "\u{1b}[0;4m"
 
 test "a style that isn't understood is unknown until it's reset" {
-  expect selected([53, 1]) is none
-  expect selected([53, 0, 1]) == "\u{1b}[0;1m"
+  // 73 is a superscript.
+  expect after_codes(Pen(), [:number(73), :number(1)]) is none
+  expect selected([73, 0, 1]) == "\u{1b}[0;1m"
   expect selected([38, 5, 256]) is none
   expect selected([38]) is none
 
   // This zero is the underline's color, and not a reset.
   expect selected([58, 5, 0]) is none
+}
+
+test "an overline leaves the style in doubt until it's turned off or reset" {
+  expect selected([53, 1]) is none
+  expect selected([53, each(55, 0), 1]) == "\u{1b}[0;1m"
 }
 
 test "a style's sequence selects that style" (codes: List<u8>) {
