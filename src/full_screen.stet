@@ -139,24 +139,6 @@ fn FullScreen.add_mark(edit self) {
   @blur(end - 1)
 }
 
-// Makes a cell unknown. If it was a border, it may still be one.
-fn FullScreen.blur(edit self, column: Index) {
-  row = @cursor.row else return @lose_cells()
-  cell = @grid.cell(row, column)
-  if grid.always_divides(cell) { return }
-  may_be_border = cell is :glyph(character, _) and grid.is_arrow(character)
-  @fill_row(column, column + 1, if may_be_border { lost } else { :unknown })
-}
-
-// Records text that takes at most `width` columns, and may join the character before it.
-pub fn FullScreen.scribble(edit self, width: u16) {
-  column = @cursor.column else @cursor.furthest else return @lose_cells()
-  end = column + width
-  if end >= @reach(column).end { return @lose_cells() }
-  @fill_row(column - 1, end, lost)
-  @cursor = Cursor { row: @cursor.row, furthest: end }
-}
-
 pub fn FullScreen.control(edit self, byte: u8, filler: Cell, has_usual_tabs: Bool) {
   match byte {
     0x08 if @cursor.column is some(1..) => @move_across(-1)
@@ -225,12 +207,6 @@ pub fn FullScreen.restore_cursor(edit self) -> Pen? {
   @saved_pen
 }
 
-// Records that anything may have happened to the screen.
-pub fn FullScreen.forget(edit self) {
-  @lose_cells()
-  @doubt_margins()
-}
-
 // Nothing is known until the program redraws. A line that Enter ended is still not a new one then.
 pub fn FullScreen.resize(edit self, width: Side, height: Side) {
   @forget()
@@ -239,6 +215,60 @@ pub fn FullScreen.resize(edit self, width: Side, height: Side) {
   @margin_columns = @margin_columns.map(_ => Span.all(width))
   @grid = Grid(width, height, lost)
   @focus.note_resize()
+}
+
+// ---- Forgetting ----
+//
+// Where terminals differ, as little is given up as will cover them all.
+//
+//   Method         Cells                            Cursor                 Margins
+//   blur           One is unknown, or a border      Kept                   Kept
+//   scribble       Those around the text are lost   Its column is lost     Kept
+//   lose_row       The cursor's row is lost         Kept, unless it wraps  Kept
+//   lose_cells     All are lost                     Lost                   Kept
+//   doubt_margins  Kept                             Kept                   Lost, if any were set
+//   forget         All are lost                     Lost                   Lost, if any were set
+//
+// The first three fall back on `lose_cells` if they can't tell which cells to give up.
+
+// Records that a cell may have gained a mark, or been skipped by a wide character.
+fn FullScreen.blur(edit self, column: Index) {
+  row = @cursor.row else return @lose_cells()
+  cell = @grid.cell(row, column)
+  if grid.always_divides(cell) { return }
+  kept: Cell = if cell is :glyph(character, _) { grid.stand_in_for(character) } else { :unknown }
+  @fill_row(column, column + 1, kept)
+}
+
+// Records text that takes at most `width` columns, and may join the character before it.
+pub fn FullScreen.scribble(edit self, width: u16) {
+  column = @cursor.column else @cursor.furthest else return @lose_cells()
+  end = column + width
+  if end >= @reach(column).end { return @lose_cells() }
+  @fill_row(column - 1, end, lost)
+  @cursor = Cursor { row: @cursor.row, furthest: end }
+}
+
+pub fn FullScreen.lose_row(edit self) {
+  @fill_row(0, @grid.width, lost)
+  @doubt_wrap()
+}
+
+fn FullScreen.lose_cells(edit self) {
+  @grid.fill(@grid.whole(), lost)
+  @cursor = Cursor {}
+}
+
+// Records that the margins may have been removed.
+pub fn FullScreen.doubt_margins(edit self) {
+  Area { rows, columns } = @grid.whole()
+  @forget_margins(of_rows: @margin_rows != rows, of_columns: @margin_columns != columns)
+}
+
+// Records that anything may have happened to the screen.
+pub fn FullScreen.forget(edit self) {
+  @lose_cells()
+  @doubt_margins()
 }
 
 // ---- Margins ----
@@ -255,12 +285,6 @@ pub fn FullScreen.remove_side_margins(edit self) {
 pub fn FullScreen.forget_margins(edit self, of_rows: Bool, of_columns: Bool) {
   if of_rows { @margin_rows = none }
   if of_columns { @margin_columns = none }
-}
-
-// Records that the margins may have been removed.
-pub fn FullScreen.doubt_margins(edit self) {
-  Area { rows, columns } = @grid.whole()
-  @forget_margins(of_rows: @margin_rows != rows, of_columns: @margin_columns != columns)
 }
 
 // A terminal ignores margins that have fewer than two rows or columns between them.
@@ -386,16 +410,6 @@ fn FullScreen.erase_row(edit self, part: u16, filler: Cell) {
 
   column = @cursor.column else return @lose_row()
   if part == 0 { @fill_row(column, @grid.width, filler) } else { @fill_row(0, column + 1, filler) }
-}
-
-pub fn FullScreen.lose_row(edit self) {
-  @fill_row(0, @grid.width, lost)
-  @doubt_wrap()
-}
-
-fn FullScreen.lose_cells(edit self) {
-  @grid.fill(@grid.whole(), lost)
-  @cursor = Cursor {}
 }
 
 // Fills as many of these columns as the cursor's row has.

@@ -1,8 +1,10 @@
-// The cells of the full screen, and the panes that borders divide them into.
+// The cells of the full screen. Its part in borders.stet divides them into panes.
 
 import ./line { Cell }
 import ./row { Erasure }
 import ./style
+
+part borders
 
 // A larger window gets no guesses on the full screen, since every cell has to be kept.
 pub const max_side = 1000
@@ -36,19 +38,6 @@ pub fn Place.after_scroll(self, area: Area, distance: i32) -> Place? {
   if area.rows.has(@row - distance) { Place { ..self, row: @row - distance } } else { none }
 }
 
-// Stands for a cell that may hold anything. Unlike an unknown one it may be a border, so it counts
-// as one, and is never part of a line.
-pub const lost = Cell.glyph('╳', style.plain)
-
-pub fn is_border(character: Char) -> Bool { character is '│' | '┃' | '║' | '├'..='╋' | '╞'..='╬' }
-
-// tmux may put one of these in a border, to point at the active pane.
-pub fn is_arrow(character: Char) -> Bool { character is '←' | '→' }
-
-pub fn always_divides(cell: Cell) -> Bool {
-  cell is :glyph(character, _) and (is_border(character) or cell == lost)
-}
-
 // A row that's all one cell doesn't list them, so that clearing the screen is cheap.
 type Strip { cells: List<Cell> = [], rest: Cell }
 
@@ -75,17 +64,6 @@ pub fn Grid.holds(self, area: Area) -> Bool {
 pub fn Grid.cell(self, row: Int, column: Int) -> Cell {
   if not (0 <= row < @height and 0 <= column < @width) { return lost }
   @strips[row].cells.get(column) else @strips[row].rest
-}
-
-// An arrow is a border if there's one straight above or below it, other than the window's edge.
-pub fn Grid.divides(self, row: Int, column: Int) -> Bool {
-  cell = @cell(row, column)
-  if cell is :glyph(character, _) and is_arrow(character) {
-    (row > 0 and always_divides(@cell(row - 1, column)))
-      or (row < @height - 1 and always_divides(@cell(row + 1, column)))
-  } else {
-    always_divides(cell)
-  }
 }
 
 pub fn Grid.cells(self, row: Int, columns: Span) -> List<Cell> {
@@ -147,38 +125,4 @@ fn Grid.swap(edit self, upper: Index, lower: Index, columns: Span) {
     below.spell_out(width)
     for at in columns.start..columns.end { swap(edit above.cells[at], edit below.cells[at]) }
   })
-}
-
-// Returns the part of the row around this cell, or none if the cell is a border.
-pub fn Grid.place_at(self, row: Index, column: Index) -> Place? {
-  claim (result is none) == @divides(row, column)
-  claim if result is some(place) {
-    Span { start, end } = place.columns
-    place.row == row
-      and start <= column < end
-      and @divides(row, start - 1)
-      and @divides(row, end)
-      and every at in start..end { not @divides(row, at) }
-  }
-
-  if column >= @width or @divides(row, column) { return none }
-  var start = column, end: Side = column + 1
-  while start > 0 and not @divides(row, start - 1) { start -= 1 }
-  while end < @width and not @divides(row, end) { end += 1 }
-  Place { row, columns: Span { start, end } }
-}
-
-// Returns the rows around a place, up to the nearest horizontal borders.
-pub fn Grid.pane_of(self, place: Place) -> Area {
-  var start = place.row, end: Side = place.row + 1
-  while not @is_pane_edge(start - 1, place.columns) { start -= 1 }
-  while not @is_pane_edge(end, place.columns) { end += 1 }
-  Area { rows: Span { start, end }, columns: place.columns }
-}
-
-// Whether this part of a row is a horizontal border, or is above or below the window.
-pub fn Grid.is_pane_edge(self, row: Int, columns: Span) -> Bool {
-  if not 0 <= row < @height { return true }
-  ends = [@cell(row, columns.start), @cell(row, columns.end - 1)]
-  ends.all(cell => cell is :glyph('─'..='╬', _))
 }

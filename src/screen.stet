@@ -269,12 +269,14 @@ fn Terminal.print(edit self, character: Char) {
 
 fn Terminal.print_on_full_screen(edit self, character: Char, cell: Cell, width: u16) {
   // Without UTF-8, tmux draws its borders with letters in another character set.
-  may_be_border = grid.is_border(character)
-    or grid.is_arrow(character)
-    or @modes.has(:other_character_set)
-    or (@modes.has(:shifted_out) and @has_shifted_set)
+  is_other_set = @modes.has(:other_character_set) or (@modes.has(:shifted_out) and @has_shifted_set)
   filler = @filler()
-  kept = if cell is :unknown and may_be_border { grid.lost } else { cell }
+  kept = match cell {
+    :unknown if is_other_set => grid.lost
+    :unknown => grid.stand_in_for(character)
+    else => cell
+  }
+
   if edit @full is some(full) { full.write(kept, width, filler, @wraps) }
 }
 

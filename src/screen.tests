@@ -185,6 +185,12 @@ test "a border divides the full screen's row, even in a style or a character set
   expect after("^[?1049h^[Hab{border}$ ") == "$ |....."
 }
 
+test "a printed ╳ divides the full screen's row too, but only in the plain style" {
+  expect after("^[?1049h^[Hab╳$ ") == "$ |....."
+  expect after("^[?1049h^[Hab^[1m╳^[m$ ") == "ab╳$ |....."
+  expect after("^[?1049h^[Hab^[4:3m╳^[m$ ") == "ab?$ |....."
+}
+
 expect after("ab│$ ") == "ab│$ |....."
 expect after("^[?1049h^[H日|$ ") == "??|$ |....."
 expect after("^[?{each(47, 1047)}h^[H$ {each("", "^[K^[?5W^[H")}") is none
