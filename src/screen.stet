@@ -1,6 +1,7 @@
 // Follows the server's output as an xterm-like terminal would, to know when a guess can be drawn
 // and what it would cover. Guesses never pass through here.
 
+import ./charsets { Charsets }
 import ./full_screen { FullScreen }
 import ./grid { Side }
 import ./keys { Key }
@@ -120,24 +121,25 @@ pub fn Screen.canvas(self) -> Canvas? {
 }
 
 // While any of these is on, nothing is guessed, and what's printed is unknown. That doesn't go for
-// `shifted_out` with the usual character set, or for the last two while there's a FullScreen to
-// follow them.
+// the last two while there's a FullScreen to follow them.
 type Mode =
   | hyperlink
   | open_string  // Some terminals are inside a string, and are dropping all text and controls.
-  | other_character_set
-  | shifted_out
   | insert
   | automatic_return
   | origin
   | side_margins
   | full_screen
 
-type MainScreen { row: Row, pen: Pen?, modes: List<Mode> }
+// What a terminal saves along with its cursor.
+type Saved { pen: Pen? = none, charsets: Charsets = Charsets(), has_origin_mode: Bool = false }
+
+type MainScreen { row: Row, pen: Pen?, charsets: Charsets }
 
 pub type Terminal {
   row: Row,
   pen: Pen? = Pen(),
+  charsets: Charsets = Charsets(),
   modes: List<Mode> = [],
   follows_character: Bool = false,
   wraps: Bool = true,
@@ -145,10 +147,7 @@ pub type Terminal {
   has_margins: Bool = false,
   has_side_margins: Bool = false,
   has_usual_tabs: Bool = true,
-  has_shifted_set: Bool = false,  // Another character set may have been chosen for shifted text.
-  had_shifted_set: Bool = false,  // One was, so it may have been saved along with a cursor.
-  saved_pen: Pen? = none,
-  saved_modes: List<Mode> = [],
+  saved: Saved = Saved {},
   main_screen: MainScreen? = none,  // It's kept while a full-screen program runs.
   full: FullScreen? = none,         // While there is one, it has my line, and `row` doesn't.
   may_be_full: Bool = false,        // Only some terminals leave the full screen when they're reset.
@@ -171,11 +170,8 @@ pub fn Terminal.cursor(self) -> Int? {
 fn Terminal.style(self) -> Style? { @pen?.certain_style() }
 
 fn Terminal.has_usual_modes(self) -> Bool {
-  @modes.all(mode => match mode {
-    :shifted_out => not @has_shifted_set
-    :full_screen | :side_margins => @full is not none
-    else => false
-  })
+  @charsets.is_usual()
+    and @modes.all(mode => mode is :full_screen | :side_margins and @full is not none)
 }
 
 spec fn Terminal.has_size(self, size: (Int, Int)) -> Bool {
@@ -200,7 +196,7 @@ fn Terminal.apply(edit self, event: Event) {
     :picture => @forget()
     :unreadable_style => @pen = none
     :unreadable_shifted_set => {
-      @choose_shifted_set(is_usual: false)
+      @charsets.choose_shifted(is_usual: false)
       @forget_row_and_pen()
     }
     :unreadable => @forget_row_and_pen()
@@ -269,10 +265,9 @@ fn Terminal.print(edit self, character: Char) {
 
 fn Terminal.print_on_full_screen(edit self, character: Char, cell: Cell, width: u16) {
   // Without UTF-8, tmux draws its borders with letters in another character set.
-  is_other_set = @modes.has(:other_character_set) or (@modes.has(:shifted_out) and @has_shifted_set)
   filler = @filler()
   kept = match cell {
-    :unknown if is_other_set => grid.lost
+    :unknown if not @charsets.is_usual() => grid.lost
     :unknown => grid.stand_in_for(character)
     else => cell
   }
@@ -300,7 +295,7 @@ fn Terminal.control(edit self, byte: u8) {
     '\t' => @row.move_to(none)
     '\n' | 0x0B | 0x0C => @row.line_feed(@scrolling())
     '\r' => @row.move_to(0)
-    0x0E | 0x0F => @set_mode(:shifted_out, byte == 0x0E)
+    0x0E | 0x0F => @charsets.shift(is_out: byte == 0x0E)
     else => {}
   }
 }
@@ -311,9 +306,9 @@ fn Terminal.escape(edit self, intermediate: u8?, command: u8) {
     (none, '8') => @restore_cursor()
     (none, 'H') => @has_usual_tabs = false
     (none, 'c') => @reset()
-    (some('('), _) => @set_mode(:other_character_set, command != 'B')
-    (some(')'), _) => @choose_shifted_set(is_usual: command == 'B')
-    (some('-'), _) => @choose_shifted_set(is_usual: false)
+    (some('('), _) => @charsets.choose_main(is_usual: command == 'B')
+    (some(')'), _) => @charsets.choose_shifted(is_usual: command == 'B')
+    (some('-'), _) => @charsets.choose_shifted(is_usual: false)
     (none, '=' | '>' | '\\') => {}  // The keypad's modes, and the end of a string.
     (none, _) => {
       @row.forget()
@@ -322,11 +317,6 @@ fn Terminal.escape(edit self, intermediate: u8?, command: u8) {
     }
     else => @forget()
   }
-}
-
-fn Terminal.choose_shifted_set(edit self, is_usual: Bool) {
-  @has_shifted_set = not is_usual
-  if not is_usual { @had_shifted_set = true }
 }
 
 fn Terminal.sequence(edit self, sequence: Sequence) {
@@ -430,7 +420,7 @@ fn Terminal.switch(edit self, marker: u8?, number: u16, is_on: Bool) {
       // This may save or restore the cursor.
       @forget_row_and_pen()
       @forget_saved_cursor()
-      @restore_modes([])
+      @charsets.restore(Charsets())
     }
     else => {}
   }
@@ -458,8 +448,7 @@ fn Terminal.allow_side_margins(edit self, is_on: Bool) {
 
 fn Terminal.save_cursor(edit self) {
   @row.save_cursor()
-  @saved_pen = @pen
-  @saved_modes = @modes.filter(mode => mode is :other_character_set | :shifted_out | :origin)
+  @saved = Saved { pen: @pen, charsets: @charsets, has_origin_mode: @modes.has(:origin) }
 
   // Only some terminals have a saved cursor for each screen.
   if @modes.has(:full_screen) { @forget_saved_cursor() }
@@ -472,26 +461,21 @@ fn Terminal.save_cursor(edit self) {
 
 fn Terminal.forget_saved_cursor(edit self) {
   @row.forget_saved_cursor()
-  @saved_pen = none
+  @saved.pen = none
   if edit @full is some(full) { full.forget_saved_cursor() }
 }
 
 fn Terminal.restore_cursor(edit self) {
   @row.restore_cursor()
-  @pen = if edit @full is some(full) { full.restore_cursor() } else { @saved_pen }
-  @restore_modes(@saved_modes)
-}
-
-// Records that these modes, and any earlier set for shifted text, may be back with the cursor.
-fn Terminal.restore_modes(edit self, saved: [Mode]) {
-  for mode in saved { @modes.push_unique(mode) }
-  @has_shifted_set = @had_shifted_set
+  @pen = if edit @full is some(full) { full.restore_cursor() } else { @saved.pen }
+  @charsets.restore(@saved.charsets)
+  if @saved.has_origin_mode { @set_mode(:origin, true) }
 }
 
 fn Terminal.enter_full_screen(edit self) {
   // Only some terminals save the cursor and clear the full screen if they're on it already.
   @main_screen = if @has_usual_modes() and not @may_be_full {
-    MainScreen { row: @row, pen: @pen, modes: @modes }
+    MainScreen { row: @row, pen: @pen, charsets: @charsets }
   } else {
     none
   }
@@ -522,7 +506,7 @@ fn Terminal.leave_full_screen(edit self) {
 
   // Only some terminals use the saved cursor's place to keep the main screen's.
   @forget_saved_cursor()
-  @restore_modes(@main_screen?.modes else [])
+  @charsets.restore(@main_screen?.charsets else Charsets())
   if @main_screen.take() is some(main) {
     @pen = main.pen
     @row.return_to(main.row)
