@@ -20,7 +20,7 @@ pub data Canvas {
 
 pub type Screen { parser: Parser, terminal: Terminal }
   claim @terminal.has_size(@terminal.row.size())
-  claim if @parser.is_idle() and @terminal.full is some(full) { full.is_in_one_pane() }
+  claim if @parser.is_idle() and @terminal.showing is :full(full) { full.is_in_one_pane() }
 
 // Its columns and rows.
 pub spec fn Screen.size(self) -> (Int, Int) { @terminal.row.size() }
@@ -44,7 +44,7 @@ spec fn is_bar(cell: Cell?) -> Bool {
 
 // The cell of the full screen that's so many rows below this column of my line.
 spec fn Screen.cell_near(self, column: Int, rows_down: Int) -> Cell? {
-  (try @terminal.full).cell_near(column, rows_down)
+  if @terminal.showing is :full(full) { full.cell_near(column, rows_down) } else { none }
 }
 
 pub fn Screen.new(width: Extent, height: Extent) -> Screen {
@@ -61,7 +61,7 @@ pub fn Screen.feed(edit self, bytes: [u8], visit: fn(Terminal)) {
     visit(terminal)
   })
 
-  if @parser.is_idle() and edit terminal.full is some(full) {
+  if @parser.is_idle() and edit terminal.showing is :full(full) {
     full.settle(terminal.row.new_line_id(), terminal.is_cursor_hidden)
   }
 }
@@ -70,33 +70,25 @@ pub fn Screen.resize(edit self, width: Extent, height: Extent) {
   // A resize doesn't make a new line.
   claim @line_id() == old @line_id()
 
-  @terminal.row.resize(width, height)
-  if edit @terminal.main_screen is some(main) { main.row.resize(width, height) }
-  edit full = @terminal.full else return @terminal.follow_full_screen(grid.lost)
-  if Side.of(width) is some(columns) and Side.of(height) is some(rows) {
-    return full.resize(columns, rows)
-  }
-
-  @terminal.row.continue_line(full.line_id())
-  @terminal.full = none
+  @terminal.resize(width, height)
 }
 
 // On the full screen, keys and echoes help to tell which line is mine.
 pub fn Screen.note_key(edit self, key: Key) {
   claim @canvas() == old @canvas() and @line_id() == old @line_id()
 
-  if edit @terminal.full is some(full) { full.note_key(key) }
+  if edit @terminal.showing is :full(full) { full.note_key(key) }
 }
 
 pub fn Screen.note_echo(edit self) {
   claim @canvas() == old @canvas() and @line_id() == old @line_id()
 
-  if edit @terminal.full is some(full) { full.note_echo() }
+  if edit @terminal.showing is :full(full) { full.note_echo() }
 }
 
 pub fn Screen.is_inside_sequence(self) -> Bool { not @parser.is_idle() }
 
-pub fn Screen.is_full_screen(self) -> Bool { @terminal.modes.has(:full_screen) }
+pub fn Screen.is_full_screen(self) -> Bool { @terminal.is_full_screen() }
 
 pub fn Screen.line_id(self) -> u64 { @terminal.line_id() }
 
@@ -105,7 +97,7 @@ pub fn Screen.column(self) -> Size? {
   if @is_inside_sequence() { return none }
 
   // While the cursor is away from my line, its prompt may not have begun.
-  if @terminal.full is some(full) { full.column() else 0 } else { @terminal.row.cursor() }
+  if @terminal.showing is :full(full) { full.column() else 0 } else { @terminal.row.cursor() }
 }
 
 // Returns none if a guess that was drawn now might not be undone exactly.
@@ -114,14 +106,14 @@ pub fn Screen.canvas(self) -> Canvas? {
 
   Terminal { row, follows_character, .. } = @terminal
   if @is_inside_sequence() or not @terminal.has_usual_modes() { return none }
-  line = try if @terminal.full is some(full) { full.line() } else { row.line() }
+  line = try if @terminal.showing is :full(full) { full.line() } else { row.line() }
   pen = try @terminal.style()
   if follows_character and line.style_before_cursor() != pen { return none }
   Canvas { line, line_id: @line_id(), pen, follows_character }
 }
 
-// While any of these is on, nothing is guessed, and what's printed is unknown. That doesn't go for
-// the last two while there's a FullScreen to follow them.
+// While any of these is on, nothing is guessed, and what's printed is unknown. But a FullScreen can
+// follow side margins.
 type Mode =
   | hyperlink
   | open_string  // Some terminals are inside a string, and are dropping all text and controls.
@@ -129,7 +121,13 @@ type Mode =
   | automatic_return
   | origin
   | side_margins
-  | full_screen
+
+// Which of its two screens the terminal is showing.
+type Showing =
+  | main
+  | full(FullScreen)  // It has my line, and the Terminal's row doesn't.
+  | too_large  // The full screen, in a window that's too large to follow. Nothing is guessed.
+  | either  // Only some terminals leave the full screen at a reset. It's followed as the main one.
 
 // What a terminal saves along with its cursor.
 type Saved { pen: Pen? = none, charsets: Charsets = Charsets(), has_origin_mode: Bool = false }
@@ -149,21 +147,22 @@ pub type Terminal {
   has_usual_tabs: Bool = true,
   saved: Saved = Saved {},
   main_screen: MainScreen? = none,  // It's kept while a full-screen program runs.
-  full: FullScreen? = none,         // While there is one, it has my line, and `row` doesn't.
-  may_be_full: Bool = false,        // Only some terminals leave the full screen when they're reset.
+  showing: Showing = :main,
 }
 
+fn Terminal.is_full_screen(self) -> Bool { @showing is :full(_) | :too_large }
+
 pub fn Terminal.line_id(self) -> u64 {
-  if @full is some(full) { full.line_id() } else { @row.line_id }
+  if @showing is :full(full) { full.line_id() } else { @row.line_id }
 }
 
 // These two give my line, and the cursor's column if it's on it.
 pub fn Terminal.cells(self) -> [Cell]? {
-  if @full is some(full) { full.cells() } else { @row.cells }
+  if @showing is :full(full) { full.cells() } else { @row.cells }
 }
 
 pub fn Terminal.cursor(self) -> Int? {
-  if @full is some(full) { full.column() } else { @row.cursor() }
+  if @showing is :full(full) { full.column() } else { @row.cursor() }
 }
 
 // Returns the style of the next character, if terminals agree on it.
@@ -171,13 +170,31 @@ fn Terminal.style(self) -> Style? { @pen?.certain_style() }
 
 fn Terminal.has_usual_modes(self) -> Bool {
   @charsets.is_usual()
-    and @modes.all(mode => mode is :full_screen | :side_margins and @full is not none)
+    and @showing is not :too_large
+    and @modes.all(mode => mode is :side_margins and @showing is :full(_))
 }
 
 spec fn Terminal.has_size(self, size: (Int, Int)) -> Bool {
   @row.size() == size
     and (if @main_screen is some(main) { main.row.size() == size })
-    and if @full is some(full) { full.size() == size }
+    and if @showing is :full(full) { full.size() == size }
+}
+
+fn Terminal.resize(edit self, width: Extent, height: Extent) {
+  @row.resize(width, height)
+  if edit @main_screen is some(main) { main.row.resize(width, height) }
+  if @showing is :too_large {
+    @showing = @full_screen_of(grid.lost)
+    return
+  }
+
+  :full(full) = edit @showing else return
+  if Side.of(width) is some(columns) and Side.of(height) is some(rows) {
+    return full.resize(columns, rows)
+  }
+
+  @row.continue_line(full.line_id())
+  @showing = :too_large
 }
 
 fn Terminal.apply(edit self, event: Event) {
@@ -207,12 +224,12 @@ fn Terminal.apply(edit self, event: Event) {
 
 fn Terminal.scribble(edit self, max_width: u16) {
   @row.scribble()
-  if edit @full is some(full) { full.scribble(max_width) }
+  if edit @showing is :full(full) { full.scribble(max_width) }
 }
 
 fn Terminal.forget(edit self) {
   @row.forget()
-  if edit @full is some(full) { full.forget() }
+  if edit @showing is :full(full) { full.forget() }
 }
 
 fn Terminal.forget_row_and_pen(edit self) {
@@ -238,13 +255,13 @@ fn Terminal.end_string(edit self) {
   if not @modes.has(:open_string) { return }
   @set_mode(:open_string, false)
   @row.scribble()
-  if edit @full is some(full) { full.forget() }
+  if edit @showing is :full(full) { full.forget() }
 }
 
 fn Terminal.print(edit self, character: Char) {
   if character is '\u{80}'..='\u{9f}' { return @doubtful_control(character) }
 
-  if edit @full is some(full) and @modes.has(:insert) { full.lose_row() }
+  if edit @showing is :full(full) and @modes.has(:insert) { full.lose_row() }
   width = if character <= '~' { 1 } else { line.width(character) else return @scribble(2) }
   cell: Cell = if @has_usual_modes()
       and @style() is some(pen)
@@ -254,7 +271,7 @@ fn Terminal.print(edit self, character: Char) {
     :unknown
   }
 
-  if @full is not none { @print_on_full_screen(character, cell, width) }
+  if @showing is :full(_) { @print_on_full_screen(character, cell, width) }
   if not @wraps and @row.reaches_edge(width) { return @row.scribble() }
   if @modes.has(:insert) { @row.erase(:to_end, :unknown) }
 
@@ -272,7 +289,7 @@ fn Terminal.print_on_full_screen(edit self, character: Char, cell: Cell, width: 
     else => cell
   }
 
-  if edit @full is some(full) { full.write(kept, width, filler, @wraps) }
+  if edit @showing is :full(full) { full.write(kept, width, filler, @wraps) }
 }
 
 // Only some terminals erase with the pen's background.
@@ -288,7 +305,7 @@ fn Terminal.scrolling(self) -> Scrolling {
 
 fn Terminal.control(edit self, byte: u8) {
   filler = @filler()
-  if edit @full is some(full) { full.control(byte, filler, @has_usual_tabs) }
+  if edit @showing is :full(full) { full.control(byte, filler, @has_usual_tabs) }
   match byte {
     0x08 => @row.backspace()
     '\t' if @has_usual_tabs => @row.move_to(@row.cursor().map(column => column - column % 8 + 8))
@@ -313,7 +330,7 @@ fn Terminal.escape(edit self, intermediate: u8?, command: u8) {
     (none, _) => {
       @row.forget()
       filler = @filler()
-      if edit @full is some(full) { full.escape(command, filler) }
+      if edit @showing is :full(full) { full.escape(command, filler) }
     }
     else => @forget()
   }
@@ -333,7 +350,7 @@ fn Terminal.sequence(edit self, sequence: Sequence) {
     (none, some('!'), 'p') => {
       if @pen != Pen() { @pen = none }
       @forget_saved_cursor()
-      if edit @full is some(full) { full.doubt_margins() }
+      if edit @showing is :full(full) { full.doubt_margins() }
     }
     (none, some('#'), '}' | 'q') => @pen = none  // This takes a style off xterm's stack.
 
@@ -350,11 +367,11 @@ fn Terminal.command(edit self, command: u8, first: u16, second: u16) {
 
   if command == 's' and @modes.has(:side_margins) {
     @has_side_margins = first > 1 or 0 < second < @row.cells.size
-    if edit @full is some(full) { return full.set_side_margins(first, second) }
+    if edit @showing is :full(full) { return full.set_side_margins(first, second) }
   }
 
   filler = @filler()
-  if edit @full is some(full) { full.command(command, first, second, filler) }
+  if edit @showing is :full(full) { full.command(command, first, second, filler) }
 
   count = max(first, 1)
   match command {
@@ -409,10 +426,9 @@ fn Terminal.switch(edit self, marker: u8?, number: u16, is_on: Bool) {
     (some(_), 69) => @allow_side_margins(is_on)
     (some(_), 47 | 1047) => {
       // This may change screens even after a reset, and lets the main one be written on.
-      @set_mode(:full_screen, is_on)
       @row.forget()
       @main_screen = none
-      @switch_screens(grid.lost)
+      @showing = if is_on { @full_screen_of(grid.lost) } else { :main }
     }
     (some(_), 1049) => if is_on { @enter_full_screen() } else { @leave_full_screen() }
     (some(_), 3) => @forget()  // This may clear the screen.
@@ -443,7 +459,7 @@ fn Terminal.allow_side_margins(edit self, is_on: Bool) {
   if is_on { return }
 
   @has_side_margins = false
-  if edit @full is some(full) { full.remove_side_margins() }
+  if edit @showing is :full(full) { full.remove_side_margins() }
 }
 
 fn Terminal.save_cursor(edit self) {
@@ -451,8 +467,8 @@ fn Terminal.save_cursor(edit self) {
   @saved = Saved { pen: @pen, charsets: @charsets, has_origin_mode: @modes.has(:origin) }
 
   // Only some terminals have a saved cursor for each screen.
-  if @modes.has(:full_screen) { @forget_saved_cursor() }
-  if edit @full is some(full) { full.save_cursor(@pen) }
+  if @is_full_screen() { @forget_saved_cursor() }
+  if edit @showing is :full(full) { full.save_cursor(@pen) }
 
   // The cursor may not have been followed rightly.
   if @modes.has(:side_margins) { @row.forget_saved_cursor() }
@@ -462,46 +478,40 @@ fn Terminal.save_cursor(edit self) {
 fn Terminal.forget_saved_cursor(edit self) {
   @row.forget_saved_cursor()
   @saved.pen = none
-  if edit @full is some(full) { full.forget_saved_cursor() }
+  if edit @showing is :full(full) { full.forget_saved_cursor() }
 }
 
 fn Terminal.restore_cursor(edit self) {
   @row.restore_cursor()
-  @pen = if edit @full is some(full) { full.restore_cursor() } else { @saved.pen }
+  @pen = if edit @showing is :full(full) { full.restore_cursor() } else { @saved.pen }
   @charsets.restore(@saved.charsets)
   if @saved.has_origin_mode { @set_mode(:origin, true) }
 }
 
 fn Terminal.enter_full_screen(edit self) {
   // Only some terminals save the cursor and clear the full screen if they're on it already.
-  @main_screen = if @has_usual_modes() and not @may_be_full {
+  is_on_main = @showing is :main
+  @main_screen = if is_on_main and @has_usual_modes() {
     MainScreen { row: @row, pen: @pen, charsets: @charsets }
   } else {
     none
   }
 
-  @set_layout_mode(:full_screen, true)
-  @switch_screens(if @may_be_full { grid.lost } else { @filler() })
+  @row.forget()
+  @showing = @full_screen_of(if is_on_main { @filler() } else { grid.lost })
 }
 
-// If it's to the full screen, that's filled with `cell`.
-fn Terminal.switch_screens(edit self, cell: Cell) {
-  @may_be_full = @modes.has(:full_screen)
-  @full = none
-  @follow_full_screen(cell)
-}
-
-fn Terminal.follow_full_screen(edit self, cell: Cell) {
-  if not @modes.has(:full_screen) { return }
-  (some(width), some(height)) = (Side.of(@row.cells.size), Side.of(@row.height)) else return
+// Returns a full screen that's filled with `cell`.
+fn Terminal.full_screen_of(self, cell: Cell) -> Showing {
+  width = Side.of(@row.cells.size) else return :too_large
+  height = Side.of(@row.height) else return :too_large
   var full = FullScreen(width, height, cell, @row.line_id)
   full.forget_margins(of_rows: @has_margins, of_columns: @has_side_margins)
-  @full = full
+  :full(full)
 }
 
 fn Terminal.leave_full_screen(edit self) {
-  @set_mode(:full_screen, false)
-  @switch_screens(grid.lost)
+  @showing = :main
   @forget_row_and_pen()
 
   // Only some terminals use the saved cursor's place to keep the main screen's.
@@ -514,7 +524,7 @@ fn Terminal.leave_full_screen(edit self) {
 }
 
 fn Terminal.reset(edit self) {
-  self = Terminal { row: @row, may_be_full: @may_be_full }
+  self = Terminal { row: @row, showing: if @showing is :main { :main } else { :either } }
   @row.erase_screen(:blank)
   @row.move_to_row(0)
   @row.move_to(0)
