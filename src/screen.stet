@@ -8,6 +8,7 @@ import ./keys { Key }
 import ./line { Cell, Line, Narrow }
 import ./parser { Event, Parser, Sequence }
 import ./row { Extent, Row, Scrolling }
+import ./settings { Mode, Settings }
 import ./style { Pen, Style }
 
 // The server's line, and all else that it takes to draw on it and then put it back.
@@ -62,7 +63,7 @@ pub fn Screen.feed(edit self, bytes: [u8], visit: fn(Terminal)) {
   })
 
   if @parser.is_idle() and edit terminal.showing is :full(full) {
-    full.settle(terminal.row.new_line_id(), terminal.is_cursor_hidden)
+    full.settle(terminal.row.new_line_id(), terminal.settings.is_cursor_hidden)
   }
 }
 
@@ -107,20 +108,10 @@ pub fn Screen.canvas(self) -> Canvas? {
   Terminal { row, follows_character, .. } = @terminal
   if @is_inside_sequence() or not @terminal.has_usual_modes() { return none }
   line = try if @terminal.showing is :full(full) { full.line() } else { row.line() }
-  pen = try @terminal.style()
+  pen = try @terminal.settings.style()
   if follows_character and line.style_before_cursor() != pen { return none }
   Canvas { line, line_id: @line_id(), pen, follows_character }
 }
-
-// While any of these is on, nothing is guessed, and what's printed is unknown. But a FullScreen can
-// follow side margins.
-type Mode =
-  | hyperlink
-  | open_string  // Some terminals are inside a string, and are dropping all text and controls.
-  | insert
-  | automatic_return
-  | origin
-  | side_margins
 
 // Which of its two screens the terminal is showing.
 type Showing =
@@ -136,15 +127,8 @@ type MainScreen { row: Row, pen: Pen?, charsets: Charsets }
 
 pub type Terminal {
   row: Row,
-  pen: Pen? = Pen(),
-  charsets: Charsets = Charsets(),
-  modes: List<Mode> = [],
+  settings: Settings = Settings {},
   follows_character: Bool = false,
-  wraps: Bool = true,
-  is_cursor_hidden: Bool = false,
-  has_margins: Bool = false,
-  has_side_margins: Bool = false,
-  has_usual_tabs: Bool = true,
   saved: Saved = Saved {},
   main_screen: MainScreen? = none,  // It's kept while a full-screen program runs.
   showing: Showing = :main,
@@ -165,13 +149,10 @@ pub fn Terminal.cursor(self) -> Int? {
   if @showing is :full(full) { full.column() } else { @row.cursor() }
 }
 
-// Returns the style of the next character, if terminals agree on it.
-fn Terminal.style(self) -> Style? { @pen?.certain_style() }
-
 fn Terminal.has_usual_modes(self) -> Bool {
-  @charsets.is_usual()
+  @settings.charsets.is_usual()
     and @showing is not :too_large
-    and @modes.all(mode => mode is :side_margins and @showing is :full(_))
+    and @settings.modes.all(mode => mode is :side_margins and @showing is :full(_))
 }
 
 spec fn Terminal.has_size(self, size: (Int, Int)) -> Bool {
@@ -207,13 +188,13 @@ fn Terminal.apply(edit self, event: Event) {
     :control(byte) => @control(byte)
     :escape(intermediate, command) => @escape(intermediate, command)
     :sequence(sequence) => @sequence(sequence)
-    :style(codes) => @pen = style.after_codes(@pen, codes)
-    :link(is_open) => @set_mode(:hyperlink, is_open)
+    :style(codes) => @settings.pen = style.after_codes(@settings.pen, codes)
+    :link(is_open) => @settings.set(:hyperlink, is_open)
     :inert_string => {}
     :picture => @forget()
-    :unreadable_style => @pen = none
+    :unreadable_style => @settings.pen = none
     :unreadable_shifted_set => {
-      @charsets.choose_shifted(is_usual: false)
+      @settings.charsets.choose_shifted(is_usual: false)
       @forget_row_and_pen()
     }
     :unreadable => @forget_row_and_pen()
@@ -234,7 +215,7 @@ fn Terminal.forget(edit self) {
 
 fn Terminal.forget_row_and_pen(edit self) {
   @forget()
-  @pen = none
+  @settings.pen = none
 }
 
 // Only some terminals take U+0080 to U+009F as controls. Others drop them, or show a mark.
@@ -243,8 +224,8 @@ fn Terminal.doubtful_control(edit self, character: Char) {
   match character {
     // These move the cursor, or change the text that's next.
     '\u{84}' | '\u{85}' | '\u{8d}'..='\u{8f}' | '\u{96}' => @forget()
-    '\u{88}' => @has_usual_tabs = false
-    '\u{90}' | '\u{98}' | '\u{9d}'..='\u{9f}' => @set_mode(:open_string, true)
+    '\u{88}' => @settings.has_usual_tabs = false
+    '\u{90}' | '\u{98}' | '\u{9d}'..='\u{9f}' => @settings.set(:open_string, true)
     '\u{9c}' => @end_string()
     '\u{9b}' => @forget_row_and_pen()  // This may begin any sequence that `ESC [` does.
     else => {}
@@ -252,8 +233,8 @@ fn Terminal.doubtful_control(edit self, character: Char) {
 }
 
 fn Terminal.end_string(edit self) {
-  if not @modes.has(:open_string) { return }
-  @set_mode(:open_string, false)
+  if not @settings.has(:open_string) { return }
+  @settings.set(:open_string, false)
   @row.scribble()
   if edit @showing is :full(full) { full.forget() }
 }
@@ -261,10 +242,10 @@ fn Terminal.end_string(edit self) {
 fn Terminal.print(edit self, character: Char) {
   if character is '\u{80}'..='\u{9f}' { return @doubtful_control(character) }
 
-  if edit @showing is :full(full) and @modes.has(:insert) { full.lose_row() }
+  if edit @showing is :full(full) and @settings.has(:insert) { full.lose_row() }
   width = if character <= '~' { 1 } else { line.width(character) else return @scribble(2) }
   cell: Cell = if @has_usual_modes()
-      and @style() is some(pen)
+      and @settings.style() is some(pen)
       and Narrow.of(character) is some(narrow) {
     :glyph(narrow, pen)
   } else {
@@ -272,8 +253,8 @@ fn Terminal.print(edit self, character: Char) {
   }
 
   if @showing is :full(_) { @print_on_full_screen(character, cell, width) }
-  if not @wraps and @row.reaches_edge(width) { return @row.scribble() }
-  if @modes.has(:insert) { @row.erase(:to_end, :unknown) }
+  if not @settings.wraps and @row.reaches_edge(width) { return @row.scribble() }
+  if @settings.has(:insert) { @row.erase(:to_end, :unknown) }
 
   // It only matters if the text wraps, and this runs for every character.
   scrolling: Scrolling = if @row.reaches_edge(width) { @scrolling() } else { :within_margins }
@@ -282,37 +263,33 @@ fn Terminal.print(edit self, character: Char) {
 
 fn Terminal.print_on_full_screen(edit self, character: Char, cell: Cell, width: u16) {
   // Without UTF-8, tmux draws its borders with letters in another character set.
-  filler = @filler()
+  filler = @settings.filler()
   kept = match cell {
-    :unknown if not @charsets.is_usual() => grid.lost
+    :unknown if not @settings.charsets.is_usual() => grid.lost
     :unknown => grid.stand_in_for(character)
     else => cell
   }
 
-  if edit @showing is :full(full) { full.write(kept, width, filler, @wraps) }
-}
-
-// Only some terminals erase with the pen's background.
-fn Terminal.filler(self) -> Cell {
-  if @style() is some(pen) and not pen.has_background() { :blank } else { :unknown }
+  if edit @showing is :full(full) { full.write(kept, width, filler, @settings.wraps) }
 }
 
 fn Terminal.scrolling(self) -> Scrolling {
   // In either case, a line feed may get no nearer to the blank rows.
-  if @has_margins or @modes.has(:open_string) { return :within_margins }
-  if @filler() is :blank { :adds_blank_row } else { :adds_colored_row }
+  if @settings.has_margins or @settings.has(:open_string) { return :within_margins }
+  if @settings.filler() is :blank { :adds_blank_row } else { :adds_colored_row }
 }
 
 fn Terminal.control(edit self, byte: u8) {
-  filler = @filler()
-  if edit @showing is :full(full) { full.control(byte, filler, @has_usual_tabs) }
+  filler = @settings.filler()
+  if edit @showing is :full(full) { full.control(byte, filler, @settings.has_usual_tabs) }
   match byte {
     0x08 => @row.backspace()
-    '\t' if @has_usual_tabs => @row.move_to(@row.cursor().map(column => column - column % 8 + 8))
+    '\t' if @settings.has_usual_tabs =>
+      @row.move_to(@row.cursor().map(column => column - column % 8 + 8))
     '\t' => @row.move_to(none)
     '\n' | 0x0B | 0x0C => @row.line_feed(@scrolling())
     '\r' => @row.move_to(0)
-    0x0E | 0x0F => @charsets.shift(is_out: byte == 0x0E)
+    0x0E | 0x0F => @settings.charsets.shift(is_out: byte == 0x0E)
     else => {}
   }
 }
@@ -321,15 +298,15 @@ fn Terminal.escape(edit self, intermediate: u8?, command: u8) {
   match (intermediate, command) {
     (none, '7') => @save_cursor()
     (none, '8') => @restore_cursor()
-    (none, 'H') => @has_usual_tabs = false
+    (none, 'H') => @settings.has_usual_tabs = false
     (none, 'c') => @reset()
-    (some('('), _) => @charsets.choose_main(is_usual: command == 'B')
-    (some(')'), _) => @charsets.choose_shifted(is_usual: command == 'B')
-    (some('-'), _) => @charsets.choose_shifted(is_usual: false)
+    (some('('), _) => @settings.charsets.choose_main(is_usual: command == 'B')
+    (some(')'), _) => @settings.charsets.choose_shifted(is_usual: command == 'B')
+    (some('-'), _) => @settings.charsets.choose_shifted(is_usual: false)
     (none, '=' | '>' | '\\') => {}  // The keypad's modes, and the end of a string.
     (none, _) => {
       @row.forget()
-      filler = @filler()
+      filler = @settings.filler()
       if edit @showing is :full(full) { full.escape(command, filler) }
     }
     else => @forget()
@@ -348,11 +325,11 @@ fn Terminal.sequence(edit self, sequence: Sequence) {
 
     // Only some terminals obey a soft reset.
     (none, some('!'), 'p') => {
-      if @pen != Pen() { @pen = none }
+      if @settings.pen != Pen() { @settings.pen = none }
       @forget_saved_cursor()
       if edit @showing is :full(full) { full.doubt_margins() }
     }
-    (none, some('#'), '}' | 'q') => @pen = none  // This takes a style off xterm's stack.
+    (none, some('#'), '}' | 'q') => @settings.pen = none  // This takes a style off xterm's stack.
 
     // The keyboard's settings, queries, and the cursor's shape.
     (some('<'..='>'), none, _) | (some('?'), none, 'c' | 'm' | 'n' | 'u') => {}
@@ -365,12 +342,12 @@ fn Terminal.sequence(edit self, sequence: Sequence) {
 fn Terminal.command(edit self, command: u8, first: u16, second: u16) {
   claim if (old self).has_size(old @row.size()) { @has_size(old @row.size()) }
 
-  if command == 's' and @modes.has(:side_margins) {
-    @has_side_margins = first > 1 or 0 < second < @row.cells.size
+  if command == 's' and @settings.has(:side_margins) {
+    @settings.has_side_margins = first > 1 or 0 < second < @row.cells.size
     if edit @showing is :full(full) { return full.set_side_margins(first, second) }
   }
 
-  filler = @filler()
+  filler = @settings.filler()
   if edit @showing is :full(full) { full.command(command, first, second, filler) }
 
   count = max(first, 1)
@@ -385,24 +362,24 @@ fn Terminal.command(edit self, command: u8, first: u16, second: u16) {
       @row.move_to_row(count - 1)
       @row.move_to(Int(max(second, 1)) - 1)
     }
-    'J' if first == 0 => @row.erase_below(@filler())
-    'J' if first == 2 => @row.erase_screen(@filler())
+    'J' if first == 0 => @row.erase_below(@settings.filler())
+    'J' if first == 2 => @row.erase_screen(@settings.filler())
     'J' if first == 3 => {}  // This erases only the scrollback.
-    'K' if first == 0 => @row.erase(:to_end, @filler())
-    'J' | 'K' if first == 1 => @row.erase(:from_start, @filler())
-    'K' if first == 2 => @row.erase(:whole, @filler())
-    'X' => @row.erase(:overwrite(count), @filler())
-    '@' => @row.erase(:insert(count), @filler())
-    'P' => @row.erase(:delete(count), @filler())
-    'g' => @has_usual_tabs = false
+    'K' if first == 0 => @row.erase(:to_end, @settings.filler())
+    'J' | 'K' if first == 1 => @row.erase(:from_start, @settings.filler())
+    'K' if first == 2 => @row.erase(:whole, @settings.filler())
+    'X' => @row.erase(:overwrite(count), @settings.filler())
+    '@' => @row.erase(:insert(count), @settings.filler())
+    'P' => @row.erase(:delete(count), @settings.filler())
+    'g' => @settings.has_usual_tabs = false
     'r' => {
-      @has_margins = first > 1 or 0 < second < @row.height
+      @settings.has_margins = first > 1 or 0 < second < @row.height
       @row.move_to_row(0)
       @row.move_to(none)
     }
 
     // If it looks like side margins, only some terminals save the cursor.
-    's' if @modes.has(:side_margins) or (first, second) != (0, 0) => @forget_saved_cursor()
+    's' if @settings.has(:side_margins) or (first, second) != (0, 0) => @forget_saved_cursor()
     's' => @save_cursor()
     'u' => @restore_cursor()
     'c' | 'n' | 't' => {}  // Queries and window operations.
@@ -414,15 +391,15 @@ fn Terminal.switch(edit self, marker: u8?, number: u16, is_on: Bool) {
   claim if (old self).has_size(old @row.size()) { @has_size(old @row.size()) }
 
   match (marker, number) {
-    (none, 4) => @set_mode(:insert, is_on)
+    (none, 4) => @settings.set(:insert, is_on)
     (none, 20) => @set_layout_mode(:automatic_return, is_on)
     (some(_), 6) => {
       // This sends the cursor home, even if the mode stays as it was.
-      @set_mode(:origin, is_on)
+      @settings.set(:origin, is_on)
       @forget()
     }
-    (some(_), 7) => @wraps = is_on
-    (some(_), 25) => @is_cursor_hidden = not is_on
+    (some(_), 7) => @settings.wraps = is_on
+    (some(_), 25) => @settings.is_cursor_hidden = not is_on
     (some(_), 69) => @allow_side_margins(is_on)
     (some(_), 47 | 1047) => {
       // This may change screens even after a reset, and lets the main one be written on.
@@ -436,43 +413,43 @@ fn Terminal.switch(edit self, marker: u8?, number: u16, is_on: Bool) {
       // This may save or restore the cursor.
       @forget_row_and_pen()
       @forget_saved_cursor()
-      @charsets.restore(Charsets())
+      @settings.charsets.restore(Charsets())
     }
     else => {}
   }
 }
 
-fn Terminal.set_mode(edit self, mode: Mode, is_on: Bool) {
-  if is_on { @modes.push_unique(mode) } else { @modes.retain(other => other != mode) }
-}
-
 // The cursor isn't followed rightly while such a mode is on.
 fn Terminal.set_layout_mode(edit self, mode: Mode, is_on: Bool) {
-  if is_on or @modes.has(mode) { @forget() }
-  @set_mode(mode, is_on)
+  if is_on or @settings.has(mode) { @forget() }
+  @settings.set(mode, is_on)
 }
 
 // Side margins are only followed on the full screen.
 fn Terminal.allow_side_margins(edit self, is_on: Bool) {
-  if is_on or @modes.has(:side_margins) { @row.forget() }
-  @set_mode(:side_margins, is_on)
+  if is_on or @settings.has(:side_margins) { @row.forget() }
+  @settings.set(:side_margins, is_on)
   if is_on { return }
 
-  @has_side_margins = false
+  @settings.has_side_margins = false
   if edit @showing is :full(full) { full.remove_side_margins() }
 }
 
 fn Terminal.save_cursor(edit self) {
   @row.save_cursor()
-  @saved = Saved { pen: @pen, charsets: @charsets, has_origin_mode: @modes.has(:origin) }
+  @saved = Saved {
+    pen: @settings.pen,
+    charsets: @settings.charsets,
+    has_origin_mode: @settings.has(:origin),
+  }
 
   // Only some terminals have a saved cursor for each screen.
   if @is_full_screen() { @forget_saved_cursor() }
-  if edit @showing is :full(full) { full.save_cursor(@pen) }
+  if edit @showing is :full(full) { full.save_cursor(@settings.pen) }
 
   // The cursor may not have been followed rightly.
-  if @modes.has(:side_margins) { @row.forget_saved_cursor() }
-  if @modes.has(:automatic_return) { @forget_saved_cursor() }
+  if @settings.has(:side_margins) { @row.forget_saved_cursor() }
+  if @settings.has(:automatic_return) { @forget_saved_cursor() }
 }
 
 fn Terminal.forget_saved_cursor(edit self) {
@@ -483,22 +460,22 @@ fn Terminal.forget_saved_cursor(edit self) {
 
 fn Terminal.restore_cursor(edit self) {
   @row.restore_cursor()
-  @pen = if edit @showing is :full(full) { full.restore_cursor() } else { @saved.pen }
-  @charsets.restore(@saved.charsets)
-  if @saved.has_origin_mode { @set_mode(:origin, true) }
+  @settings.pen = if edit @showing is :full(full) { full.restore_cursor() } else { @saved.pen }
+  @settings.charsets.restore(@saved.charsets)
+  if @saved.has_origin_mode { @settings.set(:origin, true) }
 }
 
 fn Terminal.enter_full_screen(edit self) {
   // Only some terminals save the cursor and clear the full screen if they're on it already.
   is_on_main = @showing is :main
   @main_screen = if is_on_main and @has_usual_modes() {
-    MainScreen { row: @row, pen: @pen, charsets: @charsets }
+    MainScreen { row: @row, pen: @settings.pen, charsets: @settings.charsets }
   } else {
     none
   }
 
   @row.forget()
-  @showing = @full_screen_of(if is_on_main { @filler() } else { grid.lost })
+  @showing = @full_screen_of(if is_on_main { @settings.filler() } else { grid.lost })
 }
 
 // Returns a full screen that's filled with `cell`.
@@ -506,7 +483,7 @@ fn Terminal.full_screen_of(self, cell: Cell) -> Showing {
   width = Side.of(@row.cells.size) else return :too_large
   height = Side.of(@row.height) else return :too_large
   var full = FullScreen(width, height, cell, @row.line_id)
-  full.forget_margins(of_rows: @has_margins, of_columns: @has_side_margins)
+  full.forget_margins(of_rows: @settings.has_margins, of_columns: @settings.has_side_margins)
   :full(full)
 }
 
@@ -516,9 +493,9 @@ fn Terminal.leave_full_screen(edit self) {
 
   // Only some terminals use the saved cursor's place to keep the main screen's.
   @forget_saved_cursor()
-  @charsets.restore(@main_screen?.charsets else Charsets())
+  @settings.charsets.restore(@main_screen?.charsets else Charsets())
   if @main_screen.take() is some(main) {
-    @pen = main.pen
+    @settings.pen = main.pen
     @row.return_to(main.row)
   }
 }
