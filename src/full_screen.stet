@@ -1,11 +1,13 @@
 // Follows a full-screen program's output over the whole window, since it draws anywhere and then
 // comes back to my line. Like Row, this forgets whatever terminals disagree on.
 
+import ./action { Action }
 import ./focus { Focus }
 import ./grid { Area, Grid, Index, Place, Side, Span, lost }
 import ./keys { Key }
 import ./line { Cell, Line }
 import ./row { Erasure }
+import ./settings { Settings }
 import ./style { Pen }
 
 data Cursor {
@@ -19,7 +21,7 @@ pub type FullScreen {
   grid: Grid,
   cursor: Cursor = Cursor {},
   saved_cursor: Cursor = Cursor {},
-  saved_pen: Pen? = none,
+  pub readonly saved_pen: Pen? = none,
 
   // What's between the margins, if that's known.
   margin_rows: Span?,
@@ -105,7 +107,37 @@ fn FullScreen.place(self) -> Place? { @grid.place_at(try @cursor.row, try @curso
 
 // ---- Output. `filler` is what the terminal leaves in a cell that it erases. ----
 
-pub fn FullScreen.write(edit self, cell: Cell, width: u16, filler: Cell, wraps: Bool) {
+// It's inline so that the match costs nothing, since each caller knows its action.
+pub inline fn FullScreen.follow(edit self, action: Action, settings: Settings) {
+  match action {
+    :print(character, cell, width) => @print(character, cell, width, settings)
+    :scribble(width) => @scribble(width)
+    :make_room => @lose_row()
+    :control(byte) => @control(byte, settings.filler(), settings.has_usual_tabs)
+    :escape(command) => @escape(command, settings.filler())
+    :command(command, first, second) => @command(command, first, second, settings.filler())
+    :set_side_margins(first, last) => @set_side_margins(first, last)
+    :remove_side_margins => @remove_side_margins()
+    :doubt_margins => @doubt_margins()
+    :save_cursor => @save_cursor(settings.pen)
+    :forget_saved_cursor => @forget_saved_cursor()
+    :restore_cursor => @move_to(@saved_cursor.row, @saved_cursor.column)
+    :end_string | :forget => @forget()
+  }
+}
+
+fn FullScreen.print(edit self, character: Char, cell: Cell, width: u16, settings: Settings) {
+  kept = match cell {
+    // Without UTF-8, tmux draws its borders with letters in another character set.
+    :unknown if not settings.charsets.is_usual() => lost
+    :unknown => grid.stand_in_for(character)
+    else => cell
+  }
+
+  @write(kept, width, settings.filler(), settings.wraps)
+}
+
+fn FullScreen.write(edit self, cell: Cell, width: u16, filler: Cell, wraps: Bool) {
   if width == 0 { return @add_mark() }
 
   // Wrapping is only followed at the window's edge.
@@ -139,7 +171,7 @@ fn FullScreen.add_mark(edit self) {
   @blur(end - 1)
 }
 
-pub fn FullScreen.control(edit self, byte: u8, filler: Cell, has_usual_tabs: Bool) {
+fn FullScreen.control(edit self, byte: u8, filler: Cell, has_usual_tabs: Bool) {
   match byte {
     0x08 if @cursor.column is some(1..) => @move_across(-1)
 
@@ -154,7 +186,7 @@ pub fn FullScreen.control(edit self, byte: u8, filler: Cell, has_usual_tabs: Boo
   }
 }
 
-pub fn FullScreen.escape(edit self, command: u8, filler: Cell) {
+fn FullScreen.escape(edit self, command: u8, filler: Cell) {
   match command {
     'D' => @step(1, filler)
     'M' => @step(-1, filler)
@@ -162,7 +194,7 @@ pub fn FullScreen.escape(edit self, command: u8, filler: Cell) {
   }
 }
 
-pub fn FullScreen.command(edit self, command: u8, first: u16, second: u16, filler: Cell) {
+fn FullScreen.command(edit self, command: u8, first: u16, second: u16, filler: Cell) {
   count = max(first, 1)
   match command {
     'A' => @move_down(-i32(count))
@@ -186,25 +218,18 @@ pub fn FullScreen.command(edit self, command: u8, first: u16, second: u16, fille
     'r' => if between(first, second, @grid.height) is some(rows) {
       @set_margins(rows, @margin_columns)
     }
-    'c' | 'n' | 't' | 'g' | 's' | 'u' => {}  // Queries, and those that Screen sees to.
     else => @forget()
   }
 }
 
-pub fn FullScreen.save_cursor(edit self, pen: Pen?) {
+fn FullScreen.save_cursor(edit self, pen: Pen?) {
   @saved_cursor = if @margins() is none { Cursor {} } else { @cursor }
   @saved_pen = pen
 }
 
-pub fn FullScreen.forget_saved_cursor(edit self) {
+fn FullScreen.forget_saved_cursor(edit self) {
   @saved_cursor = Cursor {}
   @saved_pen = none
-}
-
-// Returns the pen that was saved with it.
-pub fn FullScreen.restore_cursor(edit self) -> Pen? {
-  @move_to(@saved_cursor.row, @saved_cursor.column)
-  @saved_pen
 }
 
 // Nothing is known until the program redraws. A line that Enter ended is still not a new one then.
@@ -241,7 +266,7 @@ fn FullScreen.blur(edit self, column: Index) {
 }
 
 // Records text that takes at most `width` columns, and may join the character before it.
-pub fn FullScreen.scribble(edit self, width: u16) {
+fn FullScreen.scribble(edit self, width: u16) {
   column = @cursor.column else @cursor.furthest else return @lose_cells()
   end = column + width
   if end >= @reach(column).end { return @lose_cells() }
@@ -249,7 +274,7 @@ pub fn FullScreen.scribble(edit self, width: u16) {
   @cursor = Cursor { row: @cursor.row, furthest: end }
 }
 
-pub fn FullScreen.lose_row(edit self) {
+fn FullScreen.lose_row(edit self) {
   @fill_row(0, @grid.width, lost)
   @doubt_wrap()
 }
@@ -260,24 +285,24 @@ fn FullScreen.lose_cells(edit self) {
 }
 
 // Records that the margins may have been removed.
-pub fn FullScreen.doubt_margins(edit self) {
+fn FullScreen.doubt_margins(edit self) {
   Area { rows, columns } = @grid.whole()
   @forget_margins(of_rows: @margin_rows != rows, of_columns: @margin_columns != columns)
 }
 
 // Records that anything may have happened to the screen.
-pub fn FullScreen.forget(edit self) {
+fn FullScreen.forget(edit self) {
   @lose_cells()
   @doubt_margins()
 }
 
 // ---- Margins ----
 
-pub fn FullScreen.set_side_margins(edit self, first: u16, last: u16) {
+fn FullScreen.set_side_margins(edit self, first: u16, last: u16) {
   if between(first, last, @grid.width) is some(columns) { @set_margins(@margin_rows, columns) }
 }
 
-pub fn FullScreen.remove_side_margins(edit self) {
+fn FullScreen.remove_side_margins(edit self) {
   if @margin_columns is none { @lose_cells() }
   @margin_columns = Span.all(@grid.width)
 }

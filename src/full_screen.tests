@@ -1,7 +1,7 @@
 import ./pictures { picture }
 import ./style
 
-fn FullScreen.print(edit self, text: Str) {
+fn FullScreen.receive(edit self, text: Str) {
   for character in text.chars {
     if character < ' ' {
       @control(u8(Int(character)), :blank, has_usual_tabs: true)
@@ -20,7 +20,7 @@ fn FullScreen.rows(self) -> Text {
 fn two_panes() -> FullScreen {
   var screen = FullScreen(5, 3, :blank, 0)
   screen.move_to(0, 0)
-  screen.print("ab│cdef│ghij│kl")
+  screen.receive("ab│cdef│ghij│kl")
   screen.move_to(1, 3)
   screen.settle(1, is_cursor_hidden: false)
   screen
@@ -51,7 +51,7 @@ test "a line feed scrolls only from between the side margins" {
   var screen = two_panes()
   screen.set_side_margins(1, 2)
   screen.move_to(2, column)
-  screen.print("\n")
+  screen.receive("\n")
   expect screen.rows() == expected
 }
 
@@ -66,8 +66,8 @@ test "there's no line while a margin runs through it, or may" {
 test "text of an unknown width costs only the cells that it may cover, unless it may wrap" {
   (text, expected) = each(("x", "ab│cd,╳╳╳gh,ij│kl"), ("xyz", "╳╳╳╳╳,╳╳╳╳╳,╳╳╳╳╳"))
   var screen = two_panes()
-  screen.print("\r")
+  screen.receive("\r")
   screen.scribble(2)
-  screen.print(text)
+  screen.receive(text)
   expect screen.rows() == expected
 }

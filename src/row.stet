@@ -1,13 +1,21 @@
 // What's certain about the row that the cursor is on. Wherever terminals differ, or the answer
 // would take a model of the other rows, this forgets what it knew and doesn't guess.
 
+import ./action { Action }
 import ./line { Cell, Line }
+import ./settings { Settings }
 
 // A terminal reports its columns and rows in 16 bits.
 pub type Extent = Int where 1 <= it <= 65_535
 
 // What a line feed may do, apart from moving down.
-pub type Scrolling = adds_blank_row | adds_colored_row | within_margins
+type Scrolling = adds_blank_row | adds_colored_row | within_margins
+
+fn scrolling_with(settings: Settings) -> Scrolling {
+  // In either case, a line feed may get no nearer to the blank rows.
+  if settings.has_margins or settings.has(:open_string) { return :within_margins }
+  if settings.filler() is :blank { :adds_blank_row } else { :adds_colored_row }
+}
 
 pub type Row {
   pub readonly cells: List<Cell>,
@@ -48,12 +56,75 @@ pub fn Row.cursor(self) -> Int? {
   if @column is some(column) and column < @cells.size { column } else { none }
 }
 
-pub fn Row.reaches_edge(self, width: u16) -> Bool {
+// It's inline so that the match costs nothing, since each caller knows its action.
+pub inline fn Row.follow(edit self, action: Action, settings: Settings) {
+  match action {
+    :print(_, cell, width) => @print(cell, width, settings)
+    :scribble(_) | :end_string => @scribble()
+    :make_room => @erase(:to_end, :unknown)
+    :control(byte) => @control(byte, settings)
+    :command(command, first, second) => @command(command, first, second, settings.filler())
+    :set_side_margins(_, _) | :remove_side_margins | :doubt_margins => {}
+    :save_cursor => @save_cursor()
+    :forget_saved_cursor => @forget_saved_cursor()
+    :restore_cursor => @restore_cursor()
+    :escape(_) | :forget => @forget()
+  }
+}
+
+fn Row.print(edit self, cell: Cell, width: u16, settings: Settings) {
+  // The settings only matter if the text wraps, and this runs for every character.
+  if not @reaches_edge(width) { return @write(cell, width, :within_margins) }
+  if settings.wraps { @write(cell, width, scrolling_with(settings)) } else { @scribble() }
+}
+
+fn Row.control(edit self, byte: u8, settings: Settings) {
+  match byte {
+    0x08 => @backspace()
+    '\t' if settings.has_usual_tabs => @move_to(@cursor().map(column => column - column % 8 + 8))
+    '\t' => @move_to(none)
+    '\n' | 0x0B | 0x0C => @line_feed(scrolling_with(settings))
+    '\r' => @move_to(0)
+    else => {}
+  }
+}
+
+fn Row.command(edit self, command: u8, first: u16, second: u16, filler: Cell) {
+  count = max(first, 1)
+  match command {
+    'A' => @move_vertically(rows_up: count)
+    'B' => @move_vertically(rows_up: 0)
+    'C' => @move_by(count)
+    'D' => @move_by(-i32(count))
+    'G' => @move_to(Int(count) - 1)
+    'd' => @move_to_row(count - 1)
+    'H' | 'f' => {
+      @move_to_row(count - 1)
+      @move_to(Int(max(second, 1)) - 1)
+    }
+    'J' if first == 0 => @erase_below(filler)
+    'J' if first == 2 => @erase_screen(filler)
+    'J' if first == 3 => {}  // This erases only the scrollback.
+    'K' if first == 0 => @erase(:to_end, filler)
+    'J' | 'K' if first == 1 => @erase(:from_start, filler)
+    'K' if first == 2 => @erase(:whole, filler)
+    'X' => @erase(:overwrite(count), filler)
+    '@' => @erase(:insert(count), filler)
+    'P' => @erase(:delete(count), filler)
+    'r' => {
+      @move_to_row(0)
+      @move_to(none)
+    }
+    else => @forget()
+  }
+}
+
+fn Row.reaches_edge(self, width: u16) -> Bool {
   column = @column else return true
   column + width >= @cells.size
 }
 
-pub fn Row.write(edit self, cell: Cell, width: u16, scrolling: Scrolling) {
+fn Row.write(edit self, cell: Cell, width: u16, scrolling: Scrolling) {
   @is_screen_blank = false
   var column = @column else return @scribble()
   if width > @cells.size { return @scribble() }
@@ -74,7 +145,7 @@ pub fn Row.write(edit self, cell: Cell, width: u16, scrolling: Scrolling) {
 }
 
 // Records that text of an unknown width was written, which may have wrapped.
-pub fn Row.scribble(edit self) {
+fn Row.scribble(edit self) {
   @cells.fill(:unknown)
   @column = none
   @is_screen_blank = false
@@ -92,11 +163,9 @@ pub fn Row.move_to(edit self, column: Int?) {
   @column = if column is some(known) { known.clamp(0, @cells.size - 1) } else { none }
 }
 
-pub fn Row.move_by(edit self, distance: i32) {
-  @move_to(@cursor().map(column => column + distance))
-}
+fn Row.move_by(edit self, distance: i32) { @move_to(@cursor().map(column => column + distance)) }
 
-pub fn Row.backspace(edit self) {
+fn Row.backspace(edit self) {
   if @column is some(1..) { return @move_by(-1) }
 
   // From the first column, some terminals go to the end of the row above.
@@ -104,7 +173,7 @@ pub fn Row.backspace(edit self) {
   @column = none
 }
 
-pub fn Row.line_feed(edit self, scrolling: Scrolling) {
+fn Row.line_feed(edit self, scrolling: Scrolling) {
   @descend(scrolling)
   @column = @cursor()
   @line_id +%= 1
@@ -119,7 +188,7 @@ fn Row.descend(edit self, scrolling: Scrolling) {
 }
 
 // Moves to a row that's at most this far above the current one.
-pub fn Row.move_vertically(edit self, rows_up: u16) { @jump(@used_below + rows_up) }
+fn Row.move_vertically(edit self, rows_up: u16) { @jump(@used_below + rows_up) }
 
 // Moves to the row with this index, or to one below it.
 pub fn Row.move_to_row(edit self, index: u16) { @jump(@height - 1 - index) }
@@ -142,7 +211,7 @@ pub fn Row.forget_saved_cursor(edit self) {
   @is_on_saved_row = false
 }
 
-pub fn Row.restore_cursor(edit self) {
+fn Row.restore_cursor(edit self) {
   if not @is_on_saved_row { @move_to_row(0) }
   @move_to(@saved_column)
 }
@@ -157,7 +226,7 @@ pub fn Row.return_to(edit self, take earlier: Row) {
 pub type Erasure = to_end | from_start | whole | overwrite(u16) | insert(u16) | delete(u16)
 
 // `filler` is what the terminal leaves in an erased cell.
-pub fn Row.erase(edit self, erasure: Erasure, filler: Cell) {
+fn Row.erase(edit self, erasure: Erasure, filler: Cell) {
   if filler is not :blank { @is_screen_blank = false }
   cursor = @cursor() else {
     @cells.fill(if erasure is :whole { filler } else { :unknown })
@@ -190,7 +259,7 @@ pub fn erase_cells(edit cells: [Cell], cursor: Int, erasure: Erasure, filler: Ce
   }
 }
 
-pub fn Row.erase_below(edit self, filler: Cell) {
+fn Row.erase_below(edit self, filler: Cell) {
   @erase(:to_end, filler)
   @used_below = if filler is :blank { 0 } else { @height - 1 }
 }

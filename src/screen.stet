@@ -1,14 +1,15 @@
 // Follows the server's output as an xterm-like terminal would, to know when a guess can be drawn
 // and what it would cover. Guesses never pass through here.
 
+import ./action { Action }
 import ./charsets { Charsets }
 import ./full_screen { FullScreen }
 import ./grid { Side }
 import ./keys { Key }
 import ./line { Cell, Line, Narrow }
 import ./parser { Event, Parser, Sequence }
-import ./row { Extent, Row, Scrolling }
-import ./settings { Mode, Settings }
+import ./row { Extent, Row }
+import ./settings { Settings }
 import ./style { Pen, Style }
 
 // The server's line, and all else that it takes to draw on it and then put it back.
@@ -117,8 +118,8 @@ pub fn Screen.canvas(self) -> Canvas? {
 type Showing =
   | main
   | full(FullScreen)  // It has my line, and the Terminal's row doesn't.
-  | too_large  // The full screen, in a window that's too large to follow. Nothing is guessed.
-  | either  // Only some terminals leave the full screen at a reset. It's followed as the main one.
+  | too_large         // The full screen, in a window that's too large to follow.
+  | either            // Only some terminals leave the full screen when they're reset.
 
 // What a terminal saves along with its cursor.
 type Saved { pen: Pen? = none, charsets: Charsets = Charsets(), has_origin_mode: Bool = false }
@@ -127,11 +128,11 @@ type MainScreen { row: Row, pen: Pen?, charsets: Charsets }
 
 pub type Terminal {
   row: Row,
+  showing: Showing = :main,
   settings: Settings = Settings {},
-  follows_character: Bool = false,
   saved: Saved = Saved {},
   main_screen: MainScreen? = none,  // It's kept while a full-screen program runs.
-  showing: Showing = :main,
+  follows_character: Bool = false,
 }
 
 fn Terminal.is_full_screen(self) -> Bool { @showing is :full(_) | :too_large }
@@ -149,6 +150,7 @@ pub fn Terminal.cursor(self) -> Int? {
   if @showing is :full(full) { full.column() } else { @row.cursor() }
 }
 
+// If not, nothing is guessed, and what's printed is unknown.
 fn Terminal.has_usual_modes(self) -> Bool {
   @settings.charsets.is_usual()
     and @showing is not :too_large
@@ -161,22 +163,14 @@ spec fn Terminal.has_size(self, size: (Int, Int)) -> Bool {
     and if @showing is :full(full) { full.size() == size }
 }
 
-fn Terminal.resize(edit self, width: Extent, height: Extent) {
-  @row.resize(width, height)
-  if edit @main_screen is some(main) { main.row.resize(width, height) }
-  if @showing is :too_large {
-    @showing = @full_screen_of(grid.lost)
-    return
-  }
-
-  :full(full) = edit @showing else return
-  if Side.of(width) is some(columns) and Side.of(height) is some(rows) {
-    return full.resize(columns, rows)
-  }
-
-  @row.continue_line(full.line_id())
-  @showing = :too_large
+// The row follows the full screen's output too. It gives out the ids of new lines there, and takes
+// over if a resize makes the window too large.
+inline fn Terminal.act(edit self, action: Action) {
+  @row.follow(action, @settings)
+  if edit @showing is :full(full) { full.follow(action, @settings) }
 }
+
+// ---- Reading the output ----
 
 fn Terminal.apply(edit self, event: Event) {
   claim if (old self).has_size(old @row.size()) { @has_size(old @row.size()) }
@@ -184,66 +178,36 @@ fn Terminal.apply(edit self, event: Event) {
   if event is not :character(_) | :invalid_character | :control(_) { @end_string() }
   match event {
     :character(character) => @print(character)
-    :invalid_character => @scribble(4)  // A terminal may show a mark for each of its bytes.
-    :control(byte) => @control(byte)
+    :invalid_character => @act(:scribble(4))  // A terminal may show a mark for each of its bytes.
+    :control(byte) if byte is 0x0E | 0x0F => @settings.charsets.shift(is_out: byte == 0x0E)
+    :control(byte) => @act(:control(byte))
     :escape(intermediate, command) => @escape(intermediate, command)
     :sequence(sequence) => @sequence(sequence)
     :style(codes) => @settings.pen = style.after_codes(@settings.pen, codes)
     :link(is_open) => @settings.set(:hyperlink, is_open)
     :inert_string => {}
-    :picture => @forget()
+    :picture => @act(:forget)
     :unreadable_style => @settings.pen = none
     :unreadable_shifted_set => {
       @settings.charsets.choose_shifted(is_usual: false)
-      @forget_row_and_pen()
+      @forget_cells_and_pen()
     }
-    :unreadable => @forget_row_and_pen()
+    :unreadable => @forget_cells_and_pen()
   }
 
   @follows_character = event is :character(_)
 }
 
-fn Terminal.scribble(edit self, max_width: u16) {
-  @row.scribble()
-  if edit @showing is :full(full) { full.scribble(max_width) }
-}
-
-fn Terminal.forget(edit self) {
-  @row.forget()
-  if edit @showing is :full(full) { full.forget() }
-}
-
-fn Terminal.forget_row_and_pen(edit self) {
-  @forget()
+fn Terminal.forget_cells_and_pen(edit self) {
+  @act(:forget)
   @settings.pen = none
-}
-
-// Only some terminals take U+0080 to U+009F as controls. Others drop them, or show a mark.
-fn Terminal.doubtful_control(edit self, character: Char) {
-  @scribble(2)
-  match character {
-    // These move the cursor, or change the text that's next.
-    '\u{84}' | '\u{85}' | '\u{8d}'..='\u{8f}' | '\u{96}' => @forget()
-    '\u{88}' => @settings.has_usual_tabs = false
-    '\u{90}' | '\u{98}' | '\u{9d}'..='\u{9f}' => @settings.set(:open_string, true)
-    '\u{9c}' => @end_string()
-    '\u{9b}' => @forget_row_and_pen()  // This may begin any sequence that `ESC [` does.
-    else => {}
-  }
-}
-
-fn Terminal.end_string(edit self) {
-  if not @settings.has(:open_string) { return }
-  @settings.set(:open_string, false)
-  @row.scribble()
-  if edit @showing is :full(full) { full.forget() }
 }
 
 fn Terminal.print(edit self, character: Char) {
   if character is '\u{80}'..='\u{9f}' { return @doubtful_control(character) }
 
-  if edit @showing is :full(full) and @settings.has(:insert) { full.lose_row() }
-  width = if character <= '~' { 1 } else { line.width(character) else return @scribble(2) }
+  if @settings.has(:insert) { @act(:make_room) }
+  width = if character <= '~' { 1 } else { line.width(character) else return @act(:scribble(2)) }
   cell: Cell = if @has_usual_modes()
       and @settings.style() is some(pen)
       and Narrow.of(character) is some(narrow) {
@@ -252,46 +216,27 @@ fn Terminal.print(edit self, character: Char) {
     :unknown
   }
 
-  if @showing is :full(_) { @print_on_full_screen(character, cell, width) }
-  if not @settings.wraps and @row.reaches_edge(width) { return @row.scribble() }
-  if @settings.has(:insert) { @row.erase(:to_end, :unknown) }
-
-  // It only matters if the text wraps, and this runs for every character.
-  scrolling: Scrolling = if @row.reaches_edge(width) { @scrolling() } else { :within_margins }
-  @row.write(cell, width, scrolling)
+  @act(:print(character, cell, width))
 }
 
-fn Terminal.print_on_full_screen(edit self, character: Char, cell: Cell, width: u16) {
-  // Without UTF-8, tmux draws its borders with letters in another character set.
-  filler = @settings.filler()
-  kept = match cell {
-    :unknown if not @settings.charsets.is_usual() => grid.lost
-    :unknown => grid.stand_in_for(character)
-    else => cell
-  }
-
-  if edit @showing is :full(full) { full.write(kept, width, filler, @settings.wraps) }
-}
-
-fn Terminal.scrolling(self) -> Scrolling {
-  // In either case, a line feed may get no nearer to the blank rows.
-  if @settings.has_margins or @settings.has(:open_string) { return :within_margins }
-  if @settings.filler() is :blank { :adds_blank_row } else { :adds_colored_row }
-}
-
-fn Terminal.control(edit self, byte: u8) {
-  filler = @settings.filler()
-  if edit @showing is :full(full) { full.control(byte, filler, @settings.has_usual_tabs) }
-  match byte {
-    0x08 => @row.backspace()
-    '\t' if @settings.has_usual_tabs =>
-      @row.move_to(@row.cursor().map(column => column - column % 8 + 8))
-    '\t' => @row.move_to(none)
-    '\n' | 0x0B | 0x0C => @row.line_feed(@scrolling())
-    '\r' => @row.move_to(0)
-    0x0E | 0x0F => @settings.charsets.shift(is_out: byte == 0x0E)
+// Only some terminals take U+0080 to U+009F as controls. Others drop them, or show a mark.
+fn Terminal.doubtful_control(edit self, character: Char) {
+  @act(:scribble(2))
+  match character {
+    // These move the cursor, or change the text that's next.
+    '\u{84}' | '\u{85}' | '\u{8d}'..='\u{8f}' | '\u{96}' => @act(:forget)
+    '\u{88}' => @settings.has_usual_tabs = false
+    '\u{90}' | '\u{98}' | '\u{9d}'..='\u{9f}' => @settings.set(:open_string, true)
+    '\u{9c}' => @end_string()
+    '\u{9b}' => @forget_cells_and_pen()  // This may begin any sequence that `ESC [` does.
     else => {}
   }
+}
+
+fn Terminal.end_string(edit self) {
+  if not @settings.has(:open_string) { return }
+  @settings.set(:open_string, false)
+  @act(:end_string)
 }
 
 fn Terminal.escape(edit self, intermediate: u8?, command: u8) {
@@ -304,12 +249,8 @@ fn Terminal.escape(edit self, intermediate: u8?, command: u8) {
     (some(')'), _) => @settings.charsets.choose_shifted(is_usual: command == 'B')
     (some('-'), _) => @settings.charsets.choose_shifted(is_usual: false)
     (none, '=' | '>' | '\\') => {}  // The keypad's modes, and the end of a string.
-    (none, _) => {
-      @row.forget()
-      filler = @settings.filler()
-      if edit @showing is :full(full) { full.escape(command, filler) }
-    }
-    else => @forget()
+    (none, _) => @act(:escape(command))
+    else => @act(:forget)
   }
 }
 
@@ -327,7 +268,7 @@ fn Terminal.sequence(edit self, sequence: Sequence) {
     (none, some('!'), 'p') => {
       if @settings.pen != Pen() { @settings.pen = none }
       @forget_saved_cursor()
-      if edit @showing is :full(full) { full.doubt_margins() }
+      @act(:doubt_margins)
     }
     (none, some('#'), '}' | 'q') => @settings.pen = none  // This takes a style off xterm's stack.
 
@@ -335,55 +276,27 @@ fn Terminal.sequence(edit self, sequence: Sequence) {
     (some('<'..='>'), none, _) | (some('?'), none, 'c' | 'm' | 'n' | 'u') => {}
     (_, some('$'), 'p') | (none, some(' '), 'q') => {}
     (none, some('%'), 'm') => {}  // vim sends this to see it ignored.
-    else => @forget()
+    else => @act(:forget)
   }
 }
 
 fn Terminal.command(edit self, command: u8, first: u16, second: u16) {
   claim if (old self).has_size(old @row.size()) { @has_size(old @row.size()) }
 
-  if command == 's' and @settings.has(:side_margins) {
-    @settings.has_side_margins = first > 1 or 0 < second < @row.cells.size
-    if edit @showing is :full(full) { return full.set_side_margins(first, second) }
+  if command == 'r' {
+    @settings.has_margins = first > 1 or 0 < second < @row.height
   }
 
-  filler = @settings.filler()
-  if edit @showing is :full(full) { full.command(command, first, second, filler) }
-
-  count = max(first, 1)
   match command {
-    'A' => @row.move_vertically(rows_up: count)
-    'B' => @row.move_vertically(rows_up: 0)
-    'C' => @row.move_by(count)
-    'D' => @row.move_by(-i32(count))
-    'G' => @row.move_to(Int(count) - 1)
-    'd' => @row.move_to_row(count - 1)
-    'H' | 'f' => {
-      @row.move_to_row(count - 1)
-      @row.move_to(Int(max(second, 1)) - 1)
-    }
-    'J' if first == 0 => @row.erase_below(@settings.filler())
-    'J' if first == 2 => @row.erase_screen(@settings.filler())
-    'J' if first == 3 => {}  // This erases only the scrollback.
-    'K' if first == 0 => @row.erase(:to_end, @settings.filler())
-    'J' | 'K' if first == 1 => @row.erase(:from_start, @settings.filler())
-    'K' if first == 2 => @row.erase(:whole, @settings.filler())
-    'X' => @row.erase(:overwrite(count), @settings.filler())
-    '@' => @row.erase(:insert(count), @settings.filler())
-    'P' => @row.erase(:delete(count), @settings.filler())
     'g' => @settings.has_usual_tabs = false
-    'r' => {
-      @settings.has_margins = first > 1 or 0 < second < @row.height
-      @row.move_to_row(0)
-      @row.move_to(none)
-    }
+    's' if @settings.has(:side_margins) => @set_side_margins(first, second)
 
     // If it looks like side margins, only some terminals save the cursor.
-    's' if @settings.has(:side_margins) or (first, second) != (0, 0) => @forget_saved_cursor()
+    's' if (first, second) != (0, 0) => @forget_saved_cursor()
     's' => @save_cursor()
     'u' => @restore_cursor()
     'c' | 'n' | 't' => {}  // Queries and window operations.
-    else => @row.forget()
+    else => @act(:command(command, first, second))
   }
 }
 
@@ -392,11 +305,15 @@ fn Terminal.switch(edit self, marker: u8?, number: u16, is_on: Bool) {
 
   match (marker, number) {
     (none, 4) => @settings.set(:insert, is_on)
-    (none, 20) => @set_layout_mode(:automatic_return, is_on)
+    (none, 20) => {
+      // The cursor isn't followed rightly while this is on.
+      if is_on or @settings.has(:automatic_return) { @act(:forget) }
+      @settings.set(:automatic_return, is_on)
+    }
     (some(_), 6) => {
       // This sends the cursor home, even if the mode stays as it was.
       @settings.set(:origin, is_on)
-      @forget()
+      @act(:forget)
     }
     (some(_), 7) => @settings.wraps = is_on
     (some(_), 25) => @settings.is_cursor_hidden = not is_on
@@ -408,10 +325,10 @@ fn Terminal.switch(edit self, marker: u8?, number: u16, is_on: Bool) {
       @showing = if is_on { @full_screen_of(grid.lost) } else { :main }
     }
     (some(_), 1049) => if is_on { @enter_full_screen() } else { @leave_full_screen() }
-    (some(_), 3) => @forget()  // This may clear the screen.
+    (some(_), 3) => @act(:forget)  // This may clear the screen.
     (some(_), 1048) => {
       // This may save or restore the cursor.
-      @forget_row_and_pen()
+      @forget_cells_and_pen()
       @forget_saved_cursor()
       @settings.charsets.restore(Charsets())
     }
@@ -419,33 +336,36 @@ fn Terminal.switch(edit self, marker: u8?, number: u16, is_on: Bool) {
   }
 }
 
-// The cursor isn't followed rightly while such a mode is on.
-fn Terminal.set_layout_mode(edit self, mode: Mode, is_on: Bool) {
-  if is_on or @settings.has(mode) { @forget() }
-  @settings.set(mode, is_on)
-}
+// ---- Side margins, which only a FullScreen follows ----
 
-// Side margins are only followed on the full screen.
 fn Terminal.allow_side_margins(edit self, is_on: Bool) {
   if is_on or @settings.has(:side_margins) { @row.forget() }
   @settings.set(:side_margins, is_on)
   if is_on { return }
 
   @settings.has_side_margins = false
-  if edit @showing is :full(full) { full.remove_side_margins() }
+  @act(:remove_side_margins)
 }
 
-fn Terminal.save_cursor(edit self) {
-  @row.save_cursor()
-  @saved = Saved {
-    pen: @settings.pen,
-    charsets: @settings.charsets,
-    has_origin_mode: @settings.has(:origin),
-  }
+fn Terminal.set_side_margins(edit self, first: u16, last: u16) {
+  @settings.has_side_margins = first > 1 or 0 < last < @row.cells.size
 
-  // Only some terminals have a saved cursor for each screen.
-  if @is_full_screen() { @forget_saved_cursor() }
-  if edit @showing is :full(full) { full.save_cursor(@settings.pen) }
+  // Elsewhere the terminal isn't relied on to obey them, and one that doesn't may save the cursor.
+  if @showing is :full(_) { @act(:set_side_margins(first, last)) } else { @forget_saved_cursor() }
+}
+
+// ---- The saved cursor ----
+
+fn Terminal.save_cursor(edit self) {
+  @act(:save_cursor)
+  Settings { pen, charsets, .. } = @settings
+  @saved = Saved { pen, charsets, has_origin_mode: @settings.has(:origin) }
+
+  // Only some terminals have a saved cursor for each screen, so the main one's may be gone.
+  if @is_full_screen() {
+    @row.forget_saved_cursor()
+    @saved.pen = none
+  }
 
   // The cursor may not have been followed rightly.
   if @settings.has(:side_margins) { @row.forget_saved_cursor() }
@@ -453,17 +373,18 @@ fn Terminal.save_cursor(edit self) {
 }
 
 fn Terminal.forget_saved_cursor(edit self) {
-  @row.forget_saved_cursor()
+  @act(:forget_saved_cursor)
   @saved.pen = none
-  if edit @showing is :full(full) { full.forget_saved_cursor() }
 }
 
 fn Terminal.restore_cursor(edit self) {
-  @row.restore_cursor()
-  @settings.pen = if edit @showing is :full(full) { full.restore_cursor() } else { @saved.pen }
+  @act(:restore_cursor)
+  @settings.pen = if @showing is :full(full) { full.saved_pen } else { @saved.pen }
   @settings.charsets.restore(@saved.charsets)
   if @saved.has_origin_mode { @settings.set(:origin, true) }
 }
+
+// ---- Changing screens ----
 
 fn Terminal.enter_full_screen(edit self) {
   // Only some terminals save the cursor and clear the full screen if they're on it already.
@@ -489,7 +410,7 @@ fn Terminal.full_screen_of(self, cell: Cell) -> Showing {
 
 fn Terminal.leave_full_screen(edit self) {
   @showing = :main
-  @forget_row_and_pen()
+  @forget_cells_and_pen()
 
   // Only some terminals use the saved cursor's place to keep the main screen's.
   @forget_saved_cursor()
@@ -506,4 +427,21 @@ fn Terminal.reset(edit self) {
   @row.move_to_row(0)
   @row.move_to(0)
   @row.save_cursor()
+}
+
+fn Terminal.resize(edit self, width: Extent, height: Extent) {
+  @row.resize(width, height)
+  if edit @main_screen is some(main) { main.row.resize(width, height) }
+  if @showing is :too_large {
+    @showing = @full_screen_of(grid.lost)
+    return
+  }
+
+  :full(full) = edit @showing else return
+  if Side.of(width) is some(columns) and Side.of(height) is some(rows) {
+    return full.resize(columns, rows)
+  }
+
+  @row.continue_line(full.line_id())
+  @showing = :too_large
 }
