@@ -46,12 +46,7 @@ pub fn Clipboard.press(edit self, key: Key, line_id: u64) {
   claim if key is :other_cut { @text.is_empty() and @awaited is none }
 
   @draft.note_line(line_id)
-  match key {
-    :editing(editing) => @draft.apply(editing)
-    :paste if not @text.is_empty() => @draft.apply(:insert_all(@text))
-    else => @draft = Draft(is_whole: key is :enter)
-  }
-
+  @draft.press(key, @text)
   @follows_enter = key is :enter
   if key is :other_cut { @forget() }
 }
@@ -78,7 +73,7 @@ pub fn Clipboard.cut(edit self, removed: [Cell], canvas: Canvas?, entered_line: 
     @prompt = canvas
   }
 
-  @draft.cut()
+  @draft.press(:ctrl_u, @text)
   @follows_enter = false
 }
 

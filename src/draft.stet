@@ -1,7 +1,7 @@
 // What a line editor would make of the keys so far, whether or not the server shows any of it. It
 // may be a password, so it's only ever compared with the screen.
 
-import ./keys { Edit }
+import ./keys { Key }
 
 // Any more is forgotten, so that a long paste can't fill the client's memory.
 const max_size = 1024
@@ -34,10 +34,10 @@ pub fn Draft.note_line(edit self, line_id: u64) {
   @line_id = line_id
 }
 
-pub fn Draft.apply(edit self, key: Edit) {
+// Records a key, with Ctrl-Y's text if that's known.
+pub fn Draft.press(edit self, key: Key, taken_back: [Char]) {
   match key {
-    :insert(character) => @insert([character])
-    :insert_all(text) => @insert(text)
+    :character(character) => @insert([character])
     :backspace => @before.pop()
     :delete => @after.pop()
     :left => if @before.pop() is some(character) { @after.push(character) }
@@ -46,14 +46,12 @@ pub fn Draft.apply(edit self, key: Edit) {
     } else {
       @is_whole = false
     }
-    :erase(_) => @cut()
+    :ctrl_u => self = Draft { is_whole: true, was_cut: true, after: @after.take() }
+    :ctrl_y if not taken_back.is_empty() => @insert(taken_back)
+    :ctrl_y | :other_cut | :enter | :other => self = Draft(is_whole: key is :enter)
   }
 
   @earlier = min(@earlier, @before.size)
-}
-
-pub fn Draft.cut(edit self) {
-  self = Draft { is_whole: true, was_cut: true, after: @after.take() }
 }
 
 fn Draft.insert(edit self, text: [Char]) {

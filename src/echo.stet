@@ -2,6 +2,7 @@
 // screen, so output only counts if a prompt, a mask or an earlier key can't explain it.
 
 import unicode
+import ./guess { Guess }
 import ./keys { Key }
 import ./line { Cell }
 import ./screen { Canvas }
@@ -36,8 +37,9 @@ pub fn Watch.new() -> Watch { Watch {} }
 // How many of this character an echo could bring to the screen.
 pub spec fn Watch.held(self, character: Char) -> Int { @run.count_of(character) }
 
-// Records a key that wasn't guessed, with where the server's cursor was, if that's known.
-pub fn Watch.press(edit self, key: Key, line_id: u64, column: Size?) {
+// Records a key that wasn't guessed, with Ctrl-Y's text, and where the server's cursor was, if
+// that's known.
+pub fn Watch.press(edit self, key: Key, taken_back: [Char], line_id: u64, column: Size?) {
   // What's typed before the new line arrives is no evidence, and is never shown.
   claim if @entered_line == line_id { @run.is_empty() }
   claim @entered_line == if key is :enter { line_id } else { old @entered_line }
@@ -48,10 +50,9 @@ pub fn Watch.press(edit self, key: Key, line_id: u64, column: Size?) {
     @entered_line = line_id
   }
 
-  :editing(:insert(character)) = key else {
+  :character(character) = key else {
     @restart()
-    remember(edit @doubtful, key)
-    return
+    return @doubt_key(key, taken_back)
   }
 
   // A run can't begin until all earlier output has been checked, or that could pass for its echo.
@@ -60,33 +61,46 @@ pub fn Watch.press(edit self, key: Key, line_id: u64, column: Size?) {
   if is_early or line.width(character) != 1 or @run.size > max_remembered { @restart() }
 }
 
+// A key with an unknown effect is kept as `:other`. That goes for Ctrl-Y, whose text may be wrong.
+fn Watch.doubt_key(edit self, key: Key, taken_back: [Char]) {
+  if key is :ctrl_y {
+    remember_as_typed(edit @doubtful, taken_back)
+    @forget_oldest()
+  }
+
+  @doubtful.push(if key is :ctrl_y | :other_cut { :other } else { key })
+}
+
 // Records keys that were guessed, but may never have been answered.
-pub fn Watch.doubt(edit self, guessed: [Key]) {
+pub fn Watch.doubt(edit self, guesses: [Guess]) {
   var earlier = List<Key>()
-  for key in guessed { remember(edit earlier, key) }
+  for guess in guesses {
+    if guess.effect is :insert(text) {
+      remember_as_typed(edit earlier, text)
+    } else {
+      earlier.push(guess.key)
+    }
+  }
 
   // Every other key here was pressed after the guessing stopped, so these go first.
   if not earlier.is_empty() { @doubtful = earlier + @doubtful }
 }
 
-// Text from Ctrl-Y is kept as if it had been typed, and any key with an unknown effect as `:other`.
-fn remember(edit doubtful: List<Key>, key: Key) {
-  match key {
-    :editing(:insert_all(text)) => for character in text.last_items(max_remembered) {
-      doubtful.push(:editing(:insert(character)))
-    }
-    :paste | :other_cut => doubtful.push(:other)
-    else => doubtful.push(key)
-  }
+fn remember_as_typed(edit doubtful: List<Key>, text: [Char]) {
+  for character in text.last_items(max_remembered) { doubtful.push(:character(character)) }
 }
 
 // Ends the run.
 pub fn Watch.restart(edit self) {
   claim @run.is_empty() and @entered_line == old @entered_line
 
-  for character in @run { @doubtful.push(:editing(:insert(character))) }
+  for character in @run { @doubtful.push(:character(character)) }
   @run.clear()
   @run_start = none
+  @forget_oldest()
+}
+
+fn Watch.forget_oldest(edit self) {
   if @doubtful.size > 2 * max_remembered {
     @doubtful.remove_range(0, @doubtful.size - max_remembered)
   }
@@ -232,7 +246,7 @@ fn is_part_of(part: [Char], text: [Char]) -> Bool {
 }
 
 fn as_typed(pressed: [Key]) -> List<Char> {
-  pressed.filter_map(key => if key is :editing(:insert(character)) { character } else { none })
+  pressed.filter_map(key => if key is :character(character) { character } else { none })
 }
 
 // Whether a line editor would show this text after any of these keys.
@@ -241,12 +255,12 @@ fn appears_while_editing(text: [Char], pressed: [Key]) -> Bool {
   var before = List<Char>(), after = List<Char>()
   for key in pressed {
     match key {
-      :editing(:insert(character)) => before.push(character)
-      :editing(:backspace) => before.pop()
-      :editing(:delete) => after.pop()
-      :editing(:left) => if before.pop() is some(character) { after.push(character) }
-      :editing(:right) => if after.pop() is some(character) { before.push(character) }
-      :editing(:erase(_)) | :cut => before.clear()
+      :character(character) => before.push(character)
+      :backspace => before.pop()
+      :delete => after.pop()
+      :left => if before.pop() is some(character) { after.push(character) }
+      :right => if after.pop() is some(character) { before.push(character) }
+      :ctrl_u => before.clear()
       else => before.append(after.take().reversed())
     }
 

@@ -7,10 +7,11 @@ fn Watch.type_text(edit self, text: Str, line_id: u64 = 0) {
       match character {
         '\r' => :enter
         '\t' => :other
-        '<' => :editing(:left)
-        else => :editing(:insert(character))
+        '<' => :left
+        else => :character(character)
       },
-      line_id,
+      taken_back: [],
+      line_id: line_id,
       column: 2,
     )
   }

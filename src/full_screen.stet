@@ -97,7 +97,7 @@ pub fn FullScreen.note_key(edit self, key: Key) {
   match key {
     :enter => @focus.note_enter(@grid, @place())
     :other | :other_cut => @focus.note_special_key()
-    :editing(_) | :cut | :paste => {}
+    :character(_) | :backspace | :delete | :left | :right | :ctrl_u | :ctrl_y => {}
   }
 }
 

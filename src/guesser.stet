@@ -2,17 +2,16 @@
 
 import ./clipboard { Clipboard }
 import ./echo { Watch }
-import ./keys { Edit, Key }
+import ./guess { Edit, Guess }
+import ./keys { Key }
 import ./line { Cell, Line }
 import ./paint { Overlay }
 import ./screen { Canvas, Terminal }
 import ./trail { Trail }
 
-// More unanswered keys than this are a paste or a stuck key. Each is checked again whenever output
-// arrives, so they have to be few.
+// More unanswered keys than this are pasted text or a stuck key. Each is checked again whenever
+// output arrives, so they have to be few.
 const max_guesses = 256
-
-data Guess { key: Edit, deadline: Moment }
 
 pub type Guesser {
   patience: Duration,
@@ -94,35 +93,35 @@ spec fn explains(
 }
 
 spec fn split(guesses: [Guess], at: Int, distance: Int) -> [Guess] {
-  Guess { key, deadline } = guesses.get(at) else return guesses
-  (done, rest) = key.split(distance) else return guesses
-  guesses[..at] + [Guess { key: done, deadline }, Guess { key: rest, deadline }] + guesses[at + 1..]
+  whole = guesses.get(at) else return guesses
+  (done, rest) = whole.effect.split(distance) else return guesses
+  guesses[..at]
+    + [Guess { ..whole, effect: done }, Guess { ..whole, effect: rest }]
+    + guesses[at + 1..]
 }
 
 pub spec fn Guesser.guessed(self) -> [Char] { inserted(@guesses) }
 
 spec fn inserted(guesses: [Guess]) -> [Char] {
   claim every character: Char {
-    result.count_of(character) == guesses.sum(guess => guess.key.inserted().count_of(character))
+    result.count_of(character) == guesses.sum(guess => guess.effect.inserted().count_of(character))
   }
 
   last = guesses.last() else return []
-  inserted(guesses[..guesses.size - 1]) + last.key.inserted()
+  inserted(guesses[..guesses.size - 1]) + last.effect.inserted()
 }
 
 // How many of this character are guessed, or would be after an echo.
 pub spec fn Guesser.held(self, character: Char) -> Int {
-  @guesses.sum(guess => guess.key.inserted().count_of(character)) + @watch.held(character)
+  @guesses.sum(guess => guess.effect.inserted().count_of(character)) + @watch.held(character)
 }
 
 spec fn predicted(canvas: Canvas, guesses: [Guess]) -> Line? {
   last = guesses.last() else return canvas.line
-  (try predicted(canvas, guesses[..guesses.size - 1])).after(last.key, canvas.pen, 0)
+  (try predicted(canvas, guesses[..guesses.size - 1])).after(last.effect, canvas.pen, 0)
 }
 
 pub fn Guesser.press(edit self, key: Key, line_id: u64, column: Size?, now: Moment) {
-  proved require key is not :editing(:insert_all(_))
-
   // Enter stops the guessing, and no key starts it or shows anything while it's stopped.
   claim if key is :enter or not old @is_guessing() {
     not @is_guessing() and @overlay == old @overlay
@@ -133,14 +132,14 @@ pub fn Guesser.press(edit self, key: Key, line_id: u64, column: Size?, now: Mome
   // Only this key is added to what may be shown, and not even that on the line that Enter ended.
   claim every character: Char {
     is_added =
-      key == :editing(:insert(character)) and (old @is_guessing() or @watch.entered_line != line_id)
-    pasted = if key is :paste and old @is_guessing() {
+      key == :character(character) and (old @is_guessing() or @watch.entered_line != line_id)
+    brought_back = if key is :ctrl_y and old @is_guessing() {
       (old @clipboard.text).count_of(character)
     } else {
       0
     }
 
-    @held(character) <= old @held(character) + Int(is_added) + pasted
+    @held(character) <= old @held(character) + Int(is_added) + brought_back
   }
 
   claim if key is :enter {
@@ -162,16 +161,9 @@ pub fn Guesser.press(edit self, key: Key, line_id: u64, column: Size?, now: Mome
   if @last_activity is some(last) and now - last > @patience { @watch.note_pause(line_id) }
   @last_activity = now
 
-  erasable = if key is :cut { @erasable() } else { [] }
-  deadline = now + @patience
-  is_guessed = match key {
-    :editing(editing) => @add(Guess { key: editing, deadline })
-    :cut => @add(Guess { key: :erase(erasable.size), deadline })
-    :paste => @add(Guess { key: :insert_all(@clipboard.text), deadline })
-    :enter | :other_cut | :other => false
-  }
-
-  if key is :cut {
+  erasable = if key is :ctrl_u { copy @erasable() } else { [] }
+  is_guessed = @add(key, now)
+  if key is :ctrl_u {
     @clipboard.cut(if is_guessed { erasable } else { [] }, @canvas, @watch.entered_line)
   } else {
     @clipboard.press(key, line_id)
@@ -183,31 +175,41 @@ pub fn Guesser.press(edit self, key: Key, line_id: u64, column: Size?, now: Mome
 // Stops the guessing at this key. The guesses that were made before it still stand.
 fn Guesser.pass_over(edit self, key: Key, line_id: u64, column: Size?) {
   @input_start = none
-  if key is :paste {
-    @watch.press(:editing(:insert_all(@clipboard.text)), line_id, column)
-  }
-
-  @watch.press(key, line_id, column)
+  @watch.press(key, @clipboard.text, line_id, column)
 }
 
 // Returns what's shown before the cursor, back to the echo that started the guessing.
-fn Guesser.erasable(self) -> List<Cell> {
+fn Guesser.erasable(self) -> [Cell] {
   input_start = @input_start else return []
   canvas = @canvas else return []
   shown = if @overlay is some(overlay) { overlay.guess } else { canvas.line }
   if input_start < shown.cursor { shown.cells[input_start..shown.cursor] } else { [] }
 }
 
-// Returns false if the key's effect can't be predicted.
-fn Guesser.add(edit self, guess: Guess) -> Bool {
+fn Guesser.effect_of(self, key: Key) -> Edit? {
+  match key {
+    :character(character) => :insert([character])
+    :backspace => :erase(1)
+    :delete => :delete
+    :left => :left
+    :right => :right
+    :ctrl_u => :erase(@erasable().size)
+    :ctrl_y => :insert(@clipboard.text)
+    :other_cut | :enter | :other => none
+  }
+}
+
+// Guesses the key, or returns false if its effect can't be predicted.
+fn Guesser.add(edit self, key: Key, now: Moment) -> Bool {
   input_start = @input_start else return false
   canvas = @canvas else return false
   if @guesses.size - @answered >= max_guesses { return false }
 
+  effect = @effect_of(key) else return false
   shown = @overlay else Overlay(canvas)
-  expected = shown.after(guess.key, input_start) else return false
+  expected = shown.after(effect, input_start) else return false
   @overlay = expected
-  @guesses.push(guess)
+  @guesses.push(Guess { key, effect, deadline: now + @patience })
   true
 }
 
@@ -217,9 +219,7 @@ pub fn Guesser.note_output(edit self, now: Moment) { @last_activity = now }
 // Takes the terminal as it is in the middle of some output.
 pub fn Guesser.follow(edit self, terminal: Terminal) {
   @clipboard.follow(terminal)
-  if @awaited() is some(guess) and @canvas is some(start) {
-    @trail.follow(guess.key, start, terminal)
-  }
+  if @awaited() is some(guess) and @canvas is some(start) { @trail.follow(guess, start, terminal) }
 }
 
 // Takes the server's line as it is after some output.
@@ -242,7 +242,7 @@ pub fn Guesser.observe(edit self, canvas: Canvas?, now: Moment) {
   if @is_guessing() or @overlay is not none {
     @split_awaited(before, after, now)
     if not @confirm(before, after, now) { return @withdraw() }
-    if not @guesses[@answered..].any(guess => guess.key is :erase(_)) {
+    if not @guesses[@answered..].any(guess => guess.key is :ctrl_u) {
       @clipboard.note_confirmed(after.line.cursor)
     }
 
@@ -257,8 +257,8 @@ pub fn Guesser.observe(edit self, canvas: Canvas?, now: Moment) {
     for at, character in echo.unanswered {
       invariant every other: Char { @held(other) <= echo.unanswered[..at].count_of(other) }
 
-      if not @add(Guess { key: :insert(character), deadline: now + @patience }) {
-        @pass_over(:editing(:insert(character)), after.line_id, after.line.cursor)
+      if not @add(:character(character), now) {
+        @pass_over(:character(character), after.line_id, after.line.cursor)
       }
     }
   }
@@ -267,16 +267,16 @@ pub fn Guesser.observe(edit self, canvas: Canvas?, now: Moment) {
 // If the output ended partway through the answer to Ctrl-U or Ctrl-Y, this makes a guess of the
 // part that has come, so that it can be confirmed.
 fn Guesser.split_awaited(edit self, before: Canvas, after: Canvas, now: Moment) {
-  Guess { key, deadline } = @awaited() else return
-  distance = @trail.progress(key, before, after.line) else return
+  Guess { key, effect, deadline } = @awaited() else return
+  distance = @trail.progress(effect, before, after.line) else return
 
   // The answer to an earlier key may have passed the cursor over the next one's place, and come
   // back.
   if not @explanations(before, after, now).is_empty() { return }
-  (done, rest) = key.split(distance) else return
+  (done, rest) = effect.split(distance) else return
   at = @answered + @trail.passed
-  @guesses[at].key = rest
-  @guesses.insert(at, Guess { key: done, deadline })
+  @guesses[at].effect = rest
+  @guesses.insert(at, Guess { key, effect: done, deadline })
 }
 
 // Drops the guesses that came true, and lays the rest over the new line. Returns false if the
@@ -291,7 +291,7 @@ fn Guesser.confirm(edit self, before: Canvas, after: Canvas, now: Moment) -> Boo
     invariant expected.canvas == after
     invariant expected.guess.adds_only(inserted(@guesses[answered..][..at]), after.line)
 
-    expected = expected.after(guess.key, 0) else return false
+    expected = expected.after(guess.effect, 0) else return false
   }
 
   // If fewer guesses would explain the line too, the others are kept. A trail can't be sure of any
@@ -339,7 +339,7 @@ fn Guesser.explanations(self, before: Canvas, after: Canvas, now: Moment) -> Lis
     }
 
     guess = @guesses.get(count) else break
-    expected = expected?.after(guess.key, before.pen, 0)
+    expected = expected?.after(guess.effect, before.pen, 0)
   }
 
   // The Delete key changes nothing before the cursor, so there'd be no telling if it was answered.
@@ -360,7 +360,7 @@ pub fn Guesser.withdraw(edit self) {
 }
 
 fn Guesser.drop_guesses(edit self) {
-  @watch.doubt(@guesses.map(guess => Key.editing(guess.key)))
+  @watch.doubt(@guesses)
   @guesses.clear()
   @answered = 0
   @trail = Trail()

@@ -8,7 +8,7 @@ fn Guesser.shown(self) -> Text? { @overlay.map(overlay => picture(overlay.guess)
 // Returns a guesser after "abc" was typed and the "a" was echoed.
 fn awaiting_bc() -> Guesser {
   var guesser = Guesser(canvas("$ |......"), 2s)
-  for character in "abc".chars { guesser.press(:editing(:insert(character)), 0, 2, start) }
+  for character in "abc".chars { guesser.press(:character(character), 0, 2, start) }
   expect guesser.shown() is none
   guesser.observe(canvas("$ a|....."), start)
   guesser
@@ -39,7 +39,7 @@ test "a suggestion after the cursor is no surprise" {
 
 test "guesses last until the oldest one's deadline" {
   var guesser = awaiting_bc()
-  guesser.press(:editing(:left), 0, 2, start + 1s)
+  guesser.press(:left, 0, 2, start + 1s)
   guesser.expire(start + 1999ms)
   expect guesser.shown() == "$ ab|c..."
   guesser.expire(start + 2s)
@@ -49,8 +49,8 @@ test "guesses last until the oldest one's deadline" {
 test "a stuck key stops the guessing" {
   var guesser = awaiting_bc()
   for _ in 0..max_guesses {
-    guesser.press(:editing(:left), 0, 2, start)
-    guesser.press(:editing(:right), 0, 2, start)
+    guesser.press(:left, 0, 2, start)
+    guesser.press(:right, 0, 2, start)
   }
 
   expect guesser.guesses.size == max_guesses and not guesser.is_guessing()
@@ -61,8 +61,8 @@ test "answered keys that cancel out don't pile up, or count as a stuck key" {
   screen.feed("$ abc", _ => {})
   guesser.observe(canvas("$ abc|..."), start)
   for _ in 0..4 * max_guesses {
-    guesser.press(:editing(:left), 0, 5, start)
-    guesser.press(:editing(:right), 0, 5, start)
+    guesser.press(:left, 0, 5, start)
+    guesser.press(:right, 0, 5, start)
     screen.feed("\u{8}c", terminal => guesser.follow(terminal))
     guesser.observe(canvas("$ abc|..."), start)
     expect guesser.is_guessing() and guesser.deadline() is none

@@ -13,8 +13,8 @@ pub spec data History {
 pub spec fn History.after_key(self, key: Key, guessed: [Char], taken_back: [Char]) -> History {
   if key is :enter { return History { is_line_entered: true, showable: guessed } }
   if @is_line_entered { return self }
-  if key is :paste { return History { ..self, showable: @showable + taken_back } }
-  :editing(:insert(character)) = key else return self
+  if key is :ctrl_y { return History { ..self, showable: @showable + taken_back } }
+  :character(character) = key else return self
   History { ..self, showable: @showable + [character] }
 }
 

@@ -2,47 +2,17 @@
 
 import ./utf8
 
-pub type Edit =
-  | insert(Char)
+pub type Key =
+  | character(Char)
   | backspace
   | delete
   | left
   | right
-  | erase(Size)             // What Ctrl-U does, to this many characters before the cursor.
-  | insert_all(List<Char>)  // What Ctrl-Y does.
-
-pub type Key =
-  | editing(Edit)
-  | enter      // Or Ctrl-O, which also runs a command in bash.
-  | cut        // Ctrl-U.
-  | paste      // Ctrl-Y.
+  | ctrl_u     // It takes back the text before the cursor.
+  | ctrl_y     // It brings that text back.
   | other_cut  // Ctrl-W or Ctrl-K, which change what Ctrl-Y brings back.
+  | enter      // Or Ctrl-O, which also runs a command in bash.
   | other
-
-pub spec fn Edit.inserted(self) -> [Char] {
-  match self {
-    :insert(character) => [character]
-    :insert_all(text) => text
-    else => []
-  }
-}
-
-// Returns two edits that do what this one does, the first of which moves the cursor by `distance`.
-pub fn Edit.split(self, distance: Int) -> (Edit, Edit)? {
-  claim if result is some((done, rest)) {
-    done.inserted() + rest.inserted() == @inserted()
-      and if self is :erase(count) {
-        done is :erase(first) and rest is :erase(second) and first + second == count
-      }
-  }
-
-  match self {
-    :erase(count) if -count < distance < 0 => (:erase(-distance), :erase(count + distance))
-    :insert_all(text) if 0 < distance < text.size =>
-      (:insert_all(text[..distance]), :insert_all(text[distance..]))
-    else => none
-  }
-}
 
 type State = ground | escape | sequence
 
@@ -70,7 +40,7 @@ pub fn Keyboard.push(edit self, byte: u8, is_full_screen: Bool) -> Key? {
     :ground if is_broken => :other
     :ground => match @decoder.push(byte) {
       :incomplete => none
-      :character(character) => :editing(:insert(character))
+      :character(character) => :character(character)
       :invalid => :other
     }
     :escape if byte is '[' | 'O' => {
@@ -96,11 +66,11 @@ table control_key(byte: u8, is_plain: Bool, is_full_screen: Bool) -> Key? {
   '\r' or '\n' | _     | _     => :enter
   0x0F         | _     | _     => :enter
   0x1B         | true  | _     => none
-  0x08 or 0x7F | true  | _     => :editing(:backspace)
-  0x02         | true  | false => :editing(:left)
-  0x06         | true  | false => :editing(:right)
-  0x15         | true  | _     => :cut
-  0x19         | true  | _     => :paste
+  0x08 or 0x7F | true  | _     => :backspace
+  0x02         | true  | false => :left
+  0x06         | true  | false => :right
+  0x15         | true  | _     => :ctrl_u
+  0x19         | true  | _     => :ctrl_y
   0x17 or 0x0B | _     | _     => :other_cut
   0x15         | false | _     => :other_cut
   _            | _     | _     => :other
@@ -108,9 +78,9 @@ table control_key(byte: u8, is_plain: Bool, is_full_screen: Bool) -> Key? {
 
 fn sequence_key(body: [u8]) -> Key {
   match body {
-    ['D'] => :editing(:left)
-    ['C'] => :editing(:right)
-    ['3', '~'] => :editing(:delete)
+    ['D'] => :left
+    ['C'] => :right
+    ['3', '~'] => :delete
     ['M'] | ['1', '3', 'u' | ';', ..] => :enter  // The keypad's, and that of kitty's protocol.
     "111;5u" | "27;5;111~" => :enter             // Ctrl-O, once tmux has asked for extended keys.
     else => :other

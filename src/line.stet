@@ -2,7 +2,7 @@
 // to it.
 
 import unicode
-import ./keys { Edit }
+import ./guess { Edit }
 import ./style { Style }
 
 // A character that isn't a control, and takes one column.
@@ -99,9 +99,9 @@ pub fn Line.has_same_unknowns(self, other: Line) -> Bool {
     and every column, cell in @cells { (cell is :unknown) == (other.cells[column] is :unknown) }
 }
 
-// Returns the line as it should look after a key, or none if there's no telling. The cells before
+// Returns the line as it should look after an edit, or none if there's no telling. The cells before
 // `input_start` may be the prompt, which the cursor can't enter.
-pub fn Line.after(self, key: Edit, pen: Style, input_start: Size) -> Line? {
+pub fn Line.after(self, effect: Edit, pen: Style, input_start: Size) -> Line? {
   // A guess never covers what couldn't be put back, or touches the last column.
   claim if result is some(guess) {
     guess.has_same_unknowns(self) and guess.cells.last() == @cells.last()
@@ -109,7 +109,7 @@ pub fn Line.after(self, key: Edit, pen: Style, input_start: Size) -> Line? {
 
   // What's typed or put back goes at the cursor, underlined.
   claim if result is some(guess) {
-    every at, character in key.inserted() {
+    every at, character in effect.inserted() {
       guess.cells[@cursor + at] is :glyph(shown, look)
         and shown == character
         and look.is_underlined()
@@ -117,12 +117,10 @@ pub fn Line.after(self, key: Edit, pen: Style, input_start: Size) -> Line? {
   }
 
   // Nothing else is added, so every character is underlined unless it was on the line already.
-  claim if result is some(guess) { guess.adds_only(key.inserted(), self) }
+  claim if result is some(guess) { guess.adds_only(effect.inserted(), self) }
 
-  match key {
-    :insert(character) => @with_inserted([character], pen.underlined())
-    :insert_all(text) if not text.is_empty() => @with_inserted(text, pen.underlined())
-    :backspace if @cursor > input_start => @without(@cursor - 1, @cursor)
+  match effect {
+    :insert(text) if not text.is_empty() => @with_inserted(text, pen.underlined())
     :erase(count) if 0 < count <= @cursor - input_start => @without(@cursor - count, @cursor)
     :delete => @without(@cursor, @cursor + 1)
     :left if @cursor > input_start and @cells[@cursor - 1] is not :unknown => Line {

@@ -3,7 +3,7 @@
 // the row.
 
 import ./display { Display }
-import ./keys { Edit }
+import ./guess { Edit }
 import ./line { Cell, Line }
 import ./screen { Canvas }
 import ./style { Style }
@@ -15,9 +15,9 @@ pub data Overlay { canvas: Canvas, guess: Line }
 // Returns an overlay that changes nothing yet.
 pub fn Overlay.new(canvas: Canvas) -> Overlay { Overlay { canvas, guess: canvas.line } }
 
-// Returns none if the key's effect can't be predicted.
-pub fn Overlay.after(self, key: Edit, input_start: Size) -> Overlay? {
-  Overlay { canvas: copy @canvas, guess: try @guess.after(key, @canvas.pen, input_start) }
+// Returns none if there's no telling how the line would look.
+pub fn Overlay.after(self, effect: Edit, input_start: Size) -> Overlay? {
+  Overlay { canvas: copy @canvas, guess: try @guess.after(effect, @canvas.pen, input_start) }
 }
 
 // Whether the row is in every way as the server left it.

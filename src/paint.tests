@@ -1,11 +1,11 @@
 import ./emulator { Emulator }
-import ./keys { Edit }
+import ./guess { Edit }
 import ./screen { Screen }
 
 test "a guess is drawn underlined, and undoing it leaves no trace" {
-  (key, expected) = each(
-    (Edit.insert('x'), "$ aX|bc"),
-    (Edit.backspace, "$ |bc"),
+  (effect, expected) = each(
+    (Edit.insert(['x']), "$ aX|bc"),
+    (Edit.erase(1), "$ |bc"),
     (Edit.delete, "$ a|c"),
     (Edit.left, "$ |abc"),
     (Edit.right, "$ ab|c"),
@@ -17,7 +17,11 @@ test "a guess is drawn underlined, and undoing it leaves no trace" {
   untouched = terminal
 
   canvas = screen.canvas() else panic("the line is known")
-  overlay = Overlay { canvas, guess: canvas.line.after(key, canvas.pen, 2) else panic("it fits") }
+  overlay = Overlay {
+    canvas,
+    guess: canvas.line.after(effect, canvas.pen, 2) else panic("it fits"),
+  }
+
   terminal.write(overlay.draw())
   expect terminal.line() == expected
   terminal.write(overlay.undo())

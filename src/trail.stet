@@ -1,7 +1,7 @@
 // Follows the line through the middle of some output. Answers that cancel out, such as a letter
 // and its erasure, have left nothing to see by the end.
 
-import ./keys { Edit }
+import ./guess { Edit, Guess }
 import ./line { Line }
 import ./screen { Canvas, Terminal }
 
@@ -18,11 +18,11 @@ data Printed { passed: Size, column: Int, character: Char }
 pub fn Trail.new() -> Trail { Trail {} }
 
 // Passes the next key if my line is as it predicts. `start` is the line before the first key.
-pub fn Trail.follow(edit self, key: Edit, start: Canvas, terminal: Terminal) {
+pub fn Trail.follow(edit self, guess: Guess, start: Canvas, terminal: Terminal) {
   proved require @passed < Size.largest()
 
   if @awaited is none {
-    @awaited = (@reached else start.line).after(key, start.pen, 0)
+    @awaited = (@reached else start.line).after(guess.effect, start.pen, 0)
   }
 
   awaited = @awaited else return
@@ -32,40 +32,32 @@ pub fn Trail.follow(edit self, key: Edit, start: Canvas, terminal: Terminal) {
 
   // What's after the cursor may be a shell's suggestion, but it's all that Delete changes.
   is_whole = line.read_alike(cells, awaited.cells)
-  if key is :delete and not is_whole { return }
+  if guess.key is :delete and not is_whole { return }
 
   // Every redraw crosses the place where Ctrl-U leaves the cursor, so a move alone is no answer.
-  if key is :erase(_) and not is_whole {
+  if guess.key is :ctrl_u and not is_whole {
     previous = @reached else start.line
     if line.read_alike(cells, previous.cells) { return }
   }
 
   @passed += 1
   @is_exact = @is_exact and is_whole
-  if @is_exact and last_inserted(key) is some(character) {
+  if @is_exact and guess.effect is :insert([.., character]) {
     @last_printed = Printed { passed: @passed, column: awaited.cursor - 1, character }
   }
 
   @reached = @awaited.take()
 }
 
-fn last_inserted(key: Edit) -> Char? {
-  match key {
-    :insert(character) => character
-    :insert_all(text) => text.last()
-    else => none
-  }
-}
-
 // Returns how far the cursor has come, if the output ended partway through the next key's answer.
-pub fn Trail.progress(self, key: Edit, start: Canvas, end: Line) -> Int? {
+pub fn Trail.progress(self, effect: Edit, start: Canvas, end: Line) -> Int? {
   previous = @reached else start.line
   distance = end.cursor - previous.cursor
-  (done, _) = try key.split(distance)
+  (done, _) = try effect.split(distance)
   expected = try previous.after(done, start.pen, 0)
 
   // A server that has erased only some of the text may have finished.
-  if key is :erase(_) and not line.read_alike(end.cells, previous.cells) { return none }
+  if effect is :erase(_) and not line.read_alike(end.cells, previous.cells) { return none }
   if line.read_alike(end.before_cursor(), expected.before_cursor()) { distance } else { none }
 }
 
