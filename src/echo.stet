@@ -5,6 +5,7 @@ import unicode
 import ./guess { Guess }
 import ./keys { Key }
 import ./line { Cell }
+import ./replay { Replay }
 import ./screen { Canvas }
 
 // How many keys are remembered, so that a long paste can't fill the client's memory.
@@ -251,22 +252,12 @@ fn as_typed(pressed: [Key]) -> List<Char> {
 
 // Whether a line editor would show this text after any of these keys.
 fn appears_while_editing(text: [Char], pressed: [Key]) -> Bool {
-  // Each of these ends with the character that's next to the cursor.
-  var before = List<Char>(), after = List<Char>()
+  var replay = Replay()
   for key in pressed {
-    match key {
-      :character(character) => before.push(character)
-      :backspace => before.pop()
-      :delete => after.pop()
-      :left => if before.pop() is some(character) { after.push(character) }
-      :right => if after.pop() is some(character) { before.push(character) }
-      :ctrl_u => before.clear()
-      else => before.append(after.take().reversed())
-    }
+    replay.press(key)
 
     // A key can only bring characters together at the cursor.
-    nearby = before.last_items(text.size) + after.last_items(text.size).reversed()
-    if is_part_of(text, nearby) { return true }
+    if is_part_of(text, replay.near_cursor(text.size)) { return true }
   }
 
   false
