@@ -21,7 +21,7 @@ pub type Guesser {
 
   // This many of the oldest guesses cancel out, and count as answered, so they aren't shown and
   // don't expire. They're kept in case a redraw passed for their answers, which are still to come.
-  answered: Size = 0,
+  kept: Size = 0,
 
   trail: Trail = Trail(),  // What output has done with the other guesses since `canvas`.
   pub readonly overlay: Overlay? = none,
@@ -29,9 +29,9 @@ pub type Guesser {
   pub readonly clipboard: Clipboard = Clipboard(),
   last_activity: Moment? = none,
 }
-  claim @answered + @trail.passed <= @guesses.size
+  claim @first_awaited() <= @guesses.size
   // There's an overlay just while a guess is unanswered.
-  claim (@answered == @guesses.size) == (@overlay is none)
+  claim (@kept == @guesses.size) == (@overlay is none)
   // And it shows no characters but the server's and the guessed ones.
   claim if @overlay is some(overlay) {
     overlay.guess.adds_only(inserted(@guesses), overlay.canvas.line)
@@ -45,7 +45,10 @@ pub fn Guesser.is_guessing(self) -> Bool { @input_start is not none }
 
 pub fn Guesser.deadline(self) -> Moment? { @awaited()?.deadline }
 
-fn Guesser.awaited(self) -> Guess? { @guesses.get(@answered + @trail.passed) }
+// The position of the oldest guess that the output has yet to answer.
+fn Guesser.first_awaited(self) -> Int { @kept + @trail.passed }
+
+fn Guesser.awaited(self) -> Guess? { @guesses.get(@first_awaited()) }
 
 pub spec fn Guesser.is_silent(self) -> Bool {
   not @is_guessing() and @deadline() is none and @overlay is none
@@ -62,30 +65,24 @@ pub spec fn Guesser.is_based_on(self, canvas: Canvas?) -> Bool {
 // line, and what it has before the cursor is what those guesses predicted. One Ctrl-U or Ctrl-Y may
 // count as two guesses, so that it's answered in part.
 pub spec fn Guesser.follows_from(self, earlier: Guesser) -> Bool {
-  @answers(earlier.guesses, earlier.answered, earlier.canvas) or any at: Int, distance: Int {
-    @answers(split(earlier.guesses, at, distance), earlier.answered, earlier.canvas)
+  @answers(earlier.guesses, earlier.kept, earlier.canvas) or any at: Int, distance: Int {
+    @answers(split(earlier.guesses, at, distance), earlier.kept, earlier.canvas)
   }
 }
 
-spec fn Guesser.answers(self, guesses: [Guess], answered: Size, canvas: Canvas?) -> Bool {
+spec fn Guesser.answers(self, guesses: [Guess], kept: Size, canvas: Canvas?) -> Bool {
   dropped = guesses.size - @guesses.size
   dropped >= 0
     and @guesses == guesses[dropped..]
     and canvas is some(before)
     and @canvas is some(after)
-    and explains(guesses, answered, dropped + @answered, before, after)
+    and explains(guesses, kept, dropped + @kept, before, after)
 }
 
-// Whether the line begins as the oldest `count` guesses predict. Those that are answered are in
+// Whether the line begins as the oldest `count` guesses predict. The `kept` ones are in
 // `before` already, so they're left out of what the later ones predict.
-spec fn explains(
-  guesses: [Guess],
-  answered: Size,
-  count: Int,
-  before: Canvas,
-  after: Canvas,
-) -> Bool {
-  first = if count < answered { 0 } else { answered }
+spec fn explains(guesses: [Guess], kept: Size, count: Int, before: Canvas, after: Canvas) -> Bool {
+  first = if count < kept { 0 } else { kept }
   0 <= count <= guesses.size
     and after.line_id == before.line_id
     and predicted(before, guesses[first..count]) is some(expected)
@@ -203,7 +200,7 @@ fn Guesser.effect_of(self, key: Key) -> Edit? {
 fn Guesser.add(edit self, key: Key, now: Moment) -> Bool {
   input_start = @input_start else return false
   canvas = @canvas else return false
-  if @guesses.size - @answered >= max_guesses { return false }
+  if @guesses.size - @kept >= max_guesses { return false }
 
   effect = @effect_of(key) else return false
   shown = @overlay else Overlay(canvas)
@@ -239,29 +236,31 @@ pub fn Guesser.observe(edit self, canvas: Canvas?, now: Moment) {
   after = canvas else return @withdraw()
   before = previous else return @withdraw()
 
-  if @is_guessing() or @overlay is not none {
-    @split_awaited(before, after, now)
-    if not @confirm(before, after, now) { return @withdraw() }
-    if not @guesses[@answered..].any(guess => guess.key is :ctrl_u) {
-      @clipboard.note_confirmed(after.line.cursor)
-    }
+  if not @is_guessing() and @overlay is none { return @look_for_echo(before, after, now) }
 
-    return
-  }
+  @split_awaited(before, after, now)
+  if @confirm(before, after, now) { @confirm_ctrl_u(after) } else { @withdraw() }
+}
 
+// Starts the guessing if the change in the line is an echo.
+fn Guesser.look_for_echo(edit self, before: Canvas, after: Canvas, now: Moment) {
   // Any guesses that are left count as answered, but their echoes may still come.
   @drop_guesses()
-  if @watch.observe(before, after) is some(echo) {
-    @input_start = echo.start
-    @clipboard.note_echo()
-    for at, character in echo.unanswered {
-      invariant every other: Char { @held(other) <= echo.unanswered[..at].count_of(other) }
+  echo = @watch.observe(before, after) else return
+  @input_start = echo.start
+  @clipboard.note_echo()
+  for at, character in echo.unanswered {
+    invariant every other: Char { @held(other) <= echo.unanswered[..at].count_of(other) }
 
-      if not @add(:character(character), now) {
-        @pass_over(:character(character), after.line_id, after.line.cursor)
-      }
-    }
+    key = Key.character(character)
+    if not @add(key, now) { @pass_over(key, after.line_id, after.line.cursor) }
   }
+}
+
+// Tells the clipboard if every Ctrl-U that was guessed has come true.
+fn Guesser.confirm_ctrl_u(edit self, after: Canvas) {
+  if @guesses[@kept..].any(guess => guess.key is :ctrl_u) { return }
+  @clipboard.note_confirmed(after.line.cursor)
 }
 
 // If the output ended partway through the answer to Ctrl-U or Ctrl-Y, this makes a guess of the
@@ -274,7 +273,7 @@ fn Guesser.split_awaited(edit self, before: Canvas, after: Canvas, now: Moment) 
   // back.
   if not @explanations(before, after, now).is_empty() { return }
   (done, rest) = effect.split(distance) else return
-  at = @answered + @trail.passed
+  at = @first_awaited()
   @guesses[at].effect = rest
   @guesses.insert(at, Guess { key, effect: done, deadline })
 }
@@ -283,56 +282,79 @@ fn Guesser.split_awaited(edit self, before: Canvas, after: Canvas, now: Moment) 
 // server did something else.
 fn Guesser.confirm(edit self, before: Canvas, after: Canvas, now: Moment) -> Bool {
   counts = @explanations(before, after, now)
-  most = counts.last() else return false
-  answered = counts.first_where(count => count >= @answered + @trail.passed) else most
+  answered = @count_answered(counts) else return false
+  overlay = laid_over(after, @guesses[answered..]) else return false
+  settled = @count_settled(counts, answered, after.line)
 
-  var expected = Overlay(after)
-  for at, guess in @guesses[answered..] {
-    invariant expected.canvas == after
-    invariant expected.guess.adds_only(inserted(@guesses[answered..][..at]), after.line)
+  @guesses.remove_range(0, settled)
+  @kept = answered - settled
+  @trail = Trail()
+  @overlay = if @kept == @guesses.size { none } else { overlay }
+  true
+}
 
-    expected = expected.after(guess.effect, 0) else return false
+// Chooses among the numbers of guesses that would explain the line. It's the first that takes in
+// all that the trail has passed, or else the nearest.
+fn Guesser.count_answered(self, counts: [Int]) -> Int? {
+  claim if result is some(count) { counts.has(count) }
+
+  counts.first_where(count => count >= @first_awaited()) else counts.last()
+}
+
+// Returns how many of the answered guesses can go. If fewer would explain the line too, a redraw
+// may have passed for the others' answers, unless the trail is sure that it didn't.
+fn Guesser.count_settled(self, counts: [Int], answered: Int, end: Line) -> Int {
+  claim result <= answered and (result == answered or counts.has(result))
+
+  // A trail can't be sure of any if it began after some that were kept.
+  sure = if @kept == 0 { @trail.count_sure(end) } else { 0 }
+  counts.first_where(count => sure <= count <= answered) else answered
+}
+
+// Returns none if one of the guesses can't be made on this line.
+fn laid_over(canvas: Canvas, guesses: [Guess]) -> Overlay? {
+  claim if result is some(overlay) {
+    overlay.canvas == canvas and overlay.guess.adds_only(inserted(guesses), canvas.line)
   }
 
-  // If fewer guesses would explain the line too, the others are kept. A trail can't be sure of any
-  // if it began after some that were kept.
-  sure = if @answered == 0 { @trail.count_sure(after.line) } else { 0 }
-  dropped = counts.first_where(count => sure <= count <= answered) else answered
-  @guesses.remove_range(0, dropped)
-  @answered = answered - dropped
-  @trail = Trail()
-  @overlay = if @answered == @guesses.size { none } else { expected }
-  true
+  var overlay = Overlay(canvas)
+  for at, guess in guesses {
+    invariant overlay.canvas == canvas
+    invariant overlay.guess.adds_only(inserted(guesses[..at]), canvas.line)
+
+    overlay = try overlay.after(guess.effect, 0)
+  }
+
+  overlay
 }
 
 // Returns each number of guesses that would explain the change, in order, up to the first that
 // covers the trail. If none explain the whole line, the part before the cursor will do, since
 // shells put suggestions and clocks after it.
 fn Guesser.explanations(self, before: Canvas, after: Canvas, now: Moment) -> List<Int> {
-  claim every count in result { explains(@guesses, @answered, count, before, after) }
+  claim every count in result { explains(@guesses, @kept, count, before, after) }
 
   if after.line_id != before.line_id { return [] }
 
-  passed = @answered + @trail.passed
+  first_awaited = @first_awaited()
 
   // Answered guesses are only kept until their deadlines, and only so many of them.
-  overdue = @guesses[..@answered].count(guess => now >= guess.deadline)
-  fewest = max(overdue, @answered - max_guesses)
+  overdue = @guesses[..@kept].count(guess => now >= guess.deadline)
+  fewest = max(overdue, @kept - max_guesses)
 
   var expected: Line? = before.line, wholly = List<Int>(), partly = List<Int>()
   for count in 0..@guesses.size + 1 {
-    invariant expected
-      == predicted(before, @guesses[if count <= @answered { 0 } else { @answered }..count])
-    invariant every fit in partly { explains(@guesses, @answered, fit, before, after) }
+    invariant expected == predicted(before, @guesses[if count <= @kept { 0 } else { @kept }..count])
+    invariant every fit in partly { explains(@guesses, @kept, fit, before, after) }
 
-    if count == @answered { expected = before.line }
+    if count == @kept { expected = before.line }
     if count >= fewest
         and expected is some(answer)
         and line.read_alike(answer.before_cursor(), after.line.before_cursor()) {
       prove answer.begins_like(after.line)
       if line.read_alike(answer.cells, after.line.cells) {
         wholly.push(count)
-        if count >= passed { break }
+        if count >= first_awaited { break }
       }
 
       partly.push(count)
@@ -343,7 +365,7 @@ fn Guesser.explanations(self, before: Canvas, after: Canvas, now: Moment) -> Lis
   }
 
   // The Delete key changes nothing before the cursor, so there'd be no telling if it was answered.
-  awaits_delete = any at, guess in @guesses { at >= passed and guess.key is :delete }
+  awaits_delete = any at, guess in @guesses { at >= first_awaited and guess.key is :delete }
   if awaits_delete or not wholly.is_empty() { wholly } else { partly }
 }
 
@@ -362,7 +384,7 @@ pub fn Guesser.withdraw(edit self) {
 fn Guesser.drop_guesses(edit self) {
   @watch.doubt(@guesses)
   @guesses.clear()
-  @answered = 0
+  @kept = 0
   @trail = Trail()
   @overlay = none
 }
