@@ -244,6 +244,8 @@ pub fn Guesser.observe(edit self, canvas: Canvas?, now: Moment) {
 
 // Starts the guessing if the change in the line is an echo.
 fn Guesser.look_for_echo(edit self, before: Canvas, after: Canvas, now: Moment) {
+  claim every character: Char { @held(character) <= old @held(character) }
+
   // Any guesses that are left count as answered, but their echoes may still come.
   @drop_guesses()
   echo = @watch.observe(before, after) else return

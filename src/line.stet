@@ -170,8 +170,11 @@ fn Line.with_inserted(self, text: [Char], look: Style) -> Line? {
     added.push(:glyph(try Narrow.of(character), look))
   }
 
+  // With room made first, joining the pieces allocates just once.
+  var cells = List<Cell>()
+  cells.reserve(@cells.size)
   Line {
-    cells: @cells[..@cursor] + added + @cells[@cursor..end] + @cells[end + text.size..],
+    cells: cells + @cells[..@cursor] + added + @cells[@cursor..end] + @cells[end + text.size..],
     cursor: @cursor + text.size,
     spaced: if (@spaced else 0) > @cursor { end + text.size } else { @spaced },
   }

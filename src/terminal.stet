@@ -60,7 +60,8 @@ inline fn Terminal.act(edit self, action: Action) {
 
 // ---- Reading the output ----
 
-fn Terminal.apply(edit self, event: Event) {
+// It's inline because it runs for every character.
+inline fn Terminal.apply(edit self, event: Event) {
   claim if (old self).has_size(old @row.size()) { @has_size(old @row.size()) }
 
   if event is not :character(_) | :invalid_character | :control(_) { @end_string() }
