@@ -124,6 +124,7 @@ export fn Session.press(edit self, keys: [u8], now: Moment) -> List<u8> {
       overlay.canvas == old @screen.canvas()
     }
 
+    // No key makes more of a character guessable than History allows.
     invariant every character: Char {
       @guesser.held(character) <= @history.showable.count_of(character)
     }

@@ -322,6 +322,8 @@ fn laid_over(canvas: Canvas, guesses: [Guess]) -> Overlay? {
   var overlay = Overlay(canvas)
   for at, guess in guesses {
     invariant overlay.canvas == canvas
+
+    // It shows nothing new but what the guesses so far have inserted.
     invariant overlay.guess.adds_only(inserted(guesses[..at]), canvas.line)
 
     overlay = try overlay.after(guess.effect, 0)
