@@ -203,11 +203,14 @@ fn Guesser.add(edit self, key: Key, now: Moment) -> Bool {
   if @guesses.size - @kept >= max_guesses { return false }
 
   effect = @effect_of(key) else return false
-  shown = @overlay else Overlay(canvas)
-  expected = shown.after(effect, input_start) else return false
-  @overlay = expected
-  @guesses.push(Guess { key, effect, deadline: now + @patience })
-  true
+  var shown = @overlay.take() else Overlay(canvas)
+  is_guessed = shown.apply(effect, input_start)
+  if is_guessed {
+    @guesses.push(Guess { key, effect, deadline: now + @patience })
+  }
+
+  if @kept < @guesses.size { @overlay = shown }
+  is_guessed
 }
 
 // Records that the server is still sending, so earlier keys may yet be echoed.
@@ -326,7 +329,7 @@ fn laid_over(canvas: Canvas, guesses: [Guess]) -> Overlay? {
     // It shows nothing new but what the guesses so far have inserted.
     invariant overlay.guess.adds_only(inserted(guesses[..at]), canvas.line)
 
-    overlay = try overlay.after(guess.effect, 0)
+    if not overlay.apply(guess.effect, 0) { return none }
   }
 
   overlay

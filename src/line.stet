@@ -170,11 +170,15 @@ fn Line.with_inserted(self, text: [Char], look: Style) -> Line? {
     added.push(:glyph(try Narrow.of(character), look))
   }
 
-  // With room made first, joining the pieces allocates just once.
+  // Joining these with `+` would copy the rest of a wide row twice for each key.
   var cells = List<Cell>()
   cells.reserve(@cells.size)
+  cells.extend(@cells[..@cursor])
+  cells.extend(added)
+  cells.extend(@cells[@cursor..end])
+  cells.extend(@cells[end + text.size..])
   Line {
-    cells: cells + @cells[..@cursor] + added + @cells[@cursor..end] + @cells[end + text.size..],
+    cells,
     cursor: @cursor + text.size,
     spaced: if (@spaced else 0) > @cursor { end + text.size } else { @spaced },
   }

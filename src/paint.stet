@@ -15,9 +15,10 @@ pub data Overlay { canvas: Canvas, guess: Line }
 // Returns an overlay that changes nothing yet.
 pub fn Overlay.new(canvas: Canvas) -> Overlay { Overlay { canvas, guess: canvas.line } }
 
-// Returns none if there's no telling how the line would look.
-pub fn Overlay.after(self, effect: Edit, input_start: Size) -> Overlay? {
-  Overlay { canvas: copy @canvas, guess: try @guess.after(effect, @canvas.pen, input_start) }
+// Returns false, and changes nothing, if there's no telling how the line would look.
+pub fn Overlay.apply(edit self, effect: Edit, input_start: Size) -> Bool {
+  @guess = @guess.after(effect, @canvas.pen, input_start) else return false
+  true
 }
 
 // Whether the row is in every way as the server left it.
